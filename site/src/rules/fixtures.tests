@@ -1,0 +1,15 @@
+// Small outlines and drawings that the tests share.
+import ./geometry { Bounds, Point }
+import ./outline { Outline }
+import ./tracing
+
+pub fn at(x: Int, y: Int) -> Point { Point { x, y } }
+
+pub fn disc(x: Int, y: Int, radius: Int) -> Outline {
+  tracing.oval(Bounds { left: x - radius, top: y - radius, right: x + radius, bottom: y + radius })
+}
+
+// Turns generated numbers into a path that wanders over the sheet, and a little beyond it.
+pub fn scribble(numbers: [(i8, u8)]) -> List<Point> {
+  numbers.map(((x, y)) => at(Int(x) * 17, Int(y) * 18)) + [at(300, 700)]
+}

@@ -1,0 +1,70 @@
+// Points and boxes. Everything is measured in whole units, about a tenth of a pixel each, so that
+// "exactly as drawn" and "at the same depth" are exact. x is 0 on the centre line, and y runs down.
+import json { Json }
+
+pub const sheet_reach = 2000  // How far a sheet goes to each side of the centre line.
+pub const sheet_height = 4400
+
+pub data Point is Json { x: Int, y: Int }
+
+pub fn Point.is_on_sheet(self) -> Bool {
+  -sheet_reach <= @x <= sheet_reach and 0 <= @y <= sheet_height
+}
+
+pub fn Point.nearest_on_sheet(self) -> Point {
+  claim result.is_on_sheet()
+  claim if @is_on_sheet() { result == self }
+
+  Point { x: @x.clamp(-sheet_reach, sheet_reach), y: @y.clamp(0, sheet_height) }
+}
+
+pub fn Point.mirrored(self) -> Point { Point { x: -@x, y: @y } }
+
+pub fn Point.plus(self, step: Point) -> Point { Point { x: @x + step.x, y: @y + step.y } }
+
+pub fn Point.minus(self, other: Point) -> Point { Point { x: @x - other.x, y: @y - other.y } }
+
+pub fn Point.distance_to(self, other: Point) -> F64 { F64(@x - other.x).hypot(F64(@y - other.y)) }
+
+// The point that is `share` of the way to `other`.
+pub fn Point.toward(self, other: Point, share: F64) -> Point {
+  @plus(rounded_point(F64(other.x - @x) * share, F64(other.y - @y) * share))
+}
+
+pub fn rounded_point(x: F64, y: F64) -> Point {
+  Point { x: x.round().to_int_clamped(), y: y.round().to_int_clamped() }
+}
+
+pub data Bounds { left: Int, top: Int, right: Int, bottom: Int }
+
+pub fn Bounds.around(points: [Point]) -> Bounds {
+  require points.size > 0
+  claim every point in points { result.has(point) }
+  claim points.any(point => point.x == result.left) and points.any(point => point.x == result.right)
+  claim points.any(point => point.y == result.top) and points.any(point => point.y == result.bottom)
+
+  first = points[0]
+  var bounds = Bounds { left: first.x, top: first.y, right: first.x, bottom: first.y }
+  for point in points {
+    bounds.left = min(bounds.left, point.x)
+    bounds.top = min(bounds.top, point.y)
+    bounds.right = max(bounds.right, point.x)
+    bounds.bottom = max(bounds.bottom, point.y)
+  }
+
+  bounds
+}
+
+pub fn Bounds.width(self) -> Int { @right - @left }
+
+pub fn Bounds.height(self) -> Int { @bottom - @top }
+
+pub fn Bounds.centre(self) -> Point { Point { x: (@left + @right) / 2, y: (@top + @bottom) / 2 } }
+
+pub fn Bounds.has(self, point: Point) -> Bool {
+  @left <= point.x <= @right and @top <= point.y <= @bottom
+}
+
+pub fn Bounds.overlaps(self, other: Bounds) -> Bool {
+  @left <= other.right and other.left <= @right and @top <= other.bottom and other.top <= @bottom
+}

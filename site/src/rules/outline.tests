@@ -1,0 +1,22 @@
+import ./fixtures { at, disc }
+import ./tracing
+
+test "an outline that's pushed off the sheet stops at the edge, whole" {
+  expect disc(0, 1000, 300).moved(at(9000, -9000)) == disc(1700, 300, 300)
+}
+
+test "stretching fills the new bounds" {
+  to = Bounds { left: -100, top: 50, right: 900, bottom: 250 }
+  expect disc(0, 1000, 300).stretched(to).bounds() == to
+}
+
+test "a flat line can be stretched" {
+  line = tracing.trace([at(0, 500), at(400, 500)], :line)
+  stretched = line.stretched(Bounds { left: 0, top: 500, right: 800, bottom: 700 })
+  expect stretched.bounds() == Bounds { left: 0, top: 600, right: 800, bottom: 600 }
+}
+
+test "bending pulls the near edge and leaves the far one" {
+  bent = disc(0, 1000, 300).bent(at(280, 1000), at(200, 0))
+  expect bent.bounds() == Bounds { left: -300, top: 700, right: 500, bottom: 1300 }
+}
