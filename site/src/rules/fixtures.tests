@@ -1,4 +1,5 @@
 // Small outlines and drawings that the tests share.
+import ./drawing { Drawing, Part }
 import ./geometry { Bounds, Point }
 import ./outline { Outline }
 import ./tracing
@@ -12,4 +13,15 @@ pub fn disc(x: Int, y: Int, radius: Int) -> Outline {
 // Turns generated numbers into a path that wanders over the sheet, and a little beyond it.
 pub fn scribble(numbers: [(i8, u8)]) -> List<Point> {
   numbers.map(((x, y)) => at(Int(x) * 17, Int(y) * 18)) + [at(300, 700)]
+}
+
+pub fn part(front: Outline, side: Outline? = none, is_mirrored: Bool = false) -> Part {
+  Part { id: 0, name: "Part", kind: :filled, colour: :fur, is_mirrored, front, side }
+}
+
+// The parts get the ids 0, 1, 2 and so on.
+pub fn drawing_of(parts: [Part]) -> Drawing {
+  var drawing = Drawing()
+  for part in parts { _ = drawing.add(part) }
+  drawing
 }

@@ -1,10 +1,12 @@
 // Turns what a hand does into outlines.
+import json { Json }
 import math { tau }
 import ./geometry { Bounds, Point, rounded_point }
 import ./outline { Outline, point_count }
 
 // A filled shape is closed, and a line of ink has two ends.
 pub type Kind = filled | line
+pub Kind is Json
 
 // Spaces an outline's points evenly along the pen's path.
 pub fn trace(path: [Point], kind: Kind) -> Outline {

@@ -1,0 +1,141 @@
+// What the cartoonist has drawn, and the ways to change it.
+import json { Json }
+import ./colours { Colour }
+import ./geometry { Point }
+import ./outline { Outline }
+import ./tracing { Kind }
+
+// This many parts still roll smoothly, even if every one is mirrored.
+pub const max_parts = 60
+
+pub type PartId = Int where 0 <= it < max_parts
+
+// A mirrored part is stored once, and its twin is worked out from it, so the two can't disagree.
+pub data Part is Json {
+  key id: PartId,
+  name: Text,
+  kind: Kind,
+  colour: Colour,
+  is_mirrored: Bool,
+  front: Outline,
+  side: Outline? = none,  // Until this is drawn, the page guesses it.
+}
+
+// A part shows as one shape, or as two if it's mirrored.
+pub data ShapeId { part: PartId, is_twin: Bool = false }
+
+pub fn ShapeId.other(self) -> ShapeId { ShapeId { part: @part, is_twin: not @is_twin } }
+
+pub fn Part.front_outline(self, is_twin: Bool) -> Outline {
+  if is_twin { @front.mirrored() } else { @front }
+}
+
+// The parts are in drawing order, with the earliest first.
+pub type Drawing { pub readonly parts: List<Part> = [] }
+  // allow(slow-guard): there are only max_parts ids, so a longer list soon repeats one.
+  claim every later in 0..@parts.size {
+    every earlier in 0..later { @parts[earlier].id != @parts[later].id }
+  }
+
+pub Drawing is Json
+
+pub fn Drawing.new() -> Drawing { Drawing {} }
+
+pub fn Drawing.part(self, id: PartId) -> read Part? { @parts.first_where(part => part.id == id) }
+
+pub fn Drawing.has(self, shape: ShapeId) -> Bool {
+  @parts.any(part => part.id == shape.part and (part.is_mirrored or not shape.is_twin))
+}
+
+// Adds a part on top of the others, under an id that's free. Returns none if there's no room.
+pub fn Drawing.add(edit self, take part: Part) -> PartId? {
+  claim if result is some(id) { @parts == old @parts + [Part { ..old part, id }] }
+  claim if result is none { identical(self, old self) }
+
+  for id in 0..max_parts {
+    if @parts.all(other => other.id != id) {
+      @parts.push(Part { ..part, id })
+      return id
+    }
+  }
+
+  none
+}
+
+// A twin goes with its part.
+pub fn Drawing.remove(edit self, id: PartId) {
+  claim not @has(ShapeId { part: id }) and not @has(ShapeId { part: id, is_twin: true })
+  claim every part in old @parts { part.id == id or @parts.has(part) }
+
+  index = @parts.find_where(part => part.id == id) else return
+  _ = @parts.remove(index)
+}
+
+// Moves a part to another place in the drawing order.
+pub fn Drawing.reorder(edit self, id: PartId, place: Size) {
+  claim is_permutation(@parts, old @parts)
+
+  index = @parts.find_where(part => part.id == id) else return
+  part = @parts.remove(index)
+  @parts.insert(min(place, @parts.size), part)
+}
+
+pub type Change =
+  | rename(Text)
+  | paint(Colour)
+  | mirror(Bool)
+  | draw_front(Outline)
+  | move_front(Point)
+  | draw_side(Outline)
+  | forget_side
+
+// Makes a change to one shape, which may be a twin.
+pub fn Drawing.change(edit self, shape: ShapeId, change: Change) {
+  // The part with this id takes the change, and no other part is touched.
+  claim @parts.size == old @parts.size
+  claim every i, before in old @parts {
+    @parts[i]
+      == if before.id == shape.part { before.changed(shape.is_twin, change) } else { before }
+  }
+
+  index = @parts.find_where(part => part.id == shape.part) else return
+  @parts[index] = @parts[index].changed(shape.is_twin, change)
+}
+
+fn Part.changed(self, is_twin: Bool, change: Change) -> Part {
+  claim result.id == @id
+
+  // Whichever twin is redrawn gets the new outline, and the other gets its mirror image.
+  claim if change is :draw_front(outline) {
+    result.front_outline(is_twin) == outline
+      and result.front_outline(not is_twin) == outline.mirrored()
+      and result.side == @side
+  }
+
+  // Work on the side sheet never disturbs the front outline.
+  claim if change is :draw_side(outline) { result == Part { ..self, side: outline } }
+
+  // When a pair is parted, the twin that was in hand is the one that stays.
+  claim if change is :mirror(false) { result.front == @front_outline(is_twin) }
+
+  match change {
+    :rename(name) => Part { ..self, name }
+    :paint(colour) => Part { ..self, colour }
+    :mirror(true) => Part { ..self, is_mirrored: true }
+    :mirror(false) => Part { ..self, is_mirrored: false, front: @front_outline(is_twin) }
+    :draw_front(outline) => Part {
+      ..self,
+      front: if is_twin { outline.mirrored() } else { outline },
+    }
+    :move_front(step) => @moved(if is_twin { step.mirrored() } else { step })
+    :draw_side(outline) => Part { ..self, side: outline }
+    :forget_side => Part { ..self, side: none }
+  }
+}
+
+// A part that's raised or lowered from the front takes its side outline along, so that it doesn't
+// slide up and down as the bear turns.
+fn Part.moved(self, step: Point) -> Part {
+  rise = Point { x: 0, y: @front.room_for(step).y }
+  Part { ..self, front: @front.moved(step), side: @side.map(side => side.moved(rise)) }
+}
