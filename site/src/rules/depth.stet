@@ -1,0 +1,141 @@
+// Finds a position in depth for every shape, from the two views.
+import ./colours { Colour }
+import ./drawing { Drawing, Part, ShapeId }
+import ./geometry { Bounds, Point }
+import ./outline { Outline }
+import ./tracing { Kind }
+
+// Where a shape is pinned. x is to the right in the front view, and z is toward the viewer, which
+// is to the right in the side view.
+pub data Anchor { x: Int, z: Int }
+
+// A shape with everything that's needed to turn it.
+pub data Solid {
+  key id: ShapeId,
+  order: Int,  // Its place in the drawing order.
+  kind: Kind,
+  colour: Colour,
+  front: Outline,
+  side: Outline,
+  anchor: Anchor,
+}
+
+// A hand can't centre a head on a body exactly. So anchors are rounded, and parts that are nearly
+// level tie, which leaves the drawing order to layer them. Outlines are never rounded.
+const anchor_step = 50
+const centre_line_pull = 100
+
+pub fn snapped(position: Int) -> Int {
+  if position.abs() <= centre_line_pull { return 0 }
+  rounded = (position.abs() + anchor_step / 2) / anchor_step * anchor_step
+  if position < 0 { -rounded } else { rounded }
+}
+
+// Returns the drawing's shapes in drawing order, with each twin right after its part.
+pub fn solids(drawing: Drawing) -> List<Solid> {
+  claim every i, solid in result { solid.order == i }
+  claim every solid in result { drawing.parts.any(part => is_shape_of(solid, part)) }
+  claim result.map(solid => solid.id) == drawing.parts.flat_map(shape_ids)
+
+  var found = List<Solid>()
+  for part in drawing.parts {
+    solid = place(part, found)
+    found.push(solid)
+    if part.is_mirrored { found.push(solid.twin()) }
+  }
+
+  found
+}
+
+pub spec fn shape_ids(part: Part) -> [ShapeId] {
+  if part.is_mirrored {
+    [ShapeId { part: part.id }, ShapeId { part: part.id, is_twin: true }]
+  } else {
+    [ShapeId { part: part.id }]
+  }
+}
+
+pub spec fn is_shape_of(solid: Solid, part: Part) -> Bool {
+  solid.id.part == part.id
+    and solid.front == part.front_outline(solid.id.is_twin)
+    and (part.side is none or part.side == solid.side)
+}
+
+fn Solid.twin(self) -> Solid {
+  Solid {
+    ..self,
+    id: @id.other(),
+    order: @order + 1,
+    front: @front.mirrored(),
+    anchor: Anchor { x: -@anchor.x, z: @anchor.z },
+  }
+}
+
+fn place(part: Part, earlier: [Solid]) -> Solid {
+  // Until its side is drawn, a part is never hidden from the front by one that it was drawn over.
+  claim if part.side is none {
+    every under in earlier {
+      if is_drawn_over(part, under) { result.anchor.z >= under.anchor.z }
+    }
+  }
+
+  (side, z) = match part.side {
+    some(side) => (side, snapped(side.bounds().centre().x))
+    none => guess_side(part, earlier)
+  }
+
+  Solid {
+    id: ShapeId { part: part.id },
+    order: earlier.size,
+    kind: part.kind,
+    colour: part.colour,
+    front: part.front,
+    side,
+    anchor: Anchor { x: snapped(part.front.bounds().centre().x), z },
+  }
+}
+
+fn is_drawn_over(part: Part, under: Solid) -> Bool {
+  part.front.bounds().overlaps(under.front.bounds())
+    or (part.is_mirrored and part.front.mirrored().bounds().overlaps(under.front.bounds()))
+}
+
+// A part that's drawn on a larger one, as an eye is on a head, is taken to lie on its surface. Any
+// other is taken to be as deep as it's wide.
+fn guess_side(part: Part, earlier: [Solid]) -> (Outline, Int) {
+  front = part.front.bounds()
+  host: read Solid? = earlier.last_where(solid => can_carry(solid, front))
+  reach = if host is none { front.width() / 2 } else { front.width() / 4 }
+  var z = if host is some(solid) {
+    snapped(surface(solid, front.centre()) - reach * 3 / 4)
+  } else {
+    0
+  }
+
+  for under in earlier {
+    if is_drawn_over(part, under) { z = max(z, under.anchor.z) }
+  }
+
+  narrowed = part.front.stretched(Bounds { ..front, left: -reach, right: reach })
+  (narrowed.moved(Point { x: z, y: 0 }), z)
+}
+
+fn can_carry(solid: Solid, bounds: Bounds) -> Bool {
+  host = solid.front.bounds()
+  solid.kind == :filled and host.width() > bounds.width() and bulge(host, bounds.centre()) > 0.0
+}
+
+// How near to the viewer the solid's surface is at this point, if it's shaped like an egg.
+fn surface(solid: Solid, point: Point) -> Int {
+  side = solid.side.bounds()
+  height = F64(side.width()) / 2.0 * bulge(solid.front.bounds(), point)
+  side.centre().x + height.to_int_clamped()
+}
+
+// This is 1 in the middle of the oval that fills the bounds, and 0 from its edge outward.
+fn bulge(bounds: Bounds, point: Point) -> F64 {
+  offset = point.minus(bounds.centre())
+  across = 2.0 * F64(offset.x) / F64(max(bounds.width(), 1))
+  down = 2.0 * F64(offset.y) / F64(max(bounds.height(), 1))
+  max(1.0 - across * across - down * down, 0.0).sqrt()
+}

@@ -1,0 +1,36 @@
+import ./fixtures { disc, drawing_of, part }
+
+fn anchors(parts: [Part]) -> List<(Int, Int)> {
+  solids(drawing_of(parts)).map(solid => (solid.anchor.x, solid.anchor.z))
+}
+
+test "the front view gives x, the side view gives z, and a twin is across the centre line" {
+  ear = part(disc(600, 500, 200), side: disc(-300, 500, 100), is_mirrored: true)
+  expect anchors([ear]) == [(600, -300), (-600, -300)]
+}
+
+test "a part that's a little off the centre line is pinned to it" {
+  expect anchors([part(disc(70, 900, 600), side: disc(-90, 900, 600))]) == [(0, 0)]
+  expect anchors([part(disc(130, 900, 600), side: disc(-170, 900, 600))]) == [(150, -150)]
+}
+
+test "an eye is guessed to be on the head's surface, and follows when the head is moved" {
+  // The surface is at 800 where x is 600, and the eye sinks 30 into it.
+  eye = part(disc(600, 1500, 80))
+  expect anchors([part(disc(0, 1500, 1000)), eye]) == [(0, 0), (600, 750)]
+  head = part(disc(0, 1500, 1000), side: disc(500, 1500, 1000))
+  expect anchors([head, eye]) == [(0, 500), (600, 1250)]
+  guess = solids(drawing_of([head, eye]))[1].side
+  expect guess.bounds() == Bounds { left: 1210, top: 1420, right: 1290, bottom: 1580 }
+}
+
+test "a head that only touches the body is guessed to be round, and level with it" {
+  found = solids(drawing_of([part(disc(0, 2500, 1000)), part(disc(0, 1000, 700))]))
+  expect found[1].anchor.z == 0 and found[1].side == disc(0, 1000, 700)
+}
+
+test "a part whose twin is drawn over something is guessed to be in front of it" {
+  pot = part(disc(-900, 2000, 200), side: disc(700, 2000, 200))
+  paws = part(disc(900, 2000, 300), is_mirrored: true)
+  expect anchors([pot, paws]) == [(-900, 700), (900, 700), (-900, 700)]
+}
