@@ -1,13 +1,15 @@
 // Finds a position in depth for every shape, from the two views.
 import ./colours { Colour }
 import ./drawing { Drawing, Part, ShapeId }
-import ./geometry { Bounds, Point }
+import ./geometry { Bounds, Point, sheet_reach }
 import ./outline { Outline }
 import ./tracing { Kind }
 
 // Where a shape is pinned. x is to the right in the front view, and z is toward the viewer, which
 // is to the right in the side view.
-pub data Anchor { x: Int, z: Int }
+pub data Anchor { x: Offset, z: Offset }
+
+pub type Offset = Int where -sheet_reach <= it <= sheet_reach
 
 // A shape with everything that's needed to turn it.
 pub data Solid {
@@ -25,20 +27,30 @@ pub data Solid {
 const anchor_step = 50
 const centre_line_pull = 100
 
-pub fn snapped(position: Int) -> Int {
+pub fn snapped(position: Int) -> Offset {
   if position.abs() <= centre_line_pull { return 0 }
-  rounded = (position.abs() + anchor_step / 2) / anchor_step * anchor_step
+  rounded = min((position.abs() + anchor_step / 2) / anchor_step * anchor_step, sheet_reach)
   if position < 0 { -rounded } else { rounded }
 }
 
 // Returns the drawing's shapes in drawing order, with each twin right after its part.
 pub fn solids(drawing: Drawing) -> List<Solid> {
   claim every i, solid in result { solid.order == i }
-  claim every solid in result { drawing.parts.any(part => is_shape_of(solid, part)) }
-  claim result.map(solid => solid.id) == drawing.parts.flat_map(shape_ids)
+  claim every solid in result {
+    every part in drawing.parts { is_true_to(solid, part) }
+  }
+
+  claim every id: ShapeId {
+    result.count(solid => solid.id == id) == if drawing.has(id) { 1 } else { 0 }
+  }
 
   var found = List<Solid>()
-  for part in drawing.parts {
+  for at, part in drawing.parts {
+    invariant every id: ShapeId {
+      found.count(solid => solid.id == id)
+        == if drawing.parts[..at].any(done => done.shows_as(id)) { 1 } else { 0 }
+    }
+
     solid = place(part, found)
     found.push(solid)
     if part.is_mirrored { found.push(solid.twin()) }
@@ -47,18 +59,14 @@ pub fn solids(drawing: Drawing) -> List<Solid> {
   found
 }
 
-pub spec fn shape_ids(part: Part) -> [ShapeId] {
-  if part.is_mirrored {
-    [ShapeId { part: part.id }, ShapeId { part: part.id, is_twin: true }]
+// If the solid is one of this part's shapes, it has the outlines that were drawn for it.
+pub spec fn is_true_to(solid: Solid, part: Part) -> Bool {
+  if solid.id.part == part.id {
+    solid.front == part.front_outline(solid.id.is_twin)
+      and (part.side is none or part.side == solid.side)
   } else {
-    [ShapeId { part: part.id }]
+    true
   }
-}
-
-pub spec fn is_shape_of(solid: Solid, part: Part) -> Bool {
-  solid.id.part == part.id
-    and solid.front == part.front_outline(solid.id.is_twin)
-    and (part.side is none or part.side == solid.side)
 }
 
 fn Solid.twin(self) -> Solid {
@@ -72,6 +80,9 @@ fn Solid.twin(self) -> Solid {
 }
 
 fn place(part: Part, earlier: [Solid]) -> Solid {
+  claim result.id == ShapeId { part: part.id } and result.order == earlier.size
+  claim is_true_to(result, part)
+
   // Until its side is drawn, a part is never hidden from the front by one that it was drawn over.
   claim if part.side is none {
     every under in earlier {
@@ -102,7 +113,7 @@ fn is_drawn_over(part: Part, under: Solid) -> Bool {
 
 // A part that's drawn on a larger one, as an eye is on a head, is taken to lie on its surface. Any
 // other is taken to be as deep as it's wide.
-fn guess_side(part: Part, earlier: [Solid]) -> (Outline, Int) {
+fn guess_side(part: Part, earlier: [Solid]) -> (Outline, Offset) {
   front = part.front.bounds()
   host: read Solid? = earlier.last_where(solid => can_carry(solid, front))
   reach = if host is none { front.width() / 2 } else { front.width() / 4 }

@@ -26,6 +26,10 @@ pub data ShapeId { part: PartId, is_twin: Bool = false }
 
 pub fn ShapeId.other(self) -> ShapeId { ShapeId { part: @part, is_twin: not @is_twin } }
 
+pub fn Part.shows_as(self, shape: ShapeId) -> Bool {
+  @id == shape.part and (@is_mirrored or not shape.is_twin)
+}
+
 pub fn Part.front_outline(self, is_twin: Bool) -> Outline {
   if is_twin { @front.mirrored() } else { @front }
 }
@@ -43,9 +47,7 @@ pub fn Drawing.new() -> Drawing { Drawing {} }
 
 pub fn Drawing.part(self, id: PartId) -> read Part? { @parts.first_where(part => part.id == id) }
 
-pub fn Drawing.has(self, shape: ShapeId) -> Bool {
-  @parts.any(part => part.id == shape.part and (part.is_mirrored or not shape.is_twin))
-}
+pub fn Drawing.has(self, shape: ShapeId) -> Bool { @parts.any(part => part.shows_as(shape)) }
 
 // Adds a part on top of the others, under an id that's free. Returns none if there's no room.
 pub fn Drawing.add(edit self, take part: Part) -> PartId? {

@@ -60,3 +60,54 @@ pub fn points_at(solid: Solid, turned: Angle) -> List<Point> {
 }
 
 fn mix(from: Int, to: Int, share: Int) -> Int { from + (to - from) * share / one }
+
+// Whether `over` is painted on top of `under`. The nearer one is, or else the one drawn later.
+pub spec fn covers(over: Solid, under: Solid, turned: Angle) -> Bool {
+  depth_at(over, turned) > depth_at(under, turned)
+    or (depth_at(over, turned) == depth_at(under, turned) and over.order > under.order)
+}
+
+// Nothing flickers: between one key view and the next, two shapes that swap never swap back.
+pub proof fn layers_swap_at_most_once(a: Solid, b: Solid, start: Angle, middle: Angle, end: Angle) {
+  require start <= middle <= end, start / quarter_turn == end / quarter_turn
+  claim if covers(a, b, start) and covers(a, b, end) { covers(a, b, middle) }
+
+  (first, second, third) = (start % quarter_turn, middle % quarter_turn, end % quarter_turn)
+  (a_across, a_near) = key_position(a, start / quarter_turn)
+  (b_across, b_near) = key_position(b, start / quarter_turn)
+  (across, near) = (a_across - b_across, a_near - b_near)
+  prove depth_at(a, start) - depth_at(b, start) == lead(across, near, first)
+  prove depth_at(a, middle) - depth_at(b, middle) == lead(across, near, second)
+  prove depth_at(a, end) - depth_at(b, end) == lead(across, near, third)
+  lead_is_kept(across, near, first, second, third)
+}
+
+// How much nearer one shape is than another, given how their anchors differ in the last key view.
+spec fn lead(across: Int, near: Int, progress: Progress) -> Int {
+  near * cosine(progress) - across * sine(progress)
+}
+
+// Within a quarter turn, a lead only shrinks, only grows, or never changes its sign.
+proof fn lead_is_kept(across: Int, near: Int, first: Progress, second: Progress, third: Progress) {
+  require first <= second <= third < quarter_turn
+
+  spec (start, middle, end) =
+    (lead(across, near, first), lead(across, near, second), lead(across, near, third))
+  claim if start > 0 and end > 0 { middle > 0 }
+  claim if start >= 0 and end >= 0 { middle >= 0 }
+
+  angle.sine_never_falls(first, second)
+  angle.sine_never_falls(second, third)
+  angle.sine_never_falls(quarter_turn - second, quarter_turn - first)
+  angle.sine_never_falls(quarter_turn - third, quarter_turn - second)
+  prove if near >= 0 and across >= 0 { middle >= end }
+  prove if near <= 0 and across <= 0 { middle >= start }
+  prove if near > 0 and across < 0 { middle > 0 }
+  prove if near < 0 and across > 0 { start < 0 }
+}
+
+// Shapes that are pinned to the same place keep their drawing order through the whole turn.
+pub proof fn ties_follow_drawing_order(a: Solid, b: Solid, turned: Angle) {
+  require a.anchor == b.anchor
+  claim covers(a, b, turned) == (a.order > b.order)
+}

@@ -1,0 +1,84 @@
+// The whole bear at one angle. Every picture on the page, the two sheets included, is one of these.
+import ./angle { Angle }
+import ./colours { Colour }
+import ./depth { Solid }
+import ./drawing { Drawing, Part, ShapeId }
+import ./geometry { Point }
+import ./tracing { Kind }
+import ./turning { covers }
+
+pub data Shape { key id: ShapeId, kind: Kind, colour: Colour, points: List<Point> }
+
+// Returns the shapes in the order to paint them, from the back to the front.
+pub fn pose(solids: [Solid], turned: Angle) -> List<Shape> {
+  claim result.size == solids.size
+  claim every i, solid in layered(solids, turned) { shows(result[i], solid, turned) }
+  claim every id: ShapeId {
+    result.count(shape => shape.id == id) == solids.count(solid => solid.id == id)
+  }
+
+  stack = layered(solids, turned)
+  var shapes = List<Shape>()
+  for at, solid in stack {
+    invariant shapes.size == at and every i in 0..at { shows(shapes[i], stack[i], turned) }
+    invariant every id: ShapeId {
+      shapes.count(shape => shape.id == id) == stack[..at].count(done => done.id == id)
+    }
+
+    shapes.push(shape_at(solid, turned))
+  }
+
+  shapes
+}
+
+spec fn shows(shape: Shape, solid: Solid, turned: Angle) -> Bool {
+  shape.id == solid.id
+    and (turned != angle.front or shape.points == solid.front.points)
+    and (turned != angle.side or shape.points == solid.side.points)
+}
+
+fn shape_at(solid: Solid, turned: Angle) -> Shape {
+  claim shows(result, solid, turned)
+
+  points = turning.points_at(solid, turned)
+  Shape { id: solid.id, kind: solid.kind, colour: solid.colour, points }
+}
+
+fn layered(solids: [Solid], turned: Angle) -> List<Solid> {
+  claim is_permutation(result, solids)
+  claim every later in 0..result.size {
+    every earlier in 0..later { not covers(result[earlier], result[later], turned) }
+  }
+
+  solids.sorted_by(solid => (turning.depth_at(solid, turned), solid.order))
+}
+
+// At the two drawn angles, every shape has exactly the outline that was drawn for it.
+pub proof fn looks_as_drawn(drawing: Drawing, part: Part, turned: Angle, i: Size) {
+  spec shapes = pose(depth.solids(drawing), turned)
+
+  require drawing.parts.has(part), i < shapes.size, shapes[i].id.part == part.id
+
+  claim if turned == angle.front {
+    shapes[i].points == part.front_outline(shapes[i].id.is_twin).points
+  }
+
+  claim if turned == angle.side and part.side is some(side) { shapes[i].points == side.points }
+
+  spec solid = layered(depth.solids(drawing), turned)[i]
+  prove shows(shapes[i], solid, turned)
+  prove depth.solids(drawing).has(solid)
+  prove depth.is_true_to(solid, part)
+}
+
+// At every angle, each part shows once, and has exactly one twin if it's mirrored, or else none.
+pub proof fn has_one_twin(drawing: Drawing, part: Part, is_twin: Bool, turned: Angle) {
+  require drawing.parts.has(part)
+
+  spec id = ShapeId { part: part.id, is_twin }
+  claim pose(depth.solids(drawing), turned).count(shape => shape.id == id)
+    == if is_twin and not part.is_mirrored { 0 } else { 1 }
+
+  prove drawing.has(id) == (part.is_mirrored or not is_twin)
+  prove depth.solids(drawing).count(solid => solid.id == id) == if drawing.has(id) { 1 } else { 0 }
+}

@@ -1,0 +1,32 @@
+import ./fixtures { disc, drawing_of, part }
+
+fn order_at(parts: [Part], turned: Angle) -> List<Text> {
+  pose(depth.solids(drawing_of(parts)), turned)
+    .map(shape => { "{shape.id.part}{if shape.id.is_twin { "'" } else { "" }}" })
+}
+
+test "the tail is behind the body from the front, and the near paw is on top from the side" {
+  body = part(disc(0, 2000, 900), side: disc(0, 2000, 900))
+  paws = part(disc(800, 2000, 200), side: disc(200, 2000, 200), is_mirrored: true)
+  tail = part(disc(0, 2600, 200), side: disc(-900, 2600, 200))
+  expect order_at([body, paws, tail], 0) == ["2", "0", "1", "1'"]
+  expect order_at([body, paws, tail], 900) == ["1", "0", "2", "1'"]
+  expect order_at([body, paws, tail], 1800) == ["1", "1'", "0", "2"]
+  expect order_at([body, paws, tail], 2700) == ["1'", "0", "2", "1"]
+}
+
+test "in a whole turn, two parts swap twice or never" (first: (i8, i8), second: (i8, i8)) {
+  parts = [first, second].map(((x, z)) => {
+    part(disc(Int(x) * 10, 900, 100), side: disc(Int(z) * 10, 900, 100))
+  })
+
+  solids = depth.solids(drawing_of(parts))
+  var swaps = 0, bottom = layered(solids, 3599)[0].order
+  for turned in 0..angle.full_turn {
+    now = layered(solids, turned)[0].order
+    if now != bottom { swaps += 1 }
+    bottom = now
+  }
+
+  expect swaps == if solids[0].anchor == solids[1].anchor { 0 } else { 2 }
+}
