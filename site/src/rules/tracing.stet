@@ -49,3 +49,37 @@ pub fn oval(bounds: Bounds) -> Outline {
     )
   }))
 }
+
+// A smooth curve through these points (a Catmull-Rom spline).
+pub fn curve_through(knots: [Point], kind: Kind) -> Outline {
+  require knots.size > 1
+
+  var path: List<Point> = [knots[0]]
+  spans = if kind == :filled { knots.size } else { knots.size - 1 }
+  for span in 0..spans {
+    (from, to) = (knots[span], neighbour(knots, span + 1, kind))
+    (leaving, arriving) = (handle(knots, span, 1, kind), handle(knots, span + 1, -1, kind))
+    for step in 1..=12 {
+      t = F64(step) / 12.0
+      middle = leaving.toward(arriving, t)
+      early = from.toward(leaving, t).toward(middle, t)
+      path.push(early.toward(middle.toward(arriving.toward(to, t), t), t))
+    }
+  }
+
+  trace(path, kind)
+}
+
+// The Bézier control point that's after a point of a smooth curve, or before it if `way` is -1.
+pub fn handle(points: [Point], index: Int, way: Int, kind: Kind) -> Point {
+  tangent = neighbour(points, index + way, kind).minus(neighbour(points, index - way, kind))
+  neighbour(points, index, kind).plus(Point { x: tangent.x / 6, y: tangent.y / 6 })
+}
+
+// An index goes round a filled shape, and stops at the ends of a line.
+pub fn neighbour(points: [Point], index: Int, kind: Kind) -> Point {
+  match kind {
+    :filled => points[index.floor_mod(points.size)]
+    :line => points[index.clamp(0, points.size - 1)]
+  }
+}

@@ -1,0 +1,64 @@
+// Draws posed shapes in ink and paint. These views go inside an <svg>.
+import ../rules/geometry { sheet_height, sheet_reach }
+import ../rules/inking
+import ../rules/pose { Shape }
+
+pub const view_box = "{-sheet_reach} 0 {2 * sheet_reach} {sheet_height}"
+
+// `number` keeps this picture's ids apart from those of the others on the page.
+pub view Picture(shapes: [Shape], number: Int) {
+  <g class="picture">
+    for shape in shapes {
+      <InkedShape shape={shape} number={number}/>
+    }
+  </g>
+}
+
+view InkedShape(shape: Shape, number: Int) {
+  live path = inking.path(shape.points, shape.kind)
+  live slot = shape.id.part * 2 + if shape.id.is_twin { 1 } else { 0 }
+
+  <g
+    class="shape"
+    data-part={shape.id.part}
+    data-twin={shape.id.is_twin}
+    stroke={shape.colour.edge}
+  >
+    match shape.kind {
+      :line => <path class="outline line" d={@path} stroke={shape.colour.paint}/>
+      :filled => {
+        shade = inking.shade_width(shape.points)
+
+        // A second stroke, a little low, makes the line swell and thin as a brush's does.
+        <path
+          class="swell"
+          d={@path}
+          transform="translate({min(shade / 4, 14)} {min(shade / 3, 18)})"
+        />
+        <clipPath id="clip-{number}-{@slot}"><path d={@path}/></clipPath>
+        <g clip-path="url(#clip-{number}-{@slot})" stroke="none">
+          <path d={@path} fill={shape.colour.paint}/>
+          <path d={@path} fill="url(#hatching)"/>
+          <path d={@path} fill={shape.colour.paint} transform="translate({-shade} {-shade})"/>
+        </g>
+        <path class="outline" d={@path}/>
+      }
+    }
+  </g>
+}
+
+// The page draws this once, for every picture to use.
+pub view Hatching() {
+  <svg class="definitions" aria-hidden="true">
+    <pattern
+      id="hatching"
+      width="52"
+      height="52"
+      patternUnits="userSpaceOnUse"
+      patternTransform="rotate(38)"
+    >
+      <rect width="52" height="52" fill="#5a2c14" opacity="0.13"/>
+      <rect width="13" height="52" fill="#5a2c14" opacity="0.26"/>
+    </pattern>
+  </svg>
+}
