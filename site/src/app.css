@@ -1,0 +1,5 @@
+main { display: grid; grid-template-columns: minmax(0, 1fr); gap: 0.75rem; max-width: 1560px; margin: auto; padding: 0.75rem clamp(0.75rem, 2vw, 1.5rem) 3rem; }
+header { display: flex; flex-wrap: wrap; gap: 0.25rem 1rem; align-items: center; }
+hgroup { display: flex; flex: 1 1 18rem; flex-wrap: wrap; gap: 0 1rem; align-items: baseline; }
+h1 { margin: 0; color: var(--ink); font-size: 1.7rem; font-style: italic; }
+hgroup p { margin: 0; color: var(--muted-foreground); }

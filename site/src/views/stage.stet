@@ -1,0 +1,118 @@
+// The bear in bed, to poke or to roll by hand.
+import icons { Icon }
+import page
+import ../rules/angle { Angle, full_turn, quarter_turn }
+import ../rules/depth { Solid }
+import ../rules/pose
+import ../rules/roll { Way }
+import ../sleeper
+import ./bed { Bed }
+import ./picture { Picture }
+
+// A press that moves by fewer pixels than this is a poke.
+const drag_threshold = 6.0
+
+// On a narrow bed, the bear would spin too fast to follow if it kept up with the finger.
+const least_drag_span = 700.0
+
+data Grip { pointer: Int, x: F64, position: Int }
+
+pub view Stage(solids: [Solid]) {
+  <section class="stage" aria-label="The bed">
+    <div class="bed">
+      <Bed/>
+      <div id="track">
+        if solids.is_empty() {
+          <p class="vacant">"The bed is empty. Draw a bear on the front sheet."</p>
+        } else {
+          <Bear solids={solids}/>
+        }
+      </div>
+    </div>
+    <div class="controls">
+      <button class="primary" disabled={solids.is_empty()} on.click={sleeper.poke(sleeper.way)}>
+        <Icon name={icons.pointer}/>"Poke"
+      </button>
+      <input
+        type="range"
+        aria-label="Roll"
+        aria-valuetext={describe(sleeper.turned)}
+        min={-full_turn / 10}
+        max={full_turn / 10}
+        value={sleeper.position / 10}
+        on.input={sleeper.turn_to(value * 10)}
+      />
+      <p class="reading" class.drawn={sleeper.turned is angle.front | angle.side}>
+        {describe(sleeper.turned)}
+      </p>
+    </div>
+  </section>
+}
+
+fn describe(turned: Angle) -> Text {
+  degrees = "{turned / 10}°"
+  if turned % quarter_turn != 0 { return "{degrees} in between" }
+  match turned / quarter_turn {
+    0 => "{degrees} front, as drawn"
+    1 => "{degrees} side, as drawn"
+    2 => "{degrees} back"
+    else => "{degrees} far side"
+  }
+}
+
+view Bear(solids: [Solid]) {
+  var grip: Grip? = none
+  var was_dragged = false
+
+  fn take_hold(event: PointerEvent) {
+    if event.button != 0 { return }
+    @grip = Grip { pointer: event.id, x: event.client_x, position: sleeper.position }
+    @was_dragged = false
+  }
+
+  fn drag(event: PointerEvent) {
+    held = @grip else return
+    moved = event.client_x - held.x
+    if event.id != held.pointer or (moved.abs() < drag_threshold and not @was_dragged) { return }
+    @was_dragged = true
+    span = max(page.rect("#track")?.width else 0.0, least_drag_span)
+    sleeper.turn_to(held.position + (moved / span * 720.0).to_int_clamped(-720, 720) * 10)
+  }
+
+  fn poke(event: PointerEvent) {
+    is_from_keyboard = event.click_count == 0
+    if is_from_keyboard {
+      sleeper.poke(sleeper.way)
+    } else if not @was_dragged {
+      sleeper.poke(if event.x <= event.width / 2.0 { Way.right } else { Way.left })
+    }
+  }
+
+  <div
+    class="sleeper"
+    class.on-right={sleeper.position > 0}
+    style.left="{50.0 + 50.0 * F64(sleeper.position) / F64(full_turn)}%"
+  >
+    <button
+      class="plain bear"
+      aria-label="Poke the bear"
+      on.pointerdown={take_hold(event)}
+      on.pointermove={drag(event)}
+      on.pointerup={@grip = none}
+      on.pointercancel={@grip = none}
+      on.click={poke(event)}
+    >
+      <svg
+        viewBox={picture.view_box}
+        aria-hidden="true"
+        style.scale="{1.0 + sleeper.squash} {1.0 - sleeper.squash}"
+      >
+        <Picture shapes={pose.pose(solids, sleeper.turned)} number={0}/>
+      </svg>
+    </button>
+    <p class="grumble" role="status">{sleeper.grumble}</p>
+    if not sleeper.poke.running {
+      <div class="snore" aria-hidden="true"><span>"z"</span><span>"z"</span><span>"Z"</span></div>
+    }
+  </div>
+}
