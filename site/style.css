@@ -10,6 +10,6 @@
   --font-heading: "Iowan Old Style", "Palatino Linotype", Palatino, Georgia, serif;
 }
 
-:root, .light { --background: #f7efdf; }
+:root, .light { --background: light-dark(#f7efdf, #1c1512); }
 
 h2 { margin: 0; font: 700 1.1rem var(--font-heading); }

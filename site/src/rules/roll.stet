@@ -37,11 +37,22 @@ pub fn Roll.position_at(self, elapsed: Size) -> Position {
   claim min(@from, @to) <= result <= max(@from, @to)
   claim if elapsed >= duration { result == @to }
 
-  @from + (@to - @from) * eased((elapsed - wind_up).clamp(0, rolling)) / eased(rolling)
+  travelled = (@to - @from).abs() * eased((elapsed - wind_up).clamp(0, rolling)) / whole_way
+  if @to > @from { @from + travelled } else { @from - travelled }
 }
 
-// Starts slowly and ends slowly.
-fn eased(time: Int) -> Int { time * time * (3 * rolling - 2 * time) }
+const whole_way = rolling * rolling * rolling
+
+// How much of the way the bear has gone. It starts slowly and ends slowly.
+fn eased(time: Int) -> Int {
+  require 0 <= time <= rolling
+  claim 0 <= result <= whole_way
+  claim if time == rolling { result == whole_way }
+
+  prove whole_way - time * time * (3 * rolling - 2 * time)
+    == (rolling - time) * (rolling - time) * (rolling + 2 * time)
+  time * time * (3 * rolling - 2 * time)
+}
 
 // How much wider and shorter the bear is than it was drawn, as a fraction.
 pub fn squash_at(elapsed: Size) -> F64 {
