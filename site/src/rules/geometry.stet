@@ -24,6 +24,8 @@ pub fn Point.plus(self, step: Point) -> Point { Point { x: @x + step.x, y: @y + 
 
 pub fn Point.minus(self, other: Point) -> Point { Point { x: @x - other.x, y: @y - other.y } }
 
+pub fn Point.dot(self, other: Point) -> Int { @x * other.x + @y * other.y }
+
 pub fn Point.distance_to(self, other: Point) -> F64 { F64(@x - other.x).hypot(F64(@y - other.y)) }
 
 // The point that is `share` of the way to `other`.

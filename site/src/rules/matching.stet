@@ -24,7 +24,7 @@ fn agreement(first: [Point], second: [Point]) -> Int {
   for i in 0..point_count / 2 {
     a = first[point_count - 1 - i].minus(first[i])
     b = second[point_count - 1 - i].minus(second[i])
-    total += a.x * b.x + a.y * b.y
+    total += a.dot(b)
   }
 
   total
@@ -45,7 +45,7 @@ fn mismatch(from: [Point], to: [Point], start: Int) -> Int {
   var total = 0
   for i in 0..point_count {
     gap = from[i].minus(to[(start + i) % point_count])
-    total += gap.x * gap.x + gap.y * gap.y
+    total += gap.dot(gap)
   }
 
   total
@@ -54,7 +54,7 @@ fn mismatch(from: [Point], to: [Point], start: Int) -> Int {
 fn is_clockwise(outline: Outline) -> Bool { doubled_area(outline.points) >= 0 }
 
 // This is negative for points that run counterclockwise.
-pub fn doubled_area(points: [Point]) -> Int {
+fn doubled_area(points: [Point]) -> Int {
   var total = 0
   for i, point in points {
     next = points[(i + 1) % points.size]

@@ -1,0 +1,179 @@
+// What a press, a drag and a release on a sheet do to the drawing. A gesture only records the
+// pointer's path, so there's nothing to take back if it's interrupted.
+import ./angle { Angle }
+import ./colours { Colour }
+import ./depth { Solid }
+import ./drawing { Change, Drawing, Part, ShapeId }
+import ./geometry { Bounds, Point }
+import ./outline { Outline }
+import ./picking { Corner }
+import ./pose
+import ./tracing { Kind }
+
+pub table Sheet | label: Str | turned: Angle {
+  front         | "Front"    | angle.front
+  side          | "Side"     | angle.side
+}
+
+pub fn Sheet.outline(self, solid: Solid) -> Outline {
+  match self {
+    :front => solid.front
+    :side => solid.side
+  }
+}
+
+// The change that moves this shape on this sheet.
+pub fn Sheet.move(self, solid: Solid, step: Point) -> Change {
+  match self {
+    :front => :move_front(step)
+    :side => :draw_side(solid.side.moved(step))
+  }
+}
+
+fn Sheet.draw(self, outline: Outline) -> Change {
+  match self {
+    :front => :draw_front(outline)
+    :side => :draw_side(outline)
+  }
+}
+
+pub table Tool | label: Str {
+  move         | "Move"
+  bend         | "Bend"
+  redraw       | "Redraw"
+  shape        | "Shape"
+  oval         | "Oval"
+  line         | "Line"
+}
+
+pub type Aim = move(Solid) | resize(Solid, Corner) | bend(Solid) | redraw(Solid) | add(Colour)
+
+pub type Path = List<Point> where it.size > 0
+
+pub data Gesture { sheet: Sheet, tool: Tool, aim: Aim, path: Path }
+
+// A press that stays this near to where it began is a click, and changes nothing.
+const click_reach = 30.0
+
+// Nothing can be resized to less than this, so it can always be found again.
+const least_size = 30
+
+// Returns none if there's nothing here for the tool to work on.
+pub fn Gesture.begin(
+  solids: [Solid],
+  sheet: Sheet,
+  tool: Tool,
+  colour: Colour,
+  selected: ShapeId?,
+  point: Point,
+) -> Gesture? {
+  in_hand = find(solids, selected)
+  picked = find(solids, picking.pick(pose.pose(solids, sheet.turned), point, selected))
+  handle = if in_hand is some(solid) {
+    picking.pick_handle(sheet.outline(solid).bounds(), point)
+  } else {
+    none
+  }
+
+  aim: Aim = match tool {
+    :move => if handle is some(corner) { :resize(try in_hand, corner) } else { :move(try picked) }
+    :bend => :bend(try picked)
+    :shape | :oval | :line if sheet == :front => :add(colour)
+    :shape | :oval | :line | :redraw => :redraw(try in_hand)
+  }
+
+  Gesture { sheet, tool, aim, path: [point] }
+}
+
+pub fn find(solids: [Solid], id: ShapeId?) -> Solid? { solids.first_where(solid => solid.id == id) }
+
+// The shape that's being worked on, which is none for a new one.
+pub fn Gesture.target(self) -> ShapeId? {
+  match @aim {
+    :move(solid) | :resize(solid, _) | :bend(solid) | :redraw(solid) => solid.id
+    :add(_) => none
+  }
+}
+
+// A freehand stroke shows as a pencil line until it's finished. Any other shows its result at once.
+pub fn Gesture.is_freehand(self) -> Bool { @tool is :redraw | :shape | :line }
+
+pub fn Gesture.is_click(self) -> Bool {
+  @path.all(point => point.distance_to(@path[0]) <= click_reach)
+}
+
+// Makes the gesture's change, and returns the shape that it changed or added, if any.
+pub fn Gesture.apply(self, edit drawing: Drawing) -> ShapeId? {
+  claim if result is none { identical(drawing, old drawing) }
+
+  if @is_click() { return none }
+  step = @end().minus(@path[0])
+  change = match @aim {
+    :add(colour) => return ShapeId { part: try drawing.add(@new_part(colour, drawing)) }
+    :move(solid) => @sheet.move(solid, step)
+    :resize(solid, corner) => @sheet.draw(@resized(solid, corner, step))
+    :bend(solid) => @sheet.draw(@sheet.outline(solid).bent(@path[0], step))
+    :redraw(solid) => @sheet.draw(@stroke(solid.kind))
+  }
+
+  target = try @target()
+  drawing.change(target, change)
+  target
+}
+
+fn Gesture.end(self) -> Point { @path[@path.size - 1] }
+
+fn Gesture.stroke(self, kind: Kind) -> Outline {
+  if @tool != :oval { return tracing.trace(@path, kind) }
+  tracing.oval(Bounds.around([@path[0].nearest_on_sheet(), @end().nearest_on_sheet()]))
+}
+
+fn Gesture.new_part(self, colour: Colour, drawing: Drawing) -> Part {
+  kind: Kind = if @tool == :line { :line } else { :filled }
+  Part {
+    id: 0,
+    name: unused_name(drawing, @tool.label),
+    kind,
+    colour: if kind == :line { :ink } else { colour },
+    is_mirrored: @has_twin(),
+    front: @stroke(kind),
+  }
+}
+
+// A new part gets a twin if it's drawn well to one side of the centre line.
+pub fn Gesture.has_twin(self) -> Bool {
+  match @aim {
+    :add(_) => {
+      bounds = @stroke(:filled).bounds()
+      depth.snapped(bounds.centre().x).abs() > bounds.width() / 4
+    }
+    else => false
+  }
+}
+
+fn unused_name(drawing: Drawing, stem: Str) -> Text {
+  var number = 1
+  while drawing.parts.any(part => part.name == "{stem} {number}") { number += 1 }
+  "{stem} {number}"
+}
+
+// The opposite corner stays put, except that a part on the centre line grows to both sides.
+fn Gesture.resized(self, solid: Solid, corner: Corner, step: Point) -> Outline {
+  outline = @sheet.outline(solid)
+  from = outline.bounds()
+  is_centred = @sheet == :front and solid.anchor.x == 0
+  spare_width = max(from.width() - least_size, 0) / if is_centred { 2 } else { 1 }
+  wider = max(if corner.is_left { -step.x } else { step.x }, -spare_width)
+  taller = max(if corner.is_top { -step.y } else { step.y }, -max(from.height() - least_size, 0))
+  top_left = Point {
+    x: if corner.is_left or is_centred { from.left - wider } else { from.left },
+    y: if corner.is_top { from.top - taller } else { from.top },
+  }
+
+  bottom_right = Point {
+    x: if not corner.is_left or is_centred { from.right + wider } else { from.right },
+    y: if corner.is_top { from.bottom } else { from.bottom + taller },
+  }
+
+  outline.stretched(Bounds.around([top_left.nearest_on_sheet(), bottom_right.nearest_on_sheet()]))
+}

@@ -1,0 +1,62 @@
+import ./fixtures { at, disc, drawing_of, part, scribble }
+
+const head = ShapeId { part: 0 }
+const left_ear = ShapeId { part: 1, is_twin: true }
+
+fn bear() -> Drawing {
+  drawing_of([part(disc(0, 1500, 800)), part(disc(800, 700, 200), is_mirrored: true)])
+}
+
+fn after(sheet: Sheet, tool: Tool, selected: ShapeId?, path: [Point]) -> Drawing {
+  var drawing = bear()
+  solids = depth.solids(drawing)
+  begun = Gesture.begin(solids, sheet, tool, :honey, selected, path[0]) else return drawing
+  _ = Gesture { ..begun, path }.apply(edit drawing)
+  drawing
+}
+
+test "a shape that's drawn off to one side gets a twin, and one that straddles the line doesn't" {
+  paw = after(:front, :oval, none, [at(-900, 3000), at(-500, 3400)]).parts[2]
+  expect paw.is_mirrored and paw.front == disc(-700, 3200, 200) and paw.colour == :honey
+  expect not after(:front, :oval, none, [at(-700, 2200), at(1100, 4000)]).parts[2].is_mirrored
+}
+
+test "a click changes nothing, whatever the tool" (sheet: Sheet, tool: Tool) {
+  expect after(sheet, tool, head, [at(0, 1500), at(10, 1510)]) == bear()
+}
+
+test "on the side sheet a pen redraws the selected part, and does nothing without one" {
+  path = [at(-400, 500), at(0, 900)]
+  expect after(:side, :oval, left_ear, path).parts[1].side == disc(-200, 700, 200)
+  expect after(:side, :oval, none, path) == bear()
+}
+
+test "a twin's handle resizes both, and the opposite corner stays put" {
+  ear = after(:front, :move, left_ear, [at(-1060, 440), at(-1160, 240)]).parts[1]
+  expect ear.front.bounds() == Bounds { left: 600, top: 300, right: 1100, bottom: 900 }
+}
+
+test "a part on the centre line stays on it as it's resized, and can't be turned inside out" {
+  wider = after(:front, :move, head, [at(860, 2360), at(960, 2360)]).parts[0]
+  expect wider.front.bounds() == Bounds { left: -900, top: 700, right: 900, bottom: 2300 }
+  crushed = after(:front, :move, head, [at(860, 2360), at(-1900, 0)]).parts[0]
+  expect crushed.front.bounds() == Bounds { left: -15, top: 700, right: 15, bottom: 730 }
+}
+
+test "nothing done on the side sheet changes a front outline" (
+  tool: Tool,
+  numbers: List<(i8, u8)>,
+) {
+  drawing = after(:side, tool, left_ear, [at(0, 700)] + scribble(numbers))
+  expect drawing.parts.map(part => part.front) == bear().parts.map(part => part.front)
+}
+
+test "whatever is scribbled, the bear can be posed at any angle" (
+  sheet: Sheet,
+  tool: Tool,
+  numbers: List<(i8, u8)>,
+  turned: Angle,
+) {
+  drawing = after(sheet, tool, head, scribble(numbers))
+  expect pose.pose(depth.solids(drawing), turned).size >= 3
+}

@@ -1,0 +1,44 @@
+import ./depth
+import ./drawing { Part }
+import ./fixtures { at, disc, drawing_of, part }
+import ./tracing
+
+const body = ShapeId { part: 0 }
+const belly = ShapeId { part: 1 }
+const tail = ShapeId { part: 2 }
+const whisker = ShapeId { part: 3 }
+
+fn shapes() -> List<Shape> {
+  drawing = drawing_of([
+    part(disc(0, 2000, 1000)),
+    part(disc(0, 2000, 500)),
+    part(disc(0, 2700, 150), side: disc(-900, 2700, 150)),
+    Part { ..part(tracing.trace([at(-1900, 300), at(1900, 300)], :line)), kind: :line },
+  ])
+
+  pose.pose(depth.solids(drawing), 0)
+}
+
+test "the shape on top is picked, and the corner of its bounds isn't part of it" {
+  expect pick(shapes(), at(0, 2100), none) == belly
+  expect pick(shapes(), at(0, 2100), body) == belly
+  expect pick(shapes(), at(450, 2450), none) == body
+  expect pick(shapes(), at(900, 2900), body) is none
+}
+
+test "a hidden shape can be picked once it's selected" {
+  expect pick(shapes(), at(0, 2700), none) == body
+  expect pick(shapes(), at(0, 2700), tail) == tail
+}
+
+test "a line is picked from a little way off" {
+  expect pick(shapes(), at(0, 365), none) == whisker
+  expect pick(shapes(), at(0, 380), none) is none
+}
+
+test "the handles of a tiny shape leave it free to be dragged" {
+  bounds = disc(0, 500, 15).bounds()
+  expect pick_handle(bounds, at(0, 500)) is none
+  expect pick_handle(bounds, at(60, 560)) == :bottom_right
+  expect pick_handle(bounds, at(300, 560)) is none
+}
