@@ -3,3 +3,5 @@ header { display: flex; flex-wrap: wrap; gap: 0.25rem 1rem; align-items: center;
 hgroup { display: flex; flex: 1 1 18rem; flex-wrap: wrap; gap: 0 1rem; align-items: baseline; }
 h1 { margin: 0; color: var(--ink); font-size: 1.7rem; font-style: italic; }
 hgroup p { margin: 0; color: var(--muted-foreground); }
+
+.board { display: grid; grid-template-columns: 3.75rem 1fr 1fr; gap: 0.75rem; max-width: 900px; }

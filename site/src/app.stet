@@ -1,11 +1,10 @@
-import ./rules/depth
-import ./rules/samples
+import widgets/toasts
+import ./studio
 import ./views/picture
+import ./views/sheet { Paper }
 import ./views/stage { Stage }
+import ./views/toolbar { Toolbar }
 import ./views/turnaround { Turnaround }
-
-var drawing = samples.brown_bear()
-live solids = depth.solids(@drawing)
 
 view Page() {
   <main class="light">
@@ -16,7 +15,13 @@ view Page() {
         <p>"Two flat drawings, every angle. Go on, give it a poke."</p>
       </hgroup>
     </header>
-    <Stage solids={@solids}/>
-    <Turnaround solids={@solids}/>
+    <Stage solids={studio.previewed}/>
+    <section class="board" aria-label="Drawing board">
+      <Toolbar/>
+      <Paper sheet={:front}/>
+      <Paper sheet={:side}/>
+    </section>
+    <Turnaround solids={studio.solids}/>
+    <toasts.ToastList/>
   </main>
 }

@@ -1,0 +1,43 @@
+// Helpers for page tests, which draw on the sheets and read the pictures back.
+import test_tabs { BrowserTab, css }
+import ./rules/geometry { Bounds, Point }
+
+pub const front = "Front sheet"
+pub const side = "Side sheet"
+
+// The path is in the drawing's own units.
+pub fn begin_stroke(tab: BrowserTab, sheet: Str, path: [(Int, Int)]) {
+  for i, (x, y) in path {
+    tab.point_at(sheet, F64(x), F64(y))
+    if i == 0 { tab.pointer_down() }
+  }
+}
+
+pub fn stroke(tab: BrowserTab, sheet: Str, path: [(Int, Int)]) {
+  begin_stroke(tab, sheet, path)
+  tab.pointer_up()
+}
+
+pub fn shape_in(picture: Str, part: Int, is_twin: Bool = false) -> Text {
+  css("{picture} .shape[data-part='{part}'][data-twin='{is_twin}'] .outline")
+}
+
+pub fn path_of(tab: BrowserTab, shape: Str) -> Text {
+  tab.attribute(shape, "d") else panic("no path")
+}
+
+// The bounds of the points that a shape's path goes through. Past the first three words, the
+// handles all begin with a letter, and the points are the words that are just two numbers.
+pub fn bounds_of(tab: BrowserTab, shape: Str) -> Bounds {
+  Bounds.around(path_of(tab, shape).split(' ').list()[3..].filter_map(word => {
+    (x, some(y)) = word.cut(',') else return none
+    Point { x: try x.to_int(), y: try y.to_int() }
+  }))
+}
+
+// A pointer lands on whole pixels, each of which is about ten units.
+pub fn is_about(found: Bounds, left: Int, top: Int, right: Int, bottom: Int) -> Bool {
+  [found.left - left, found.top - top, found.right - right, found.bottom - bottom].all(
+    gap => gap.abs() <= 15
+  )
+}

@@ -1,0 +1,119 @@
+// One of the two sheets of paper that the bear is drawn on.
+import ../rules/depth { Solid }
+import ../rules/geometry { Point, rounded_point, sheet_height, sheet_reach }
+import ../rules/gesture { Gesture, Sheet, Tool }
+import ../rules/inking
+import ../rules/picking { Corner }
+import ../rules/pose
+import ../studio
+import ./picture { Picture }
+
+pub view Paper(sheet: Sheet) {
+  <figure class="paper {sheet.name}">
+    <h2>{sheet.label}</h2>
+    <svg
+      class="tool-{studio.tool.name}"
+      viewBox={picture.view_box}
+      role="application"
+      aria-label="{sheet.label} sheet"
+      tabindex="0"
+      on.pointerdown={if event.button == 0 { studio.press(sheet, point_of(event), event.id) }}
+      on.pointermove={studio.drag(sheet, point_of(event), event.id)}
+      on.pointerup={studio.release(event.id)}
+      on.pointercancel={studio.lose_pointer(event.id)}
+      on.keydown={nudge(sheet, event)}
+    >
+      <line class="centre-line" y2={sheet_height}/>
+      if studio.previewed.is_empty() { <Mannequin sheet={sheet}/> }
+      <Picture shapes={pose.pose(studio.previewed, sheet.turned)} number={1 + Int(sheet)}/>
+      if studio.selection is some(solid) { <Selection sheet={sheet} solid={solid}/> }
+      if studio.stroke is some(stroke) and stroke.sheet == sheet and stroke.is_freehand() {
+        <PencilLine stroke={stroke}/>
+      }
+    </svg>
+    <figcaption>{hint(sheet, studio.tool, studio.selection is not none)}</figcaption>
+  </figure>
+}
+
+table hint(sheet: Sheet, tool: Tool, has_selection: Bool) -> Str {
+  :front | :move   | false => "Click a part to select it, or drag it."
+  :front | :move   | true  => "Drag the part, or a corner to resize it."
+  :side  | :move   | _     => "Drag a part right to bring it forward, or left to send it back."
+  _      | :bend   | _     => "Pull on a part near its edge to reshape it."
+  :front | :shape  | _     => "Draw round a new part. Off to one side, it gets a twin."
+  :front | :oval   | _     => "Drag out a new oval. Off to one side, it gets a twin."
+  :front | :line   | _     => "Draw a line of ink, such as a closed eye."
+  :front | :redraw | true  => "Draw the selected part again."
+  :side  | _       | true  => "Draw the selected part as it looks facing right."
+  _      | _       | false => "Select a part to redraw it here."
+}
+
+fn point_of(event: PointerEvent) -> Point {
+  scale = F64(2 * sheet_reach) / max(event.width, 1.0)
+  rounded_point(event.x * scale - F64(sheet_reach), event.y * scale)
+}
+
+fn nudge(sheet: Sheet, event: KeyEvent) {
+  if studio.selection is none or event.alt or event.ctrl or event.meta { return }
+  (x, y) = match event.key {
+    "ArrowLeft" => (-1, 0)
+    "ArrowRight" => (1, 0)
+    "ArrowUp" => (0, -1)
+    "ArrowDown" => (0, 1)
+    else => return
+  }
+
+  event.prevent_default()
+  distance = if event.shift { 100 } else { 20 }
+  studio.nudge(sheet, Point { x: x * distance, y: y * distance })
+}
+
+// The outline shows through whatever covers it. The level lines come from the other sheet.
+view Selection(sheet: Sheet, solid: Solid) {
+  live outline = sheet.outline(solid)
+  live bounds = @outline.bounds()
+  live opposite = if sheet == :front { solid.side.bounds() } else { solid.front.bounds() }
+
+  <g class="selection">
+    <path
+      class="level"
+      d="M{-sheet_reach},{@opposite.top} H{sheet_reach} M{-sheet_reach},{@opposite.bottom} H{sheet_reach}"
+    />
+    if sheet == :front and gesture.find(studio.previewed, solid.id.other()) is some(twin) {
+      <path class="twin" d={inking.path(twin.front.points, solid.kind)}/>
+    }
+    <path class="halo" d={inking.path(@outline.points, solid.kind)}/>
+    <path class="chosen" d={inking.path(@outline.points, solid.kind)}/>
+    if studio.tool == :move {
+      for corner in Corner.all {
+        handle = picking.handle_at(@bounds, corner)
+        <circle class="handle {corner.name}" cx={handle.x} cy={handle.y} r="48"/>
+      }
+    }
+  </g>
+}
+
+view PencilLine(stroke: Gesture) {
+  live points = stroke.path.map(point => "{point.x},{point.y}").join(" ")
+
+  <polyline class="pencil" points={@points}/>
+  if stroke.has_twin() {
+    <polyline class="pencil twin" points={@points} transform="scale(-1 1)"/>
+  }
+}
+
+// Faint construction lines, to help with the first few strokes on a blank sheet.
+view Mannequin(sheet: Sheet) {
+  <g class="mannequin">
+    <ellipse cy="1350" rx="850" ry="720"/>
+    <ellipse cy="2850" rx="980" ry="1000"/>
+    match sheet {
+      :front => {
+        <circle cx="740" cy="760" r="260"/>
+        <ellipse cx="1100" cy="2550" rx="280" ry="520" transform="rotate(-30 1100 2550)"/>
+        <circle cx="680" cy="3820" r="380"/>
+      }
+      :side => <ellipse cx="800" cy="1620" rx="320" ry="250"/>
+    }
+  </g>
+}

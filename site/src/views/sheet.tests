@@ -1,0 +1,97 @@
+import test_tabs { css, open_tab }
+import ../hands { begin_stroke, bounds_of, front, is_about, path_of, shape_in, side, stroke }
+
+with test_tabs
+
+// These are the ids of the brown bear's parts, and of the first part that's added to it.
+const belly = 2
+const arm = 5
+const added = 18
+
+test "an oval that's drawn to one side shows with its twin, on the sheet and on the bed" {
+  tab = open_tab("/")
+  tab.click("Oval")
+  stroke(tab, front, [(1400, 3200), (1800, 3800)])
+  for picture in [".front", ".bed"] {
+    expect is_about(bounds_of(tab, shape_in(picture, added)), 1400, 3200, 1800, 3800)
+    expect is_about(
+      bounds_of(tab, shape_in(picture, added, is_twin: true)),
+      -1800,
+      3200,
+      -1400,
+      3800,
+    )
+  }
+}
+
+test "a part that's redrawn from the side looks just like that on the bed at 90°" {
+  tab = open_tab("/")
+  before = path_of(tab, shape_in(".front", belly))
+  stroke(tab, front, [(0, 2800)])
+  tab.click("Redraw")
+  stroke(tab, side, [(600, 2200), (1500, 2200), (1500, 3300), (600, 3300)])
+  expect is_about(bounds_of(tab, shape_in(".side", belly)), 600, 2200, 1500, 3300)
+  expect path_of(tab, shape_in(".bed", belly)) == before
+  tab.type("Roll", "90")
+  expect path_of(tab, shape_in(".bed", belly)) == path_of(tab, shape_in(".side", belly))
+}
+
+test "dragging a twin moves both arms" {
+  tab = open_tab("/")
+  was = bounds_of(tab, shape_in(".front", arm))
+  stroke(tab, front, [(-1200, 2700), (-1500, 2500)])
+  now = bounds_of(tab, shape_in(".front", arm))
+  expect is_about(now, was.left + 300, was.top - 200, was.right + 300, was.bottom - 200)
+  expect bounds_of(tab, shape_in(".front", arm, is_twin: true)).left == -now.right
+}
+
+test "dragging the belly to the back puts it behind the body" {
+  tab = open_tab("/")
+  belly_over_body = css(".bed .shape[data-part='1'] ~ .shape[data-part='{belly}']")
+  expect tab.count(belly_over_body) == 1
+  stroke(tab, side, [(750, 2800), (-750, 2800)])
+  expect tab.count(belly_over_body) == 0
+  tab.type("Roll", "180")
+  expect tab.count(belly_over_body) == 1
+}
+
+test "a drag shows on the bed as it goes, and a touch that's cancelled leaves no trace" {
+  tab = open_tab("/")
+  before = path_of(tab, shape_in(".bed", belly))
+  tab.finger_down(front, 0.0, 2800.0)
+  tab.finger_move(front, -1000.0, 2800.0)
+  expect path_of(tab, shape_in(".bed", belly)) != before
+  tab.cancel_touch()
+  expect path_of(tab, shape_in(".bed", belly)) == before
+}
+
+test "a second finger doesn't disturb the first one's stroke" {
+  tab = open_tab("/")
+  tab.click("Oval")
+  tab.finger_down(front, -200.0, 200.0)
+  tab.finger_down(front, -1700.0, 900.0, finger: 2)
+  tab.finger_move(front, 200.0, 600.0)
+  tab.finger_move(front, -1900.0, 1500.0, finger: 2)
+  tab.finger_up(finger: 2)
+  tab.finger_up()
+  expect is_about(bounds_of(tab, shape_in(".front", added)), -200, 200, 200, 600)
+  expect tab.count(shape_in(".front", added + 1)) == 0
+}
+
+test "a freehand stroke shows its mirror image while it's being drawn" {
+  tab = open_tab("/")
+  tab.click("Line")
+  begin_stroke(tab, front, [(300, 1100), (500, 1050), (600, 1150)])
+  expect tab.count(css(".pencil")) == 2
+  tab.pointer_up()
+  expect tab.count(css(".pencil")) == 0 and tab.count(shape_in(".bed", added, is_twin: true)) == 1
+}
+
+test "the arrow keys nudge the selected part" {
+  tab = open_tab("/")
+  was = bounds_of(tab, shape_in(".side", belly))
+  stroke(tab, front, [(0, 2800)])
+  tab.press_in(side, "shift+right")
+  tab.press_in(side, "left")
+  expect bounds_of(tab, shape_in(".side", belly)).left == was.left + 80
+}

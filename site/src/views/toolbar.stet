@@ -1,0 +1,22 @@
+// The tools that work on the sheets.
+import icons { Icon }
+import ../rules/gesture { Tool }
+import ../studio
+
+pub view Toolbar() {
+  <div class="tools" role="group" aria-label="Tools">
+    for tool in Tool.all {
+      <button class="ghost" aria-pressed={studio.tool == tool} on.click={studio.choose_tool(tool)}>
+        match tool {
+          :move => <Icon name={icons.mouse_pointer_2}/>
+          :bend => <Icon name={icons.spline}/>
+          :redraw => <Icon name={icons.pencil}/>
+          :shape => <Icon name={icons.lasso}/>
+          :oval => <Icon name={icons.circle}/>
+          :line => <Icon name={icons.signature}/>
+        }
+        {tool.label}
+      </button>
+    }
+  </div>
+}
