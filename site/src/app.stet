@@ -1,5 +1,8 @@
 import widgets/toasts
+import widgets/tooltips
 import ./studio
+import ./views/inspector { Inspector }
+import ./views/parts { Parts }
 import ./views/picture
 import ./views/sheet { Paper }
 import ./views/stage { Stage }
@@ -17,11 +20,14 @@ view Page() {
     </header>
     <Stage solids={studio.previewed}/>
     <section class="board" aria-label="Drawing board">
+      <Parts/>
       <Toolbar/>
       <Paper sheet={:front}/>
       <Paper sheet={:side}/>
+      <Inspector/>
     </section>
     <Turnaround solids={studio.solids}/>
     <toasts.ToastList/>
+    <tooltips.Tooltips/>
   </main>
 }

@@ -2,7 +2,7 @@
 import widgets/toasts
 import ./rules/colours { Colour }
 import ./rules/depth { Solid }
-import ./rules/drawing { Drawing, ShapeId, max_parts }
+import ./rules/drawing { Change, Drawing, PartId, ShapeId, max_parts }
 import ./rules/geometry { Point }
 import ./rules/gesture { Gesture, Sheet, Tool }
 import ./rules/samples
@@ -83,10 +83,37 @@ pub fn lose_pointer(pointer_id: Int) {
 
 pub fn cancel() { @stroke = none }
 
+pub fn change_selected(change: Change) {
+  shape = @selection?.id else return
+  var changed = @bear
+  changed.change(shape, change)
+  commit(changed)
+
+  // A twin that outlives its pair becomes the part itself.
+  if not @bear.has(shape) { @selected = shape.other() }
+}
+
 pub fn nudge(sheet: Sheet, step: Point) {
   cancel()
-  solid = @selection else return
+  if @selection is some(solid) { change_selected(sheet.move(solid, step)) }
+}
+
+// The colour goes on the selected part, and on the parts that are drawn next.
+pub fn paint(chosen: Colour) {
+  @colour = chosen
+  change_selected(:paint(chosen))
+}
+
+pub fn delete_selected() {
+  shape = @selection?.id else return
   var changed = @bear
-  changed.change(solid.id, sheet.move(solid, step))
+  changed.remove(shape.part)
+  commit(changed)
+  @selected = none
+}
+
+pub fn reorder(part: PartId, place: Size) {
+  var changed = @bear
+  changed.reorder(part, place)
   commit(changed)
 }

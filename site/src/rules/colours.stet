@@ -8,6 +8,7 @@ pub table Colour | label: Str | paint: Literal | edge: Literal {
   cream          | "Cream"    | "#f8e2b8"      | "#7d4c2c"
   snow           | "Snow"     | "#fdfaf2"      | "#38241c"
   rose           | "Rose"     | "#efa391"      | "#c9735f"
+  plum           | "Plum"     | "#9a76ad"      | "#38241c"
   berry          | "Berry"    | "#cf4f48"      | "#38241c"
   moss           | "Moss"     | "#86a862"      | "#38241c"
   sky            | "Sky"      | "#74a5d6"      | "#38241c"

@@ -26,6 +26,10 @@ pub data ShapeId { part: PartId, is_twin: Bool = false }
 
 pub fn ShapeId.other(self) -> ShapeId { ShapeId { part: @part, is_twin: not @is_twin } }
 
+pub fn Part.title(self) -> Text {
+  if @name.is_blank() { "Unnamed part" } else { @name }
+}
+
 pub fn Part.shows_as(self, shape: ShapeId) -> Bool {
   @id == shape.part and (@is_mirrored or not shape.is_twin)
 }

@@ -1,0 +1,70 @@
+// The selected part's name, colour and twin.
+import icons { Icon }
+import ../rules/colours { Colour }
+import ../rules/drawing { Part }
+import ../studio
+
+pub view Inspector() {
+  <section class="inspector" aria-label="Selected part">
+    if studio.selection is some(solid) and studio.bear.part(solid.id.part) is some(part) {
+      <Details key={part.id} part={part}/>
+    } else {
+      <h2>"Paint for new shapes"</h2>
+      <Swatches chosen={studio.colour}/>
+      <p>"Select a part to recolour, rename or mirror it."</p>
+    }
+  </section>
+}
+
+view Details(part: Part) {
+  <div class="heading">
+    <input
+      aria-label="Name"
+      maxlength="30"
+      value={part.name}
+      on.input={studio.change_selected(:rename(value))}
+    />
+    <button
+      class="ghost icon"
+      aria-label="Delete part"
+      data-tip="Delete part"
+      on.click={studio.delete_selected()}
+    >
+      <Icon name={icons.trash_2}/>
+    </button>
+  </div>
+  <Swatches chosen={part.colour}/>
+  <div class="options">
+    <label>
+      <input
+        type="checkbox"
+        role="switch"
+        checked={part.is_mirrored}
+        on.change={studio.change_selected(:mirror(checked))}
+      />
+      "Mirrored"
+    </label>
+    <button
+      class="small"
+      disabled={part.side is none}
+      data-tip="Drop this part's side outline, and let the page guess it"
+      on.click={studio.change_selected(:forget_side)}
+    >
+      if part.side is none { "Side is guessed" } else { "Guess the side" }
+    </button>
+  </div>
+}
+
+view Swatches(chosen: Colour) {
+  <div class="swatches" role="group" aria-label="Colour">
+    for colour in Colour.all {
+      <button
+        class="plain"
+        aria-label={colour.label}
+        aria-pressed={colour == chosen}
+        style.background-color={colour.paint}
+        on.click={studio.paint(colour)}
+      ></button>
+    }
+  </div>
+}

@@ -1,0 +1,61 @@
+import test_tabs { css, open_tab }
+import ../hands { path_of, shape_in, side, stroke }
+
+with test_tabs
+
+test "a part is selected from the list, renamed and painted, with its twin" {
+  tab = open_tab("/")
+  tab.click("Select Ear")
+  tab.type("Name", "Lug")
+  tab.click("Moss")
+  expect tab.attribute("Select Lug", "aria-pressed") == "true"
+  expect tab.count(css(".bed .shape:has(path[fill='#86a862'])")) == 2
+  tab.type("Name", " ")
+  expect tab.is_visible("Select Unnamed part")
+}
+
+test "the mirror switch takes a twin away, and gives the same one back" {
+  tab = open_tab("/")
+  twin = shape_in(".bed", 5, is_twin: true)
+  before = path_of(tab, twin)
+  tab.click("Select Arm")
+  tab.click("Mirrored")
+  expect tab.count(twin) == 0 and tab.count(shape_in(".bed", 5)) == 1
+  tab.click("Mirrored")
+  expect path_of(tab, twin) == before
+}
+
+test "deleting a part deletes its twin, and nothing else" {
+  tab = open_tab("/")
+  expect tab.count(css(".bed .shape")) == 25 and tab.count(css(".part")) == 18
+  tab.click("Select Arm")
+  tab.click("Delete part")
+  expect tab.count(css(".bed .shape")) == 23 and tab.count(css(".part")) == 17
+  expect tab.count(css(".bed .shape[data-part='5']")) == 0
+}
+
+test "a side that's handed back to the page is marked as guessed" {
+  tab = open_tab("/")
+  drawn = path_of(tab, shape_in(".side", 2))
+  tab.click("Select Belly")
+  tab.click("Guess the side")
+  expect tab.has_text("Select Belly", "guessed") and tab.is_disabled("Side is guessed")
+  expect path_of(tab, shape_in(".side", 2)) != drawn
+}
+
+test "moving the brim under the cap in the list puts it under the cap, since they tie in depth" {
+  tab = open_tab("/")
+  brim_over_cap = css(".bed .shape[data-part='16'] ~ .shape[data-part='17']")
+  expect tab.count(brim_over_cap) == 1
+  tab.focus(css(".parts li:first-child button:not(.part)"))
+  for key in ["space", "down", "space"] { tab.press(key) }
+  expect tab.texts(css(".part .name"))[..3] == ["Nightcap", "Brim", "Pompom"]
+  expect tab.count(brim_over_cap) == 0
+}
+
+test "a part that's picked on a sheet is scrolled into view in the list" {
+  tab = open_tab("/")
+  stroke(tab, side, [(-1050, 3280)])
+  expect tab.value("Name") == "Tail"
+  expect tab.bounding_box("Select Tail").overlaps(tab.bounding_box(css("#part-rows")))
+}
