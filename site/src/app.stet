@@ -1,6 +1,7 @@
 import widgets/toasts
 import widgets/tooltips
 import ./studio
+import ./views/actions { Actions }
 import ./views/inspector { Inspector }
 import ./views/parts { Parts }
 import ./views/picture
@@ -17,6 +18,7 @@ view Page() {
         <h1>"Roll the Sleeping Bear"</h1>
         <p>"Two flat drawings, every angle. Go on, give it a poke."</p>
       </hgroup>
+      <Actions/>
     </header>
     <Stage solids={studio.previewed}/>
     <section class="board" aria-label="Drawing board">

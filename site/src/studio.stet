@@ -1,4 +1,6 @@
 // The drawing, and what the cartoonist is doing to it.
+import storage
+import extra/undo
 import widgets/toasts
 import ./rules/colours { Colour }
 import ./rules/depth { Solid }
@@ -7,7 +9,17 @@ import ./rules/geometry { Point }
 import ./rules/gesture { Gesture, Sheet, Tool }
 import ./rules/samples
 
-pub var bear = samples.brown_bear()
+const sample = samples.brown_bear()
+
+live saved = storage.slot("bear", sample, on.outside_change: forget_history())
+pub live bear = @saved.value
+
+var history = undo.History<Drawing>.new(max_steps: 200)
+pub live can_undo = @history.can_undo()
+pub live can_redo = @history.can_redo()
+
+// The part whose name the last change was to, so that typing a name is one step to undo.
+var renamed: PartId? = none
 
 pub var tool = Tool.move
 pub var colour = Colour.fur
@@ -35,9 +47,40 @@ fn preview(stroke: Gesture) -> List<Solid> {
 }
 
 // Every change to the drawing comes through here.
-fn commit(take changed: Drawing) {
+fn commit(take changed: Drawing, renames: PartId? = none) {
   cancel()
-  @bear = changed
+  if changed == @bear { return }
+  if renames is none or renames != @renamed { @history.record(@bear) }
+  @renamed = renames
+  @saved.set(changed)
+}
+
+// In the middle of a gesture, Undo takes back just that.
+pub fn undo_step() {
+  if @stroke is not none { return cancel() }
+  var earlier = copy @bear
+  if @history.undo(edit earlier) { @saved.set(earlier) }
+  @renamed = none
+}
+
+pub fn redo_step() {
+  cancel()
+  var later = copy @bear
+  if @history.redo(edit later) { @saved.set(later) }
+  @renamed = none
+}
+
+// Another tab has changed the drawing, and Undo here mustn't erase its work.
+fn forget_history() {
+  select(none)
+  @history.clear()
+  @renamed = none
+}
+
+pub fn start_over(take fresh: Drawing) {
+  commit(fresh)
+  @selected = none
+  @tool = if @bear.parts.is_empty() { :shape } else { :move }
 }
 
 pub fn choose_tool(chosen: Tool) {
@@ -87,7 +130,7 @@ pub fn change_selected(change: Change) {
   shape = @selection?.id else return
   var changed = @bear
   changed.change(shape, change)
-  commit(changed)
+  commit(changed, renames: if change is :rename(_) { shape.part } else { none })
 
   // A twin that outlives its pair becomes the part itself.
   if not @bear.has(shape) { @selected = shape.other() }

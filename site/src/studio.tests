@@ -1,0 +1,84 @@
+import test_tabs { BrowserTab, css, open_tab, wait }
+import ./hands { begin_stroke, front, path_of, shape_in, side, stroke }
+
+with test_tabs
+
+fn part_count(tab: BrowserTab) -> Int { tab.count(css(".part")) }
+
+fn start_with(tab: BrowserTab, choice: Str) {
+  tab.click("New bear")
+  tab.click(choice)
+}
+
+test "a drag is one step to undo, and a click is none" {
+  tab = open_tab("/")
+  belly = shape_in(".bed", 2)
+  before = path_of(tab, belly)
+  stroke(tab, side, [(750, 2800)])
+  expect tab.is_disabled("Undo")
+  stroke(tab, front, [(0, 2800), (200, 2800), (400, 2700)])
+  after = path_of(tab, belly)
+  tab.click("Undo")
+  expect path_of(tab, belly) == before and tab.is_disabled("Undo")
+  tab.click("Redo")
+  expect path_of(tab, belly) == after and after != before
+}
+
+test "typing a name is one step to undo" {
+  tab = open_tab("/")
+  tab.click("Select Brim")
+  for name in ["B", "Ba", "Band"] { tab.type("Name", name) }
+  tab.click("Undo")
+  expect tab.value("Name") == "Brim" and tab.is_disabled("Undo")
+}
+
+test "starting over can be undone" {
+  tab = open_tab("/")
+  start_with(tab, "Blank sheets")
+  expect part_count(tab) == 0 and tab.is_disabled("Poke")
+  expect tab.is_visible("The bed is empty. Draw a bear on the front sheet.")
+  tab.click("Undo")
+  expect part_count(tab) == 18
+}
+
+test "the drawing is still there after a reload" {
+  tab = open_tab("/")
+  start_with(tab, "Panda")
+  tab.reload()
+  expect part_count(tab) == 14 and tab.is_visible("Select Eye patch")
+}
+
+test "a damaged save gives the sample bear" {
+  tab = open_tab("/")
+  tab.store(:local, "bear", `{"parts":[{"id":0}]}`)
+  tab.reload()
+  expect part_count(tab) == 18
+}
+
+test "drawing goes on when the browser's storage is full" {
+  tab = open_tab("/")
+  tab.set_storage_full(true)
+  start_with(tab, "Panda")
+  expect part_count(tab) == 14
+}
+
+test "another tab's change ends a drag here, and can't be erased by Undo" {
+  tab = open_tab("/")
+  start_with(tab, "Panda")
+  panda = tab.stored(:local, "bear")
+  start_with(tab, "Brown bear")
+  begin_stroke(tab, front, [(0, 2800), (600, 2800)])
+  tab.store(:local, "bear", panda)
+  wait(1s)
+  tab.pointer_up()
+  expect part_count(tab) == 14 and tab.is_disabled("Undo") and tab.stored(:local, "bear") == panda
+}
+
+test "two tabs take turns at one drawing" {
+  (first, second) = (open_tab("/"), open_tab("/"))
+  first.click("Select Brim")
+  first.click("Delete part")
+  second.click("Select Pompom")
+  second.click("Delete part")
+  expect part_count(first) == 16 and part_count(second) == 16
+}
