@@ -3,6 +3,7 @@ import icons { Icon }
 import ../rules/colours { Colour }
 import ../rules/drawing { Part }
 import ../studio
+import ./depth_map { DepthMap }
 
 pub view Inspector() {
   <section class="inspector" aria-label="Selected part">
@@ -13,6 +14,7 @@ pub view Inspector() {
       <Swatches chosen={studio.colour}/>
       <p>"Select a part to recolour, rename or mirror it."</p>
     }
+    <DepthMap/>
   </section>
 }
 

@@ -1,0 +1,50 @@
+// A plan of the bear from above its head, which shows the depths that the page has found.
+import ../rules/depth { Solid }
+import ../rules/drawing { ShapeId }
+import ../sleeper
+import ../studio
+
+pub view DepthMap() {
+  // Seen from above the head, higher parts lie over lower ones.
+  live stacked = studio.previewed.sorted_by(solid => -solid.front.bounds().top)
+
+  <figure class="depth-map">
+    <svg
+      viewBox="-2000 -1650 4000 3700"
+      role="img"
+      aria-label="The parts' depths, seen from above the head"
+    >
+      <circle class="orbit" r="1560"/>
+      <path class="orbit" d="M0,-1560 V1560"/>
+      <g class="plan" transform="rotate({F64(-sleeper.turned) / 10.0})">
+        for solid in @stacked if solid.kind == :filled { <Footprint solid={solid}/> }
+        for solid in studio.previewed {
+          <circle
+            class="pin"
+            class.chosen={is_selected(solid.id)}
+            cx={solid.anchor.x}
+            cy={solid.anchor.z}
+            r={if is_selected(solid.id) { 90 } else { 34 }}
+          />
+        }
+      </g>
+      <path class="eye" d="M-260,1830 Q0,1560 260,1830 Q0,2100 -260,1830z"/>
+      <circle class="pin" cy="1830" r="75"/>
+    </svg>
+    <figcaption>
+      "Depth, from above the head. A pin that's nearer your eye covers the rest."
+    </figcaption>
+  </figure>
+}
+
+fn is_selected(shape: ShapeId) -> Bool { studio.selection?.id.part == shape.part }
+
+view Footprint(solid: Solid) {
+  <ellipse
+    cx={solid.anchor.x}
+    cy={solid.anchor.z}
+    rx={solid.front.bounds().width() / 2}
+    ry={solid.side.bounds().width() / 2}
+    fill={solid.colour.paint}
+  />
+}
