@@ -1,6 +1,10 @@
 // How a shape is put on paper, as SVG path data.
-import ./geometry { Bounds, Point }
+import ./geometry { Bounds, Point, sheet_height, sheet_reach }
 import ./tracing { Kind }
+
+pub const view_box = "{-sheet_reach} 0 {2 * sheet_reach} {sheet_height}"
+pub const edge_width = 27
+pub const line_width = 38
 
 // A smooth path that goes through every one of the points.
 pub fn path(points: [Point], kind: Kind) -> Text {
@@ -21,6 +25,12 @@ pub fn path(points: [Point], kind: Kind) -> Text {
 pub fn shade_width(points: [Point]) -> Int {
   bounds = Bounds.around(points)
   min(bounds.width(), bounds.height()) / 11
+}
+
+// A shape's edge is stroked a second time, this far off, so that it swells and thins like a
+// brush's.
+pub fn swell(shade_width: Int) -> Point {
+  Point { x: min(shade_width / 4, 14), y: min(shade_width / 3, 18) }
 }
 
 test "a path goes through its points, and only a filled one is closed" {

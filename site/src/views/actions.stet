@@ -1,18 +1,34 @@
 // The buttons that act on the whole drawing.
 import icons { Icon }
+import json
 import widgets/menus { Menu, MenuItem }
 import widgets/toasts
 import ../rules/drawing { Drawing }
+import ../rules/flipbook
 import ../rules/samples
 import ../sleeper
 import ../studio
 
+var files_read = 0
+
 pub view Actions() {
   <div class="row actions">
-    <button class="ghost icon" aria-label="Undo" data-tip="Undo" disabled={not studio.can_undo} on.click={studio.undo_step()}>
+    <button
+      class="ghost icon"
+      aria-label="Undo"
+      data-tip="Undo"
+      disabled={not studio.can_undo}
+      on.click={studio.undo_step()}
+    >
       <Icon name={icons.undo_2}/>
     </button>
-    <button class="ghost icon" aria-label="Redo" data-tip="Redo" disabled={not studio.can_redo} on.click={studio.redo_step()}>
+    <button
+      class="ghost icon"
+      aria-label="Redo"
+      data-tip="Redo"
+      disabled={not studio.can_redo}
+      on.click={studio.redo_step()}
+    >
       <Icon name={icons.redo_2}/>
     </button>
     <Menu class="ghost">
@@ -21,6 +37,28 @@ pub view Actions() {
       <MenuItem on.click={replace_bear(samples.brown_bear())}>"Brown bear"</MenuItem>
       <MenuItem on.click={replace_bear(samples.panda())}>"Panda"</MenuItem>
     </Menu>
+    <Menu class="ghost" disabled={studio.solids.is_empty()}>
+      view label() { <Icon name={icons.download}/>"Save" }
+      <MenuItem
+        on.click={download("rolling-bear.svg", "image/svg+xml", flipbook.svg(studio.solids))}
+      >
+        "Animation, to show a friend"
+      </MenuItem>
+      <MenuItem on.click={download("bear.json", "application/json", json.encode(studio.bear))}>
+        "Drawing, to open later"
+      </MenuItem>
+    </Menu>
+    <label class="button ghost">
+      <Icon name={icons.folder_open}/>"Open"
+      <input
+        class="sr-only"
+        type="file"
+        id="open"
+        accept=".json"
+        key={@files_read}
+        on.change={for file in event.files { open_file(file) }}
+      />
+    </label>
   </div>
 }
 
@@ -29,4 +67,28 @@ fn replace_bear(take fresh: Drawing) {
   studio.start_over(fresh)
   sleeper.turn_to(0)
   if is_loss { toasts.show("Undo brings your last bear back.") }
+}
+
+fn download(name: Str, content_type: Str, text: Str) {
+  Files.download(Files.from_bytes(name, content_type, text))
+}
+
+// The largest drawing takes about a sixth of this.
+const max_file_size = 1_000_000
+
+action open_file(file: File) {
+  queue if running
+
+  text = if Files.size(file) <= max_file_size { await Files.read_text(file) } else { none }
+
+  // Unknown fields are skipped, so some other program's JSON reads as a drawing with no parts.
+  if json.try_decode<Drawing>(text else "") is some(opened) and not opened.parts.is_empty() {
+    replace_bear(opened)
+  } else {
+    toasts.show("That file isn't a drawing that was saved from this page.", kind: :error)
+  }
+
+  // A new key replaces the field, so that the same file can be chosen again.
+  @files_read += 1
+  Window.focus("open")
 }

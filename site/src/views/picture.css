@@ -1,3 +1,2 @@
-.picture { fill: none; stroke-width: 27; stroke-linecap: round; stroke-linejoin: round; }
-.line { stroke-width: 38; }
+.picture { fill: none; stroke-linecap: round; stroke-linejoin: round; }
 .definitions { position: absolute; width: 0; height: 0; }

@@ -1,13 +1,10 @@
 // Draws posed shapes in ink and paint. These views go inside an <svg>.
-import ../rules/geometry { sheet_height, sheet_reach }
 import ../rules/inking
 import ../rules/pose { Shape }
 
-pub const view_box = "{-sheet_reach} 0 {2 * sheet_reach} {sheet_height}"
-
 // `number` keeps this picture's ids apart from those of the others on the page.
 pub view Picture(shapes: [Shape], number: Int) {
-  <g class="picture">
+  <g class="picture" stroke-width={inking.edge_width}>
     for shape in shapes {
       <InkedShape shape={shape} number={number}/>
     }
@@ -25,16 +22,16 @@ view InkedShape(shape: Shape, number: Int) {
     stroke={shape.colour.edge}
   >
     match shape.kind {
-      :line => <path class="outline line" d={@path} stroke={shape.colour.paint}/>
+      :line => <path
+        class="outline"
+        d={@path}
+        stroke={shape.colour.paint}
+        stroke-width={inking.line_width}
+      />
       :filled => {
         shade = inking.shade_width(shape.points)
-
-        // A second stroke, a little low, makes the line swell and thin as a brush's does.
-        <path
-          class="swell"
-          d={@path}
-          transform="translate({min(shade / 4, 14)} {min(shade / 3, 18)})"
-        />
+        swell = inking.swell(shade)
+        <path d={@path} transform="translate({swell.x} {swell.y})"/>
         <clipPath id="clip-{number}-{@slot}"><path d={@path}/></clipPath>
         <g clip-path="url(#clip-{number}-{@slot})" stroke="none">
           <path d={@path} fill={shape.colour.paint}/>

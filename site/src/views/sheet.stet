@@ -13,7 +13,7 @@ pub view Paper(sheet: Sheet) {
     <h2>{sheet.label}</h2>
     <svg
       class="tool-{studio.tool.name}"
-      viewBox={picture.view_box}
+      viewBox={inking.view_box}
       role="application"
       aria-label="{sheet.label} sheet"
       tabindex="0"

@@ -3,6 +3,7 @@ import icons { Icon }
 import page
 import ../rules/angle { Angle, full_turn, quarter_turn }
 import ../rules/depth { Solid }
+import ../rules/inking
 import ../rules/pose
 import ../rules/roll { Way }
 import ../sleeper
@@ -103,7 +104,7 @@ view Bear(solids: [Solid]) {
       on.click={poke(event)}
     >
       <svg
-        viewBox={picture.view_box}
+        viewBox={inking.view_box}
         aria-hidden="true"
         style.scale="{1.0 + sleeper.squash} {1.0 - sleeper.squash}"
       >

@@ -1,6 +1,7 @@
 // The bear from eight sides, as on an animator's model sheet.
 import ../rules/angle
 import ../rules/depth { Solid }
+import ../rules/inking
 import ../rules/pose
 import ./picture { Picture }
 
@@ -14,7 +15,7 @@ pub view Turnaround(solids: [Solid]) {
       for eighth in 0..8 {
         turned = angle.wrapped(eighth * angle.full_turn / 8)
         <li class.drawn={turned is angle.front | angle.side}>
-          <svg viewBox={picture.view_box} aria-hidden="true">
+          <svg viewBox={inking.view_box} aria-hidden="true">
             <Picture shapes={pose.pose(solids, turned)} number={10 + eighth}/>
           </svg>
           "{turned / 10}°"
