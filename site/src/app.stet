@@ -1,5 +1,6 @@
 import widgets/toasts
 import widgets/tooltips
+import ./commands
 import ./studio
 import ./views/actions { Actions }
 import ./views/inspector { Inspector }
@@ -11,7 +12,7 @@ import ./views/toolbar { Toolbar }
 import ./views/turnaround { Turnaround }
 
 view Page() {
-  <main class="light">
+  <main class="light" on.keydown={commands.hear(event)}>
     <picture.Hatching/>
     <header>
       <hgroup>

@@ -8,6 +8,7 @@ import ../rules/flipbook
 import ../rules/samples
 import ../sleeper
 import ../studio
+import ./help { Help }
 
 var files_read = 0
 
@@ -59,6 +60,7 @@ pub view Actions() {
         on.change={for file in event.files { open_file(file) }}
       />
     </label>
+    <Help/>
   </div>
 }
 

@@ -1,12 +1,13 @@
 // The tools that work on the sheets.
 import icons { Icon }
+import ../commands
 import ../rules/gesture { Tool }
 import ../studio
 
 pub view Toolbar() {
   <div class="tools" role="group" aria-label="Tools">
     for tool in Tool.all {
-      <button class="ghost" aria-pressed={studio.tool == tool} on.click={studio.choose_tool(tool)}>
+      <button class="ghost" data-tip={tool.label} data-tip-keys={commands.key_for(tool).upper_ascii()} aria-pressed={studio.tool == tool} on.click={studio.choose_tool(tool)}>
         match tool {
           :move => <Icon name={icons.mouse_pointer_2}/>
           :bend => <Icon name={icons.spline}/>

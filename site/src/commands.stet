@@ -1,0 +1,54 @@
+// The keyboard shortcuts.
+import widgets/shortcuts { Command, Keys }
+import ./rules/gesture { Tool }
+import ./sleeper
+import ./studio
+
+pub type Action = poke | choose(Tool) | delete | deselect | undo | redo
+
+pub table key_for(tool: Tool) -> Keys {
+  :move   => "v"
+  :bend   => "b"
+  :redraw => "r"
+  :shape  => "s"
+  :oval   => "o"
+  :line   => "l"
+}
+
+pub const commands: List<Command<Action>> = [
+  Command { id: Action.poke, label: "Poke the bear", keys: "p" },
+]
+  + Tool.all.map(tool => Command {
+    id: Action.choose(tool),
+    label: tool.label,
+    keys: key_for(tool),
+  })
+  + [
+    Command { id: Action.delete, label: "Delete the part", keys: "backspace" },
+    Command { id: Action.deselect, label: "Cancel or deselect", keys: "escape" },
+    Command { id: Action.undo, label: "Undo", keys: "mod+z" },
+    Command { id: Action.redo, label: "Redo", keys: "mod+shift+z" },
+  ]
+
+// These work too, but would only clutter the help.
+const synonyms: List<Command<Action>> = [
+  Command { id: Action.delete, label: "Delete the part", keys: "delete" },
+  Command { id: Action.redo, label: "Redo", keys: "mod+y" },
+]
+
+var listener = shortcuts.Listener()
+
+pub fn hear(key: KeyEvent) {
+  if @listener.press(key, commands + synonyms) is some(action) { run(action) }
+}
+
+fn run(action: Action) {
+  match action {
+    :poke => if not studio.solids.is_empty() { sleeper.poke(sleeper.way) }
+    :choose(tool) => studio.choose_tool(tool)
+    :delete => studio.delete_selected()
+    :deselect => if studio.stroke is none { studio.select(none) } else { studio.cancel() }
+    :undo => studio.undo_step()
+    :redo => studio.redo_step()
+  }
+}
