@@ -7,6 +7,8 @@ import ./rules/depth { Solid }
 import ./rules/drawing { Change, Drawing, PartId, ShapeId, max_parts }
 import ./rules/geometry { Point }
 import ./rules/gesture { Gesture, Sheet, Tool }
+import ./rules/picking
+import ./rules/pose
 import ./rules/samples
 
 const sample = samples.brown_bear()
@@ -98,7 +100,11 @@ pub fn press(sheet: Sheet, point: Point, pointer_id: Int) {
   if @stroke is not none and pointer_id != @pointer { return }
   @pointer = pointer_id
   @stroke = Gesture.begin(@solids, sheet, @tool, @colour, @selected, point)
-  @selected = @stroke?.target()
+  if @stroke is some(stroke) { @selected = stroke.target() } else { select_at(sheet, point) }
+}
+
+fn select_at(sheet: Sheet, point: Point) {
+  @selected = picking.pick(pose.pose(@solids, sheet.turned), point, @selected)
 }
 
 pub fn drag(sheet: Sheet, point: Point, pointer_id: Int) {
@@ -110,7 +116,13 @@ pub fn drag(sheet: Sheet, point: Point, pointer_id: Int) {
 pub fn release(pointer_id: Int) {
   if pointer_id != @pointer { return }
   finished = @stroke.take() else return
-  if finished.is_click() { return }
+
+  // A click with any tool selects, unless it was on one of the selected part's handles.
+  if finished.is_click() {
+    if finished.aim is not :resize(_, _) { select_at(finished.sheet, finished.path[0]) }
+    return
+  }
+
   var changed = @bear
   if finished.apply(edit changed) is some(shape) {
     commit(changed)

@@ -77,7 +77,7 @@ pub fn Gesture.begin(
 
   aim: Aim = match tool {
     :move => if handle is some(corner) { :resize(try in_hand, corner) } else { :move(try picked) }
-    :bend => :bend(try picked)
+    :bend => :bend(try (if picked is none { in_hand } else { picked }))
     :shape | :oval | :line if sheet == :front => :add(colour)
     :shape | :oval | :line | :redraw => :redraw(try in_hand)
   }

@@ -30,7 +30,9 @@ pub view Help() {
         </ol>
         <shortcuts.Sheet commands={commands.commands}/>
       </div>
-      <footer><button class="primary" autofocus on.click={@is_open = false}>"Got it"</button></footer>
+      <footer>
+        <button class="primary" autofocus on.click={@is_open = false}>"Got it"</button>
+      </footer>
     </Dialog>
   }
 }

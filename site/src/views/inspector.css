@@ -4,6 +4,6 @@ h2, .heading { display: flex; gap: 0.25rem; align-items: center; height: 2.25rem
 p, .options { display: flex; align-items: center; justify-content: space-between; min-height: 2rem; margin: 0; }
 p { color: var(--muted-foreground); font-size: 0.8rem; }
 
-.swatches { display: grid; grid-template-columns: repeat(6, 1fr); gap: 0.4rem; }
+.swatches { display: grid; grid-template-columns: repeat(6, minmax(0, 2.8rem)); gap: 0.4rem; }
 .swatches button { height: 1.7rem; min-height: 0; border: 1.5px solid var(--ink); border-radius: 55% 45% 50% 48% / 52% 55% 45% 50%; }
 .swatches button[aria-pressed="true"] { box-shadow: 0 0 0 2px var(--background), 0 0 0 4px var(--pencil); }

@@ -43,3 +43,8 @@ figcaption {
 .twin { stroke-width: 26; stroke-dasharray: 40 55; }
 .handle { fill: white; stroke-width: 20; cursor: nwse-resize; }
 .handle.top_right, .handle.bottom_left { cursor: nesw-resize; }
+
+/* A finger on a sheet draws, so leave it room on each side to scroll by. */
+@media (max-width: 760px) {
+  .paper { width: min(100% - 3.5rem, 26rem); margin-inline: auto; }
+}

@@ -8,6 +8,9 @@ import ../rules/pose
 import ../studio
 import ./picture { Picture }
 
+// The construction lines stay until there's a part for each of them.
+const mannequin_parts = 5
+
 pub view Paper(sheet: Sheet) {
   <figure class="paper {sheet.name}">
     <h2>{sheet.label}</h2>
@@ -24,7 +27,7 @@ pub view Paper(sheet: Sheet) {
       on.keydown={nudge(sheet, event)}
     >
       <line class="centre-line" y2={sheet_height}/>
-      if studio.previewed.is_empty() { <Mannequin sheet={sheet}/> }
+      if studio.bear.parts.size < mannequin_parts { <Mannequin sheet={sheet}/> }
       <Picture shapes={pose.pose(studio.previewed, sheet.turned)} number={1 + Int(sheet)}/>
       if studio.selection is some(solid) { <Selection sheet={sheet} solid={solid}/> }
       if studio.stroke is some(stroke) and stroke.sheet == sheet and stroke.is_freehand() {
@@ -45,7 +48,7 @@ table hint(sheet: Sheet, tool: Tool, has_selection: Bool) -> Str {
   :front | :line   | _     => "Draw a line of ink, such as a closed eye."
   :front | :redraw | true  => "Draw the selected part again."
   :side  | _       | true  => "Draw the selected part as it looks facing right."
-  _      | _       | false => "Select a part to redraw it here."
+  _      | _       | false => "Click a part, and then redraw it here."
 }
 
 fn point_of(event: PointerEvent) -> Point {

@@ -95,3 +95,24 @@ test "the arrow keys nudge the selected part" {
   tab.press_in(side, "left")
   expect bounds_of(tab, shape_in(".side", belly)).left == was.left + 80
 }
+
+test "a click with any tool selects the part under it, and a click on bare paper lets it go" {
+  tab = open_tab("/")
+  for tool in ["Move", "Bend", "Redraw", "Oval"] {
+    tab.click(tool)
+    stroke(tab, side, [(750, 2800)])
+    expect tab.value("Name") == "Belly"
+    stroke(tab, side, [(-1700, 2000)])
+    expect tab.is_visible("Paint for new shapes") and tab.is_disabled("Undo")
+  }
+}
+
+test "the selected part can be bent from just outside its edge" {
+  tab = open_tab("/")
+  was = bounds_of(tab, shape_in(".side", belly))
+  tab.click("Select Belly")
+  tab.click("Bend")
+  stroke(tab, side, [(1020, 2900), (1420, 2900)])
+  now = bounds_of(tab, shape_in(".side", belly))
+  expect (now.right - was.right - 400).abs() <= 15 and (now.left - was.left).abs() <= 15
+}

@@ -7,7 +7,13 @@ import ../studio
 pub view Toolbar() {
   <div class="tools" role="group" aria-label="Tools">
     for tool in Tool.all {
-      <button class="ghost" data-tip={tool.label} data-tip-keys={commands.key_for(tool).upper_ascii()} aria-pressed={studio.tool == tool} on.click={studio.choose_tool(tool)}>
+      <button
+        class="ghost"
+        data-tip={tool.label}
+        data-tip-keys={commands.key_for(tool).upper_ascii()}
+        aria-pressed={studio.tool == tool}
+        on.click={studio.choose_tool(tool)}
+      >
         match tool {
           :move => <Icon name={icons.mouse_pointer_2}/>
           :bend => <Icon name={icons.spline}/>
