@@ -5,7 +5,7 @@ import ./geometry { Point }
 import ./outline { Outline }
 import ./tracing { Kind }
 
-// This many parts still roll smoothly, even if every one is mirrored.
+// Every part is redrawn in each frame of a roll, so there has to be a limit. A sample bear has 18.
 pub const max_parts = 60
 
 pub type PartId = Int where 0 <= it < max_parts

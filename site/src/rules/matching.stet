@@ -31,23 +31,20 @@ fn agreement(first: [Point], second: [Point]) -> Int {
 }
 
 fn best_start(from: [Point], to: [Point]) -> Int {
-  var best = 0, least = mismatch(from, to, 0)
+  var best = 0, most = closeness(from, to, 0)
   for start in 1..point_count {
-    found = mismatch(from, to, start)
-    if found < least { (best, least) = (start, found) }
+    found = closeness(from, to, start)
+    if found > most { (best, most) = (start, found) }
   }
 
   best
 }
 
-// Moving an outline adds the same to its mismatch for every start, so its position doesn't matter.
-fn mismatch(from: [Point], to: [Point], start: Int) -> Int {
+// This is greatest for the start with the least sum of squared distances, and is quicker to find.
+// Moving an outline adds the same to it for every start, so its position doesn't matter.
+fn closeness(from: [Point], to: [Point], start: Int) -> Int {
   var total = 0
-  for i in 0..point_count {
-    gap = from[i].minus(to[(start + i) % point_count])
-    total += gap.dot(gap)
-  }
-
+  for i in 0..point_count { total += from[i].dot(to[(start + i) % point_count]) }
   total
 }
 

@@ -64,6 +64,7 @@ fn describe(turned: Angle) -> Text {
 view Bear(solids: [Solid]) {
   var grip: Grip? = none
   var was_dragged = false
+  live shapes = pose.pose(solids, sleeper.turned)
 
   fn take_hold(event: PointerEvent) {
     if event.button != 0 { return }
@@ -108,7 +109,7 @@ view Bear(solids: [Solid]) {
         aria-hidden="true"
         style.scale="{1.0 + sleeper.squash} {1.0 - sleeper.squash}"
       >
-        <Picture shapes={pose.pose(solids, sleeper.turned)} number={0}/>
+        <Picture shapes={@shapes} number={0}/>
       </svg>
     </button>
     <p class="grumble" role="status">{sleeper.grumble}</p>
