@@ -64,11 +64,6 @@ pub proof fn looks_as_drawn(drawing: Drawing, part: Part, turned: Angle, i: Size
   }
 
   claim if turned == angle.side and part.side is some(side) { shapes[i].points == side.points }
-
-  spec solid = layered(depth.solids(drawing), turned)[i]
-  prove shows(shapes[i], solid, turned)
-  prove depth.solids(drawing).has(solid)
-  prove depth.is_true_to(solid, part)
 }
 
 // At every angle, each part shows once, and has exactly one twin if it's mirrored, or else none.
@@ -80,5 +75,4 @@ pub proof fn has_one_twin(drawing: Drawing, part: Part, is_twin: Bool, turned: A
     == if is_twin and not part.is_mirrored { 0 } else { 1 }
 
   prove drawing.has(id) == (part.is_mirrored or not is_twin)
-  prove depth.solids(drawing).count(solid => solid.id == id) == if drawing.has(id) { 1 } else { 0 }
 }

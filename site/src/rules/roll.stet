@@ -49,8 +49,6 @@ fn eased(time: Int) -> Int {
   claim 0 <= result <= whole_way
   claim if time == rolling { result == whole_way }
 
-  prove whole_way - time * time * (3 * rolling - 2 * time)
-    == (rolling - time) * (rolling - time) * (rolling + 2 * time)
   time * time * (3 * rolling - 2 * time)
 }
 

@@ -100,6 +100,8 @@ proof fn lead_is_kept(across: Int, near: Int, first: Progress, second: Progress,
   angle.sine_never_falls(second, third)
   angle.sine_never_falls(quarter_turn - second, quarter_turn - first)
   angle.sine_never_falls(quarter_turn - third, quarter_turn - second)
+
+  // These four cases are the whole argument, so they stay even though the prover needs only two.
   prove if near >= 0 and across >= 0 { middle >= end }
   prove if near <= 0 and across <= 0 { middle >= start }
   prove if near > 0 and across < 0 { middle > 0 }
