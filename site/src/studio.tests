@@ -1,5 +1,7 @@
+import json
 import test_tabs { BrowserTab, css, open_tab, wait }
 import ./hands { begin_stroke, front, path_of, shape_in, side, stroke }
+import ./rules/fixtures { disc, drawing_of, part }
 
 with test_tabs
 
@@ -81,4 +83,14 @@ test "two tabs take turns at one drawing" {
   second.click("Select Pompom")
   second.click("Delete part")
   expect part_count(first) == 16 and part_count(second) == 16
+}
+
+test "a full drawing says so, and takes no more parts" {
+  tab = open_tab("/")
+  full = drawing_of(List.filled(max_parts, part(disc(0, 500, 100))))
+  tab.store(:local, "bear", json.encode(full))
+  tab.click("Oval")
+  stroke(tab, front, [(0, 2000), (600, 2600)])
+  expect tab.is_visible("A bear can have 60 parts. Delete one to make room.")
+  expect part_count(tab) == 60
 }

@@ -1,6 +1,7 @@
 // The buttons that act on the whole drawing.
 import icons { Icon }
 import json
+import uploads { FileButton }
 import widgets/menus { Menu, MenuItem }
 import widgets/toasts
 import ../rules/drawing { Drawing }
@@ -9,8 +10,6 @@ import ../rules/samples
 import ../sleeper
 import ../studio
 import ./help { Help }
-
-var files_read = 0
 
 pub view Actions() {
   <div class="row actions">
@@ -49,17 +48,14 @@ pub view Actions() {
         "Drawing, to open later"
       </MenuItem>
     </Menu>
-    <label class="button ghost">
+    <FileButton
+      class="ghost"
+      accept=".json"
+      multiple={false}
+      on.files={for file in value { open_file(file) }}
+    >
       <Icon name={icons.folder_open}/>"Open"
-      <input
-        class="sr-only"
-        type="file"
-        id="open"
-        accept=".json"
-        key={@files_read}
-        on.change={for file in event.files { open_file(file) }}
-      />
-    </label>
+    </FileButton>
     <Help/>
   </div>
 }
@@ -89,8 +85,4 @@ action open_file(file: File) {
   } else {
     toasts.show("That file isn't a drawing that was saved from this page.", kind: :error)
   }
-
-  // A new key replaces the field, so that the same file can be chosen again.
-  @files_read += 1
-  Window.focus("open")
 }
