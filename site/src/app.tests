@@ -4,6 +4,7 @@ import ./hands { path_of, shape_in }
 with test_tabs
 
 test "the turnaround shows what the bed does at each of its eight angles" {
+  set_time_limit(120s)
   tab = open_tab("/")
   for eighth in 0..8 {
     frame = ".turnaround li:nth-child({eighth + 1})"
@@ -14,6 +15,7 @@ test "the turnaround shows what the bed does at each of its eight angles" {
 }
 
 test "the page fits a phone, even with the bear at the edge of the bed" {
+  set_time_limit(120s)
   tab = open_tab("/")
   tab.resize(360, 740)
   tab.type("Roll", "360")

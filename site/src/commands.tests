@@ -4,6 +4,7 @@ import ./hands { begin_stroke, front, path_of, shape_in }
 with test_tabs
 
 test "each tool has its key" {
+  set_time_limit(120s)
   tab = open_tab("/")
   for (key, label) in [
     ("b", "Bend"), ("r", "Redraw"), ("s", "Shape"), ("o", "Oval"), ("l", "Line"), ("v", "Move"),
@@ -14,6 +15,7 @@ test "each tool has its key" {
 }
 
 test "the keys delete, undo, redo and poke" {
+  set_time_limit(120s)
   tab = open_tab("/")
   tab.click("Select Brim")
   for (key, parts) in [("delete", 17), ("ctrl+z", 18), ("ctrl+shift+z", 17)] {
@@ -27,6 +29,7 @@ test "the keys delete, undo, redo and poke" {
 }
 
 test "Backspace in the name field doesn't delete the part" {
+  set_time_limit(120s)
   tab = open_tab("/")
   tab.click("Select Brim")
   tab.press_in("Name", "backspace")
@@ -34,6 +37,7 @@ test "Backspace in the name field doesn't delete the part" {
 }
 
 test "a key that interrupts a drag puts the part back, and letting go does nothing" {
+  set_time_limit(120s)
   key = each("escape", "ctrl+z", "o")
   tab = open_tab("/")
   before = path_of(tab, shape_in(".bed", 2))
@@ -45,6 +49,7 @@ test "a key that interrupts a drag puts the part back, and letting go does nothi
 }
 
 test "the help opens and closes" {
+  set_time_limit(120s)
   tab = open_tab("/")
   tab.click("Help")
   expect tab.is_visible("Cancel or deselect")

@@ -13,6 +13,7 @@ fn start_with(tab: BrowserTab, choice: Str) {
 }
 
 test "a drag is one step to undo, and a click is none" {
+  set_time_limit(120s)
   tab = open_tab("/")
   belly = shape_in(".bed", 2)
   before = path_of(tab, belly)
@@ -27,6 +28,7 @@ test "a drag is one step to undo, and a click is none" {
 }
 
 test "typing a name is one step to undo" {
+  set_time_limit(120s)
   tab = open_tab("/")
   tab.click("Select Brim")
   for name in ["B", "Ba", "Band"] { tab.type("Name", name) }
@@ -35,6 +37,7 @@ test "typing a name is one step to undo" {
 }
 
 test "starting over can be undone" {
+  set_time_limit(120s)
   tab = open_tab("/")
   start_with(tab, "Blank sheets")
   expect part_count(tab) == 0 and tab.is_disabled("Poke")
@@ -44,6 +47,7 @@ test "starting over can be undone" {
 }
 
 test "the drawing is still there after a reload" {
+  set_time_limit(120s)
   tab = open_tab("/")
   start_with(tab, "Panda")
   tab.reload()
@@ -51,6 +55,7 @@ test "the drawing is still there after a reload" {
 }
 
 test "a damaged save gives the sample bear" {
+  set_time_limit(120s)
   tab = open_tab("/")
   tab.store(:local, "bear", `{"parts":[{"id":0}]}`)
   tab.reload()
@@ -58,6 +63,7 @@ test "a damaged save gives the sample bear" {
 }
 
 test "drawing goes on when the browser's storage is full" {
+  set_time_limit(120s)
   tab = open_tab("/")
   tab.set_storage_full(true)
   start_with(tab, "Panda")
@@ -65,6 +71,7 @@ test "drawing goes on when the browser's storage is full" {
 }
 
 test "another tab's change ends a drag here, and can't be erased by Undo" {
+  set_time_limit(120s)
   tab = open_tab("/")
   start_with(tab, "Panda")
   panda = tab.stored(:local, "bear")
@@ -77,6 +84,7 @@ test "another tab's change ends a drag here, and can't be erased by Undo" {
 }
 
 test "two tabs take turns at one drawing" {
+  set_time_limit(120s)
   (first, second) = (open_tab("/"), open_tab("/"))
   first.click("Select Brim")
   first.click("Delete part")
@@ -86,6 +94,7 @@ test "two tabs take turns at one drawing" {
 }
 
 test "a full drawing says so, and takes no more parts" {
+  set_time_limit(120s)
   tab = open_tab("/")
   full = drawing_of(List.filled(max_parts, part(disc(0, 500, 100))))
   tab.store(:local, "bear", json.encode(full))

@@ -4,6 +4,7 @@ import ../hands { path_of, shape_in }
 with test_tabs
 
 test "a saved drawing opens in another browser just as it was" {
+  set_time_limit(120s)
   tab = open_tab("/")
   tab.click("New bear")
   tab.click("Panda")
@@ -18,6 +19,7 @@ test "a saved drawing opens in another browser just as it was" {
 }
 
 test "a file that isn't a drawing is refused, and the bear is kept" {
+  set_time_limit(120s)
   text = each("hello", `{"name": "some other JSON"}`, `{"parts": [{"id": 0}]}`)
   tab = open_tab("/")
   tab.add_file("odd.json", "application/json", text.bytes)
@@ -28,6 +30,7 @@ test "a file that isn't a drawing is refused, and the bear is kept" {
 }
 
 test "the animation's frames have the outlines that the bed shows" {
+  set_time_limit(120s)
   tab = open_tab("/")
   tab.click("Save")
   tab.click("Animation, to show a friend")

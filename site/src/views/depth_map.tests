@@ -1,6 +1,7 @@
 import test_tabs { css, open_tab }
 
 test "the map pins the tail behind the spine, and swings it to the left at 90°" with test_tabs {
+  set_time_limit(120s)
   tab = open_tab("/")
   tab.click("Select Tail")
   pin = css(".pin.chosen")

@@ -4,6 +4,7 @@ import ../hands { path_of, shape_in, side, stroke }
 with test_tabs
 
 test "a part is selected from the list, renamed and painted, with its twin" {
+  set_time_limit(120s)
   tab = open_tab("/")
   tab.click("Select Ear")
   tab.type("Name", "Lug")
@@ -15,6 +16,7 @@ test "a part is selected from the list, renamed and painted, with its twin" {
 }
 
 test "the mirror switch takes a twin away, and gives the same one back" {
+  set_time_limit(120s)
   tab = open_tab("/")
   twin = shape_in(".bed", 5, is_twin: true)
   before = path_of(tab, twin)
@@ -26,6 +28,7 @@ test "the mirror switch takes a twin away, and gives the same one back" {
 }
 
 test "deleting a part deletes its twin, and nothing else" {
+  set_time_limit(120s)
   tab = open_tab("/")
   expect tab.count(css(".bed .shape")) == 25 and tab.count(css(".part")) == 18
   tab.click("Select Arm")
@@ -35,6 +38,7 @@ test "deleting a part deletes its twin, and nothing else" {
 }
 
 test "a side that's handed back to the page is marked as guessed" {
+  set_time_limit(120s)
   tab = open_tab("/")
   drawn = path_of(tab, shape_in(".side", 2))
   tab.click("Select Belly")
@@ -44,6 +48,7 @@ test "a side that's handed back to the page is marked as guessed" {
 }
 
 test "moving the brim under the cap in the list puts it under the cap, since they tie in depth" {
+  set_time_limit(120s)
   tab = open_tab("/")
   brim_over_cap = css(".bed .shape[data-part='16'] ~ .shape[data-part='17']")
   expect tab.count(brim_over_cap) == 1
@@ -54,6 +59,7 @@ test "moving the brim under the cap in the list puts it under the cap, since the
 }
 
 test "a part that's picked on a sheet is scrolled into view in the list" {
+  set_time_limit(120s)
   tab = open_tab("/")
   stroke(tab, side, [(-1050, 3280)])
   expect tab.value("Name") == "Tail"

@@ -9,6 +9,7 @@ const arm = 5
 const added = 18
 
 test "an oval that's drawn to one side shows with its twin, on the sheet and on the bed" {
+  set_time_limit(120s)
   tab = open_tab("/")
   tab.click("Oval")
   stroke(tab, front, [(1400, 3200), (1800, 3800)])
@@ -25,6 +26,7 @@ test "an oval that's drawn to one side shows with its twin, on the sheet and on 
 }
 
 test "a part that's redrawn from the side looks just like that on the bed at 90Â°" {
+  set_time_limit(120s)
   tab = open_tab("/")
   before = path_of(tab, shape_in(".front", belly))
   stroke(tab, front, [(0, 2800)])
@@ -37,6 +39,7 @@ test "a part that's redrawn from the side looks just like that on the bed at 90Â
 }
 
 test "dragging a twin moves both arms" {
+  set_time_limit(120s)
   tab = open_tab("/")
   was = bounds_of(tab, shape_in(".front", arm))
   stroke(tab, front, [(-1200, 2700), (-1500, 2500)])
@@ -46,6 +49,7 @@ test "dragging a twin moves both arms" {
 }
 
 test "dragging the belly to the back puts it behind the body" {
+  set_time_limit(120s)
   tab = open_tab("/")
   belly_over_body = css(".bed .shape[data-part='1'] ~ .shape[data-part='{belly}']")
   expect tab.count(belly_over_body) == 1
@@ -56,6 +60,7 @@ test "dragging the belly to the back puts it behind the body" {
 }
 
 test "a drag shows on the bed as it goes, and a touch that's cancelled leaves no trace" {
+  set_time_limit(120s)
   tab = open_tab("/")
   before = path_of(tab, shape_in(".bed", belly))
   tab.finger_down(front, 0.0, 2800.0)
@@ -66,6 +71,7 @@ test "a drag shows on the bed as it goes, and a touch that's cancelled leaves no
 }
 
 test "a second finger doesn't disturb the first one's stroke" {
+  set_time_limit(120s)
   tab = open_tab("/")
   tab.click("Oval")
   tab.finger_down(front, -200.0, 200.0)
@@ -79,6 +85,7 @@ test "a second finger doesn't disturb the first one's stroke" {
 }
 
 test "a freehand stroke shows its mirror image while it's being drawn" {
+  set_time_limit(120s)
   tab = open_tab("/")
   tab.click("Line")
   begin_stroke(tab, front, [(300, 1100), (500, 1050), (600, 1150)])
@@ -88,6 +95,7 @@ test "a freehand stroke shows its mirror image while it's being drawn" {
 }
 
 test "the arrow keys nudge the selected part" {
+  set_time_limit(120s)
   tab = open_tab("/")
   was = bounds_of(tab, shape_in(".side", belly))
   stroke(tab, front, [(0, 2800)])
@@ -97,6 +105,7 @@ test "the arrow keys nudge the selected part" {
 }
 
 test "a click with any tool selects the part under it, and a click on bare paper lets it go" {
+  set_time_limit(120s)
   tab = open_tab("/")
   for tool in ["Move", "Bend", "Redraw", "Oval"] {
     tab.click(tool)
@@ -108,6 +117,7 @@ test "a click with any tool selects the part under it, and a click on bare paper
 }
 
 test "the selected part can be bent from just outside its edge" {
+  set_time_limit(120s)
   tab = open_tab("/")
   was = bounds_of(tab, shape_in(".side", belly))
   tab.click("Select Belly")

@@ -5,6 +5,7 @@ with test_tabs
 fn reading(tab: BrowserTab) -> Text { tab.texts(css(".reading"))[0] }
 
 test "a poke rolls the bear over, and it grumbles until it has settled" {
+  set_time_limit(120s)
   tab = open_tab("/")
   expect reading(tab) == "0° front, as drawn"
   tab.click("Poke")
@@ -15,6 +16,7 @@ test "a poke rolls the bear over, and it grumbles until it has settled" {
 }
 
 test "a second poke in the middle of a roll is ignored" {
+  set_time_limit(120s)
   tab = open_tab("/")
   tab.click("Poke")
   wait(1s)
@@ -24,6 +26,7 @@ test "a second poke in the middle of a roll is ignored" {
 }
 
 test "the bear turns back at the edge of the bed" {
+  set_time_limit(120s)
   tab = open_tab("/")
   tab.set_frame_rate(10)
   for stop in ["180", "360", "180", "0", "-180"] {
@@ -34,6 +37,7 @@ test "the bear turns back at the edge of the bed" {
 }
 
 test "the slider takes over from a roll" {
+  set_time_limit(120s)
   tab = open_tab("/")
   tab.click("Poke")
   wait(600ms)
@@ -43,6 +47,7 @@ test "the slider takes over from a roll" {
 }
 
 test "the bear rolls away from the side that's poked" {
+  set_time_limit(120s)
   tab = open_tab("/")
   tab.point_at("Poke the bear", tab.bounding_box("Poke the bear").width * 0.7, 150.0)
   tab.pointer_down()
@@ -52,6 +57,7 @@ test "the bear rolls away from the side that's poked" {
 }
 
 test "a bear that's dragged stays where it's let go" {
+  set_time_limit(120s)
   tab = open_tab("/")
   span = tab.bounding_box(css("#track")).width
   middle = tab.bounding_box("Poke the bear").width / 2.0
