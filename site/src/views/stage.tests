@@ -68,3 +68,12 @@ test "a bear that's dragged stays where it's let go" {
   wait(3s)
   expect reading(tab) == "45° in between"
 }
+
+test "the bear moves across the bed as it turns" {
+  set_time_limit(120s)
+  tab = open_tab("/")
+  span = tab.bounding_box(css("#track")).width
+  start = tab.bounding_box("Poke the bear").x
+  tab.type("Roll", "180")
+  expect tab.bounding_box("Poke the bear").x.is_near(start + span / 4.0, 1.0)
+}
