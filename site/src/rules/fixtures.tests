@@ -1,6 +1,7 @@
 // Small outlines and drawings that the tests share.
+import math { tau }
 import ./drawing { Drawing, Part }
-import ./geometry { Bounds, Point }
+import ./geometry { Bounds, Point, rounded_point }
 import ./outline { Outline }
 import ./tracing
 
@@ -14,6 +15,16 @@ pub fn disc(x: Int, y: Int, radius: Int) -> Outline {
 pub fn scribble(numbers: [(i8, u8)]) -> List<Point> {
   numbers.map(((x, y)) => at(Int(x) * 17, Int(y) * 18)) + [at(300, 700)]
 }
+
+// The corners of a star, clockwise from straight above its centre, at two distances by turns.
+pub fn star(centre: Point, tips: Int, first: Int, second: Int) -> List<Point> {
+  List.filled_by(2 * tips, i => {
+    (turn, reach) = (tau * F64(i) / F64(2 * tips), F64(if i % 2 == 0 { first } else { second }))
+    centre.plus(rounded_point(reach * turn.sin(), -reach * turn.cos()))
+  })
+}
+
+pub fn fur(tufts: Int) -> List<Point> { star(at(0, 2200), tufts, 900, 1100) }
 
 pub fn part(front: Outline, side: Outline? = none, is_mirrored: Bool = false) -> Part {
   Part { id: 0, name: "Part", kind: :filled, colour: :fur, is_mirrored, front, side }

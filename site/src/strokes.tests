@@ -1,0 +1,135 @@
+// What's drawn freehand looks like the pencil line, wherever it's shown.
+import test_tabs { BrowserTab, css, open_tab, wait }
+import ./hands { begin_stroke, front, path_of, shape_in, side, stroke }
+import ./rules/fixtures { at, fur, star }
+import ./rules/geometry { Point }
+import ./rules/ruler { Spot, closed, gap }
+
+with test_tabs
+
+fn blank_sheets() -> BrowserTab {
+  tab = open_tab("/")
+  tab.click("New bear")
+  tab.click("Blank sheets")
+  tab
+}
+
+// Returns the pencil line as it was just before the pen lifted.
+fn draw(tab: BrowserTab, tool: Str, sheet: Str, path: [Point]) -> List<Spot> {
+  tab.click(tool)
+  begin_stroke(tab, sheet, path.map(point => (point.x, point.y)))
+  pencil = tab.attribute(css(".pencil:not(.twin)"), "points") else panic("no pencil line")
+  tab.pointer_up()
+  ruler.read(pencil)
+}
+
+fn ink(tab: BrowserTab, picture: Str, is_twin: Bool = false) -> List<Spot> {
+  ruler.read(path_of(tab, shape_in(picture, 0, is_twin: is_twin)))
+}
+
+fn bed_at(tab: BrowserTab, degrees: Int) -> List<Spot> {
+  tab.type("Roll", "{degrees}")
+  ink(tab, ".bed")
+}
+
+fn draw_furry_body(tab: BrowserTab) -> List<Spot> {
+  corners = fur(32)
+  draw(tab, "Shape", front, [corners[0].toward(corners[1], 0.5)] + corners[1..] + [corners[0]])
+}
+
+fn zigzag(points: Int, step: Int, top: Int, bottom: Int) -> List<Point> {
+  List.filled_by(points, i => at((i - points / 2) * step, if i % 2 == 0 { top } else { bottom }))
+}
+
+test "fur keeps its tufts on the front sheet, the bed and the turnaround" {
+  set_time_limit(120s)
+  tab = blank_sheets()
+  pencil = closed(draw_furry_body(tab))
+  for picture in [".front", ".bed", ".turnaround li:nth-child(1)"] {
+    expect gap(ink(tab, picture), pencil) <= 15.0
+  }
+}
+
+test "an oval whose side is redrawn as fur blends from one to the other" {
+  set_time_limit(120s)
+  tab = blank_sheets()
+  tab.click("Oval")
+  stroke(tab, front, [(-1000, 1200), (1000, 3200)])
+  oval = ink(tab, ".front")
+  pencil = closed(draw(tab, "Redraw", side, fur(30)))
+  expect gap(bed_at(tab, 90), pencil) <= 15.0
+  expect ink(tab, ".turnaround li:nth-child(3)") == bed_at(tab, 90)
+  expect bed_at(tab, 0) == oval
+  expect gap(bed_at(tab, 1), oval) <= 15.0
+  expect gap(bed_at(tab, 89), bed_at(tab, 90)) <= 15.0
+}
+
+test "a triangle has three sharp tips and straight edges" {
+  set_time_limit(120s)
+  tab = blank_sheets()
+  pencil = draw(tab, "Shape", front, [at(0, 600), at(900, 2200), at(-900, 2200)])
+  expect gap(ink(tab, ".front"), closed(pencil)) <= 15.0
+}
+
+test "a zigzag reaches every point, and stays open" {
+  set_time_limit(120s)
+  tab = blank_sheets()
+  pencil = draw(tab, "Line", front, zigzag(25, 75, 2000, 2300))
+  expect gap(ink(tab, ".front"), pencil) <= 15.0
+}
+
+test "a star's twin is its mirror image, and both stay sharp when it's dragged" {
+  set_time_limit(120s)
+  tab = blank_sheets()
+  pencil = draw(tab, "Shape", front, star(at(1100, 900), 5, 400, 150))
+  drawn = ink(tab, ".front")
+  expect gap(drawn, closed(pencil)) <= 15.0 and tab.count(css(".front .shape")) == 2
+  expect ink(tab, ".front", is_twin: true) == drawn.map(spot => Spot { ..spot, x: -spot.x })
+
+  tab.click("Move")
+  stroke(tab, front, [(-1100, 900), (-1100, 1400)])
+  drop = ink(tab, ".front")[0].y - drawn[0].y
+  lowered = drawn.map(spot => Spot { ..spot, y: spot.y + drop })
+  expect drop.is_near(500.0, 15.0) and ink(tab, ".front") == lowered
+  expect ink(tab, ".front", is_twin: true) == lowered.map(spot => Spot { ..spot, x: -spot.x })
+}
+
+test "fur is the same after undoing, reloading, saving and opening, and in the animation" {
+  set_time_limit(120s)
+  tab = blank_sheets()
+  pencil = closed(draw_furry_body(tab))
+  body = shape_in(".bed", 0)
+  drawn = path_of(tab, body)
+  expect gap(ruler.read(drawn), pencil) <= 15.0
+  tab.click("Delete part")
+  tab.click("Undo")
+  expect path_of(tab, body) == drawn
+  tab.reload()
+  expect path_of(tab, body) == drawn
+
+  for choice in ["Drawing, to open later", "Animation, to show a friend"] {
+    tab.click("Save")
+    tab.click(choice)
+  }
+
+  other = open_tab("/", browser: "friend")
+  other.add_file("bear.json", "application/json", tab.downloads()[0].body)
+  other.type("Open", "bear.json")
+  wait(1s)
+  expect path_of(other, body) == drawn
+  expect tab.downloads()[1].text().split_text(`<g class="frame"`).list()[1].contains(drawn)
+}
+
+test "a very long zigzag with few corners is kept whole" {
+  set_time_limit(120s)
+  tab = blank_sheets()
+  pencil = draw(tab, "Line", front, zigzag(31, 100, 1000, 3000))
+  expect gap(ink(tab, ".front"), pencil) <= 15.0
+}
+
+test "a stroke that strays off the sheet is inked as the pencil showed it" {
+  set_time_limit(120s)
+  tab = blank_sheets()
+  pencil = draw(tab, "Line", front, [at(1000, 1000), at(2600, 2000), at(1000, 3000)])
+  expect gap(ink(tab, ".front"), pencil) <= 15.0
+}
