@@ -1,5 +1,6 @@
 // Small outlines and drawings that the tests share.
 import math { tau }
+import random
 import ./drawing { Drawing, Part }
 import ./geometry { Bounds, Point, rounded_point }
 import ./outline { Outline }
@@ -14,6 +15,19 @@ pub fn disc(x: Int, y: Int, radius: Int) -> Outline {
 // Turns generated numbers into a path that wanders over the sheet, and a little beyond it.
 pub fn scribble(numbers: [(i8, u8)]) -> List<Point> {
   numbers.map(((x, y)) => at(Int(x) * 17, Int(y) * 18)) + [at(300, 700)]
+}
+
+// A path on the sheet, of nearly this length, that turns at random after steps of up to `stride`.
+pub fn wander(seed: u64, stride: Int, length: Int) -> List<Point> {
+  var rng = random.new(seed), left = F64(length)
+  var path: List<Point> = [at(rng.below(4001) - 2000, rng.below(4401))]
+  loop {
+    (here, turn, reach) = (path[path.size - 1], tau * rng.float(), F64(stride) * rng.float())
+    next = here.plus(rounded_point(reach * turn.cos(), reach * turn.sin())).nearest_on_sheet()
+    left -= here.distance_to(next)
+    if left < 0.0 { return path }
+    path.push(next)
+  }
 }
 
 // The corners of a star, clockwise from straight above its centre, at two distances by turns.

@@ -1,4 +1,6 @@
-import ./fixtures { at, disc, drawing_of, part, scribble }
+import ./fixtures { at, disc, drawing_of, part, scribble, wander }
+import ./inking
+import ./ruler
 
 const head = ShapeId { part: 0 }
 const left_ear = ShapeId { part: 1, is_twin: true }
@@ -59,4 +61,23 @@ test "whatever is scribbled, the bear can be posed at any angle" (
 ) {
   drawing = after(sheet, tool, head, scribble(numbers))
   expect pose.pose(depth.solids(drawing), turned).size >= 3
+}
+
+type Pen = Tool where it is :shape | :line | :redraw
+
+test "at its drawn angle, any stroke of up to 30,000 units is inked within 15 of the pen's path" (
+  sheet: Sheet,
+  pen: Pen,
+  is_on_twin: Bool,
+  seed: u64,
+) {
+  set_time_limit(120s)
+  path = wander(seed, each(30, 300, 3000), each(4000, 30_000))
+  selected = if is_on_twin { left_ear } else { head }
+  is_new = sheet == :front and pen != :redraw
+  drawn = if is_new { ShapeId { part: 2 } } else { selected }
+  shapes = pose.pose(depth.solids(after(sheet, pen, selected, path)), sheet.turned)
+  shape = shapes.first_where(shape => shape.id == drawn) else panic("nothing was drawn")
+  pencil = if is_new and pen == :line { ruler.spots(path) } else { ruler.closed(ruler.spots(path)) }
+  expect ruler.gap(ruler.read(inking.path(shape.points, shape.kind)), pencil) <= 15.0
 }
