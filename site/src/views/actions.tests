@@ -1,3 +1,5 @@
+import codec
+import sha256
 import test_tabs { css, open_tab, wait }
 import ../hands { path_of, shape_in }
 
@@ -16,6 +18,30 @@ test "a saved drawing opens in another browser just as it was" {
   wait(1s)
   expect other.texts(css(".part")) == tab.texts(css(".part"))
   expect path_of(other, shape_in(".side", 9)) == path_of(tab, shape_in(".side", 9))
+}
+
+// This was saved when every outline had 64 points. The sums are of the paths that it had then.
+const early_bear: [u8] = embed "../golden/brown_bear.json"
+
+test "an early file opens, and looks and rolls exactly as it did" {
+  set_time_limit(120s)
+  tab = open_tab("/")
+  tab.click("New bear")
+  tab.click("Panda")
+  tab.add_file("bear.json", "application/json", early_bear)
+  tab.type("Open", "bear.json")
+  wait(1s)
+  expect tab.count(css(".part")) == 18
+  for (degrees, sum) in [
+    (0, "3e4334e0b589468f2afb415772095951925ce4169391db6bcd0d9c4aeebb635c"),
+    (90, "6103b3487c98ba7590387a02c0793d51408971e6734f7750fd67b81d392b0635"),
+    (45, "170254e5eb02c447b6e930972f7e19b2de833962205e9a668886aec213eb5de8"),
+    (200, "6552755d7029e9cb82f8aea34bd0be458b144cd10812c2b706b5485a51fac4a1"),
+  ] {
+    tab.type("Roll", "{degrees}")
+    paths = List.filled_by(18, part => path_of(tab, shape_in(".bed", part)))
+    expect codec.hex(sha256.sha256(paths.join("\n"))) == sum
+  }
 }
 
 test "a file that isn't a drawing is refused, and the bear is kept" {
