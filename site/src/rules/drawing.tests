@@ -1,5 +1,5 @@
 import json
-import ./fixtures { at, disc, drawing_of, part }
+import ./fixtures { at, cornered, disc, drawing_of, fur, part }
 
 const twin = ShapeId { part: 0, is_twin: true }
 
@@ -51,4 +51,19 @@ test "saved text reads back, unless it breaks a rule" {
   expect json.try_decode<Drawing>(text)?.parts.size == 2
   expect json.try_decode<Drawing>(text.replace(`"id":1`, `"id":0`)) is none
   expect json.try_decode<Drawing>(text.replace(`"x":600`, `"x":60000`)) is none
+}
+
+test "corners read back, unless their marks are missing, out of order or past the end" {
+  furry = drawing_of([part(cornered(fur(64)))])
+  text = json.encode(furry)
+  expect json.try_decode<Drawing>(text) == furry
+  (good, bad) = each(
+    ("marks", "marx"),
+    ("[0,2,", "[0,"),
+    ("[0,2,", "[1,2,"),
+    (",4,6,", ",6,4,"),
+    (",126]", ",128]"),
+  )
+
+  expect json.try_decode<Drawing>(text.replace(good, bad)) is none
 }

@@ -3,7 +3,7 @@ import math { tau }
 import random
 import ./drawing { Drawing, Part }
 import ./geometry { Bounds, Point, rounded_point }
-import ./outline { Outline }
+import ./outline { Outline, mark_count }
 import ./tracing
 
 pub fn at(x: Int, y: Int) -> Point { Point { x, y } }
@@ -39,6 +39,11 @@ pub fn star(centre: Point, tips: Int, first: Int, second: Int) -> List<Point> {
 }
 
 pub fn fur(tufts: Int) -> List<Point> { star(at(0, 2200), tufts, 900, 1100) }
+
+// An outline of straight edges through just these points.
+pub fn cornered(points: [Point]) -> Outline {
+  Outline { points, marks: List.filled_by(mark_count, i => i * points.size / mark_count) }
+}
 
 pub fn part(front: Outline, side: Outline? = none, is_mirrored: Bool = false) -> Part {
   Part { id: 0, name: "Part", kind: :filled, colour: :fur, is_mirrored, front, side }

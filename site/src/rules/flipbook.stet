@@ -54,7 +54,7 @@ fn frame(solids: [Solid], number: Int) -> Html {
 
 // This is the same ink and paint as in views/picture.stet, but each path is written only once.
 fn inked(shape: Shape, frame: Int, layer: Int) -> Html {
-  path = inking.path(shape.points, shape.kind)
+  path = inking.path(shape.points, shape.kind, shape.is_smooth)
   (paint, edge) = (shape.colour.paint, shape.colour.edge)
   if shape.kind == :line {
     return """

@@ -79,5 +79,6 @@ test "at its drawn angle, any stroke of up to 30,000 units is inked within 15 of
   shapes = pose.pose(depth.solids(after(sheet, pen, selected, path)), sheet.turned)
   shape = shapes.first_where(shape => shape.id == drawn) else panic("nothing was drawn")
   pencil = if is_new and pen == :line { ruler.spots(path) } else { ruler.closed(ruler.spots(path)) }
-  expect ruler.gap(ruler.read(inking.path(shape.points, shape.kind)), pencil) <= 15.0
+  expect ruler.gap(ruler.read(inking.path(shape.points, shape.kind, shape.is_smooth)), pencil)
+    <= 15.0
 }

@@ -1,23 +1,38 @@
 // How a shape is put on paper, as SVG path data.
 import ./geometry { Bounds, Point, sheet_height, sheet_reach }
+import ./outline { Outline }
 import ./tracing { Kind }
 
 pub const view_box = "{-sheet_reach} 0 {2 * sheet_reach} {sheet_height}"
 pub const edge_width = 27
 pub const line_width = 38
 
-// A smooth path that goes through every one of the points.
-pub fn path(points: [Point], kind: Kind) -> Text {
-  first = points.first() else return ""
+// A path that goes through every one of the points.
+pub fn path(points: [Point], kind: Kind, is_smooth: Bool) -> Text {
+  if points.is_empty() { return "" }
+  data = if is_smooth { curve(points, kind) } else { edges(points) }
+  if kind == :filled { data + " Z" } else { data }
+}
+
+pub fn outline_path(outline: Outline, kind: Kind) -> Text {
+  path(outline.points, kind, outline.is_smooth())
+}
+
+fn edges(points: [Point]) -> Text {
+  var data = "M{points[0].x},{points[0].y}"
+  for point in points[1..] { data.add(" L{point.x},{point.y}") }
+  data
+}
+
+fn curve(points: [Point], kind: Kind) -> Text {
+  first = points[0]
   leaving = tracing.handle(points, 0, 1, kind)
   var data = "M{first.x},{first.y} C{leaving.x},{leaving.y}"
-  last = if kind == :filled { points.size } else { points.size - 1 }
-  for i in 1..=last {
+  for i in 1..=tracing.span_count(points.size, kind) {
     (arriving, point) = (tracing.handle(points, i, -1, kind), tracing.neighbour(points, i, kind))
     data.add("{if i == 1 { " " } else { " S" }}{arriving.x},{arriving.y} {point.x},{point.y}")
   }
 
-  if kind == :filled { data.add(" Z") }
   data
 }
 
@@ -35,6 +50,8 @@ pub fn swell(shade_width: Int) -> Point {
 
 test "a path goes through its points, and only a filled one is closed" {
   points = [Point { x: 0, y: 0 }, Point { x: 60, y: 0 }, Point { x: 60, y: 60 }]
-  expect path(points, :line) == "M0,0 C10,0 50,-10 60,0 S60,50 60,60"
-  expect path(points, :filled) == "M0,0 C0,-10 50,-10 60,0 S70,60 60,60 S0,10 0,0 Z"
+  expect path(points, :line, true) == "M0,0 C10,0 50,-10 60,0 S60,50 60,60"
+  expect path(points, :filled, true) == "M0,0 C0,-10 50,-10 60,0 S70,60 60,60 S0,10 0,0 Z"
+  expect path(points, :line, false) == "M0,0 L60,0 L60,60"
+  expect path(points, :filled, false) == "M0,0 L60,0 L60,60 Z"
 }

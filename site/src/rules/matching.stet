@@ -1,29 +1,65 @@
 // Decides which point of one outline should turn into which point of another. Without this, two
 // strokes that began in different places, or ran in opposite directions, would knot halfway.
 import ./geometry { Point }
-import ./outline { Outline, point_count }
+import ./outline { Outline, mark_count }
+import ./route { Route }
 import ./tracing { Kind }
 
-// Returns the points of `to`, starting and running so that they lie closest to those of `from`.
-pub fn matched(from: Outline, to: Outline, kind: Kind) -> List<Point> {
-  claim result.size == point_count
+// Returns the two outlines with as many points each, so that they can be blended point by point.
+// Unless both are smooth, these are the ends of straight edges, and have the corners of both.
+pub fn matched(from: Outline, to: Outline, kind: Kind) -> (List<Point>, List<Point>) {
+  claim result.0.size == result.1.size
 
-  backward = to.points.reversed()
-  if kind == :line {
-    return if agreement(from.points, to.points) < 0 { backward } else { to.points }
+  partners = matched_marks(from.marked_points(), to.marked_points(), kind)
+  if from.is_smooth() and to.is_smooth() {
+    return (from.points, partners.map(mark => to.points[mark]))
   }
 
-  loop_points = if is_clockwise(from) == is_clockwise(to) { to.points } else { backward }
-  start = best_start(from.points, loop_points)
-  List.filled_by(point_count, i => loop_points[(start + i) % point_count])
+  var first = List<Point>(), second = List<Point>()
+  for mark in 0..tracing.span_count(mark_count, kind) {
+    own = Route(tracing.span_of(from, mark, kind))
+    other = Route(span_between(to, partners[mark], partners[(mark + 1) % mark_count], kind))
+    var shares = [0.0] + own.corners() + other.corners()
+    if kind == :line and mark == mark_count - 2 { shares.push(1.0) }
+    shares.sort_with((a, b) => a < b)
+    for i, share in shares {
+      if i > 0 and share == shares[i - 1] { continue }
+      first.push(own.at(share))
+      second.push(other.at(share))
+    }
+  }
+
+  (first, second)
+}
+
+// The marks are neighbours, in either order.
+fn span_between(outline: Outline, start: Int, end: Int, kind: Kind) -> List<Point> {
+  if end == (start + 1) % mark_count { return tracing.span_of(outline, start, kind) }
+  tracing.span_of(outline, end, kind).reversed()
+}
+
+// Numbers the marks of `to`, starting and running so that they lie closest to those of `from`.
+fn matched_marks(from: [Point], to: [Point], kind: Kind) -> List<Int> {
+  claim result.size == mark_count
+
+  is_backward = if kind == :line {
+    agreement(from, to) < 0
+  } else {
+    is_clockwise(from) != is_clockwise(to)
+  }
+
+  order = List.filled_by(mark_count, i => if is_backward { mark_count - 1 - i } else { i })
+  if kind == :line { return order }
+  start = best_start(from, order.map(mark => to[mark]))
+  order[start..] + order[..start]
 }
 
 // This is negative if two lines run in roughly opposite directions.
 fn agreement(first: [Point], second: [Point]) -> Int {
   var total = 0
-  for i in 0..point_count / 2 {
-    a = first[point_count - 1 - i].minus(first[i])
-    b = second[point_count - 1 - i].minus(second[i])
+  for i in 0..mark_count / 2 {
+    a = first[mark_count - 1 - i].minus(first[i])
+    b = second[mark_count - 1 - i].minus(second[i])
     total += a.dot(b)
   }
 
@@ -32,7 +68,7 @@ fn agreement(first: [Point], second: [Point]) -> Int {
 
 fn best_start(from: [Point], to: [Point]) -> Int {
   var best = 0, most = closeness(from, to, 0)
-  for start in 1..point_count {
+  for start in 1..mark_count {
     found = closeness(from, to, start)
     if found > most { (best, most) = (start, found) }
   }
@@ -44,11 +80,11 @@ fn best_start(from: [Point], to: [Point]) -> Int {
 // Moving an outline adds the same to it for every start, so its position doesn't matter.
 fn closeness(from: [Point], to: [Point], start: Int) -> Int {
   var total = 0
-  for i in 0..point_count { total += from[i].dot(to[(start + i) % point_count]) }
+  for i in 0..mark_count { total += from[i].dot(to[(start + i) % mark_count]) }
   total
 }
 
-fn is_clockwise(outline: Outline) -> Bool { doubled_area(outline.points) >= 0 }
+fn is_clockwise(points: [Point]) -> Bool { doubled_area(points) >= 0 }
 
 // This is negative for points that run counterclockwise.
 fn doubled_area(points: [Point]) -> Int {

@@ -2,27 +2,65 @@
 import json { Json }
 import ./geometry { Bounds, Point, sheet_height, sheet_reach }
 
-// Every outline has this many points, so that any two can be blended point by point.
-pub const point_count = 64
+// This many of an outline's points are its marks, by which any two are lined up and blended. The
+// stretch from one mark to the next is a span.
+pub const mark_count = 64
 
-pub data Outline is Json { points: List<Point> }
-  where points.size == point_count and points.all(point => point.is_on_sheet())
+// This is enough to follow any stroke that isn't too long, as tracing.stet explains.
+pub const max_span_edges = 21
+pub const max_points = mark_count * max_span_edges
+
+// The places of the marks in an outline's list of points.
+pub type Marks = List<Size> where are_in_order(it)
+
+fn are_in_order(marks: [Size]) -> Bool {
+  if marks.size != mark_count or marks[0] != 0 { return false }
+  for i in 1..mark_count {
+    if marks[i - 1] >= marks[i] { return false }
+  }
+
+  true
+}
+
+// An outline that lists its marks has straight edges, and any corners that it needs between them.
+// One that doesn't, such as an oval, is a smooth curve, and all its points are marks.
+pub data Outline is Json { points: List<Point>, marks: Marks? = none }
+  where has_room_for(marks, points.size) and points.all(point => point.is_on_sheet())
+
+fn has_room_for(marks: Marks?, size: Int) -> Bool {
+  match marks {
+    some(places) => places[mark_count - 1] < size and mark_count <= size <= max_points
+    none => size == mark_count
+  }
+}
 
 // Points that are off the sheet are pressed against its edge.
-pub fn Outline.pressed_onto_sheet(points: [Point]) -> Outline {
-  require points.size == point_count
+pub fn Outline.pressed_onto_sheet(points: [Point], marks: Marks? = none) -> Outline {
+  require has_room_for(marks, points.size)
 
-  Outline { points: points.map(point => point.nearest_on_sheet()) }
+  Outline { points: points.map(point => point.nearest_on_sheet()), marks }
+}
+
+pub fn Outline.is_smooth(self) -> Bool { @marks is none }
+
+pub fn Outline.marked_points(self) -> List<Point> {
+  if @marks is some(places) { places.map(place => @points[place]) } else { @points }
 }
 
 pub fn Outline.bounds(self) -> Bounds { Bounds.around(@points) }
 
+// Whatever has moved, no point has been lost, and corners haven't turned into curves.
+spec fn Outline.has_same_form(self, other: Outline) -> Bool {
+  @points.size == other.points.size and @marks == other.marks
+}
+
 pub fn Outline.mirrored(self) -> Outline {
-  claim every i in 0..point_count {
+  claim result.has_same_form(self)
+  claim every i in 0..@points.size {
     result.points[i].x == -@points[i].x and result.points[i].y == @points[i].y
   }
 
-  Outline { points: @points.map(point => point.mirrored()) }
+  Outline { ..self, points: @points.map(point => point.mirrored()) }
 }
 
 // Returns as much of this step as the outline can take without leaving the sheet.
@@ -39,19 +77,24 @@ pub fn Outline.room_for(self, step: Point) -> Point {
 
 // The outline stops at the edge of the sheet, and keeps its shape.
 pub fn Outline.moved(self, step: Point) -> Outline {
-  claim every i in 0..point_count { result.points[i] == @points[i].plus(@room_for(step)) }
+  claim result.has_same_form(self)
+  claim every i in 0..@points.size { result.points[i] == @points[i].plus(@room_for(step)) }
 
   allowed = @room_for(step)
-  Outline { points: @points.map(point => point.plus(allowed)) }
+  Outline { ..self, points: @points.map(point => point.plus(allowed)) }
 }
 
 // Stretches the outline to fill other bounds. A flat line stays flat, in the middle of them.
 pub fn Outline.stretched(self, to: Bounds) -> Outline {
+  claim result.has_same_form(self)
+
   from = @bounds()
-  Outline.pressed_onto_sheet(@points.map(point => Point {
+  points = @points.map(point => Point {
     x: to.left + rescale(point.x - from.left, from.width(), to.width()),
     y: to.top + rescale(point.y - from.top, from.height(), to.height()),
-  }))
+  })
+
+  Outline.pressed_onto_sheet(points, marks: @marks)
 }
 
 fn rescale(offset: Int, old_size: Int, new_size: Int) -> Int {
@@ -60,11 +103,15 @@ fn rescale(offset: Int, old_size: Int, new_size: Int) -> Int {
 
 // Pulls the stretch of the outline that's nearest to `grip`, as if it were soft wire.
 pub fn Outline.bent(self, grip: Point, step: Point) -> Outline {
+  claim result.has_same_form(self)
+
   held = @points.min_by(point => point.distance_to(grip).ordered_bits()) else grip
   bounds = @bounds()
   reach = max(F64(bounds.width() + bounds.height()) / 4.0, 1.0)
-  Outline.pressed_onto_sheet(@points.map(point => {
+  points = @points.map(point => {
     nearness = max(1.0 - (point.distance_to(held) / reach).powi(2), 0.0)
     point.toward(point.plus(step), nearness * nearness)
-  }))
+  })
+
+  Outline.pressed_onto_sheet(points, marks: @marks)
 }

@@ -1,4 +1,4 @@
-import ./fixtures { at, disc }
+import ./fixtures { at, cornered, disc, fur }
 import ./tracing
 
 test "an outline that's pushed off the sheet stops at the edge, whole" {
@@ -19,4 +19,14 @@ test "a flat line can be stretched" {
 test "bending pulls the near edge and leaves the far one" {
   bent = disc(0, 1000, 300).bent(at(280, 1000), at(200, 0))
   expect bent.bounds() == Bounds { left: -300, top: 700, right: 500, bottom: 1300 }
+}
+
+test "fur that's stretched keeps every tuft" {
+  squat = cornered(fur(50)).stretched(Bounds { left: -1500, top: 0, right: 1500, bottom: 500 })
+  from = Bounds.around(fur(50))
+  expect not squat.is_smooth()
+  for i, corner in fur(50) {
+    x = (corner.x - from.left) * 3000 / from.width() - 1500
+    expect squat.points[i] == at(x, (corner.y - from.top) * 500 / from.height())
+  }
 }

@@ -4,10 +4,11 @@ import ./colours { Colour }
 import ./depth { Solid }
 import ./drawing { Drawing, Part, ShapeId }
 import ./geometry { Point }
+import ./outline { Outline }
 import ./tracing { Kind }
 import ./turning { covers }
 
-pub data Shape { key id: ShapeId, kind: Kind, colour: Colour, points: List<Point> }
+pub data Shape { key id: ShapeId, kind: Kind, colour: Colour, points: List<Point>, is_smooth: Bool }
 
 // Returns the shapes in the order to paint them, from the back to the front.
 pub fn pose(solids: [Solid], turned: Angle) -> List<Shape> {
@@ -33,15 +34,20 @@ pub fn pose(solids: [Solid], turned: Angle) -> List<Shape> {
 
 spec fn shows(shape: Shape, solid: Solid, turned: Angle) -> Bool {
   shape.id == solid.id
-    and (turned != angle.front or shape.points == solid.front.points)
-    and (turned != angle.side or shape.points == solid.side.points)
+    and (turned != angle.front or shape.looks_like(solid.front))
+    and (turned != angle.side or shape.looks_like(solid.side))
+}
+
+spec fn Shape.looks_like(self, outline: Outline) -> Bool {
+  @points == outline.points and @is_smooth == outline.is_smooth()
 }
 
 fn shape_at(solid: Solid, turned: Angle) -> Shape {
   claim shows(result, solid, turned)
 
   points = turning.points_at(solid, turned)
-  Shape { id: solid.id, kind: solid.kind, colour: solid.colour, points }
+  is_smooth = turning.is_smooth_at(solid, turned)
+  Shape { id: solid.id, kind: solid.kind, colour: solid.colour, points, is_smooth }
 }
 
 fn layered(solids: [Solid], turned: Angle) -> List<Solid> {
@@ -60,10 +66,10 @@ pub proof fn looks_as_drawn(drawing: Drawing, part: Part, turned: Angle, i: Size
   require drawing.parts.has(part), i < shapes.size, shapes[i].id.part == part.id
 
   claim if turned == angle.front {
-    shapes[i].points == part.front_outline(shapes[i].id.is_twin).points
+    shapes[i].looks_like(part.front_outline(shapes[i].id.is_twin))
   }
 
-  claim if turned == angle.side and part.side is some(side) { shapes[i].points == side.points }
+  claim if turned == angle.side and part.side is some(side) { shapes[i].looks_like(side) }
 }
 
 // At every angle, each part shows once, and has exactly one twin if it's mirrored, or else none.

@@ -2,7 +2,7 @@ import ./fixtures { at, scribble }
 
 test "a line keeps both its ends, however unevenly the pen moved" {
   line = trace([at(0, 100), at(3, 100), at(3, 100), at(630, 100)], :line)
-  expect line.points == List.filled_by(point_count, i => at(i * 10, 100))
+  expect line.points == List.filled_by(mark_count, i => at(i * 10, 100))
 }
 
 test "a shape that's left open is closed with a straight edge" {

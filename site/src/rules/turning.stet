@@ -1,10 +1,10 @@
 // Turns one shape to any angle. Its anchor goes round the bear's spine, while its outline blends
 // from one key view to the next.
-import ./angle { Angle, Progress, cosine, one, quarter_turn, sine }
+import ./angle { Angle, Progress, cosine, half_turn, one, quarter_turn, sine }
 import ./depth { Solid }
 import ./geometry { Point }
 import ./matching
-import ./outline { Outline, point_count }
+import ./outline { Outline }
 
 // The back and the far side are the two drawn views in a mirror.
 fn key_outline(solid: Solid, quarter: Int) -> Outline {
@@ -44,8 +44,9 @@ pub fn points_at(solid: Solid, turned: Angle) -> List<Point> {
   claim if turned == angle.side { result == solid.side.points }
 
   (quarter, progress) = (turned / quarter_turn, turned % quarter_turn)
-  from = key_outline(solid, quarter)
-  to = matching.matched(from, key_outline(solid, quarter + 1), solid.kind)
+  passed = key_outline(solid, quarter)
+  if progress == 0 { return passed.points }
+  (from, to) = matching.matched(passed, key_outline(solid, quarter + 1), solid.kind)
 
   // A quarter turn later, what's near has come round to the right.
   (across, near) = key_position(solid, quarter)
@@ -53,10 +54,19 @@ pub fn points_at(solid: Solid, turned: Angle) -> List<Point> {
 
   // With the sine squared, an outline eases out of one key view and into the next.
   share = sine(progress) * sine(progress) / one
-  List.filled_by(point_count, i => Point {
-    x: anchor_x + mix(from.points[i].x - across, to[i].x - near, share),
-    y: mix(from.points[i].y, to[i].y, share),
+  List.filled_by(from.size, i => Point {
+    x: anchor_x + mix(from[i].x - across, to[i].x - near, share),
+    y: mix(from[i].y, to[i].y, share),
   })
+}
+
+// Whether those points are joined by a smooth curve, or else by straight edges.
+pub fn is_smooth_at(solid: Solid, turned: Angle) -> Bool {
+  match turned % half_turn {
+    angle.front => solid.front.is_smooth()
+    angle.side => solid.side.is_smooth()
+    else => solid.front.is_smooth() and solid.side.is_smooth()
+  }
 }
 
 fn mix(from: Int, to: Int, share: Int) -> Int { from + (to - from) * share / one }

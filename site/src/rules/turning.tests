@@ -1,6 +1,8 @@
-import ./fixtures { at, disc, drawing_of, part, scribble }
+import ./fixtures { at, cornered, disc, drawing_of, fur, part, scribble, wander }
 import ./drawing { Part }
 import ./geometry { Bounds }
+import ./inking
+import ./ruler { Spot }
 import ./tracing { Kind }
 
 fn solid_of(part: Part) -> Solid { depth.solids(drawing_of([part]))[0] }
@@ -47,5 +49,45 @@ test "no outline jumps as it passes a key view" (
   for step in [-1, 1] {
     beside = points_at(solid, angle.wrapped(quarter * quarter_turn + step))
     expect at_key.all(point => beside.any(other => point.distance_to(other) <= 8.0))
+  }
+}
+
+fn ink_at(solid: Solid, turned: Int) -> List<Spot> {
+  wrapped = angle.wrapped(turned)
+  ruler.read(inking.path(points_at(solid, wrapped), solid.kind, is_smooth_at(solid, wrapped)))
+}
+
+test "the ink doesn't jump at a key view, whether each outline is smooth or has corners" (
+  first: (u64, Bool),
+  second: (u64, Bool),
+  kind: Kind,
+) {
+  set_time_limit(120s)
+  outlines = [first, second].map(((seed, is_smooth)) => {
+    path = wander(seed, 600, 40_000)
+    if is_smooth { Outline { points: path[..64] } } else { cornered(path) }
+  })
+
+  solid = solid_of(Part { ..part(outlines[0], side: outlines[1]), kind })
+  key = each(0..4) * quarter_turn
+  for step in [-1, 1] {
+    expect ruler.gap(ink_at(solid, key), ink_at(solid, key + step)) <= 8.0
+  }
+}
+
+test "fur grows evenly out of a smooth ball, wherever it began and whichever way it ran" {
+  (start, is_backward) = (each(0, 1, 37), each(false, true))
+  tufts = fur(50)[start..] + fur(50)[..start]
+  side = cornered(if is_backward { tufts.reversed() } else { tufts })
+  halfway = ink_at(solid_of(part(disc(0, 2200, 1000), side: side)), 450)
+  reaches = halfway.map(spot => spot.x.hypot(spot.y - 2200.0))
+  expect reaches.all(reach => 945.0 <= reach <= 1055.0)
+  for level in [955.0, 1045.0] {
+    var rises = 0
+    for i in 1..reaches.size {
+      if reaches[i - 1] < level <= reaches[i] { rises += 1 }
+    }
+
+    expect rises == 50
   }
 }

@@ -74,7 +74,7 @@ view Thumbnail(part: Part) {
     aria-hidden="true"
   >
     <path
-      d={inking.path(part.front.points, part.kind)}
+      d={inking.outline_path(part.front, part.kind)}
       fill={if part.kind == :filled { part.colour.paint } else { "none" }}
       stroke={part.colour.edge}
     />

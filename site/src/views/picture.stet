@@ -12,7 +12,7 @@ pub view Picture(shapes: [Shape], number: Int) {
 }
 
 view InkedShape(shape: Shape, number: Int) {
-  live path = inking.path(shape.points, shape.kind)
+  live path = inking.path(shape.points, shape.kind, shape.is_smooth)
   live slot = shape.id.part * 2 + if shape.id.is_twin { 1 } else { 0 }
 
   <g

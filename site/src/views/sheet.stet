@@ -83,10 +83,10 @@ view Selection(sheet: Sheet, solid: Solid) {
       d="M{-sheet_reach},{@opposite.top} H{sheet_reach} M{-sheet_reach},{@opposite.bottom} H{sheet_reach}"
     />
     if sheet == :front and gesture.find(studio.previewed, solid.id.other()) is some(twin) {
-      <path class="twin" d={inking.path(twin.front.points, solid.kind)}/>
+      <path class="twin" d={inking.outline_path(twin.front, solid.kind)}/>
     }
-    <path class="halo" d={inking.path(@outline.points, solid.kind)}/>
-    <path class="chosen" d={inking.path(@outline.points, solid.kind)}/>
+    <path class="halo" d={inking.outline_path(@outline, solid.kind)}/>
+    <path class="chosen" d={inking.outline_path(@outline, solid.kind)}/>
     if studio.tool == :move {
       for corner in Corner.all {
         handle = picking.handle_at(@bounds, corner)
