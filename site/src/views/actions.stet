@@ -4,8 +4,9 @@ import json
 import uploads { FileButton }
 import widgets/menus { Menu, MenuItem }
 import widgets/toasts
-import ../rules/drawing { Drawing }
+import ../rules/drawing { Drawing, max_parts }
 import ../rules/flipbook
+import ../rules/outline { max_points }
 import ../rules/samples
 import ../sleeper
 import ../studio
@@ -71,8 +72,8 @@ fn download(name: Str, content_type: Str, text: Str) {
   Files.download(Files.from_bytes(name, content_type, text))
 }
 
-// The largest drawing takes about a sixth of this.
-const max_file_size = 1_000_000
+// This has room for every point of the largest drawing, and a megabyte for its names and the rest.
+const max_file_size = max_parts * 2 * max_points * `{"x":-2000,"y":4400},`.size + 1_000_000
 
 action open_file(file: File) {
   queue if running

@@ -1,7 +1,11 @@
 import codec
+import json
 import sha256
 import test_tabs { css, open_tab, wait }
 import ../hands { path_of, shape_in }
+import ../rules/drawing { Part, max_parts }
+import ../rules/fixtures { at, cornered, drawing_of, part }
+import ../rules/outline { max_points }
 
 with test_tabs
 
@@ -18,6 +22,24 @@ test "a saved drawing opens in another browser just as it was" {
   wait(1s)
   expect other.texts(css(".part")) == tab.texts(css(".part"))
   expect path_of(other, shape_in(".side", 9)) == path_of(tab, shape_in(".side", 9))
+}
+
+test "the largest drawing opens, outlasts a reload, and is saved just as it was" {
+  set_time_limit(300s)
+
+  // Every number has as many digits as it can.
+  densest = cornered(List.filled_by(max_points, i => at(-1000 - i % 2 * 40, 1000 + i * 2)))
+  widest = Part { ..part(densest, side: densest), name: "\u{1}".repeat(30) }
+  file = json.encode(drawing_of(List.filled(max_parts, widest)))
+  tab = open_tab("/")
+  tab.add_file("bear.json", "application/json", file.bytes)
+  tab.type("Open", "bear.json")
+  wait(1s)
+  tab.reload()
+  expect tab.count(css(".part")) == max_parts
+  tab.click("Save")
+  tab.click("Drawing, to open later")
+  expect tab.downloads()[0].text() == file
 }
 
 // This was saved when every outline had 64 points. The sums are of the paths that it had then.
