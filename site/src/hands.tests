@@ -1,6 +1,7 @@
 // Helpers for page tests, which draw on the sheets and read the pictures back.
 import test_tabs { BrowserTab, css }
-import ./rules/geometry { Bounds, Point }
+import ./rules/geometry { Bounds, rounded_point }
+import ./rules/ruler
 
 pub const front = "Front sheet"
 pub const side = "Side sheet"
@@ -26,13 +27,8 @@ pub fn path_of(tab: BrowserTab, shape: Str) -> Text {
   tab.attribute(shape, "d") else panic("no path")
 }
 
-// The bounds of the points that a shape's path goes through. Past the first three words, the
-// handles all begin with a letter, and the points are the words that are just two numbers.
 pub fn bounds_of(tab: BrowserTab, shape: Str) -> Bounds {
-  Bounds.around(path_of(tab, shape).split(' ').list()[3..].filter_map(word => {
-    (x, some(y)) = word.cut(',') else return none
-    Point { x: try x.to_int(), y: try y.to_int() }
-  }))
+  Bounds.around(ruler.read(path_of(tab, shape)).map(spot => rounded_point(spot.x, spot.y)))
 }
 
 // A pointer lands on whole pixels, each of which is about ten units.

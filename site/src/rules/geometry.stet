@@ -28,6 +28,12 @@ pub fn Point.dot(self, other: Point) -> Int { @x * other.x + @y * other.y }
 
 pub fn Point.distance_to(self, other: Point) -> F64 { F64(@x - other.x).hypot(F64(@y - other.y)) }
 
+pub fn Point.distance_to_edge(self, from: Point, to: Point) -> F64 {
+  along = to.minus(from)
+  share = F64(along.dot(@minus(from))) / F64(max(along.dot(along), 1))
+  @distance_to(from.toward(to, share.clamp(0.0, 1.0)))
+}
+
 // The point that is `share` of the way to `other`.
 pub fn Point.toward(self, other: Point, share: F64) -> Point {
   @plus(rounded_point(F64(other.x - @x) * share, F64(other.y - @y) * share))

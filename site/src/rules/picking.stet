@@ -43,10 +43,7 @@ fn encloses(points: [Point], point: Point) -> Bool {
 
 fn is_near(points: [Point], point: Point, reach: F64) -> Bool {
   for i in 1..points.size {
-    (along, offset) = (points[i].minus(points[i - 1]), point.minus(points[i - 1]))
-    share = F64(along.dot(offset)) / F64(max(along.dot(along), 1))
-    nearest = points[i - 1].toward(points[i], share.clamp(0.0, 1.0))
-    if nearest.distance_to(point) <= reach { return true }
+    if point.distance_to_edge(points[i - 1], points[i]) <= reach { return true }
   }
 
   false

@@ -25,7 +25,12 @@ pub fn Route.corners(self) -> List<F64> {
   @distances.filter(distance => 0.0 < distance < @length()).map(distance => distance / @length())
 }
 
-pub fn Route.point_at(self, distance: F64) -> Point {
+// The stretch from one distance along the route to another, with both its ends.
+pub fn Route.between(self, start: F64, end: F64) -> List<Point> {
+  [@point_at(start)] + @points[@first_after(start)..@first_after(end)] + [@point_at(end)]
+}
+
+fn Route.point_at(self, distance: F64) -> Point {
   next = @first_after(distance)
   if next == @points.size { return @points[next - 1] }
   share = (distance - @distances[next - 1]) / (@distances[next] - @distances[next - 1])

@@ -2,21 +2,75 @@
 import json { Json }
 import math { tau }
 import ./geometry { Bounds, Point, rounded_point }
-import ./outline { Outline, mark_count }
+import ./outline { Outline, mark_count, max_span_edges }
 import ./route { Route }
 
 // A filled shape is closed, and a line of ink has two ends.
 pub type Kind = filled | line
 pub Kind is Json
 
-// Spaces an outline's points evenly along the pen's path.
+// A corner is kept if the ink would otherwise miss it by more than this. That's under a pixel, but
+// more than the stairs that a pointer makes along a slope.
+const tolerance = 8.0
+
+// Spaces an outline's marks evenly along the pen's path, and keeps the corners between them.
 pub fn trace(path: [Point], kind: Kind) -> Outline {
   require path.size > 0
 
+  spans = spans_along(path, kind)
+  var points = List<Point>(), marks = List<Size>()
+  for span in spans {
+    marks.push(points.size)
+    points.extend(corners(span) else evenly_spaced(span))
+  }
+
+  if kind == :line {
+    marks.push(points.size)
+    points.push(path[path.size - 1])
+  }
+
+  Outline.pressed_onto_sheet(points, marks: marks)
+}
+
+// Cuts the pen's path into spans of equal length. Each has both of its ends.
+fn spans_along(path: [Point], kind: Kind) -> List<List<Point>> {
   points = path.map(point => point.nearest_on_sheet())
   route = Route(if kind == :filled { points + [points[0]] } else { points })
-  spacing = route.length() / F64(span_count(mark_count, kind))
-  Outline.pressed_onto_sheet(List.filled_by(mark_count, i => route.point_at(F64(i) * spacing)))
+  count = span_count(mark_count, kind)
+  spacing = route.length() / F64(count)
+  List.filled_by(count, i => route.between(F64(i) * spacing, F64(i + 1) * spacing))
+}
+
+// Returns where each edge should start, or none if that takes too many. An edge is split at the
+// point that's farthest from it, until it's near enough to them all (Douglas and Peucker's method).
+fn corners(span: [Point]) -> List<Point>? {
+  var starts = List<Point>(), ends: List<Int> = [span.size - 1], start = 0
+  while ends.last() is some(end) {
+    if starts.size + ends.size > max_span_edges { return none }
+    var farthest = start, most = tolerance
+    for i in start + 1..end {
+      distance = span[i].distance_to_edge(span[start], span[end])
+      if distance > most { (farthest, most) = (i, distance) }
+    }
+
+    if farthest == start {
+      starts.push(span[start])
+      start = end
+      _ = ends.pop()
+    } else {
+      ends.push(farthest)
+    }
+  }
+
+  starts
+}
+
+// Whatever the pen did between two of these points, it stayed within half their spacing of one. A
+// stroke of 30,000 units, closed right across the sheet, has them under 27 apart. So even with
+// rounding, the ink is within 15.
+fn evenly_spaced(span: [Point]) -> List<Point> {
+  route = Route(span)
+  List.filled_by(max_span_edges, i => route.at(F64(i) / F64(max_span_edges)))
 }
 
 // How many spans it takes to join this many points.
@@ -42,7 +96,7 @@ pub fn curve_through(knots: [Point], kind: Kind) -> Outline {
 
   var path: List<Point> = [knots[0]]
   for span in 0..span_count(knots.size, kind) { path.extend(along_curve(knots, span, kind, 12)) }
-  trace(path, kind)
+  Outline { points: trace(path, kind).marked_points() }
 }
 
 // The ink from this mark to the next, as straight edges. They're within a few units of a curve.
