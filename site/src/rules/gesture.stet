@@ -98,6 +98,9 @@ pub fn Gesture.target(self) -> ShapeId? {
 // A freehand stroke shows as a pencil line until it's finished. Any other shows its result at once.
 pub fn Gesture.is_freehand(self) -> Bool { @tool is :redraw | :shape | :line }
 
+// The line stops at the sheet's edge, since that's where its ink will be.
+pub fn Gesture.pencil_line(self) -> List<Point> { @path.map(point => point.nearest_on_sheet()) }
+
 pub fn Gesture.is_click(self) -> Bool {
   @path.all(point => point.distance_to(@path[0]) <= click_reach)
 }
@@ -124,7 +127,7 @@ pub fn Gesture.apply(self, edit drawing: Drawing) -> ShapeId? {
 fn Gesture.end(self) -> Point { @path[@path.size - 1] }
 
 fn Gesture.stroke(self, kind: Kind) -> Outline {
-  if @tool != :oval { return tracing.trace(@path, kind) }
+  if @tool != :oval { return tracing.trace(@pencil_line(), kind) }
   tracing.oval(Bounds.around([@path[0].nearest_on_sheet(), @end().nearest_on_sheet()]))
 }
 

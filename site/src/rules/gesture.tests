@@ -63,6 +63,15 @@ test "whatever is scribbled, the bear can be posed at any angle" (
   expect pose.pose(depth.solids(drawing), turned).size >= 3
 }
 
+test "wherever the pen strays, the ink follows the pencil line that was shown" (
+  numbers: List<(i8, u8)>,
+) {
+  path = [at(-2500, 700)] + scribble(numbers[..min(numbers.size, 3)])
+  stroke = Gesture { sheet: :front, tool: :line, aim: :add(:ink), path }
+  ink = ruler.read(inking.outline_path(after(:front, :line, none, path).parts[2].front, :line))
+  expect ruler.gap(ink, ruler.spots(stroke.pencil_line())) <= 15.0
+}
+
 type Pen = Tool where it is :shape | :line | :redraw
 
 test "at its drawn angle, any stroke of up to 30,000 units is inked within 15 of the pen's path" (

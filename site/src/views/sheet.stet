@@ -97,7 +97,7 @@ view Selection(sheet: Sheet, solid: Solid) {
 }
 
 view PencilLine(stroke: Gesture) {
-  live points = stroke.path.map(point => "{point.x},{point.y}").join(" ")
+  live points = stroke.pencil_line().map(point => "{point.x},{point.y}").join(" ")
 
   <polyline class="pencil" points={@points}/>
   if stroke.has_twin() {
