@@ -7,6 +7,8 @@ import ./rules/ruler { Spot, closed, gap }
 
 with test_tabs
 
+const notice = "That stroke was too long to keep every detail, so it was simplified."
+
 fn blank_sheets() -> BrowserTab {
   tab = open_tab("/")
   tab.click("New bear")
@@ -124,7 +126,22 @@ test "a very long zigzag with few corners is kept whole" {
   set_time_limit(120s)
   tab = blank_sheets()
   pencil = draw(tab, "Line", front, zigzag(31, 100, 1000, 3000))
-  expect gap(ink(tab, ".front"), pencil) <= 15.0
+  expect gap(ink(tab, ".front"), pencil) <= 15.0 and not tab.is_visible(notice)
+}
+
+test "the page says so when it simplifies a stroke" {
+  set_time_limit(120s)
+  tab = blank_sheets()
+
+  // Long sweeps make every span long, and then the teeth at the end all fall in the last one.
+  _ = draw(
+    tab,
+    "Line",
+    front,
+    zigzag(41, 90, 100, 4300)
+      + zigzag(31, 30, 100, 160).map(point => point.plus(at(1400, 0))).reversed(),
+  )
+  expect tab.is_visible(notice) and tab.count(css(".part")) == 1
 }
 
 test "a stroke that strays off the sheet is inked as the pencil showed it" {

@@ -116,7 +116,7 @@ pub fn Gesture.apply(self, edit drawing: Drawing) -> ShapeId? {
     :move(solid) => @sheet.move(solid, step)
     :resize(solid, corner) => @sheet.draw(@resized(solid, corner, step))
     :bend(solid) => @sheet.draw(@sheet.outline(solid).bent(@path[0], step))
-    :redraw(solid) => @sheet.draw(@stroke(solid.kind))
+    :redraw(_) => @sheet.draw(@stroke(@kind()))
   }
 
   target = try @target()
@@ -126,13 +126,24 @@ pub fn Gesture.apply(self, edit drawing: Drawing) -> ShapeId? {
 
 fn Gesture.end(self) -> Point { @path[@path.size - 1] }
 
+// Whether a freehand stroke's ink will have less detail than its pencil line.
+pub fn Gesture.is_simplified(self) -> Bool {
+  @is_freehand() and tracing.is_simplified(@pencil_line(), @kind())
+}
+
+// A part that's redrawn keeps its kind, whichever pen is used.
+fn Gesture.kind(self) -> Kind {
+  if @aim is :redraw(solid) { return solid.kind }
+  if @tool == :line { :line } else { :filled }
+}
+
 fn Gesture.stroke(self, kind: Kind) -> Outline {
   if @tool != :oval { return tracing.trace(@pencil_line(), kind) }
   tracing.oval(Bounds.around([@path[0].nearest_on_sheet(), @end().nearest_on_sheet()]))
 }
 
 fn Gesture.new_part(self, colour: Colour, drawing: Drawing) -> Part {
-  kind: Kind = if @tool == :line { :line } else { :filled }
+  kind = @kind()
   Part {
     id: 0,
     name: unused_name(drawing, @tool.label),

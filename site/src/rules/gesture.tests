@@ -74,14 +74,30 @@ test "wherever the pen strays, the ink follows the pencil line that was shown" (
 
 type Pen = Tool where it is :shape | :line | :redraw
 
-test "at its drawn angle, any stroke of up to 30,000 units is inked within 15 of the pen's path" (
+fn is_simplified(sheet: Sheet, tool: Tool, path: [Point]) -> Bool {
+  begun = Gesture.begin(depth.solids(bear()), sheet, tool, :honey, head, path[0]) else return false
+  Gesture { ..begun, path }.is_simplified()
+}
+
+test "only a freehand stroke of over 30,000 units is said to be simplified" (
+  sheet: Sheet,
+  tool: Tool,
+) {
+  // There are too many teeth to keep, and the last one takes the stroke past that length.
+  teeth = List.filled_by(1997, i => at(i - 1000, 1500 + i % 2 * 15))
+  expect not is_simplified(sheet, tool, teeth[..1996])
+  expect is_simplified(sheet, tool, teeth) == (tool is :shape | :line | :redraw)
+}
+
+test "at its drawn angle, a stroke is inked within 15 of the pen's path, or is long and said to be simplified" (
   sheet: Sheet,
   pen: Pen,
   is_on_twin: Bool,
   seed: u64,
 ) {
   set_time_limit(120s)
-  path = wander(seed, each(30, 300, 3000), each(4000, 30_000))
+  path = wander(seed, each(30, 300, 3000), each(4000, 30_000, 100_000))
+  if ruler.length(ruler.spots(path)) > 30_000.0 and is_simplified(sheet, pen, path) { return }
   selected = if is_on_twin { left_ear } else { head }
   is_new = sheet == :front and pen != :redraw
   drawn = if is_new { ShapeId { part: 2 } } else { selected }

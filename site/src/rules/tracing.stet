@@ -32,6 +32,15 @@ pub fn trace(path: [Point], kind: Kind) -> Outline {
   Outline.pressed_onto_sheet(points, marks: marks)
 }
 
+// A stroke of up to this length is always inked within 15 units of the pen's path.
+const faithful_length = 30_000.0
+
+// Whether a stroke is both too long and too intricate for its outline to be sure of that.
+pub fn is_simplified(path: [Point], kind: Kind) -> Bool {
+  Route(path).length() > faithful_length
+    and spans_along(path, kind).any(span => corners(span) is none)
+}
+
 // Cuts the pen's path into spans of equal length. Each has both of its ends.
 fn spans_along(path: [Point], kind: Kind) -> List<List<Point>> {
   points = path.map(point => point.nearest_on_sheet())
@@ -66,8 +75,8 @@ fn corners(span: [Point]) -> List<Point>? {
 }
 
 // Whatever the pen did between two of these points, it stayed within half their spacing of one. A
-// stroke of 30,000 units, closed right across the sheet, has them under 27 apart. So even with
-// rounding, the ink is within 15.
+// stroke of faithful_length, closed right across the sheet, has them under 27 units apart. So even
+// with rounding, the ink is within 15.
 fn evenly_spaced(span: [Point]) -> List<Point> {
   route = Route(span)
   List.filled_by(max_span_edges, i => route.at(F64(i) / F64(max_span_edges)))
