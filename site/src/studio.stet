@@ -128,7 +128,10 @@ pub fn release(pointer_id: Int) {
     commit(changed)
     @selected = shape
     if finished.is_simplified() {
-      toasts.show("That stroke was too long to keep every detail, so it was simplified.", kind: :warning)
+      toasts.show(
+        "That stroke was too long to keep every detail, so it was simplified.",
+        kind: :warning,
+      )
     }
   } else {
     toasts.show("A bear can have {max_parts} parts. Delete one to make room.", kind: :warning)

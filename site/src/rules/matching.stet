@@ -5,31 +5,29 @@ import ./outline { Outline, mark_count }
 import ./route { Route }
 import ./tracing { Kind }
 
-// Returns the two outlines with as many points each, so that they can be blended point by point.
-// Unless both are smooth, these are the ends of straight edges, and have the corners of both.
-pub fn matched(from: Outline, to: Outline, kind: Kind) -> (List<Point>, List<Point>) {
-  claim result.0.size == result.1.size
-
+// Pairs each point of `from` with the point of `to` that it turns into. Unless both are smooth, the
+// points are the ends of straight edges, and there's a pair for every corner of either outline.
+pub fn matched(from: Outline, to: Outline, kind: Kind) -> List<(Point, Point)> {
   partners = matched_marks(from.marked_points(), to.marked_points(), kind)
   if from.is_smooth() and to.is_smooth() {
-    return (from.points, partners.map(mark => to.points[mark]))
+    return List.filled_by(mark_count, mark => (from.points[mark], to.points[partners[mark]]))
   }
 
-  var first = List<Point>(), second = List<Point>()
+  var pairs = List<(Point, Point)>()
   for mark in 0..tracing.span_count(mark_count, kind) {
     own = Route(tracing.span_of(from, mark, kind))
     other = Route(span_between(to, partners[mark], partners[(mark + 1) % mark_count], kind))
     var shares = [0.0] + own.corners() + other.corners()
+
+    // A span's end is the next one's start, except at the end of a line.
     if kind == :line and mark == mark_count - 2 { shares.push(1.0) }
     shares.sort_with((a, b) => a < b)
     for i, share in shares {
-      if i > 0 and share == shares[i - 1] { continue }
-      first.push(own.at(share))
-      second.push(other.at(share))
+      if i == 0 or share != shares[i - 1] { pairs.push((own.at(share), other.at(share))) }
     }
   }
 
-  (first, second)
+  pairs
 }
 
 // The marks are neighbours, in either order.

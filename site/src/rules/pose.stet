@@ -77,8 +77,9 @@ pub proof fn has_one_twin(drawing: Drawing, part: Part, is_twin: Bool, turned: A
   require drawing.parts.has(part)
 
   spec id = ShapeId { part: part.id, is_twin }
-  claim pose(depth.solids(drawing), turned).count(shape => shape.id == id)
-    == if is_twin and not part.is_mirrored { 0 } else { 1 }
+  claim if pose(depth.solids(drawing), turned) returns shapes {
+    shapes.count(shape => shape.id == id) == if is_twin and not part.is_mirrored { 0 } else { 1 }
+  }
 
   prove drawing.has(id) == (part.is_mirrored or not is_twin)
 }

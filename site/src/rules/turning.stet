@@ -46,7 +46,7 @@ pub fn points_at(solid: Solid, turned: Angle) -> List<Point> {
   (quarter, progress) = (turned / quarter_turn, turned % quarter_turn)
   passed = key_outline(solid, quarter)
   if progress == 0 { return passed.points }
-  (from, to) = matching.matched(passed, key_outline(solid, quarter + 1), solid.kind)
+  pairs = matching.matched(passed, key_outline(solid, quarter + 1), solid.kind)
 
   // A quarter turn later, what's near has come round to the right.
   (across, near) = key_position(solid, quarter)
@@ -54,9 +54,9 @@ pub fn points_at(solid: Solid, turned: Angle) -> List<Point> {
 
   // With the sine squared, an outline eases out of one key view and into the next.
   share = sine(progress) * sine(progress) / one
-  List.filled_by(from.size, i => Point {
-    x: anchor_x + mix(from[i].x - across, to[i].x - near, share),
-    y: mix(from[i].y, to[i].y, share),
+  pairs.map(((from, to)) => Point {
+    x: anchor_x + mix(from.x - across, to.x - near, share),
+    y: mix(from.y, to.y, share),
   })
 }
 
