@@ -158,7 +158,13 @@ fn Gesture.new_part(self, colour: Colour, drawing: Drawing) -> Part {
 pub fn Gesture.has_twin(self) -> Bool {
   match @aim {
     :add(_) => {
-      bounds = @stroke(:filled).bounds()
+      // This is asked at each move of the pen, which is too often to trace a long stroke.
+      bounds = if @is_freehand() {
+        Bounds.around(@pencil_line())
+      } else {
+        @stroke(:filled).bounds()
+      }
+
       depth.snapped(bounds.centre().x).abs() > bounds.width() / 4
     }
     else => false

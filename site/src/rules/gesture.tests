@@ -1,3 +1,4 @@
+import json
 import ./fixtures { at, disc, drawing_of, part, scribble, wander }
 import ./inking
 import ./ruler
@@ -106,4 +107,14 @@ test "at its drawn angle, a stroke is inked within 15 of the pen's path, or is l
   pencil = if is_new and pen == :line { ruler.spots(path) } else { ruler.closed(ruler.spots(path)) }
   expect ruler.gap(ruler.read(inking.path(shape.points, shape.kind, shape.is_smooth)), pencil)
     <= 15.0
+}
+
+test "whatever is drawn, with any tool and at any length, reads back from its file" (
+  sheet: Sheet,
+  tool: Tool,
+  seed: u64,
+) {
+  set_time_limit(120s)
+  drawing = after(sheet, tool, head, [at(0, 1500)] + wander(seed, 300, each(0, 4000, 400_000)))
+  expect json.try_decode<Drawing>(json.encode(drawing)) == drawing
 }
