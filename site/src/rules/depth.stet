@@ -28,10 +28,23 @@ const anchor_step = 50
 const centre_line_pull = 100
 
 pub fn snapped(position: Int) -> Offset {
+  claim if position.abs() <= sheet_reach { is_pin_for(result, position) }
+
   if position.abs() <= centre_line_pull { return 0 }
   rounded = min((position.abs() + anchor_step / 2) / anchor_step * anchor_step, sheet_reach)
   if position < 0 { -rounded } else { rounded }
 }
+
+// Within 100 of the centre line, a pin is on it. Otherwise it's at the nearest multiple of 50, or
+// the outer one of two that are as near.
+spec fn is_pin_for(pin: Int, position: Int) -> Bool {
+  if -100 <= position <= 100 { return pin == 0 }
+  outward = if position < 0 { position - pin } else { pin - position }
+  pin % 50 == 0 and -25 < outward <= 25
+}
+
+// Halfway from the outline's leftmost point to its rightmost.
+pub spec fn middle(outline: Outline) -> Int { (outline.bounds().left + outline.bounds().right) / 2 }
 
 // Returns the drawing's shapes in drawing order, with each twin right after its part.
 pub fn solids(drawing: Drawing) -> List<Solid> {
@@ -44,11 +57,29 @@ pub fn solids(drawing: Drawing) -> List<Solid> {
     result.count(solid => solid.id == id) == if drawing.has(id) { 1 } else { 0 }
   }
 
+  claim every a in result {
+    every b in result { are_mirrored_if_twins(a, b) }
+  }
+
+  claim every a in result {
+    every b in result { follow_drawing_order(a, b, drawing) }
+  }
+
+  claim every solid in result {
+    every under in result {
+      every part in drawing.parts { is_guessed_over(solid, under, part) }
+    }
+  }
+
   var found = List<Solid>()
   for at, part in drawing.parts {
     invariant every id: ShapeId {
       found.count(solid => solid.id == id)
         == if drawing.parts[..at].any(done => done.shows_as(id)) { 1 } else { 0 }
+    }
+
+    invariant every solid in found {
+      every later in at..drawing.parts.size { solid.id.part != drawing.parts[later].id }
     }
 
     solid = place(part, found)
@@ -59,11 +90,42 @@ pub fn solids(drawing: Drawing) -> List<Solid> {
   found
 }
 
-// If the solid is one of this part's shapes, it has the outlines that were drawn for it.
+// If the solid is one of this part's shapes, it has the outlines that were drawn for it, and is
+// pinned at the middle of each.
 pub spec fn is_true_to(solid: Solid, part: Part) -> Bool {
   if solid.id.part == part.id {
     solid.front == part.front_outline(solid.id.is_twin)
-      and (part.side is none or part.side == solid.side)
+      and is_pin_for(solid.anchor.x, middle(solid.front))
+      and (part.side is none
+        or (part.side == solid.side and is_pin_for(solid.anchor.z, middle(solid.side))))
+  } else {
+    true
+  }
+}
+
+// Twins are pinned straight across the centre line from each other, and look alike from the side,
+// even if that's only guessed.
+pub spec fn are_mirrored_if_twins(a: Solid, b: Solid) -> Bool {
+  if a.id.part == b.id.part and a.id.is_twin != b.id.is_twin {
+    a.anchor.x == -b.anchor.x and a.anchor.z == b.anchor.z and a.side == b.side
+  } else {
+    true
+  }
+}
+
+// The shapes of a part come after those of every part that's before it in the drawing.
+pub spec fn follow_drawing_order(a: Solid, b: Solid, drawing: Drawing) -> Bool {
+  every later, part in drawing.parts {
+    every earlier in 0..later {
+      if a.id.part == drawing.parts[earlier].id and b.id.part == part.id { a.order < b.order }
+    }
+  }
+}
+
+// Until its side is drawn, a shape is at least as near as each earlier one that it overlaps.
+pub spec fn is_guessed_over(solid: Solid, under: Solid, part: Part) -> Bool {
+  if solid.id.part == part.id and part.side is none and under.order < solid.order {
+    not solid.front.bounds().overlaps(under.front.bounds()) or solid.anchor.z >= under.anchor.z
   } else {
     true
   }

@@ -34,3 +34,8 @@ test "a part whose twin is drawn over something is guessed to be in front of it"
   paws = part(disc(900, 2000, 300), is_mirrored: true)
   expect anchors([pot, paws]) == [(-900, 700), (900, 700), (-900, 700)]
 }
+
+test "pins are pulled to the centre line from 100 away, and halves are rounded outward" {
+  expect [100, 101, 124, 125, 2000].map(snapped) == [0, 100, 100, 150, 2000]
+  expect [-100, -101, -124, -125, -2000].map(snapped) == [0, -100, -100, -150, -2000]
+}
