@@ -8,6 +8,8 @@ pub type Angle = Int where 0 <= it < full_turn
 
 pub const front: Angle = 0
 pub const side: Angle = quarter_turn
+pub const back: Angle = half_turn
+pub const far_side: Angle = 3 * quarter_turn
 
 pub fn wrapped(turned: Int) -> Angle { turned.floor_mod(full_turn) }
 

@@ -90,11 +90,12 @@ pub fn solids(drawing: Drawing) -> List<Solid> {
   found
 }
 
-// If the solid is one of this part's shapes, it has the outlines that were drawn for it, and is
-// pinned at the middle of each.
+// If the solid is one of this part's shapes, it has its kind and colour and the outlines that were
+// drawn for it, and is pinned at the middle of each.
 pub spec fn is_true_to(solid: Solid, part: Part) -> Bool {
   if solid.id.part == part.id {
-    solid.front == part.front_outline(solid.id.is_twin)
+    (solid.kind, solid.colour) == (part.kind, part.colour)
+      and solid.front == if solid.id.is_twin { part.front.mirrored() } else { part.front }
       and is_pin_for(solid.anchor.x, middle(solid.front))
       and (part.side is none
         or (part.side == solid.side and is_pin_for(solid.anchor.z, middle(solid.side))))

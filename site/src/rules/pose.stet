@@ -33,13 +33,21 @@ pub fn pose(solids: [Solid], turned: Angle) -> List<Shape> {
 }
 
 spec fn shows(shape: Shape, solid: Solid, turned: Angle) -> Bool {
-  shape.id == solid.id
+  (shape.id, shape.kind, shape.colour) == (solid.id, solid.kind, solid.colour)
     and (turned != angle.front or shape.looks_like(solid.front))
     and (turned != angle.side or shape.looks_like(solid.side))
+    and (turned != angle.back or shape.looks_mirrored(solid.front))
+    and (turned != angle.far_side or shape.looks_mirrored(solid.side))
 }
 
 spec fn Shape.looks_like(self, outline: Outline) -> Bool {
   @points == outline.points and @is_smooth == outline.is_smooth()
+}
+
+spec fn Shape.looks_mirrored(self, outline: Outline) -> Bool {
+  @is_smooth == outline.is_smooth()
+    and @points.size == outline.points.size
+    and every i, point in outline.points { @points[i].x == -point.x and @points[i].y == point.y }
 }
 
 fn shape_at(solid: Solid, turned: Angle) -> Shape {
@@ -59,17 +67,25 @@ fn layered(solids: [Solid], turned: Angle) -> List<Solid> {
   solids.sorted_by(solid => (turning.depth_at(solid, turned), solid.order))
 }
 
-// At the two drawn angles, every shape has exactly the outline that was drawn for it.
+// A shape always has its part's kind and colour. At the two drawn angles it has exactly the outline
+// that was drawn for it, and half a turn from them it has that outline's mirror image.
 pub proof fn looks_as_drawn(drawing: Drawing, part: Part, turned: Angle, i: Size) {
   spec shapes = pose(depth.solids(drawing), turned)
 
   require drawing.parts.has(part), i < shapes.size, shapes[i].id.part == part.id
 
+  spec (shape, is_twin) = (shapes[i], shapes[i].id.is_twin)
+  claim shape.kind == part.kind and shape.colour == part.colour
   claim if turned == angle.front {
-    shapes[i].looks_like(part.front_outline(shapes[i].id.is_twin))
+    if is_twin { shape.looks_mirrored(part.front) } else { shape.looks_like(part.front) }
   }
 
-  claim if turned == angle.side and part.side is some(side) { shapes[i].looks_like(side) }
+  claim if turned == angle.back {
+    if is_twin { shape.looks_like(part.front) } else { shape.looks_mirrored(part.front) }
+  }
+
+  claim if turned == angle.side and part.side is some(side) { shape.looks_like(side) }
+  claim if turned == angle.far_side and part.side is some(side) { shape.looks_mirrored(side) }
 }
 
 // At every angle, each part shows once, and has exactly one twin if it's mirrored, or else none.

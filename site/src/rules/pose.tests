@@ -1,4 +1,5 @@
 import ./fixtures { disc, drawing_of, part }
+import ./geometry { Bounds }
 
 fn order_at(parts: [Part], turned: Angle) -> List<Text> {
   pose(depth.solids(drawing_of(parts)), turned)
@@ -29,4 +30,13 @@ test "in a whole turn, two parts swap twice or never" (first: (i8, i8), second: 
   }
 
   expect swaps == if solids[0].anchor == solids[1].anchor { 0 } else { 2 }
+}
+
+test "the back and the far side are the two drawings in a mirror, in the part's own colour" {
+  ear = Part { ..part(disc(600, 500, 200), side: disc(-300, 700, 100)), colour: :moss }
+  (turned, centre) =
+    each((0, (600, 500)), (900, (-300, 700)), (1800, (-600, 500)), (2700, (300, 700)))
+  [shape] = pose(depth.solids(drawing_of([ear])), angle.wrapped(turned)) else panic("not one shape")
+  found = Bounds.around(shape.points).centre()
+  expect (found.x, found.y) == centre and shape.colour == :moss and shape.kind == :filled
 }

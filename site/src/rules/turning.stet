@@ -42,6 +42,8 @@ fn depth_within(solid: Solid, quarter: Int, progress: Progress) -> Int {
 pub fn points_at(solid: Solid, turned: Angle) -> List<Point> {
   claim if turned == angle.front { result == solid.front.points }
   claim if turned == angle.side { result == solid.side.points }
+  claim if turned == angle.back { result == solid.front.mirrored().points }
+  claim if turned == angle.far_side { result == solid.side.mirrored().points }
 
   (quarter, progress) = (turned / quarter_turn, turned % quarter_turn)
   passed = key_outline(solid, quarter)
