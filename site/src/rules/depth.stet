@@ -1,6 +1,6 @@
 // Finds a position in depth for every shape, from the two views.
 import ./colours { Colour }
-import ./drawing { Drawing, Part, ShapeId }
+import ./drawing { Drawing, Part, ShapeId, max_parts }
 import ./geometry { Bounds, Point, sheet_reach }
 import ./outline { Outline }
 import ./tracing { Kind }
@@ -48,6 +48,9 @@ pub spec fn middle(outline: Outline) -> Int { (outline.bounds().left + outline.b
 
 // Returns the drawing's shapes in drawing order, with each twin right after its part.
 pub fn solids(drawing: Drawing) -> List<Solid> {
+  claim never panics
+  claim terminates
+  claim result.size <= 2 * max_parts
   claim every i, solid in result { solid.order == i }
   claim every solid in result {
     every part in drawing.parts { is_true_to(solid, part) }
@@ -71,6 +74,7 @@ pub fn solids(drawing: Drawing) -> List<Solid> {
     }
   }
 
+  proof pigeonhole_in_range(drawing.parts, part => part.id, 0, max_parts)
   var found = List<Solid>()
   for at, part in drawing.parts {
     invariant every id: ShapeId {
@@ -195,12 +199,17 @@ fn guess_side(part: Part, earlier: [Solid]) -> (Outline, Offset) {
 }
 
 fn can_carry(solid: Solid, bounds: Bounds) -> Bool {
+  require bounds.is_on_sheet()
+
   host = solid.front.bounds()
   solid.kind == :filled and host.width() > bounds.width() and bulge(host, bounds.centre()) > 0.0
 }
 
 // How near to the viewer the solid's surface is at this point, if it's shaped like an egg.
 fn surface(solid: Solid, point: Point) -> Int {
+  require point.is_on_sheet()
+  claim -sheet_reach <= result <= 2 * sheet_reach
+
   side = solid.side.bounds()
   height = F64(side.width()) / 2.0 * bulge(solid.front.bounds(), point)
   side.centre().x + height.to_int_clamped()
@@ -208,6 +217,9 @@ fn surface(solid: Solid, point: Point) -> Int {
 
 // This is 1 in the middle of the oval that fills the bounds, and 0 from its edge outward.
 fn bulge(bounds: Bounds, point: Point) -> F64 {
+  require bounds.is_on_sheet(), point.is_on_sheet()
+  claim 0.0 <= result <= 1.0
+
   offset = point.minus(bounds.centre())
   across = 2.0 * F64(offset.x) / F64(max(bounds.width(), 1))
   down = 2.0 * F64(offset.y) / F64(max(bounds.height(), 1))

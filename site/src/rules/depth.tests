@@ -1,4 +1,4 @@
-import ./fixtures { disc, drawing_of, part }
+import ./fixtures { at, disc, drawing_of, part }
 
 fn anchors(parts: [Part]) -> List<(Int, Int)> {
   solids(drawing_of(parts)).map(solid => (solid.anchor.x, solid.anchor.z))
@@ -38,4 +38,11 @@ test "a part whose twin is drawn over something is guessed to be in front of it"
 test "pins are pulled to the centre line from 100 away, and halves are rounded outward" {
   expect [100, 101, 124, 125, 2000].map(snapped) == [0, 100, 100, 150, 2000]
   expect [-100, -101, -124, -125, -2000].map(snapped) == [0, -100, -100, -150, -2000]
+}
+
+test "a side is guessed for a mere dot, and for a part that fills the sheet" {
+  dot = Outline { points: List.filled(64, at(2000, 4400)) }
+  whole = tracing.oval(Bounds { left: -2000, top: 0, right: 2000, bottom: 4400 })
+  expect anchors([part(dot), part(dot), part(whole)]) == [(2000, 0), (2000, 0), (0, 0)]
+  expect anchors([part(whole, side: dot), part(disc(0, 2200, 50))]) == [(0, 2000), (0, 2000)]
 }

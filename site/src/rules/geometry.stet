@@ -63,6 +63,10 @@ pub fn Bounds.around(points: [Point]) -> Bounds {
   bounds
 }
 
+pub fn Bounds.is_on_sheet(self) -> Bool {
+  -sheet_reach <= @left <= @right <= sheet_reach and 0 <= @top <= @bottom <= sheet_height
+}
+
 pub fn Bounds.width(self) -> Int { @right - @left }
 
 pub fn Bounds.height(self) -> Int { @bottom - @top }

@@ -47,7 +47,11 @@ pub fn Outline.marked_points(self) -> List<Point> {
   if @marks is some(places) { places.map(place => @points[place]) } else { @points }
 }
 
-pub fn Outline.bounds(self) -> Bounds { Bounds.around(@points) }
+pub fn Outline.bounds(self) -> Bounds {
+  claim result.is_on_sheet()
+
+  Bounds.around(@points)
+}
 
 // Whatever has moved, no point has been lost, and corners haven't turned into curves.
 spec fn Outline.has_same_form(self, other: Outline) -> Bool {
@@ -86,6 +90,7 @@ pub fn Outline.moved(self, step: Point) -> Outline {
 
 // Stretches the outline to fill other bounds. A flat line stays flat, in the middle of them.
 pub fn Outline.stretched(self, to: Bounds) -> Outline {
+  require to.is_on_sheet()
   claim result.has_same_form(self)
 
   from = @bounds()
