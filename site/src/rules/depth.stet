@@ -28,7 +28,7 @@ const anchor_step = 50
 const centre_line_pull = 100
 
 pub fn snapped(position: Int) -> Offset {
-  claim if position.abs() <= sheet_reach { is_pin_for(result, position) }
+  claim if -sheet_reach <= position <= sheet_reach { is_pin_for(result, position) }
 
   if position.abs() <= centre_line_pull { return 0 }
   rounded = min((position.abs() + anchor_step / 2) / anchor_step * anchor_step, sheet_reach)

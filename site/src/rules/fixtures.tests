@@ -45,6 +45,19 @@ pub fn cornered(points: [Point]) -> Outline {
   Outline { points, marks: List.filled_by(mark_count, i => i * points.size / mark_count) }
 }
 
+// An outline that a file may hold, though no pen would draw it. Its marks are bunched anyhow, and
+// its points repeat, and leap between a few places that include the sheet's far corners.
+pub fn oddity(seed: u64) -> Outline {
+  var rng = random.new(seed)
+  places = [at(-2000, 0), at(2000, 4400), at(rng.below(4001) - 2000, rng.below(4401))]
+  (is_smooth, choices) = (rng.below(3) == 0, 1 + rng.below(3))
+  size = if is_smooth { mark_count } else { mark_count + rng.below(30) }
+  var points = List<Point>(), marks = List.filled_by(size, i => Size(i))
+  for _ in 0..size { points.push(places[2 - rng.below(choices)]) }
+  while marks.size > mark_count { _ = marks.remove(1 + rng.below(marks.size - 1)) }
+  if is_smooth { Outline { points } } else { Outline { points, marks } }
+}
+
 pub fn part(front: Outline, side: Outline? = none, is_mirrored: Bool = false) -> Part {
   Part { id: 0, name: "Part", kind: :filled, colour: :fur, is_mirrored, front, side }
 }

@@ -11,6 +11,9 @@ pub fn Point.is_on_sheet(self) -> Bool {
   -sheet_reach <= @x <= sheet_reach and 0 <= @y <= sheet_height
 }
 
+// A curve swings a little way off the sheet, but never this far. No sum on such points overflows.
+pub fn Point.is_near_sheet(self) -> Bool { -10_000 <= @x <= 10_000 and -10_000 <= @y <= 10_000 }
+
 pub fn Point.nearest_on_sheet(self) -> Point {
   claim result.is_on_sheet()
   claim if @is_on_sheet() { result == self }
@@ -26,7 +29,12 @@ pub fn Point.minus(self, other: Point) -> Point { Point { x: @x - other.x, y: @y
 
 pub fn Point.dot(self, other: Point) -> Int { @x * other.x + @y * other.y }
 
-pub fn Point.distance_to(self, other: Point) -> F64 { F64(@x - other.x).hypot(F64(@y - other.y)) }
+pub fn Point.distance_to(self, other: Point) -> F64 {
+  claim if @is_near_sheet() and other.is_near_sheet() { 0.0 <= result <= 30_000.0 }
+
+  (across, down) = (F64(@x) - F64(other.x), F64(@y) - F64(other.y))
+  (across * across + down * down).sqrt()
+}
 
 pub fn Point.distance_to_edge(self, from: Point, to: Point) -> F64 {
   along = to.minus(from)
@@ -36,7 +44,19 @@ pub fn Point.distance_to_edge(self, from: Point, to: Point) -> F64 {
 
 // The point that is `share` of the way to `other`.
 pub fn Point.toward(self, other: Point, share: F64) -> Point {
-  @plus(rounded_point(F64(other.x - @x) * share, F64(other.y - @y) * share))
+  claim if @is_near_sheet() and other.is_near_sheet() and 0.0 <= share <= 1.0 {
+    result.is_near_sheet()
+  }
+
+  @plus(Point { x: share_of(other.x - @x, share), y: share_of(other.y - @y, share) })
+}
+
+fn share_of(length: Int, share: F64) -> Int {
+  claim if -20_000 <= length <= 20_000 and 0.0 <= share <= 1.0 {
+    min(length, 0) <= result <= max(length, 0)
+  }
+
+  (F64(length) * share).round().to_int_clamped()
 }
 
 pub fn rounded_point(x: F64, y: F64) -> Point {

@@ -8,13 +8,21 @@ import ./tracing { Kind }
 // Pairs each point of `from` with the point of `to` that it turns into. Unless both are smooth, the
 // points are the ends of straight edges, and there's a pair for every corner of either outline.
 pub fn matched(from: Outline, to: Outline, kind: Kind) -> List<(Point, Point)> {
+  claim never panics
+  claim terminates
+  claim result.size >= mark_count
+  claim every (start, end) in result { start.is_near_sheet() and end.is_near_sheet() }
+
   partners = matched_marks(from.marked_points(), to.marked_points(), kind)
+  var pairs = List<(Point, Point)>()
   if from.is_smooth() and to.is_smooth() {
-    return List.filled_by(mark_count, mark => (from.points[mark], to.points[partners[mark]]))
+    for mark, partner in partners { pairs.push((from.points[mark], to.points[partner])) }
+    return pairs
   }
 
-  var pairs = List<(Point, Point)>()
   for mark in 0..tracing.span_count(mark_count, kind) {
+    invariant pairs.size >= mark + if kind == :line and mark == mark_count - 1 { 1 } else { 0 }
+
     own = Route(tracing.span_of(from, mark, kind))
     other = Route(span_between(to, partners[mark], partners[(mark + 1) % mark_count], kind))
     var shares = [0.0] + own.corners() + other.corners()
@@ -22,7 +30,12 @@ pub fn matched(from: Outline, to: Outline, kind: Kind) -> List<(Point, Point)> {
     // A span's end is the next one's start, except at the end of a line.
     if kind == :line and mark == mark_count - 2 { shares.push(1.0) }
     shares.sort_with((a, b) => a < b)
+    spec before = pairs.size
+    prove shares.has(0.0) and if kind == :line and mark == mark_count - 2 { shares.has(1.0) }
     for i, share in shares {
+      invariant pairs.size >= before + min(i, 1)
+      invariant pairs.size >= before + 2 or every done in 0..i { shares[done] == shares[0] }
+
       if i == 0 or share != shares[i - 1] { pairs.push((own.at(share), other.at(share))) }
     }
   }
@@ -32,13 +45,24 @@ pub fn matched(from: Outline, to: Outline, kind: Kind) -> List<(Point, Point)> {
 
 // The marks are neighbours, in either order.
 fn span_between(outline: Outline, start: Int, end: Int, kind: Kind) -> List<Point> {
+  require 0 <= start < mark_count, 0 <= end < mark_count
+  require kind == :filled or end == start + 1 or end == start - 1
+  claim never panics
+  claim result.size > 0 and every point in result { point.is_near_sheet() }
+
   if end == (start + 1) % mark_count { return tracing.span_of(outline, start, kind) }
   tracing.span_of(outline, end, kind).reversed()
 }
 
 // Numbers the marks of `to`, starting and running so that they lie closest to those of `from`.
 fn matched_marks(from: [Point], to: [Point], kind: Kind) -> List<Int> {
-  claim result.size == mark_count
+  proved require are_marks(from), are_marks(to)
+  claim never panics
+  claim result.size == mark_count and every mark in result { 0 <= mark < mark_count }
+  claim if kind == :line {
+    (every i, mark in result { mark == i })
+      or (every i, mark in result { mark == mark_count - 1 - i })
+  }
 
   is_backward = if kind == :line {
     agreement(from, to) < 0
@@ -52,10 +76,22 @@ fn matched_marks(from: [Point], to: [Point], kind: Kind) -> List<Int> {
   order[start..] + order[..start]
 }
 
+// The dot product of two points on the sheet, or of two steps across it, is never more than this.
+const max_product = 40_000_000
+
+fn are_marks(points: [Point]) -> Bool {
+  points.size == mark_count and points.all(point => point.is_on_sheet())
+}
+
 // This is negative if two lines run in roughly opposite directions.
 fn agreement(first: [Point], second: [Point]) -> Int {
+  proved require are_marks(first), are_marks(second)
+  claim never panics
+
   var total = 0
   for i in 0..mark_count / 2 {
+    invariant -i * max_product <= total <= i * max_product
+
     a = first[mark_count - 1 - i].minus(first[i])
     b = second[mark_count - 1 - i].minus(second[i])
     total += a.dot(b)
@@ -65,6 +101,8 @@ fn agreement(first: [Point], second: [Point]) -> Int {
 }
 
 fn best_start(from: [Point], to: [Point]) -> Int {
+  proved require are_marks(from), are_marks(to)
+
   var best = 0, most = closeness(from, to, 0)
   for start in 1..mark_count {
     found = closeness(from, to, start)
@@ -77,8 +115,16 @@ fn best_start(from: [Point], to: [Point]) -> Int {
 // This is greatest for the start with the least sum of squared distances, and is quicker to find.
 // Moving an outline adds the same to it for every start, so its position doesn't matter.
 fn closeness(from: [Point], to: [Point], start: Int) -> Int {
+  proved require are_marks(from), are_marks(to), 0 <= start < mark_count
+  claim never panics
+
   var total = 0
-  for i in 0..mark_count { total += from[i].dot(to[(start + i) % mark_count]) }
+  for i in 0..mark_count {
+    invariant -i * max_product <= total <= i * max_product
+
+    total += from[i].dot(to[(start + i) % mark_count])
+  }
+
   total
 }
 

@@ -44,6 +44,9 @@ pub fn Outline.pressed_onto_sheet(points: [Point], marks: Marks? = none) -> Outl
 pub fn Outline.is_smooth(self) -> Bool { @marks is none }
 
 pub fn Outline.marked_points(self) -> List<Point> {
+  claim never panics
+  claim result.size == mark_count and every point in result { point.is_on_sheet() }
+
   if @marks is some(places) { places.map(place => @points[place]) } else { @points }
 }
 

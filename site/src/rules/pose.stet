@@ -4,7 +4,7 @@ import ./colours { Colour }
 import ./depth { Solid }
 import ./drawing { Drawing, Part, ShapeId }
 import ./geometry { Point }
-import ./outline { Outline }
+import ./outline { Outline, mark_count }
 import ./tracing { Kind }
 import ./turning { covers }
 
@@ -12,6 +12,8 @@ pub data Shape { key id: ShapeId, kind: Kind, colour: Colour, points: List<Point
 
 // Returns the shapes in the order to paint them, from the back to the front.
 pub fn pose(solids: [Solid], turned: Angle) -> List<Shape> {
+  claim never panics
+  claim terminates
   claim result.size == solids.size
   claim every i, solid in layered(solids, turned) { shows(result[i], solid, turned) }
   claim every id: ShapeId {
@@ -34,6 +36,7 @@ pub fn pose(solids: [Solid], turned: Angle) -> List<Shape> {
 
 spec fn shows(shape: Shape, solid: Solid, turned: Angle) -> Bool {
   (shape.id, shape.kind, shape.colour) == (solid.id, solid.kind, solid.colour)
+    and shape.points.size >= mark_count
     and (turned != angle.front or shape.looks_like(solid.front))
     and (turned != angle.side or shape.looks_like(solid.side))
     and (turned != angle.back or shape.looks_mirrored(solid.front))
@@ -76,6 +79,7 @@ pub proof fn looks_as_drawn(drawing: Drawing, part: Part, turned: Angle, i: Size
 
   spec (shape, is_twin) = (shapes[i], shapes[i].id.is_twin)
   claim shape.kind == part.kind and shape.colour == part.colour
+  claim shape.points.size >= mark_count
   claim if turned == angle.front {
     if is_twin { shape.looks_mirrored(part.front) } else { shape.looks_like(part.front) }
   }
@@ -93,9 +97,8 @@ pub proof fn has_one_twin(drawing: Drawing, part: Part, is_twin: Bool, turned: A
   require drawing.parts.has(part)
 
   spec id = ShapeId { part: part.id, is_twin }
-  claim if pose(depth.solids(drawing), turned) returns shapes {
-    shapes.count(shape => shape.id == id) == if is_twin and not part.is_mirrored { 0 } else { 1 }
-  }
+  claim pose(depth.solids(drawing), turned).count(shape => shape.id == id)
+    == if is_twin and not part.is_mirrored { 0 } else { 1 }
 
   prove drawing.has(id) == (part.is_mirrored or not is_twin)
 }

@@ -1,5 +1,8 @@
-import ./fixtures { disc, drawing_of, part }
-import ./geometry { Bounds }
+import json
+import ./fixtures { disc, drawing_of, oddity, part }
+import ./geometry { Bounds, rounded_point }
+import ./inking
+import ./ruler
 
 fn order_at(parts: [Part], turned: Angle) -> List<Text> {
   pose(depth.solids(drawing_of(parts)), turned)
@@ -39,4 +42,25 @@ test "the back and the far side are the two drawings in a mirror, in the part's 
   [shape] = pose(depth.solids(drawing_of([ear])), angle.wrapped(turned)) else panic("not one shape")
   found = Bounds.around(shape.points).centre()
   expect (found.x, found.y) == centre and shape.colour == :moss and shape.kind == :filled
+}
+
+test "whatever outlines a file holds, it opens, and every shape is inked through all its points" (
+  seeds: (u64, u64),
+  kind: Kind,
+  is_guessed: Bool,
+  turned: Angle,
+) {
+  side = if is_guessed { none } else { some(oddity(seeds.1)) }
+  odd = Part { ..part(oddity(seeds.0), side: side, is_mirrored: true), kind }
+  opened = json.decode<Drawing>(json.encode(drawing_of([odd])))
+  shapes = pose(depth.solids(opened), turned)
+  expect shapes.size == 2
+  for shape in shapes {
+    ink = Set.of(
+      ruler.read(inking.path(shape.points, kind, shape.is_smooth))
+        .map(spot => rounded_point(spot.x, spot.y))
+    )
+    expect shape.points.all(point => ink.has(point))
+    expect inking.shade_width(shape.points) >= 0
+  }
 }

@@ -3,9 +3,12 @@ import ./geometry { Point }
 
 pub type Route { points: List<Point>, distances: List<F64> }
   where points.size > 0 and distances.size == points.size
+  claim every point in @points { point.is_near_sheet() }
+  claim @distances[0] == 0.0 and every distance in @distances { 0.0 <= distance <= 1e30 }
 
 pub fn Route.new(take points: List<Point>) -> Route {
   require points.size > 0
+  proved require every point in points { point.is_near_sheet() }
 
   var distances: List<F64> = [0.0]
   for i in 1..points.size {
@@ -18,22 +21,38 @@ pub fn Route.new(take points: List<Point>) -> Route {
 pub fn Route.length(self) -> F64 { @distances[@distances.size - 1] }
 
 // The point that is this share of the way along.
-pub fn Route.at(self, share: F64) -> Point { @point_at(share * @length()) }
+pub fn Route.at(self, share: F64) -> Point {
+  require 0.0 <= share <= 1.0
+  claim never panics
+  claim result.is_near_sheet()
+
+  @point_at(share * @length())
+}
 
 // The shares at which the route turns a corner, in order.
 pub fn Route.corners(self) -> List<F64> {
+  claim result.size <= @points.size and every share in result { 0.0 <= share <= 1.0 }
+
   @distances.filter(distance => 0.0 < distance < @length()).map(distance => distance / @length())
 }
 
 // The stretch from one distance along the route to another, with both its ends.
 pub fn Route.between(self, start: F64, end: F64) -> List<Point> {
+  claim every point in result { point.is_near_sheet() }
+
   [@point_at(start)] + @points[@first_after(start)..@first_after(end)] + [@point_at(end)]
 }
 
 fn Route.point_at(self, distance: F64) -> Point {
+  require distance >= 0.0
+  claim never panics
+  claim result.is_near_sheet()
+
   next = @first_after(distance)
   if next == @points.size { return @points[next - 1] }
+  prove 0.0 <= @distances[next - 1] <= distance < @distances[next] <= 1e30
   share = (distance - @distances[next - 1]) / (@distances[next] - @distances[next - 1])
+  prove 0.0 <= share <= 1.0
   @points[next - 1].toward(@points[next], share)
 }
 

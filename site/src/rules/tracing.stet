@@ -2,7 +2,7 @@
 import json { Json }
 import math { tau }
 import ./geometry { Bounds, Point, rounded_point }
-import ./outline { Outline, mark_count, max_span_edges }
+import ./outline { Outline, mark_count, max_points, max_span_edges }
 import ./route { Route }
 
 // A filled shape is closed, and a line of ink has two ends.
@@ -37,12 +37,16 @@ const faithful_length = 30_000.0
 
 // Whether a stroke is both too long and too intricate for its outline to be sure of that.
 pub fn is_simplified(path: [Point], kind: Kind) -> Bool {
-  Route(path).length() > faithful_length
+  Route(path.map(point => point.nearest_on_sheet())).length() > faithful_length
     and spans_along(path, kind).any(span => corners(span) is none)
 }
 
 // Cuts the pen's path into spans of equal length. Each has both of its ends.
 fn spans_along(path: [Point], kind: Kind) -> List<List<Point>> {
+  claim every span in result {
+    every point in span { point.is_near_sheet() }
+  }
+
   points = path.map(point => point.nearest_on_sheet())
   route = Route(if kind == :filled { points + [points[0]] } else { points })
   count = span_count(mark_count, kind)
@@ -78,6 +82,8 @@ fn corners(span: [Point]) -> List<Point>? {
 // stroke of faithful_length, closed right across the sheet, has them under 27 units apart. So even
 // with rounding, the ink is within 15.
 fn evenly_spaced(span: [Point]) -> List<Point> {
+  proved require every point in span { point.is_near_sheet() }
+
   route = Route(span)
   List.filled_by(max_span_edges, i => route.at(F64(i) / F64(max_span_edges)))
 }
@@ -101,15 +107,19 @@ pub fn oval(bounds: Bounds) -> Outline {
 
 // A smooth curve through these points (a Catmull-Rom spline).
 pub fn curve_through(knots: [Point], kind: Kind) -> Outline {
-  require knots.size > 1
+  require knots.size > 1, knots.all(knot => knot.is_on_sheet())
 
   var path: List<Point> = [knots[0]]
-  for span in 0..span_count(knots.size, kind) { path.extend(along_curve(knots, span, kind, 12)) }
+  for span in 0..span_count(knots.size, kind) { path.extend(Arc(knots, span, kind).walk(12)) }
   Outline { points: trace(path, kind).marked_points() }
 }
 
 // The ink from this mark to the next, as straight edges. They're within a few units of a curve.
 pub fn span_of(outline: Outline, mark: Int, kind: Kind) -> List<Point> {
+  require 0 <= mark < span_count(mark_count, kind)
+  claim never panics
+  claim 2 <= result.size <= max_points + 1 and every point in result { point.is_near_sheet() }
+
   points = outline.points
   if outline.marks is some(places) {
     is_last = mark == span_count(mark_count, kind) - 1
@@ -117,25 +127,62 @@ pub fn span_of(outline: Outline, mark: Int, kind: Kind) -> List<Point> {
     return points[places[mark]..end] + [neighbour(points, end, kind)]
   }
 
-  // A straight span has its handles a third of the way along. The farther off, the more edges.
-  (from, to) = (points[mark], neighbour(points, mark + 1, kind))
-  bend = max(
-    handle(points, mark, 1, kind).distance_to(from.toward(to, 1.0 / 3.0)),
-    handle(points, mark + 1, -1, kind).distance_to(to.toward(from, 1.0 / 3.0)),
-  )
-
-  [from] + along_curve(points, mark, kind, 1 + bend.sqrt().to_int_clamped())
+  arc = Arc(points, mark, kind)
+  [arc.from] + arc.walk(arc.edges_needed())
 }
 
-// Where each of some steps ends, on the smooth curve from one knot to the next.
-fn along_curve(knots: [Point], span: Int, kind: Kind, steps: Int) -> List<Point> {
-  (from, to) = (knots[span], neighbour(knots, span + 1, kind))
-  (leaving, arriving) = (handle(knots, span, 1, kind), handle(knots, span + 1, -1, kind))
+// The smooth curve from one knot to the next, with its two Bézier handles.
+type Arc { from: Point, leaving: Point, arriving: Point, to: Point }
+  claim @from.is_near_sheet() and @leaving.is_near_sheet()
+  claim @arriving.is_near_sheet() and @to.is_near_sheet()
+
+fn Arc.new(knots: [Point], span: Int, kind: Kind) -> Arc {
+  require 0 <= span < knots.size
+  proved require every knot in knots { knot.is_on_sheet() }
+  claim never panics
+
+  Arc {
+    from: knots[span],
+    leaving: handle(knots, span, 1, kind),
+    arriving: handle(knots, span + 1, -1, kind),
+    to: neighbour(knots, span + 1, kind),
+  }
+}
+
+// A straight arc has its handles a third of the way along. The farther off, the more edges.
+fn Arc.edges_needed(self) -> Int {
+  claim never panics
+  claim 1 <= result <= max_arc_edges
+
+  bend = max(
+    @leaving.distance_to(@from.toward(@to, 1.0 / 3.0)),
+    @arriving.distance_to(@to.toward(@from, 1.0 / 3.0)),
+  )
+
+  1 + whole_root(bend)
+}
+
+const max_arc_edges = 200
+
+fn whole_root(distance: F64) -> Int {
+  proved require 0.0 <= distance <= 30_000.0
+  claim 0 <= result < max_arc_edges
+
+  distance.sqrt().to_int_clamped()
+}
+
+// Where each of some steps along the arc ends.
+fn Arc.walk(self, steps: Int) -> List<Point> {
+  require 1 <= steps <= max_arc_edges
+  claim never panics
+  claim result.size == steps and every point in result { point.is_near_sheet() }
+
   List.filled_by(steps, step => {
     t = F64(step + 1) / F64(steps)
-    middle = leaving.toward(arriving, t)
-    early = from.toward(leaving, t).toward(middle, t)
-    early.toward(middle.toward(arriving.toward(to, t), t), t)
+    prove 0.0 <= t <= 1.0
+    middle = @leaving.toward(@arriving, t)
+    early = @from.toward(@leaving, t).toward(middle, t)
+    early.toward(middle.toward(@arriving.toward(@to, t), t), t)
   })
 }
 

@@ -4,7 +4,7 @@ import ./angle { Angle, Progress, cosine, half_turn, one, quarter_turn, sine }
 import ./depth { Solid }
 import ./geometry { Point }
 import ./matching
-import ./outline { Outline }
+import ./outline { Outline, mark_count }
 
 // The back and the far side are the two drawn views in a mirror.
 fn key_outline(solid: Solid, quarter: Int) -> Outline {
@@ -40,6 +40,8 @@ fn depth_within(solid: Solid, quarter: Int, progress: Progress) -> Int {
 }
 
 pub fn points_at(solid: Solid, turned: Angle) -> List<Point> {
+  claim never panics
+  claim result.size >= mark_count
   claim if turned == angle.front { result == solid.front.points }
   claim if turned == angle.side { result == solid.side.points }
   claim if turned == angle.back { result == solid.front.mirrored().points }
@@ -56,9 +58,9 @@ pub fn points_at(solid: Solid, turned: Angle) -> List<Point> {
 
   // With the sine squared, an outline eases out of one key view and into the next.
   share = sine(progress) * sine(progress) / one
-  pairs.map(((from, to)) => Point {
-    x: anchor_x + mix(from.x - across, to.x - near, share),
-    y: mix(from.y, to.y, share),
+  pairs.map(((from, to)) => {
+    prove from.is_near_sheet() and to.is_near_sheet() and 0 <= share <= one
+    Point { x: anchor_x + mix(from.x - across, to.x - near, share), y: mix(from.y, to.y, share) }
   })
 }
 

@@ -1,4 +1,4 @@
-import ./fixtures { at, cornered, disc, drawing_of, fur, part, scribble, wander }
+import ./fixtures { at, cornered, disc, drawing_of, fur, oddity, part, scribble, wander }
 import ./drawing { Part }
 import ./geometry { Bounds }
 import ./inking
@@ -69,6 +69,15 @@ test "the ink doesn't jump at a key view, whether each outline is smooth or has 
   })
 
   solid = solid_of(Part { ..part(outlines[0], side: outlines[1]), kind })
+  key = each(0..4) * quarter_turn
+  for step in [-1, 1] {
+    expect ruler.gap(ink_at(solid, key), ink_at(solid, key + step)) <= 8.0
+  }
+}
+
+test "nor does it jump for outlines that only a file could hold" (seeds: (u64, u64), kind: Kind) {
+  set_time_limit(120s)
+  solid = solid_of(Part { ..part(oddity(seeds.0), side: oddity(seeds.1)), kind })
   key = each(0..4) * quarter_turn
   for step in [-1, 1] {
     expect ruler.gap(ink_at(solid, key), ink_at(solid, key + step)) <= 8.0
