@@ -35,6 +35,8 @@ pub fn Part.shows_as(self, shape: ShapeId) -> Bool {
 }
 
 pub fn Part.front_outline(self, is_twin: Bool) -> Outline {
+  claim if is_twin { result.is_mirror_of(@front) } else { result == @front }
+
   if is_twin { @front.mirrored() } else { @front }
 }
 
@@ -108,21 +110,31 @@ pub fn Drawing.change(edit self, shape: ShapeId, change: Change) {
   @parts[index] = @parts[index].changed(shape.is_twin, change)
 }
 
-fn Part.changed(self, is_twin: Bool, change: Change) -> Part {
-  claim result.id == @id
+pub fn Part.changed(self, is_twin: Bool, change: Change) -> Part {
+  claim result.id == @id and result.kind == @kind
 
   // Whichever twin is redrawn gets the new outline, and the other gets its mirror image.
   claim if change is :draw_front(outline) {
     result.front_outline(is_twin) == outline
       and result.front_outline(not is_twin) == outline.mirrored()
-      and result.side == @side
+      and result == Part { ..self, front: result.front }
   }
+
+  claim if change is :move_front(step) { result.is_dragged(self, is_twin, step) }
+
+  // A name, a colour or a twin is all that these change.
+  claim if change is :rename(name) { result == Part { ..self, name } }
+  claim if change is :paint(colour) { result == Part { ..self, colour } }
+  claim if change is :mirror(true) { result == Part { ..self, is_mirrored: true } }
+  claim if change is :forget_side { result == Part { ..self, side: none } }
 
   // Work on the side sheet never disturbs the front outline.
   claim if change is :draw_side(outline) { result == Part { ..self, side: outline } }
 
   // When a pair is parted, the twin that was in hand is the one that stays.
-  claim if change is :mirror(false) { result.front == @front_outline(is_twin) }
+  claim if change is :mirror(false) {
+    result == Part { ..self, is_mirrored: false, front: @front_outline(is_twin) }
+  }
 
   match change {
     :rename(name) => Part { ..self, name }
@@ -137,6 +149,16 @@ fn Part.changed(self, is_twin: Bool, change: Change) -> Part {
     :draw_side(outline) => Part { ..self, side: outline }
     :forget_side => Part { ..self, side: none }
   }
+}
+
+// The twin in hand follows the step as far as the sheet allows, and the other goes just as far down
+// and just as far the other way. A side outline only rises or falls with them, as far as it can.
+pub spec fn Part.is_dragged(self, before: Part, is_twin: Bool, step: Point) -> Bool {
+  gone = before.front_outline(is_twin).room_for(step)
+  @front_outline(is_twin).is_shifted(before.front_outline(is_twin), gone.x, gone.y)
+    and @front_outline(not is_twin).is_shifted(before.front_outline(not is_twin), -gone.x, gone.y)
+    and @side == before.side.map(side => side.moved(Point { x: 0, y: gone.y }))
+    and self == Part { ..before, front: @front, side: @side }
 }
 
 // A part that's raised or lowered from the front takes its side outline along, so that it doesn't

@@ -109,6 +109,20 @@ pub fn Gesture.is_click(self) -> Bool {
 pub fn Gesture.apply(self, edit drawing: Drawing) -> ShapeId? {
   claim if result is none { identical(drawing, old drawing) }
 
+  // Any drag of a shape works on that shape's part, and on no other.
+  claim if not @is_click()
+      and @aim is :move(solid) | :resize(solid, _) | :bend(solid) | :redraw(solid) {
+    result == solid.id
+      and drawing.parts.size == old drawing.parts.size
+      and every i, before in old drawing.parts {
+        if before.id == solid.id.part {
+          @has_edited(before, drawing.parts[i])
+        } else {
+          drawing.parts[i] == before
+        }
+      }
+  }
+
   if @is_click() { return none }
   step = @end().minus(@path[0])
   change = match @aim {
@@ -122,6 +136,18 @@ pub fn Gesture.apply(self, edit drawing: Drawing) -> ShapeId? {
   target = try @target()
   drawing.change(target, change)
   target
+}
+
+// A drag on the front sheet moves both twins. Any other work there changes only the front outline,
+// and work on the side sheet only the side one.
+spec fn Gesture.has_edited(self, before: Part, after: Part) -> Bool {
+  step = @path[@path.size - 1].minus(@path[0])
+  match (@sheet, @aim) {
+    (:front, :move(solid)) => after.is_dragged(before, solid.id.is_twin, step)
+    (:front, _) => after == Part { ..before, front: after.front }
+    (:side, :move(solid)) => after == Part { ..before, side: solid.side.moved(step) }
+    (:side, _) => after.side is not none and after == Part { ..before, side: after.side }
+  }
 }
 
 fn Gesture.end(self) -> Point { @path[@path.size - 1] }

@@ -39,6 +39,14 @@ test "a twin's handle resizes both, and the opposite corner stays put" {
   expect ear.front.bounds() == Bounds { left: 600, top: 300, right: 1100, bottom: 900 }
 }
 
+test "working on a twin is the same as working on its part in a mirror" (numbers: List<(i8, u8)>) {
+  tool = each(Tool.move, :bend, :redraw)
+  path = [at(-900, 600)] + scribble(numbers[..min(numbers.size, 4)])
+  edited = after(:front, tool, left_ear, path)
+  expect edited.parts[0] == bear().parts[0] and edited.parts[1] != bear().parts[1]
+  expect edited == after(:front, tool, left_ear.other(), path.map(point => at(-point.x, point.y)))
+}
+
 test "a part on the centre line stays on it as it's resized, and can't be turned inside out" {
   wider = after(:front, :move, head, [at(860, 2360), at(960, 2360)]).parts[0]
   expect wider.front.bounds() == Bounds { left: -900, top: 700, right: 900, bottom: 2300 }

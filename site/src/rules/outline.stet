@@ -61,11 +61,19 @@ spec fn Outline.has_same_form(self, other: Outline) -> Bool {
   @points.size == other.points.size and @marks == other.marks
 }
 
-pub fn Outline.mirrored(self) -> Outline {
-  claim result.has_same_form(self)
-  claim every i in 0..@points.size {
-    result.points[i].x == -@points[i].x and result.points[i].y == @points[i].y
+pub spec fn Outline.is_mirror_of(self, other: Outline) -> Bool {
+  @has_same_form(other)
+    and every i, point in other.points { @points[i].x == -point.x and @points[i].y == point.y }
+}
+
+pub spec fn Outline.is_shifted(self, from: Outline, across: Int, down: Int) -> Bool {
+  @has_same_form(from) and every i, point in from.points {
+    @points[i].x == point.x + across and @points[i].y == point.y + down
   }
+}
+
+pub fn Outline.mirrored(self) -> Outline {
+  claim result.is_mirror_of(self)
 
   Outline { ..self, points: @points.map(point => point.mirrored()) }
 }
@@ -74,6 +82,7 @@ pub fn Outline.mirrored(self) -> Outline {
 pub fn Outline.room_for(self, step: Point) -> Point {
   claim every point in @points { point.plus(result).is_on_sheet() }
   claim if @points.all(point => point.plus(step).is_on_sheet()) { result == step }
+  claim @follows(step, result)
 
   bounds = @bounds()
   Point {
@@ -82,10 +91,19 @@ pub fn Outline.room_for(self, step: Point) -> Point {
   }
 }
 
+// Each way, the outline goes as far as the step, or else toward it until it touches the edge.
+pub spec fn Outline.follows(self, step: Point, gone: Point) -> Bool {
+  (gone.x == step.x
+      or (0 <= gone.x < step.x and @points.any(point => point.x + gone.x == sheet_reach))
+      or (step.x < gone.x <= 0 and @points.any(point => point.x + gone.x == -sheet_reach)))
+    and (gone.y == step.y
+      or (0 <= gone.y < step.y and @points.any(point => point.y + gone.y == sheet_height))
+      or (step.y < gone.y <= 0 and @points.any(point => point.y + gone.y == 0)))
+}
+
 // The outline stops at the edge of the sheet, and keeps its shape.
 pub fn Outline.moved(self, step: Point) -> Outline {
-  claim result.has_same_form(self)
-  claim every i in 0..@points.size { result.points[i] == @points[i].plus(@room_for(step)) }
+  claim result.is_shifted(self, @room_for(step).x, @room_for(step).y)
 
   allowed = @room_for(step)
   Outline { ..self, points: @points.map(point => point.plus(allowed)) }

@@ -104,6 +104,17 @@ test "the arrow keys nudge the selected part" {
   expect bounds_of(tab, shape_in(".side", belly)).left == was.left + 80
 }
 
+test "the arrow keys move a selected twin the way that they point, and its part the other way" {
+  set_time_limit(120s)
+  tab = open_tab("/")
+  (part, twin) = (shape_in(".front", arm), shape_in(".front", arm, is_twin: true))
+  (part_was, twin_was) = (bounds_of(tab, part), bounds_of(tab, twin))
+  stroke(tab, front, [(-1200, 2700)])
+  tab.press_in(front, "shift+left")
+  expect bounds_of(tab, twin).left == twin_was.left - 100
+  expect bounds_of(tab, part).left == part_was.left + 100
+}
+
 test "a click with any tool selects the part under it, and a click on bare paper lets it go" {
   set_time_limit(120s)
   tab = open_tab("/")
