@@ -59,7 +59,9 @@ pub fn Drawing.has(self, shape: ShapeId) -> Bool { @parts.any(part => part.shows
 pub fn Drawing.add(edit self, take part: Part) -> PartId? {
   claim if result is some(id) { @parts == old @parts + [Part { ..old part, id }] }
   claim if result is none { identical(self, old self) }
+  claim (result is none) == (old @parts.size >= max_parts)
 
+  proof pigeonhole_in_range(@parts, other => other.id, 0, max_parts)
   for id in 0..max_parts {
     if @parts.all(other => other.id != id) {
       @parts.push(Part { ..part, id })
@@ -67,13 +69,16 @@ pub fn Drawing.add(edit self, take part: Part) -> PartId? {
     }
   }
 
+  spec taken = @parts.map(other => Int(other.id))
+  prove every id in 0..max_parts { taken.has(id) }
+  proof pigeonhole(range_list(0, max_parts), id => id, taken)
   none
 }
 
 // A twin goes with its part.
 pub fn Drawing.remove(edit self, id: PartId) {
   claim not @has(ShapeId { part: id }) and not @has(ShapeId { part: id, is_twin: true })
-  claim every part in old @parts { part.id == id or @parts.has(part) }
+  claim @parts == (old @parts).filter(part => part.id != id)
 
   index = @parts.find_where(part => part.id == id) else return
   _ = @parts.remove(index)
@@ -82,10 +87,17 @@ pub fn Drawing.remove(edit self, id: PartId) {
 // Moves a part to another place in the drawing order.
 pub fn Drawing.reorder(edit self, id: PartId, place: Size) {
   claim is_permutation(@parts, old @parts)
+  claim every i, part in @parts { part.id != id or i == min(place, @parts.size - 1) }
+  claim @parts.filter(part => part.id != id) == (old @parts).filter(part => part.id != id)
 
   index = @parts.find_where(part => part.id == id) else return
   part = @parts.remove(index)
+  spec others = @parts
+  prove others == (old @parts).filter(other => other.id != id)
   @parts.insert(min(place, @parts.size), part)
+  spec at = min(place, others.size)
+  prove @parts == others[..at] + [@parts[at]] + others[at..]
+  prove @parts.filter(other => other.id != id) == others
 }
 
 pub type Change =
