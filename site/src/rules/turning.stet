@@ -1,6 +1,8 @@
 // Turns one shape to any angle. Its anchor goes round the bear's spine, while its outline blends
 // from one key view to the next.
-import ./angle { Angle, Progress, cosine, half_turn, one, quarter_turn, sine }
+import ./angle {
+  Angle, Progress, cosine, cosine_of, half_turn, one, onward, quarter_turn, sine, sine_of, sweep,
+}
 import ./depth { Solid }
 import ./geometry { Point }
 import ./matching
@@ -30,6 +32,7 @@ fn key_position(solid: Solid, quarter: Int) -> (Int, Int) {
 pub fn depth_at(solid: Solid, turned: Angle) -> Int {
   claim if turned == angle.front { result == solid.anchor.z * one }
   claim if turned == angle.side { result == -solid.anchor.x * one }
+  claim result == solid.anchor.z * cosine_of(turned) - solid.anchor.x * sine_of(turned)
 
   depth_within(solid, turned / quarter_turn, turned % quarter_turn)
 }
@@ -81,45 +84,83 @@ pub spec fn covers(over: Solid, under: Solid, turned: Angle) -> Bool {
     or (depth_at(over, turned) == depth_at(under, turned) and over.order > under.order)
 }
 
-// Nothing flickers: between one key view and the next, two shapes that swap never swap back.
+// Nothing flickers: from any angle, two shapes that swap don't swap back in less than half a turn.
 pub proof fn layers_swap_at_most_once(a: Solid, b: Solid, start: Angle, middle: Angle, end: Angle) {
-  require start <= middle <= end, start / quarter_turn == end / quarter_turn
+  require onward(start, middle) <= onward(start, end) < half_turn
   claim if covers(a, b, start) and covers(a, b, end) { covers(a, b, middle) }
 
-  (first, second, third) = (start % quarter_turn, middle % quarter_turn, end % quarter_turn)
-  (a_across, a_near) = key_position(a, start / quarter_turn)
-  (b_across, b_near) = key_position(b, start / quarter_turn)
-  (across, near) = (a_across - b_across, a_near - b_near)
-  prove depth_at(a, start) - depth_at(b, start) == lead(across, near, first)
-  prove depth_at(a, middle) - depth_at(b, middle) == lead(across, near, second)
-  prove depth_at(a, end) - depth_at(b, end) == lead(across, near, third)
-  lead_is_kept(across, near, first, second, third)
+  spec (x, z) = (a.anchor.x - b.anchor.x, a.anchor.z - b.anchor.z)
+  prove depth_at(a, start) - depth_at(b, start) == lead(x, z, start)
+  prove depth_at(a, middle) - depth_at(b, middle) == lead(x, z, middle)
+  prove depth_at(a, end) - depth_at(b, end) == lead(x, z, end)
+  lead_is_kept(x, z, start, middle, end)
 }
 
-// How much nearer one shape is than another, given how their anchors differ in the last key view.
-spec fn lead(across: Int, near: Int, progress: Progress) -> Int {
-  near * cosine(progress) - across * sine(progress)
+// How much nearer one shape is than another, given how their anchors differ.
+spec fn lead(x: Int, z: Int, turned: Angle) -> Int { z * cosine_of(turned) - x * sine_of(turned) }
+
+// In less than half a turn, a lead that's there at both ends is there all along.
+proof fn lead_is_kept(x: Int, z: Int, start: Angle, middle: Angle, end: Angle) {
+  require onward(start, middle) <= onward(start, end) < half_turn
+
+  spec (first, second, third) = (lead(x, z, start), lead(x, z, middle), lead(x, z, end))
+  claim if first > 0 and third > 0 { second > 0 }
+  claim if first >= 0 and third >= 0 { second >= 0 }
+
+  // The lead in the middle is a sum of those at the ends, with weights that aren't negative.
+  prove sweep(start, end) * second == sweep(middle, end) * first + sweep(start, middle) * third
+  angle.sweeps_onward(start, middle)
+  angle.sweeps_onward(middle, end)
+  angle.sweeps_onward(start, end)
 }
 
-// Within a quarter turn, a lead only shrinks, only grows, or never changes its sign.
-proof fn lead_is_kept(across: Int, near: Int, first: Progress, second: Progress, third: Progress) {
-  require first <= second <= third < quarter_turn
+// So in a whole turn they swap twice at most: they're never over, under, over and under again.
+pub proof fn layers_swap_at_most_twice(
+  a: Solid,
+  b: Solid,
+  first: Angle,
+  second: Angle,
+  third: Angle,
+  fourth: Angle,
+) {
+  require first < second < third < fourth, a.order != b.order
+  claim if covers(a, b, first) == covers(a, b, third)
+      and covers(a, b, second) == covers(a, b, fourth) {
+    covers(a, b, first) == covers(a, b, second)
+  }
 
-  spec (start, middle, end) =
-    (lead(across, near, first), lead(across, near, second), lead(across, near, third))
-  claim if start > 0 and end > 0 { middle > 0 }
-  claim if start >= 0 and end >= 0 { middle >= 0 }
+  swaps_at_most_once_between(a, b, first, second, third, fourth)
+  swaps_at_most_once_between(a, b, second, third, fourth, first)
+}
 
-  angle.sine_never_falls(first, second)
-  angle.sine_never_falls(second, third)
-  angle.sine_never_falls(quarter_turn - second, quarter_turn - first)
-  angle.sine_never_falls(quarter_turn - third, quarter_turn - second)
+// Two angles cut the turn in two. If the same shape is on top at both, it's on top all through the
+// shorter way round, unless they're exactly opposite and the shapes tie there.
+proof fn swaps_at_most_once_between(
+  a: Solid,
+  b: Solid,
+  start: Angle,
+  one_way: Angle,
+  end: Angle,
+  other_way: Angle,
+) {
+  require 0 < onward(start, one_way) < onward(start, end) < onward(start, other_way)
+  require a.order != b.order
+  claim if covers(a, b, start) == covers(a, b, end) {
+    covers(a, b, start) == covers(a, b, one_way)
+      or covers(a, b, start) == covers(a, b, other_way)
+      or covers(a, b, start) == (a.order > b.order)
+  }
 
-  // These four cases are the whole argument, so they stay even though the prover needs only two.
-  prove if near >= 0 and across >= 0 { middle >= end }
-  prove if near <= 0 and across <= 0 { middle >= start }
-  prove if near > 0 and across < 0 { middle > 0 }
-  prove if near < 0 and across > 0 { start < 0 }
+  if onward(start, end) < half_turn {
+    layers_swap_at_most_once(a, b, start, one_way, end)
+    layers_swap_at_most_once(b, a, start, one_way, end)
+  } else if onward(start, end) > half_turn {
+    layers_swap_at_most_once(a, b, end, other_way, start)
+    layers_swap_at_most_once(b, a, end, other_way, start)
+  } else {
+    prove sine_of(end) == -sine_of(start) and cosine_of(end) == -cosine_of(start)
+    prove depth_at(a, end) == -depth_at(a, start) and depth_at(b, end) == -depth_at(b, start)
+  }
 }
 
 // Shapes that are pinned to the same place keep their drawing order through the whole turn.
