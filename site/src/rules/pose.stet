@@ -1,7 +1,7 @@
 // The whole bear at one angle. Every picture on the page, the two sheets included, is one of these.
 import ./angle { Angle }
 import ./colours { Colour }
-import ./depth { Solid }
+import ./depth { Solid, middle }
 import ./drawing { Drawing, Part, ShapeId }
 import ./geometry { Point }
 import ./outline { Outline, mark_count }
@@ -101,4 +101,79 @@ pub proof fn has_one_twin(drawing: Drawing, part: Part, is_twin: Bool, turned: A
     == if is_twin and not part.is_mirrored { 0 } else { 1 }
 
   prove drawing.has(id) == (part.is_mirrored or not is_twin)
+}
+
+// Of any two shapes in a picture, the one that covers the other is painted later. So what's proved
+// of `covers`, such as that nothing flickers, is true of the pictures.
+pub proof fn is_painted_in_depth_order(
+  drawing: Drawing,
+  turned: Angle,
+  a: Solid,
+  b: Solid,
+  i: Size,
+  j: Size,
+) {
+  spec solids = depth.solids(drawing)
+  spec shapes = pose(solids, turned)
+
+  require solids.has(a), solids.has(b)
+  require i < shapes.size, j < shapes.size, shapes[i].id == a.id, shapes[j].id == b.id
+
+  claim (i > j) == covers(a, b, turned)
+
+  spec stack = layered(solids, turned)
+  prove stack[i] == a and stack[j] == b
+}
+
+// What the cartoonist sees has to agree with the sheets. From the front, a part that's clearly
+// farther right on the side sheet is never hidden by the other. From the side, nor is one that's
+// clearly farther left on the front sheet. Rounding the pins makes no difference to that.
+pub proof fn is_not_hidden_by_what_is_behind(
+  drawing: Drawing,
+  turned: Angle,
+  near: Part,
+  far: Part,
+  i: Size,
+  j: Size,
+) {
+  spec shapes = pose(depth.solids(drawing), turned)
+
+  require drawing.parts.has(near), i < shapes.size, shapes[i].id.part == near.id
+  require drawing.parts.has(far), j < shapes.size, shapes[j].id.part == far.id
+
+  claim if turned == angle.front and near.side is some(near_side) and far.side is some(far_side) {
+    middle(near_side) <= middle(far_side) + 200 or i > j
+  }
+
+  claim if turned == angle.side {
+    middle(near.front_outline(shapes[i].id.is_twin))
+        >= middle(far.front_outline(shapes[j].id.is_twin)) - 200
+      or i > j
+  }
+}
+
+// Parts that were drawn with the same middles tie at every angle, and the later one is on top.
+pub proof fn later_part_wins_a_tie(
+  drawing: Drawing,
+  turned: Angle,
+  earlier: Size,
+  later: Size,
+  i: Size,
+  j: Size,
+) {
+  spec shapes = pose(depth.solids(drawing), turned)
+
+  require earlier < later < drawing.parts.size, i < shapes.size, j < shapes.size
+
+  spec (under, over) = (drawing.parts[earlier], drawing.parts[later])
+
+  require shapes[i].id.part == under.id, shapes[j].id.part == over.id
+
+  claim if under.side is some(under_side)
+      and over.side is some(over_side)
+      and middle(under_side) == middle(over_side)
+      and middle(under.front_outline(shapes[i].id.is_twin))
+        == middle(over.front_outline(shapes[j].id.is_twin)) {
+    i < j
+  }
 }

@@ -35,10 +35,28 @@ pub fn Roll.way(self) -> Way {
 // It never overshoots, since rocking over a drawn angle would make tied parts swap back and forth.
 pub fn Roll.position_at(self, elapsed: Size) -> Position {
   claim min(@from, @to) <= result <= max(@from, @to)
+  claim if elapsed == 0 { result == @from }
   claim if elapsed >= duration { result == @to }
 
   travelled = (@to - @from).abs() * eased((elapsed - wind_up).clamp(0, rolling)) / whole_way
   if @to > @from { @from + travelled } else { @from - travelled }
+}
+
+// Nor does it ever turn back on the way.
+pub proof fn never_turns_back(roll: Roll, earlier: Size, later: Size) {
+  require earlier <= later
+  claim if roll.to > roll.from {
+    roll.position_at(earlier) <= roll.position_at(later)
+  } else {
+    roll.position_at(earlier) >= roll.position_at(later)
+  }
+
+  easing_never_falls((earlier - wind_up).clamp(0, rolling), (later - wind_up).clamp(0, rolling))
+}
+
+proof fn easing_never_falls(earlier: Int, later: Int) {
+  require 0 <= earlier <= later <= rolling
+  claim eased(earlier) <= eased(later)
 }
 
 const whole_way = rolling * rolling * rolling
@@ -47,6 +65,7 @@ const whole_way = rolling * rolling * rolling
 fn eased(time: Int) -> Int {
   require 0 <= time <= rolling
   claim 0 <= result <= whole_way
+  claim if time == 0 { result == 0 }
   claim if time == rolling { result == whole_way }
 
   time * time * (3 * rolling - 2 * time)
@@ -72,6 +91,13 @@ test "a roll never turns back" (from: Position, push: Way) {
   for elapsed in 0..duration {
     step = roll.position_at(elapsed + 1) - roll.position_at(elapsed)
     expect step * (roll.to - roll.from) >= 0
+  }
+}
+
+test "a roll never leaps, even by a degree in a millisecond" (from: Position, push: Way) {
+  roll = Roll.after_poke(from, push)
+  for elapsed in 0..duration {
+    expect (roll.position_at(elapsed + 1) - roll.position_at(elapsed)).abs() < 10
   }
 }
 
