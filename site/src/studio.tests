@@ -1,6 +1,7 @@
 import json
 import test_tabs { BrowserTab, css, open_tab, wait }
-import ./hands { begin_stroke, front, path_of, shape_in, side, stroke }
+import ./hands { begin_stroke, bounds_of, front, path_of, shape_in, side, stroke }
+import ./rules/drawing { Part }
 import ./rules/fixtures { disc, drawing_of, part }
 
 with test_tabs
@@ -34,6 +35,20 @@ test "typing a name is one step to undo" {
   for name in ["B", "Ba", "Band"] { tab.type("Name", name) }
   tab.click("Undo")
   expect tab.value("Name") == "Brim" and tab.is_disabled("Undo")
+}
+
+test "Undo goes back 200 steps, and no farther" {
+  set_time_limit(300s)
+  tab = open_tab("/")
+  dot = drawing_of([Part { ..part(disc(0, 100, 50)), kind: :line }])
+  tab.store(:local, "bear", json.encode(dot))
+  tab.click("Select Part")
+  tab.press_in(front, "down")
+  after_first = tab.stored(:local, "bear")
+  for _ in 0..200 { tab.press("down") }
+  expect bounds_of(tab, shape_in(".front", 0)).top == 50 + 201 * 20
+  for _ in 0..200 { tab.press("ctrl+z") }
+  expect tab.stored(:local, "bear") == after_first and tab.is_disabled("Undo")
 }
 
 test "starting over can be undone" {

@@ -35,6 +35,13 @@ test "a part whose twin is drawn over something is guessed to be in front of it"
   expect anchors([pot, paws]) == [(-900, 700), (900, 700), (-900, 700)]
 }
 
+test "a guess is raised by a part that it touches, on any side, and not by one that it misses" {
+  pot = part(disc(0, 2000, 200), side: disc(700, 2000, 200))
+  (x, y) = each((1, 0), (-1, 0), (0, 1), (0, -1))
+  expect anchors([pot, part(disc(x * 500, 2000 + y * 500, 300))])[1].1 == 700
+  expect anchors([pot, part(disc(x * 501, 2000 + y * 501, 300))])[1].1 == 0
+}
+
 test "pins are pulled to the centre line from 100 away, and halves are rounded outward" {
   expect [100, 101, 124, 125, 2000].map(snapped) == [0, 100, 100, 150, 2000]
   expect [-100, -101, -124, -125, -2000].map(snapped) == [0, -100, -100, -150, -2000]

@@ -98,5 +98,7 @@ pub fn Bounds.has(self, point: Point) -> Bool {
 }
 
 pub fn Bounds.overlaps(self, other: Bounds) -> Bool {
+  claim every point: Point { result or not (@has(point) and other.has(point)) }
+
   @left <= other.right and other.left <= @right and @top <= other.bottom and other.top <= @bottom
 }

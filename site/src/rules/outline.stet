@@ -51,7 +51,11 @@ pub fn Outline.marked_points(self) -> List<Point> {
 }
 
 pub fn Outline.bounds(self) -> Bounds {
-  claim result.is_on_sheet()
+  claim result.is_on_sheet() and every point in @points { result.has(point) }
+  claim @points.any(point => point.x == result.left)
+    and @points.any(point => point.x == result.right)
+  claim @points.any(point => point.y == result.top)
+    and @points.any(point => point.y == result.bottom)
 
   Bounds.around(@points)
 }
