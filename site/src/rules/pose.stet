@@ -176,4 +176,13 @@ pub proof fn later_part_wins_a_tie(
         == middle(over.front_outline(shapes[j].id.is_twin)) {
     i < j
   }
+
+  spec stack = layered(depth.solids(drawing), turned)
+  spec (a, b) = (stack[i], stack[j])
+  prove depth.solids(drawing).has(a) and depth.solids(drawing).has(b)
+  prove a.id == shapes[i].id and b.id == shapes[j].id
+  prove depth.is_true_to(a, under) and depth.is_true_to(b, over)
+  prove depth.follow_drawing_order(a, b, drawing) and a.order < b.order
+  is_painted_in_depth_order(drawing, turned, b, a, j, i)
+  if a.anchor == b.anchor { turning.ties_follow_drawing_order(b, a, turned) }
 }
