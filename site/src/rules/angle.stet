@@ -87,6 +87,7 @@ proof fn slope_rises(earlier: Progress, later: Progress) {
     sine_rises_at_first(earlier)
     sine_never_falls(earlier + 1, later)
   } else {
+    // Past 45°, it's the cosine that's sure to change.
     sine_rises_at_first(quarter_turn - later)
     sine_never_falls(quarter_turn - later + 1, quarter_turn - earlier)
   }

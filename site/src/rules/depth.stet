@@ -77,11 +77,6 @@ pub fn solids(drawing: Drawing) -> List<Solid> {
   proof pigeonhole_in_range(drawing.parts, part => part.id, 0, max_parts)
   var found = List<Solid>()
   for at, part in drawing.parts {
-    invariant every id: ShapeId {
-      found.count(solid => solid.id == id)
-        == if drawing.parts[..at].any(done => done.shows_as(id)) { 1 } else { 0 }
-    }
-
     invariant every solid in found {
       every later in at..drawing.parts.size { solid.id.part != drawing.parts[later].id }
     }

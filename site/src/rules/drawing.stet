@@ -70,7 +70,6 @@ pub fn Drawing.add(edit self, take part: Part) -> PartId? {
   }
 
   spec taken = @parts.map(other => Int(other.id))
-  prove every id in 0..max_parts { taken.has(id) }
   proof pigeonhole(range_list(0, max_parts), id => id, taken)
   none
 }
@@ -95,8 +94,6 @@ pub fn Drawing.reorder(edit self, id: PartId, place: Size) {
   spec others = @parts
   prove others == (old @parts).filter(other => other.id != id)
   @parts.insert(min(place, @parts.size), part)
-  spec at = min(place, others.size)
-  prove @parts == others[..at] + [@parts[at]] + others[at..]
   prove @parts.filter(other => other.id != id) == others
 }
 

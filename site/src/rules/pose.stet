@@ -184,5 +184,4 @@ pub proof fn later_part_wins_a_tie(
   prove depth.is_true_to(a, under) and depth.is_true_to(b, over)
   prove depth.follow_drawing_order(a, b, drawing) and a.order < b.order
   is_painted_in_depth_order(drawing, turned, b, a, j, i)
-  if a.anchor == b.anchor { turning.ties_follow_drawing_order(b, a, turned) }
 }

@@ -90,9 +90,6 @@ pub proof fn layers_swap_at_most_once(a: Solid, b: Solid, start: Angle, middle: 
   claim if covers(a, b, start) and covers(a, b, end) { covers(a, b, middle) }
 
   spec (x, z) = (a.anchor.x - b.anchor.x, a.anchor.z - b.anchor.z)
-  prove depth_at(a, start) - depth_at(b, start) == lead(x, z, start)
-  prove depth_at(a, middle) - depth_at(b, middle) == lead(x, z, middle)
-  prove depth_at(a, end) - depth_at(b, end) == lead(x, z, end)
   lead_is_kept(x, z, start, middle, end)
 }
 
@@ -152,14 +149,16 @@ proof fn swaps_at_most_once_between(
   }
 
   if onward(start, end) < half_turn {
+    // Either shape may be the one on top.
     layers_swap_at_most_once(a, b, start, one_way, end)
     layers_swap_at_most_once(b, a, start, one_way, end)
   } else if onward(start, end) > half_turn {
+    // The same holds going on from the end, which is the shorter way here.
     layers_swap_at_most_once(a, b, end, other_way, start)
     layers_swap_at_most_once(b, a, end, other_way, start)
   } else {
+    // Half a turn reverses every depth, so only a tie leaves the same shape on top.
     prove sine_of(end) == -sine_of(start) and cosine_of(end) == -cosine_of(start)
-    prove depth_at(a, end) == -depth_at(a, start) and depth_at(b, end) == -depth_at(b, start)
   }
 }
 
