@@ -19,16 +19,35 @@ It's a page of HTML and SVG, written in Stet. Stet's pages are experimental, and
 
 ## Its rules
 
-| Rule | What's proved | What's only tested |
-|-|-|-|
-| At the two drawn angles, every part looks exactly as it was drawn. | At 0°, every shape has exactly the points of its front outline, joined in the same way, by a curve or by straight edges. At 90°, it has those of its side outline, if one was drawn. Moving an outline shifts every point alike, and resizing or bending one leaves it as many points as it had. | That the ink is within 15 units of the pencil line, where resizing and bending put the points, and turning the points into SVG in the right colour. |
-| Parts are layered by depth, and ties go by drawing order. | At every angle, no shape is painted over one that's nearer, or over one that's level with it and was drawn later. Shapes that are pinned to the same place always tie. | That the depths are the right ones for the two views, and that the SVG keeps the order. |
-| Nothing flickers. | From any of 0°, 90°, 180° and 270° until just before the next, two shapes that swap layers never swap back. A roll never goes past its end. | That two parts swap only twice in a whole turn, that a roll never turns back, and that no outline jumps. |
-| Each mirrored part has exactly one twin, and editing either updates both. | At every angle, each part shows once, with one twin if it's mirrored and none if it isn't. At 0°, the twin is its exact mirror image. Giving either a new front outline gives the other its mirror image, and touches no other part. | Dragging a twin, and that each tool makes the change that it should. |
+**At the two drawn angles, every part looks exactly as it was drawn.**
+- Proved: At 0°, every shape has exactly the points of its front outline, joined in the same way, by a curve or by straight edges. At 90°, it has those of its side outline, if one was drawn. At 180° and 270°, it has the mirror images of those. At every angle it has its part's colour, and stays a filled shape or a line.
+- Only tested: That the ink is within 15 units of the pencil line, what a guessed side looks like, where the points go between those four angles, and turning a shape into SVG.
 
-Two more things are proved. A part whose side is still guessed is pinned at least as near as every earlier part whose bounds it overlaps, so a new stroke can't vanish behind what it was drawn on. And a poke always plans a roll of at least a quarter turn, which ends on the bed, face up or face down.
+**Parts are layered by depth, and ties go by drawing order.**
+- Proved: A shape is pinned at the middle of its front outline, and of its side outline if one was drawn, rounded as described below. At every angle, its depth is that pin's, turned by the page's own sine and cosine. Of any two shapes, the nearer is painted on top, or the later one if they're level. Shapes whose drawn outlines have the same middles tie at every angle.
+- Proved: Rounding can't upset a clear lead. At 0°, a part whose middle is over 200 units farther right on the side sheet is on top, if both sides were drawn. At 90°, so is a shape whose middle is over 200 farther left on the front sheet.
+- Proved: A shape whose side is still guessed is pinned at least as near to the front as every earlier shape whose bounds it overlaps, so at 0° a new stroke can't vanish behind what it was drawn on.
+- Only tested: How much nearer a guessed side is pinned, that the page's sine is within 0.2% of the true one, and that the SVG keeps the order.
 
-The proofs are about calls that return. They don't rule out a panic, which tests with random strokes and clicks look for. Picking, undo, saving and the views are only tested.
+**Nothing flickers.**
+- Proved: From any angle, two shapes that swap layers don't swap back in less than half a turn. In a whole turn they swap at most twice. A roll starts where the bear is, never turns back, and never goes past its end.
+- Only tested: That no outline jumps at 0°, 90°, 180° or 270°, that a roll never leaps, and that the bed plays the roll that was planned.
+
+**Each mirrored part has exactly one twin, and editing either updates both.**
+- Proved: At every angle, each part shows once, with one twin if it's mirrored and none if it isn't. At 0°, the twin is its exact mirror image. The two are pinned at the same depth, straight across the centre line from each other, and have the same side outline.
+- Proved: Dragging either on the front sheet shifts all its points with the pointer, as far as the sheet allows, and shifts the other's just as far in the mirror. Giving either a new front outline gives the other its mirror image. Moving, resizing, bending or redrawing a shape touches no other part, and on the side sheet it leaves the front outline alone.
+- Only tested: Which shape a press takes hold of, telling a click from a drag, the arrow keys, and the outline that resizing, bending or redrawing makes. It's proved only that the first two keep its number of points.
+
+These are proved too:
+- Every drawing can be pinned and posed at every angle. That always ends, and never panics unless memory runs out, and every shape has at least 64 points.
+- A new part is refused only when there are 60. Deleting or reordering a part leaves the others as they were, in order.
+- A poke always plans a roll of at least a quarter turn, which ends on the bed, face up or face down.
+
+**Checked at run time.** A drawing that's opened or reloaded is refused unless its parts have different ids, its points are on the sheet and its marks are in order. The proofs cover every drawing that passes.
+
+**Where the proofs stop.** They end at a list of shapes, and start from a gesture or a change. Apart from pinning and posing, they're about calls that return, so a panic in tracing a stroke, editing or inking is only looked for, by tests with random strokes, outlines and clicks. Picking, undo, saving and the views are only tested.
+
+**The saved animation** has its own markup, and is only tested. The tests read the file as a browser would. They check that it shows 40 frames 9° apart, at 16 a second and in a loop, that each has every shape in its layer and colours, and that it paints just what the bed, the sheets and the turnaround do.
 
 ## Strokes
 
@@ -44,9 +63,9 @@ Distances are in a drawing's units. A sheet is 4000 wide, so a pixel is about te
 ## Where the brief was silent
 
 - We look down on the bed, so the bear rolls about its spine and is upright, as on the sheets. Its back and far side are the two drawings in a mirror.
-- A shape is pinned at the middle of its two outlines. The pin is rounded, and pulled to the centre line if it's close, so that parts which look level tie. Outlines aren't moved by this.
+- A shape is pinned at the middle of its two outlines. The pin is rounded to a multiple of 50 units, and pulled to the centre line from within 100, so that parts which look level tie. Outlines aren't moved by this. A guessed side is placed at its pin, as nearly as the sheet allows.
 - A whole shape is either over another or under it, and so the two trade places in a single frame.
-- Dragging a part up or down on the front sheet takes its side outline along. Nothing that's done on the side sheet changes a front outline.
+- Dragging a part up or down on the front sheet takes its side outline along, as far as that has room. Nothing that's done on the side sheet changes a front outline.
 - A drawing has at most 60 parts, not counting twins.
 
 ## The code
