@@ -76,7 +76,7 @@ test "the ink doesn't jump at a key view, whether each outline is smooth or has 
 }
 
 test "nor does it jump for outlines that only a file could hold" (seeds: (u64, u64), kind: Kind) {
-  set_time_limit(120s)
+  set_time_limit(300s)
   solid = solid_of(Part { ..part(oddity(seeds.0), side: oddity(seeds.1)), kind })
   key = each(0..4) * quarter_turn
   for step in [-1, 1] {

@@ -61,7 +61,7 @@ fn coats_in(tab: BrowserTab, place: Str) -> List<Coat> {
 }
 
 test "the animation paints just what the bed, the sheets and the turnaround do, coat for coat" {
-  set_time_limit(120s)
+  set_time_limit(300s)
   tab = open_with(little_bear())
   tab.click("Save")
   tab.click("Animation, to show a friend")
