@@ -53,3 +53,18 @@ test "a side is guessed for a mere dot, and for a part that fills the sheet" {
   expect anchors([part(dot), part(dot), part(whole)]) == [(2000, 0), (2000, 0), (0, 0)]
   expect anchors([part(whole, side: dot), part(disc(0, 2200, 50))]) == [(0, 2000), (0, 2000)]
 }
+
+test "a guess that's 100 from the centre line keeps its depth when it's only lowered" {
+  z = each(110, -110)
+  head = part(disc(0, 1500, 1000), side: tracing.oval(Bounds {
+    left: z,
+    top: 500,
+    right: z,
+    bottom: 2500,
+  }))
+
+  eye = part(disc(0, 1500, 8))
+  guess = solids(drawing_of([head, eye]))[1]
+  lowered = Part { ..eye, side: guess.side.moved(at(0, 20)) }
+  expect guess.anchor.z.abs() == 100 and anchors([head, lowered])[1].1 == guess.anchor.z
+}

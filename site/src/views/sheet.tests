@@ -6,6 +6,7 @@ with test_tabs
 // These are the ids of the brown bear's parts, and of the first part that's added to it.
 const belly = 2
 const arm = 5
+const nose = 13
 const added = 18
 
 test "an oval that's drawn to one side shows with its twin, on the sheet and on the bed" {
@@ -136,4 +137,15 @@ test "the selected part can be bent from just outside its edge" {
   stroke(tab, side, [(1020, 2900), (1420, 2900)])
   now = bounds_of(tab, shape_in(".side", belly))
   expect (now.right - was.right - 400).abs() <= 15 and (now.left - was.left).abs() <= 15
+}
+
+test "a mask that's drawn over the nose stays over it when it's nudged forward" {
+  set_time_limit(120s)
+  tab = open_tab("/")
+  tab.click("Oval")
+  stroke(tab, front, [(-1200, 300), (1200, 2200)])
+  mask_over_nose = css(".bed .shape[data-part='{nose}'] ~ .shape[data-part='{added}']")
+  expect tab.count(mask_over_nose) == 1
+  tab.press_in(side, "right")
+  expect tab.count(mask_over_nose) == 1
 }
