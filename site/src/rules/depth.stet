@@ -12,15 +12,17 @@ pub data Anchor { x: Offset, z: Offset }
 pub type Offset = Int where -sheet_reach <= it <= sheet_reach
 
 // A shape with everything that's needed to turn it.
-pub data Solid {
-  key id: ShapeId,
-  order: Int,  // Its place in the drawing order.
-  kind: Kind,
-  colour: Colour,
-  front: Outline,
-  side: Outline,
-  anchor: Anchor,
+pub type Solid {
+  pub readonly key id: ShapeId,
+  pub readonly order: Int,  // Its place in the drawing order.
+  pub readonly kind: Kind,
+  pub readonly colour: Colour,
+  pub readonly front: Outline,
+  pub readonly side: Outline,
+  pub readonly anchor: Anchor,
 }
+  // Even a guessed side is where its pin says, since the first drag makes it a drawn one.
+  claim is_pin_for(@anchor.z, middle(@side))
 
 // A hand can't centre a head on a body exactly. So anchors are rounded, and parts that are nearly
 // level tie, which leaves the drawing order to layer them. Outlines are never rounded.
@@ -45,6 +47,14 @@ spec fn is_pin_for(pin: Int, position: Int) -> Bool {
 
 // Halfway from the outline's leftmost point to its rightmost.
 pub spec fn middle(outline: Outline) -> Int { (outline.bounds().left + outline.bounds().right) / 2 }
+
+// A drag on the side sheet never sends a shape the other way in depth, and one that's straight up
+// or down leaves its depth alone.
+pub proof fn depth_follows_a_drag(before: Solid, after: Solid, step: Point) {
+  require after.side == before.side.moved(step)
+  claim if step.x >= 0 { after.anchor.z >= before.anchor.z }
+  claim if step.x <= 0 { after.anchor.z <= before.anchor.z }
+}
 
 // Returns the drawing's shapes in drawing order, with each twin right after its part.
 pub fn solids(drawing: Drawing) -> List<Solid> {
