@@ -24,7 +24,7 @@ It's a page of HTML and SVG, written in Stet. Stet's pages are experimental, and
 - Only tested: That the ink is within 15 units of the pencil line, what a guessed side looks like, where the points go between those four angles, and turning a shape into SVG.
 
 **Parts are layered by depth, and ties go by drawing order.**
-- Proved: A shape is pinned at the middle of its front outline, and of its side outline if one was drawn, rounded as described below. At every angle, its depth is that pin's, turned by the page's own sine and cosine. Of any two shapes, the nearer is painted on top, or the later one if they're level. Shapes whose drawn outlines have the same middles tie at every angle.
+- Proved: A shape is pinned at the middle of its front outline, and of its side outline, drawn or guessed, rounded as described below. So a drag on the side sheet never sends it the other way in depth, and one that's straight up or down leaves its depth alone. At every angle, its depth is that pin's, turned by the page's own sine and cosine. Of any two shapes, the nearer is painted on top, or the later one if they're level. Shapes whose drawn outlines have the same middles tie at every angle.
 - Proved: Rounding can't upset a clear lead. At 0°, a part whose middle is over 200 units farther right on the side sheet is on top, if both sides were drawn. At 90°, so is a shape whose middle is over 200 farther left on the front sheet.
 - Proved: A shape whose side is still guessed is pinned at least as near to the front as every earlier shape whose bounds it overlaps, so at 0° a new stroke can't vanish behind what it was drawn on.
 - Only tested: How much nearer a guessed side is pinned, that the page's sine is within 0.2% of the true one, and that the SVG keeps the order.
@@ -58,12 +58,12 @@ Distances are in a drawing's units. A sheet is 4000 wide, so a pixel is about te
 - The pencil line stops at the edge of the sheet, as the ink does.
 - Resizing rounds each point to a whole unit. So a part that's shrunk to a speck and enlarged again comes back rougher, though Undo restores it exactly.
 - Whatever can be drawn can be saved as a file and opened again. The largest drawing takes 3.4 MB. It's slow, at about a second for a frame of the roll and five for a change with no GPU, and its animation takes 135 MB.
-- Drawings that were saved by earlier versions of the page still open, and look as they did.
+- Drawings that were saved by earlier versions of the page still open, and all that was drawn in them looks as it did.
 
 ## Where the brief was silent
 
 - We look down on the bed, so the bear rolls about its spine and is upright, as on the sheets. Its back and far side are the two drawings in a mirror.
-- A shape is pinned at the middle of its two outlines. The pin is rounded to a multiple of 50 units, and pulled to the centre line from within 100, so that parts which look level tie. Outlines aren't moved by this. A guessed side is placed at its pin, as nearly as the sheet allows.
+- A shape is pinned at the middle of its two outlines. The pin is rounded to a multiple of 50 units, and pulled to the centre line from within 100, so that parts which look level tie. Outlines aren't moved by this. A guessed side is placed at its pin, and is narrowed if the sheet has no room for it there.
 - A whole shape is either over another or under it, and so the two trade places in a single frame.
 - Dragging a part up or down on the front sheet takes its side outline along, as far as that has room. Nothing that's done on the side sheet changes a front outline.
 - A drawing has at most 60 parts, not counting twins.

@@ -45,6 +45,8 @@ spec fn is_pin_for(pin: Int, position: Int) -> Bool {
   pin % 50 == 0 and -25 < outward <= 25
 }
 
+spec fn is_pin(pin: Int) -> Bool { pin == 0 or (pin % 50 == 0 and pin.abs() >= 100) }
+
 // Halfway from the outline's leftmost point to its rightmost.
 pub spec fn middle(outline: Outline) -> Int { (outline.bounds().left + outline.bounds().right) / 2 }
 
@@ -199,8 +201,19 @@ fn guess_side(part: Part, earlier: [Solid]) -> (Outline, Offset) {
     if is_drawn_over(part, under) { z = max(z, under.anchor.z) }
   }
 
-  narrowed = part.front.stretched(Bounds { ..front, left: -reach, right: reach })
-  (narrowed.moved(Point { x: z, y: 0 }), z)
+  (side_at(part.front, z, reach), z)
+}
+
+// Makes a side outline out of a front one. It goes `reach` to each side of its pin, or less if the
+// sheet has no room for that.
+fn side_at(front: Outline, pin: Offset, reach: Size) -> Outline {
+  proved require is_pin(pin)
+  claim is_pin_for(pin, middle(result))
+
+  // A middle that was exactly at the limit of the centre line's pull would be pinned to that line.
+  centre = if pin.abs() == centre_line_pull { pin + pin.sign() } else { pin }
+  room = min(reach, sheet_reach - centre.abs())
+  front.stretched(Bounds { ..front.bounds(), left: centre - room, right: centre + room })
 }
 
 fn can_carry(solid: Solid, bounds: Bounds) -> Bool {

@@ -117,6 +117,11 @@ pub fn Outline.moved(self, step: Point) -> Outline {
 pub fn Outline.stretched(self, to: Bounds) -> Outline {
   require to.is_on_sheet()
   claim result.has_same_form(self)
+  claim if @bounds().width() > 0 {
+    result.bounds().left == to.left and result.bounds().right == to.right
+  } else {
+    every point in result.points { point.x == to.left + to.width() / 2 }
+  }
 
   from = @bounds()
   points = @points.map(point => Point {
