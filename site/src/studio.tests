@@ -118,3 +118,13 @@ test "a full drawing says so, and takes no more parts" {
   expect tab.is_visible("A bear can have 60 parts. Delete one to make room.")
   expect part_count(tab) == 60
 }
+
+test "a tab that missed another's change doesn't save over it" {
+  set_time_limit(120s)
+  tab = open_tab("/")
+  tab.click("Select Brim")
+  theirs = json.encode(drawing_of([part(disc(0, 500, 100))]))
+  tab.store(:local, "bear", theirs, is_heard: false)
+  tab.click("Moss")
+  expect tab.stored(:local, "bear") == theirs
+}
