@@ -128,3 +128,79 @@ test "a tab that missed another's change doesn't save over it" {
   tab.click("Moss")
   expect tab.stored(:local, "bear") == theirs
 }
+
+const overtaken = "Another tab has changed the drawing, so that wasn't done."
+
+type Edit =
+  | paint
+  | rename
+  | mirror
+  | delete
+  | nudge
+  | drag
+  | draw
+  | reorder
+  | undo
+  | redo
+  | start_over
+  | open
+
+fn make(tab: BrowserTab, change: Edit) {
+  match change {
+    :paint => tab.click("Sky")
+    :rename => tab.type("Name", "B")
+    :mirror => tab.click("Mirrored")
+    :delete => tab.click("Delete part")
+    :nudge => tab.press_in(side, "left")
+    :drag => stroke(tab, front, [(0, 2000), (600, 2000)])
+    :draw => {
+      tab.click("Oval")
+      stroke(tab, front, [(0, 3000), (600, 3600)])
+    }
+    :reorder => {
+      tab.focus(css(".parts li:first-child button:not(.part)"))
+      for key in ["space", "down", "space"] { tab.press(key) }
+    }
+    :undo => tab.click("Undo")
+    :redo => tab.click("Redo")
+    :start_over => start_with(tab, "Blank sheets")
+    :open => {
+      file = json.encode(drawing_of([part(disc(0, 900, 300))]))
+      tab.add_file("bear.json", "application/json", file.bytes)
+      tab.type("Open", "bear.json")
+      wait(1s)
+    }
+  }
+}
+
+test "no change of any kind erases work that a tab hasn't heard of, and the tab catches up" {
+  set_time_limit(300s)
+  tab = open_tab("/")
+  ours = json.encode(drawing_of([part(disc(0, 500, 100)), part(disc(0, 2000, 300))]))
+  theirs = json.encode(drawing_of(List.filled(3, part(disc(0, 500, 100)))))
+  for change in Edit.all {
+    tab.store(:local, "bear", ours)
+    tab.click(css(".parts li:first-child .part"))
+    for button in ["Move", "Moss", "Rose", "Undo"] { tab.click(button) }
+    tab.store(:local, "bear", theirs, is_heard: false)
+    make(tab, change)
+    expect tab.stored(:local, "bear") == theirs and part_count(tab) == 3
+    expect tab.is_disabled("Undo") and tab.is_disabled("Redo")
+    expect tab.is_visible("Paint for new shapes")
+    expect tab.is_visible(overtaken) and not tab.is_visible("Undo brings your last bear back.")
+    wait(10s)
+  }
+}
+
+test "a tab that couldn't save keeps its own work, and doesn't erase what another saved meanwhile" {
+  set_time_limit(120s)
+  tab = open_tab("/")
+  tab.set_storage_full(true)
+  start_with(tab, "Panda")
+  tab.set_storage_full(false)
+  theirs = json.encode(drawing_of([part(disc(0, 500, 100))]))
+  tab.store(:local, "bear", theirs)
+  tab.click("Select Nose")
+  tab.click("Delete part")
+  expect part_count(tab) == 13 and tab.stored(:local, "bear") == theirs
+}
