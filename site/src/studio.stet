@@ -48,27 +48,48 @@ fn preview(stroke: Gesture) -> List<Solid> {
   depth.solids(draft)
 }
 
-// Every change to the drawing comes through here.
-fn commit(take changed: Drawing, renames: PartId? = none) {
+// Every change to the drawing comes through here. Returns false if it couldn't be made.
+fn commit(take changed: Drawing, renames: PartId? = none) -> ignorable Bool {
   cancel()
-  if changed == @bear { return }
-  if renames is none or renames != @renamed { @history.record(@bear) }
+  if changed == @bear { return true }
+  before = copy @bear
+  if not save(changed) { return false }
+  if renames is none or renames != @renamed { @history.record(before) }
   @renamed = renames
-  @saved.set(changed)
+  true
+}
+
+// A tab that was frozen may not have heard of another's work. Then it catches up, and returns
+// false.
+fn save(take changed: Drawing) -> ignorable Bool {
+  shown = copy @bear
+  is_saved = @saved.change(newest => {
+    // The sample stands in when nothing is saved, and is nobody's work.
+    may_replace = newest == shown or newest == sample
+    if may_replace { newest = copy changed }
+    may_replace
+  })
+
+  if not is_saved {
+    forget_history()
+    toasts.show("Another tab has changed the drawing, so that wasn't done.", kind: :warning)
+  }
+
+  is_saved
 }
 
 // In the middle of a gesture, Undo takes back just that.
 pub fn undo_step() {
   if @stroke is not none { return cancel() }
   var earlier = copy @bear
-  if @history.undo(edit earlier) { @saved.set(earlier) }
+  if @history.undo(edit earlier) { save(earlier) }
   @renamed = none
 }
 
 pub fn redo_step() {
   cancel()
   var later = copy @bear
-  if @history.redo(edit later) { @saved.set(later) }
+  if @history.redo(edit later) { save(later) }
   @renamed = none
 }
 
@@ -79,10 +100,12 @@ fn forget_history() {
   @renamed = none
 }
 
-pub fn start_over(take fresh: Drawing) {
-  commit(fresh)
+// Returns false if the drawing couldn't be replaced.
+pub fn start_over(take fresh: Drawing) -> Bool {
+  if not commit(fresh) { return false }
   @selected = none
   @tool = if @bear.parts.is_empty() { :shape } else { :move }
+  true
 }
 
 pub fn choose_tool(chosen: Tool) {
@@ -125,7 +148,7 @@ pub fn release(pointer_id: Int) {
 
   var changed = @bear
   if finished.apply(edit changed) is some(shape) {
-    commit(changed)
+    if not commit(changed) { return }
     @selected = shape
     if finished.is_simplified() {
       toasts.show(
@@ -148,7 +171,7 @@ pub fn change_selected(change: Change) {
   shape = @selection?.id else return
   var changed = @bear
   changed.change(shape, change)
-  commit(changed, renames: if change is :rename(_) { shape.part } else { none })
+  if not commit(changed, renames: if change is :rename(_) { shape.part } else { none }) { return }
 
   // A twin that outlives its pair becomes the part itself.
   if not @bear.has(shape) { @selected = shape.other() }

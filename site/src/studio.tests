@@ -204,3 +204,14 @@ test "a tab that couldn't save keeps its own work, and doesn't erase what anothe
   tab.click("Delete part")
   expect part_count(tab) == 13 and tab.stored(:local, "bear") == theirs
 }
+
+test "if the browser's storage is wiped, the next change saves the whole drawing again" {
+  set_time_limit(120s)
+  tab = open_tab("/")
+  start_with(tab, "Panda")
+  tab.click("Select Nose")
+  tab.store(:local, "bear", none, is_heard: false)
+  tab.click("Delete part")
+  tab.reload()
+  expect part_count(tab) == 13
+}

@@ -63,7 +63,7 @@ pub view Actions() {
 
 fn replace_bear(take fresh: Drawing) {
   is_loss = fresh != studio.bear and not studio.bear.parts.is_empty()
-  studio.start_over(fresh)
+  if not studio.start_over(fresh) { return }
   sleeper.turn_to(0)
   if is_loss { toasts.show("Undo brings your last bear back.") }
 }
