@@ -69,12 +69,14 @@ test "the drawing is still there after a reload" {
   expect part_count(tab) == 14 and tab.is_visible("Select Eye patch")
 }
 
-test "a damaged save gives the sample bear" {
+test "a damaged save gives the sample bear, and the page says why" {
   set_time_limit(120s)
+  notice = "The drawing that was kept in this browser couldn't be read, so this is the sample."
   tab = open_tab("/")
+  expect not tab.is_visible(notice)
   tab.store(:local, "bear", `{"parts":[{"id":0}]}`)
   tab.reload()
-  expect part_count(tab) == 18
+  expect part_count(tab) == 18 and tab.is_visible(notice)
 }
 
 test "drawing goes on when the browser's storage is full" {
@@ -214,4 +216,19 @@ test "if the browser's storage is wiped, the next change saves the whole drawing
   tab.click("Delete part")
   tab.reload()
   expect part_count(tab) == 13
+}
+
+test "the browser asks before the page is left, but only while the drawing isn't saved" {
+  set_time_limit(120s)
+  tab = open_tab("/")
+  tab.set_storage_full(true)
+  start_with(tab, "Panda")
+  tab.set_storage_full(false)
+  start_with(tab, "Blank sheets")
+  tab.reload()
+  expect tab.browser_messages() == []
+  tab.set_storage_full(true)
+  start_with(tab, "Panda")
+  tab.reload()
+  expect tab.browser_messages() == ["Leave site?"]
 }
