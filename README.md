@@ -15,7 +15,7 @@ It's a page of HTML and SVG, written in Stet. Stet's pages are experimental, and
 - **Draw on the front sheet** with Shape, Oval or Line. A part that's drawn to one side gets a twin, and the Mirrored switch changes that.
 - **Adjust on the side sheet.** Drag a part to set its depth, or select it and draw it again. Until you do, the page guesses its side, and the list says so.
 - **Move** drags and resizes, **Bend** pulls an edge, and the arrow keys nudge. A part that's hidden can be selected in the list, and then dragged through whatever covers it.
-- **Save** downloads the roll as an animated SVG, or the drawing as a file to open later. The drawing is also kept in the browser. Every change to it can be undone, up to 200 steps back, until the page is reloaded or another tab changes it. A tab that has missed another's work doesn't save over it. At its next change it catches up instead, and says so.
+- **Save** downloads the roll as an animated SVG, or the drawing as a file to open later. The drawing is also kept in the browser. If that fails, the page says so, and the browser asks before the tab is closed. Every change to it can be undone, up to 200 steps back, until the page is reloaded or another tab changes it. A tab that has missed another's work doesn't save over it. At its next change it catches up instead, and says so.
 
 ## Its rules
 

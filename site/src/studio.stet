@@ -1,4 +1,5 @@
 // The drawing, and what the cartoonist is doing to it.
+import router
 import storage
 import extra/undo
 import widgets/toasts
@@ -15,6 +16,22 @@ const sample = samples.brown_bear()
 
 live saved = storage.slot("bear", sample, on.outside_change: forget_history())
 pub live bear = @saved.value
+
+task guard_unsaved_work {
+  run while @saved.has_failed
+
+  await router.ask_before_leaving("Your drawing couldn't be kept in this browser. Leave anyway?")
+}
+
+task report_unreadable_work {
+  run while @saved.is_unreadable
+
+  toasts.show(
+    "The drawing that was kept in this browser couldn't be read, so this is the sample.",
+    kind: :error,
+    duration: 0s,
+  )
+}
 
 var history = undo.History<Drawing>.new(max_steps: 200)
 pub live can_undo = @history.can_undo()
