@@ -1,4 +1,4 @@
-import test_tabs { css, open_tab }
+import test_tabs { BrowserTab, css, open_tab, wait }
 import ../hands { begin_stroke, bounds_of, front, is_about, path_of, shape_in, side, stroke }
 
 with test_tabs
@@ -148,4 +148,27 @@ test "a mask that's drawn over the nose stays over it when it's nudged forward" 
   expect tab.count(mask_over_nose) == 1
   tab.press_in(side, "right")
   expect tab.count(mask_over_nose) == 1
+}
+
+// The hand slips a pixel to the right on the glass, whatever the page does under it meanwhile.
+fn shaky_click(tab: BrowserTab, sheet: Str, x: F64, y: F64) {
+  tab.point_at(sheet, x, y)
+  before = tab.bounding_box(sheet)
+  tab.pointer_down()
+  wait(200ms)
+  (after, scale) = (tab.bounding_box(sheet), 4000.0 / before.width)
+  tab.point_at(sheet, x + scale, y + (before.y - after.y) * scale)
+  tab.pointer_up()
+}
+
+test "a click on a part doesn't move it, on a tablet that's scrolled to the end or a narrow phone" {
+  set_time_limit(120s)
+  (width, scrolled) = each((1133, 3000.0), (300, 0.0))
+  tab = open_tab("/")
+  tab.resize(width, 740)
+  tab.scroll_by(css("h1"), 0.0, scrolled)
+  before = path_of(tab, shape_in(".side", belly))
+  shaky_click(tab, side, 750.0, 2800.0)
+  expect tab.value("Name") == "Belly"
+  expect tab.is_disabled("Undo") and path_of(tab, shape_in(".side", belly)) == before
 }
