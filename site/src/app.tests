@@ -1,5 +1,7 @@
-import test_tabs { css, open_tab }
+import json
+import test_tabs { BrowserTab, css, open_tab }
 import ./hands { path_of, shape_in }
+import ./rules/fixtures { disc, drawing_of, part }
 
 with test_tabs
 
@@ -28,4 +30,33 @@ test "random clicking and typing never breaks the page" {
   tab = open_tab("/")
   tab.set_frame_rate(10)
   tab.run_random_steps(60)
+}
+
+// Where the sheets are, and how tall the page is, at widths from a small phone's to a laptop's.
+fn layouts(tab: BrowserTab) -> List<(Int, List<F64>, F64)> {
+  var found = List<(Int, List<F64>, F64)>()
+  for width in 280..1300 by 20 {
+    tab.resize(width, 740)
+    page = tab.bounding_box(css("main"))
+    tops = tab.bounding_boxes(css(".paper > svg")).map(sheet => (sheet.y - page.y).round())
+    found.push((width, tops, page.height.round()))
+  }
+
+  found
+}
+
+test "selecting a part never moves a sheet, or changes how far the page can scroll" {
+  set_time_limit(300s)
+  tab = open_tab("/")
+  ball = disc(0, 500, 100)
+  tab.store(:local, "bear", json.encode(drawing_of([part(ball), part(ball, side: ball)])))
+  for tool in ["Move", "Redraw", "Oval"] {
+    tab.click(tool)
+    tab.press("escape")
+    unselected = layouts(tab)
+    for row in 1..=2 {
+      tab.click(css(".parts li:nth-child({row}) .part"))
+      for i, layout in layouts(tab) { expect layout == unselected[i] }
+    }
+  }
 }
