@@ -1,7 +1,9 @@
 .inspector { display: flex; flex-direction: column; gap: 0.6rem; }
 h2, .heading { display: flex; gap: 0.25rem; align-items: center; height: 2.25rem; }
 .heading input { flex: 1; min-width: 0; background: var(--sheet); font: 700 1.1rem var(--font-heading); }
-p, .options { display: flex; align-items: center; justify-content: space-between; min-height: 2rem; margin: 0; }
+
+/* A press that selects a part swaps these, and mustn't change the page's height. */
+p, .options { display: flex; align-items: center; justify-content: space-between; height: 2.4rem; margin: 0; }
 p { color: var(--muted-foreground); font-size: 0.8rem; }
 
 .swatches { display: grid; grid-template-columns: repeat(6, minmax(0, 2.8rem)); gap: 0.4rem; }

@@ -24,6 +24,7 @@ svg.tool-move, svg.tool-bend { cursor: default; }
 svg.tool-move :global(.picture), svg.tool-bend :global(.picture) { cursor: grab; }
 
 figcaption {
+  display: grid;
   min-height: 2.2rem;
   margin: 0;
   padding: 0.5rem;
@@ -32,6 +33,9 @@ figcaption {
   font-size: 0.8rem;
   text-align: center;
 }
+
+figcaption span { grid-area: 1 / 1; }
+.idle { visibility: hidden; }
 
 .centre-line, .mannequin, .selection, .pencil { fill: none; stroke: var(--pencil); stroke-linecap: round; stroke-linejoin: round; }
 .centre-line { stroke-width: 12; stroke-dasharray: 120 50 10 50; opacity: 0.5; }

@@ -34,7 +34,14 @@ pub view Paper(sheet: Sheet) {
         <PencilLine stroke={stroke}/>
       }
     </svg>
-    <figcaption>{hint(sheet, studio.tool, studio.selection is not none)}</figcaption>
+    // Both hints take up room, since a sheet that moved under a press would turn it into a drag.
+    <figcaption>
+      for has_selection in [false, true] {
+        <span class.idle={has_selection != (studio.selection is not none)}>
+          {hint(sheet, studio.tool, has_selection)}
+        </span>
+      }
+    </figcaption>
   </figure>
 }
 

@@ -172,3 +172,11 @@ test "a click on a part doesn't move it, on a tablet that's scrolled to the end 
   expect tab.value("Name") == "Belly"
   expect tab.is_disabled("Undo") and path_of(tab, shape_in(".side", belly)) == before
 }
+
+test "a sheet shows one hint, which follows the selection" {
+  set_time_limit(120s)
+  tab = open_tab("/")
+  expect tab.texts(css(".front figcaption")) == ["Click a part to select it, or drag it."]
+  tab.click("Select Belly")
+  expect tab.texts(css(".front figcaption")) == ["Drag the part, or a corner to resize it."]
+}
