@@ -77,3 +77,37 @@ test "the bear moves across the bed as it turns" {
   tab.type("Roll", "180")
   expect tab.bounding_box("Poke the bear").x.is_near(start + span / 4.0, 1.0)
 }
+
+// Presses the bear and holds still, and then drags it as far as it goes in so many degrees.
+fn hold_and_drag(tab: BrowserTab, held: Duration, degrees: F64) -> Int {
+  (track, bear) = (tab.bounding_box(css("#track")), tab.bounding_box("Poke the bear"))
+  x = bear.x + bear.width / 2.0 - track.x
+  tab.point_at(css("#track"), x, 150.0)
+  tab.pointer_down()
+  wait(held)
+  caught = tab.value("Roll").to_int() else panic("no angle")
+  tab.point_at(css("#track"), x + track.width * degrees / 720.0, 150.0)
+  tab.pointer_up()
+  caught
+}
+
+test "a bear that's caught as it rolls is dragged on from where it has got to" {
+  set_time_limit(120s)
+  tab = open_tab("/")
+  tab.set_frame_rate(10)
+  tab.click("Poke")
+  wait(600ms)
+  caught = hold_and_drag(tab, 600ms, 10.5)
+  expect caught > 100 and tab.value("Roll") == "{caught + 10}"
+}
+
+test "a bear that's caught as it rolls can be dragged to exactly its side" {
+  set_time_limit(120s)
+  tab = open_tab("/")
+  tab.set_frame_rate(10)
+  tab.click("Poke")
+  wait(600ms)
+  at = tab.value("Roll").to_float() else panic("no angle")
+  _ = hold_and_drag(tab, 0s, 90.5 - at)
+  expect reading(tab) == "90° side, as drawn"
+}
