@@ -1,4 +1,7 @@
+import json
 import test_tabs { BrowserTab, css, open_tab, wait }
+import ../hands { path_of, shape_in }
+import ../rules/fixtures { disc, drawing_of, part }
 
 with test_tabs
 
@@ -110,4 +113,26 @@ test "a bear that's caught as it rolls can be dragged to exactly its side" {
   at = tab.value("Roll").to_float() else panic("no angle")
   _ = hold_and_drag(tab, 0s, 90.5 - at)
   expect reading(tab) == "90° side, as drawn"
+}
+
+test "whenever the bear is caught, a drag turns it just that far, and to an angle on the slider" {
+  set_time_limit(300s)
+  tab = open_tab("/")
+  tab.set_frame_rate(10)
+  tab.store(:local, "bear", json.encode(drawing_of([part(disc(1500, 2000, 100))])))
+  for rolled in [0ms, 500ms, 1100ms] {
+    for held in [0ms, 300ms, 2s] {
+      for degrees in [-40, 15] {
+        tab.type("Roll", "0")
+        tab.click("Poke")
+        wait(rolled)
+        caught = hold_and_drag(tab, held, F64(degrees) * 1.01)
+        wait(200ms)
+        expect tab.value("Roll") == "{caught + degrees}"
+        dragged = path_of(tab, shape_in(".bed", 0))
+        for stop in [0, caught + degrees] { tab.type("Roll", "{stop}") }
+        expect path_of(tab, shape_in(".bed", 0)) == dragged
+      }
+    }
+  }
 }
