@@ -16,6 +16,7 @@ pub var squash = 0.0
 pub var way = Way.right
 var pokes = 0
 
+pub live degrees = @position / 10
 pub live turned = angle.wrapped(@position)
 pub live grumble = if poke.running { grumbles[(@pokes - 1).floor_mod(grumbles.size)] } else { "" }
 
@@ -39,9 +40,10 @@ pub action poke(push: Way) {
   }
 }
 
-// Puts the bear somewhere by hand, which ends any roll.
-pub fn turn_to(wanted: Int) {
+// Puts the bear somewhere by hand, which ends any roll. A hand works in whole degrees, so that it
+// can find the drawn angles exactly.
+pub fn turn_to(wanted_degrees: Int) {
   poke.stop()
   @squash = 0.0
-  @position = wanted.clamp(-full_turn, full_turn)
+  @position = (wanted_degrees * 10).clamp(-full_turn, full_turn)
 }

@@ -16,7 +16,7 @@ const drag_threshold = 6.0
 // On a narrow bed, the bear would spin too fast to follow if it kept up with the finger.
 const least_drag_span = 700.0
 
-data Grip { pointer: Int, x: F64, position: Int }
+data Grip { pointer: Int, x: F64 }
 
 pub view Stage(solids: [Solid]) {
   <section class="stage" aria-label="The bed">
@@ -40,8 +40,8 @@ pub view Stage(solids: [Solid]) {
         aria-valuetext={describe(sleeper.turned)}
         min={-full_turn / 10}
         max={full_turn / 10}
-        value={sleeper.position / 10}
-        on.input={sleeper.turn_to(value * 10)}
+        value={sleeper.degrees}
+        on.input={sleeper.turn_to(value)}
       />
       <p class="reading" class.drawn={sleeper.turned is angle.front | angle.side}>
         {describe(sleeper.turned)}
@@ -63,29 +63,35 @@ fn describe(turned: Angle) -> Text {
 
 view Bear(solids: [Solid]) {
   var grip: Grip? = none
-  var was_dragged = false
+
+  // Where the bear was when the last press became a drag. It may have rolled on until then.
+  var dragged_from: Int? = none
   live shapes = pose.pose(solids, sleeper.turned)
 
   fn take_hold(event: PointerEvent) {
     if event.button != 0 { return }
-    @grip = Grip { pointer: event.id, x: event.client_x, position: sleeper.position }
-    @was_dragged = false
+    @grip = Grip { pointer: event.id, x: event.client_x }
+    @dragged_from = none
   }
 
   fn drag(event: PointerEvent) {
     held = @grip else return
     moved = event.client_x - held.x
-    if event.id != held.pointer or (moved.abs() < drag_threshold and not @was_dragged) { return }
-    @was_dragged = true
+    if event.id != held.pointer or (moved.abs() < drag_threshold and @dragged_from is none) {
+      return
+    }
+
+    start = @dragged_from else sleeper.degrees
+    @dragged_from = start
     span = max(page.rect("#track")?.width else 0.0, least_drag_span)
-    sleeper.turn_to(held.position + (moved / span * 720.0).to_int_clamped(-720, 720) * 10)
+    sleeper.turn_to(start + (moved / span * 720.0).to_int_clamped(-720, 720))
   }
 
   fn poke(event: PointerEvent) {
     is_from_keyboard = event.click_count == 0
     if is_from_keyboard {
       sleeper.poke(sleeper.way)
-    } else if not @was_dragged {
+    } else if @dragged_from is none {
       sleeper.poke(if event.x <= event.width / 2.0 { Way.right } else { Way.left })
     }
   }
