@@ -1,5 +1,5 @@
 import json
-import test_tabs { BrowserTab, css, open_tab }
+import test_tabs { BoundingBox, BrowserTab, css, open_tab }
 import ./hands { path_of, shape_in }
 import ./rules/fixtures { disc, drawing_of, part }
 
@@ -59,4 +59,31 @@ test "selecting a part never moves a sheet, or changes how far the page can scro
       for i, layout in layouts(tab) { expect layout == unselected[i] }
     }
   }
+}
+
+fn holds(frame: BoundingBox, piece: BoundingBox) -> Bool {
+  frame.x <= piece.x
+    and piece.x + piece.width <= frame.x + frame.width
+    and frame.y <= piece.y
+    and piece.y + piece.height <= frame.y + frame.height
+}
+
+fn open_with_ball(x: Int, z: Int, radius: Int) -> BrowserTab {
+  tab = open_tab("/")
+  ball = part(disc(x, 2000, radius), side: disc(z, 2000, radius))
+  tab.store(:local, "bear", json.encode(drawing_of([ball])))
+  tab
+}
+
+test "a paw that's held out and forward is in the turnaround at 45°" {
+  set_time_limit(120s)
+  tab = open_with_ball(1600, 1600, 300)
+  frame = ".turnaround li:nth-child(2) svg"
+  expect holds(tab.bounding_box(css(frame)), tab.bounding_box(shape_in(frame, 0)))
+}
+
+test "a tail that's far back has its pin on the depth map" {
+  set_time_limit(120s)
+  tab = open_with_ball(0, -1850, 100)
+  expect holds(tab.bounding_box(css(".depth-map svg")), tab.bounding_box(css(".plan .pin")))
 }
