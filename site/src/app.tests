@@ -87,3 +87,24 @@ test "a tail that's far back has its pin on the depth map" {
   tab = open_with_ball(0, -1850, 100)
   expect holds(tab.bounding_box(css(".depth-map svg")), tab.bounding_box(css(".plan .pin")))
 }
+
+test "wherever a part is, the turnaround shows all of it, and the map its pin, at every angle" {
+  set_time_limit(300s)
+  (x, z, radius) = each(
+    (1990, 1990, 10),
+    (-1990, 1990, 10),
+    (0, -1990, 10),
+    (1990, 0, 10),
+    (1000, -1000, 1000),
+    (0, 0, 2000),
+  )
+
+  tab = open_with_ball(x, z, radius)
+  tab.click("Select Part")
+  for eighth in 0..8 {
+    frame = ".turnaround li:nth-child({eighth + 1}) svg"
+    expect holds(tab.bounding_box(css(frame)), tab.bounding_box(shape_in(frame, 0)))
+    tab.type("Roll", "{eighth * 45}")
+    expect holds(tab.bounding_box(css(".depth-map svg")), tab.bounding_box(css(".plan .pin")))
+  }
+}
