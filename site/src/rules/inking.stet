@@ -1,11 +1,23 @@
 // How a shape is put on paper, as SVG path data.
 import ./geometry { Bounds, Point, sheet_height, sheet_reach }
 import ./outline { Outline }
+import ./pose { Shape }
 import ./tracing { Kind }
 
 pub const view_box = "{-sheet_reach} 0 {2 * sheet_reach} {sheet_height}"
 pub const edge_width = 27
 pub const line_width = 38
+
+// Between the drawn angles, a part can swing out past the sheet. This is the sheet's view box,
+// widened if it has to be to hold these shapes and their ink.
+pub fn view_box_around(shapes: [Shape]) -> Text {
+  var reach = sheet_reach
+  for shape in shapes {
+    for point in shape.points { reach = max(reach, point.x.abs() + line_width) }
+  }
+
+  "{-reach} 0 {2 * reach} {sheet_height}"
+}
 
 // A path that goes through every one of the points.
 pub fn path(points: [Point], kind: Kind, is_smooth: Bool) -> Text {

@@ -4,9 +4,22 @@ import ../rules/drawing { ShapeId }
 import ../sleeper
 import ../studio
 
+// How far from the spine a pin can be shown. The plan shrinks to bring a farther one in.
+const pin_reach = 1500.0
+
+fn scale_to_fit(solids: [Solid]) -> F64 {
+  var farthest = pin_reach
+  for solid in solids {
+    farthest = max(farthest, F64(solid.anchor.x).hypot(F64(solid.anchor.z)))
+  }
+
+  pin_reach / farthest
+}
+
 pub view DepthMap() {
   // Seen from above the head, higher parts lie over lower ones.
   live stacked = studio.previewed.sorted_by(solid => -solid.front.bounds().top)
+  live scale = scale_to_fit(studio.previewed)
 
   <figure class="depth-map">
     <svg
@@ -16,7 +29,7 @@ pub view DepthMap() {
     >
       <circle class="orbit" r="1560"/>
       <path class="orbit" d="M0,-1560 V1560"/>
-      <g class="plan" transform="rotate({F64(-sleeper.turned) / 10.0})">
+      <g class="plan" transform="rotate({F64(-sleeper.turned) / 10.0}) scale({@scale})">
         for solid in @stacked if solid.kind == :filled { <Footprint solid={solid}/> }
         for solid in studio.previewed {
           <circle

@@ -1,22 +1,29 @@
 // The bear from eight sides, as on an animator's model sheet.
-import ../rules/angle
+import ../rules/angle { Angle }
 import ../rules/depth { Solid }
 import ../rules/inking
 import ../rules/pose
 import ./picture { Picture }
 
+fn angle_of(eighth: Int) -> Angle { angle.wrapped(eighth * angle.full_turn / 8) }
+
 pub view Turnaround(solids: [Solid]) {
+  live poses = List.filled_by(8, eighth => pose.pose(solids, angle_of(eighth)))
+
+  // The pictures share a scale.
+  live view_box = inking.view_box_around(@poses.flat_map(shapes => shapes))
+
   <section class="turnaround" aria-label="Turnaround">
     <hgroup>
       <h2>"Turnaround"</h2>
       <p>"You draw two of these. The page works out the rest."</p>
     </hgroup>
     <ol>
-      for eighth in 0..8 {
-        turned = angle.wrapped(eighth * angle.full_turn / 8)
+      for eighth, shapes in @poses key eighth {
+        turned = angle_of(eighth)
         <li class.drawn={turned is angle.front | angle.side}>
-          <svg viewBox={inking.view_box} aria-hidden="true">
-            <Picture shapes={pose.pose(solids, turned)} number={10 + eighth}/>
+          <svg viewBox={@view_box} aria-hidden="true">
+            <Picture shapes={shapes} number={10 + eighth}/>
           </svg>
           "{turned / 10}°"
         </li>
