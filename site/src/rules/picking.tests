@@ -42,3 +42,8 @@ test "the handles of a tiny shape leave it free to be dragged" {
   expect pick_handle(bounds, at(60, 560)) == :bottom_right
   expect pick_handle(bounds, at(300, 560)) is none
 }
+
+test "a shape is picked by the outer half of its ink, just where the pen came back to its start" {
+  square = tracing.trace([at(0, 100), at(1600, 100), at(1600, 1700), at(0, 1700)], :filled)
+  expect pick(pose.pose(depth.solids(drawing_of([part(square)])), 0), at(-12, 150), none) == body
+}
