@@ -1,7 +1,10 @@
 import ./depth
 import ./drawing { Part }
-import ./fixtures { at, disc, drawing_of, part }
-import ./tracing
+import ./fixtures { at, disc, drawing_of, part, scribble }
+import ./geometry { rounded_point }
+import ./inking
+import ./ruler
+import ./tracing { Kind }
 
 const body = ShapeId { part: 0 }
 const belly = ShapeId { part: 1 }
@@ -46,4 +49,16 @@ test "the handles of a tiny shape leave it free to be dragged" {
 test "a shape is picked by the outer half of its ink, just where the pen came back to its start" {
   square = tracing.trace([at(0, 100), at(1600, 100), at(1600, 1700), at(0, 1700)], :filled)
   expect pick(pose.pose(depth.solids(drawing_of([part(square)])), 0), at(-12, 150), none) == body
+}
+
+test "any shape is picked by a press anywhere on its ink" (numbers: List<(i8, u8)>, kind: Kind) {
+  drawn = Part { ..part(tracing.trace(scribble(numbers[..min(numbers.size, 5)]), kind)), kind }
+  shapes = pose.pose(depth.solids(drawing_of([drawn])), 0)
+  ink = ruler.read(inking.outline_path(drawn.front, kind))
+  for i in 1..ink.size {
+    middle = rounded_point((ink[i - 1].x + ink[i].x) / 2.0, (ink[i - 1].y + ink[i].y) / 2.0)
+    for step in [at(13, 0), at(-13, 0), at(0, 13), at(0, -13)] {
+      expect pick(shapes, middle.plus(step), none) == ShapeId { part: 0 }
+    }
+  }
 }
