@@ -2,6 +2,7 @@
 import ./drawing { ShapeId }
 import ./geometry { Bounds, Point }
 import ./pose { Shape }
+import ./tracing
 
 // How far from its ink a shape can be picked. A line has nothing else to be picked by.
 const line_reach = 70.0
@@ -23,8 +24,8 @@ fn size(shape: Shape) -> Int {
 
 fn is_at(shape: Shape, point: Point) -> Bool {
   match shape.kind {
-    :line => is_near(shape.points, point, line_reach)
-    :filled => encloses(shape.points, point) or is_near(shape.points, point, edge_reach)
+    :line => is_near(shape, point, line_reach)
+    :filled => encloses(shape.points, point) or is_near(shape, point, edge_reach)
   }
 }
 
@@ -41,9 +42,10 @@ fn encloses(points: [Point], point: Point) -> Bool {
   windings != 0
 }
 
-fn is_near(points: [Point], point: Point, reach: F64) -> Bool {
-  for i in 1..points.size {
-    if point.distance_to_edge(points[i - 1], points[i]) <= reach { return true }
+fn is_near(shape: Shape, point: Point, reach: F64) -> Bool {
+  for i in 0..tracing.span_count(shape.points.size, shape.kind) {
+    next = tracing.neighbour(shape.points, i + 1, shape.kind)
+    if point.distance_to_edge(shape.points[i], next) <= reach { return true }
   }
 
   false
