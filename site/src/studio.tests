@@ -37,6 +37,19 @@ test "typing a name is one step to undo" {
   expect tab.value("Name") == "Brim" and tab.is_disabled("Undo")
 }
 
+test "each visit to the name field is its own step to undo, whatever comes between" {
+  set_time_limit(120s)
+  between = each("Select Tail", "Poke", "Bend", front)
+  tab = open_tab("/")
+  tab.click("Select Brim")
+  tab.type("Name", "Band")
+  tab.click(between)
+  tab.click("Select Band")
+  tab.type("Name", "Hat")
+  tab.click("Undo")
+  expect tab.value("Name") == "Band"
+}
+
 test "Undo goes back 200 steps, and no farther" {
   set_time_limit(300s)
   tab = open_tab("/")
