@@ -37,7 +37,7 @@ var history = undo.History<Drawing>.new(max_steps: 200)
 pub live can_undo = @history.can_undo()
 pub live can_redo = @history.can_redo()
 
-// The part whose name the last change was to, so that typing a name is one step to undo.
+// The part whose name is being typed, so that all its letters are one step to undo.
 var renamed: PartId? = none
 
 pub var tool = Tool.move
@@ -193,6 +193,8 @@ pub fn change_selected(change: Change) {
   // A twin that outlives its pair becomes the part itself.
   if not @bear.has(shape) { @selected = shape.other() }
 }
+
+pub fn begin_name() { @renamed = none }
 
 pub fn nudge(sheet: Sheet, step: Point) {
   cancel()

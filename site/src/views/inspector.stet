@@ -25,6 +25,7 @@ view Details(part: Part) {
       maxlength="30"
       value={part.name}
       on.input={studio.change_selected(:rename(value))}
+      on.focus={studio.begin_name()}
     />
     <button
       class="ghost icon"
