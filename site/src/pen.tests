@@ -1,6 +1,11 @@
+import json
 import test_tabs { BrowserTab, css, open_tab }
-import ./hands { bounds_of, front, path_of, shape_in, side, stroke }
+import ./hands { bounds_of, front, shape_in }
+import ./rules/depth
+import ./rules/drawing { ShapeId }
+import ./rules/fixtures { at, disc, drawing_of, part }
 import ./rules/geometry { Bounds }
+import ./rules/gesture { Gesture, Sheet, Tool }
 
 with test_tabs
 
@@ -23,4 +28,31 @@ test "an oval can be drawn with only the keyboard" {
   expect tab.count(css(".part")) == 1
   expect bounds_of(tab, shape_in(".front", 0))
     == Bounds { left: 0, top: 2200, right: 100, bottom: 2400 }
+}
+
+test "with every tool and on both sheets, the keys do just what a pointer does on the same path" {
+  set_time_limit(300s)
+  tab = open_tab("/")
+  ears = drawing_of([part(disc(100, 2200, 40), side: disc(-100, 2200, 40), is_mirrored: true)])
+  on_twin = ("shift+left", at(-100, 2200))
+  for (sheet, on_handle) in [
+    (Sheet.front, ("shift+right shift+right shift+down", at(200, 2300))),
+    (Sheet.side, ("shift+down", at(0, 2300))),
+  ] {
+    for (tool, (keys, start)) in Tool.all.map(tool => (tool, on_twin)) + [(Tool.move, on_handle)] {
+      tab.store(:local, "bear", json.encode(ears))
+      tab.reload()
+      tab.click("Select Part")
+      tab.click(tool.label)
+      tab.focus("{sheet.label} sheet")
+      press_keys(tab, "enter {keys} enter shift+right shift+up left enter")
+
+      path = [at(0, 0), at(100, 0), at(100, -100), at(80, -100)].map(step => start.plus(step))
+      begun = Gesture.begin(depth.solids(ears), sheet, tool, :fur, ShapeId { part: 0 }, start)
+        else panic("nothing to work on")
+      var expected = copy ears
+      _ = Gesture { ..begun, path }.apply(edit expected)
+      expect expected != ears and tab.stored(:local, "bear") == json.encode(expected)
+    }
+  }
 }
