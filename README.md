@@ -15,6 +15,7 @@ It's a page of HTML and SVG, written in Stet. Stet's pages are experimental, and
 - **Draw on the front sheet** with Shape, Oval or Line. A part that's drawn to one side gets a twin, and the Mirrored switch changes that.
 - **Adjust on the side sheet.** Drag a part to set its depth, or select it and draw it again. Until you do, the page guesses its side, and the list says so.
 - **Move** drags and resizes, **Bend** pulls an edge, and the arrow keys nudge. A part that's hidden can be selected in the list, and then dragged through whatever covers it.
+- **With only a keyboard,** Enter on a sheet picks up a pen that does what a mouse does, with any tool. The arrow keys move it, Enter presses and lifts it, and Escape puts it away. It only goes across or down, so curves come from Oval and Bend.
 - **Save** downloads the roll as an animated SVG, or the drawing as a file to open later. The drawing is also kept in the browser. If that fails, the page says so, and the browser asks before the tab is closed. Every change to it can be undone, up to 200 steps back, until the page is reloaded or another tab changes it. A tab that has missed another's work doesn't save over it. At its next change it catches up instead, and says so.
 
 ## Its rules
@@ -70,6 +71,6 @@ Distances are in a drawing's units. A sheet is 4000 wide, so a pixel is about te
 
 ## The code
 
-site/src/rules/ has no vars or views. A drawing goes through it in this order: `drawing` holds the parts, `depth` pins them and adds the twins, `turning` and `matching` turn each one, `pose` layers them, and `inking` writes the paths. `gesture` says what the pointer does, and `tracing` turns a stroke into an `outline`. Every outline has 64 marks, by which it's lined up with another, and a traced one also keeps the corners between them. The state is in `studio` and `sleeper`, and the markup is in site/src/views/.
+site/src/rules/ has no vars or views. A drawing goes through it in this order: `drawing` holds the parts, `depth` pins them and adds the twins, `turning` and `matching` turn each one, `pose` layers them, and `inking` writes the paths. `gesture` says what the pointer does, and `tracing` turns a stroke into an `outline`. Every outline has 64 marks, by which it's lined up with another, and a traced one also keeps the corners between them. The state is in `studio`, `sleeper` and `pen`, and the markup is in site/src/views/.
 
 The page uses Stet's look, icons, sortable list, undo, menus, dialog, toasts, tooltips, shortcuts and file button. It leaves out zoomable and gestures, since a drag on a sheet has to draw and not pan. It leaves out panes and tabs, since the two sheets have to stay side by side at one scale for their level lines to meet.

@@ -1,6 +1,6 @@
 import json
 import test_tabs { BrowserTab, css, open_tab }
-import ./hands { bounds_of, front, shape_in }
+import ./hands { bounds_of, front, shape_in, stroke }
 import ./rules/depth
 import ./rules/drawing { ShapeId }
 import ./rules/fixtures { at, disc, drawing_of, part }
@@ -55,4 +55,29 @@ test "with every tool and on both sheets, the keys do just what a pointer does o
       expect expected != ears and tab.stored(:local, "bear") == json.encode(expected)
     }
   }
+}
+
+test "Escape cancels the stroke, then puts the pen away, and then the arrows nudge again" {
+  set_time_limit(120s)
+  tab = blank_sheets()
+  tab.focus(front)
+  press_keys(tab, "o enter enter shift+right shift+down enter")
+  press_keys(tab, "v up up left left enter shift+down escape")
+  expect tab.count(css(".nib")) == 1
+  press_keys(tab, "escape right")
+  expect tab.count(css(".nib")) == 0
+  expect bounds_of(tab, shape_in(".front", 0))
+    == Bounds { left: 20, top: 2200, right: 120, bottom: 2300 }
+}
+
+test "a stroke is kept when the focus leaves its sheet, or a mouse takes over" {
+  set_time_limit(120s)
+  tab = blank_sheets()
+  tab.focus(front)
+  press_keys(tab, "l enter enter shift+down tab")
+  expect tab.count(css(".part")) == 1 and tab.count(css(".nib")) == 0
+  tab.focus(front)
+  press_keys(tab, "enter enter shift+down")
+  stroke(tab, front, [(0, 500), (0, 900)])
+  expect tab.count(css(".part")) == 3 and tab.count(css(".nib")) == 0
 }

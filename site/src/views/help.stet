@@ -27,6 +27,10 @@ pub view Help() {
             <b>"Poke it. "</b>
             "The bear rolls away from your finger. Drag it across the bed to stop at any angle."
           </li>
+          <li>
+            <b>"No mouse? "</b>
+            "On a sheet, Enter picks up a pen. The arrow keys move it, faster with Shift, and Enter presses and lifts it. Escape puts it away."
+          </li>
         </ol>
         <shortcuts.Sheet commands={commands.commands}/>
       </div>

@@ -23,6 +23,25 @@ svg {
 svg.tool-move, svg.tool-bend { cursor: default; }
 svg.tool-move :global(.picture), svg.tool-bend :global(.picture) { cursor: grab; }
 
+/* This hangs under the paper, and shows only to someone who's using the keyboard. */
+.keys {
+  position: absolute;
+  z-index: 1;
+  top: 100%;
+  left: 50%;
+  margin: 0;
+  padding: 0 0.6rem;
+  border-radius: 0 0 6px 6px;
+  background: var(--ink);
+  color: var(--sheet);
+  font-size: 0.8rem;
+  white-space: nowrap;
+  translate: -50%;
+  pointer-events: none;
+}
+
+svg:not(:focus-visible) + .keys { display: none; }
+
 figcaption {
   display: grid;
   min-height: 2.2rem;
@@ -44,6 +63,7 @@ figcaption span { grid-area: 1 / 1; }
 .halo { stroke: white; stroke-width: 50; opacity: 0.85; }
 .chosen { stroke-width: 26; }
 .pencil { stroke-width: 30; }
+.nib { stroke: var(--ink); stroke-width: 24; stroke-linecap: round; }
 .twin { stroke-width: 26; stroke-dasharray: 40 55; }
 .handle { fill: white; stroke-width: 20; cursor: nwse-resize; }
 .handle.top_right, .handle.bottom_left { cursor: nesw-resize; }

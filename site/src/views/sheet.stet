@@ -1,4 +1,5 @@
 // One of the two sheets of paper that the bear is drawn on.
+import ../pen
 import ../rules/depth { Solid }
 import ../rules/geometry { Point, rounded_point, sheet_height, sheet_reach }
 import ../rules/gesture { Gesture, Sheet, Tool }
@@ -20,11 +21,12 @@ pub view Paper(sheet: Sheet) {
       role="application"
       aria-label="{sheet.label} sheet"
       tabindex="0"
-      on.pointerdown={if event.button == 0 { studio.press(sheet, point_of(event), event.id) }}
+      on.pointerdown={press(sheet, event)}
       on.pointermove={studio.drag(sheet, point_of(event), event.id)}
       on.pointerup={studio.release(event.id)}
       on.pointercancel={studio.lose_pointer(event.id)}
-      on.keydown={nudge(sheet, event)}
+      on.keydown={hear(sheet, event)}
+      on.blur={pen.put_away()}
     >
       <line class="centre-line" y2={sheet_height}/>
       if studio.bear.parts.size < mannequin_parts { <Mannequin sheet={sheet}/> }
@@ -33,7 +35,9 @@ pub view Paper(sheet: Sheet) {
       if studio.stroke is some(stroke) and stroke.sheet == sheet and stroke.is_freehand() {
         <PencilLine stroke={stroke}/>
       }
+      if pen.sheet == sheet { <Nib/> }
     </svg>
+    <p class="keys">{key_hint(pen.sheet == sheet, studio.stroke is not none)}</p>
     // Both hints take up room, since a sheet that moved under a press would turn it into a drag.
     <figcaption>
       for has_selection in [false, true] {
@@ -58,24 +62,58 @@ table hint(sheet: Sheet, tool: Tool, has_selection: Bool) -> Str {
   _      | _       | false => "Click a part, and then redraw it here."
 }
 
+table key_hint(has_pen: Bool, is_drawing: Bool) -> Str {
+  false | _     => "Enter picks up a pen"
+  true  | false => "Arrows aim, Enter presses"
+  true  | true  => "Arrows drag, Enter lifts"
+}
+
+fn press(sheet: Sheet, event: PointerEvent) {
+  if event.button != 0 { return }
+  pen.put_away()
+  studio.press(sheet, point_of(event), event.id)
+}
+
 fn point_of(event: PointerEvent) -> Point {
   scale = F64(2 * sheet_reach) / max(event.width, 1.0)
   rounded_point(event.x * scale - F64(sheet_reach), event.y * scale)
 }
 
-fn nudge(sheet: Sheet, event: KeyEvent) {
-  if studio.selection is none or event.alt or event.ctrl or event.meta { return }
-  (x, y) = match event.key {
-    "ArrowLeft" => (-1, 0)
-    "ArrowRight" => (1, 0)
-    "ArrowUp" => (0, -1)
-    "ArrowDown" => (0, 1)
-    else => return
+fn hear(sheet: Sheet, event: KeyEvent) {
+  if event.alt or event.ctrl or event.meta { return }
+  has_pen = pen.sheet == sheet
+  if event.key == "Enter" and not event.repeat { return pen.advance(sheet) }
+
+  // In the middle of a stroke, Escape goes on to cancel that.
+  if event.key == "Escape" and has_pen and studio.stroke is none {
+    event.stop_propagation()
+    return pen.put_away()
   }
 
+  step = arrow_step(event) else return
+  if not has_pen and studio.selection is none { return }
   event.prevent_default()
+  if has_pen { pen.move(step) } else { studio.nudge(sheet, step) }
+}
+
+fn arrow_step(event: KeyEvent) -> Point? {
   distance = if event.shift { 100 } else { 20 }
-  studio.nudge(sheet, Point { x: x * distance, y: y * distance })
+  match event.key {
+    "ArrowLeft" => Point { x: -distance, y: 0 }
+    "ArrowRight" => Point { x: distance, y: 0 }
+    "ArrowUp" => Point { x: 0, y: -distance }
+    "ArrowDown" => Point { x: 0, y: distance }
+    else => none
+  }
+}
+
+view Nib() {
+  cross = "M-150,0 H-40 M40,0 H150 M0,-150 V-40 M0,40 V150"
+
+  <g class="nib" transform="translate({pen.place.x} {pen.place.y})">
+    <path class="halo" d={cross}/>
+    <path d={cross}/>
+  </g>
 }
 
 // The outline shows through whatever covers it. The level lines come from the other sheet.
