@@ -41,8 +41,8 @@ It's a page of HTML and SVG, written in Stet. Stet's pages are experimental, and
 
 These are proved too:
 - Every drawing can be pinned and posed at every angle. That always ends, and never panics unless memory runs out, and every shape has at least 64 points.
-- A new part is refused only when there are 60. Deleting or reordering a part leaves the others as they were, in order.
-- A poke always plans a roll of at least a quarter turn, which ends on the bed, face up or face down.
+- A stroke that makes a new part is refused only when there are 60. The part goes last in the drawing order, and leaves the others as they were. Deleting or reordering a part leaves the others as they were, in order.
+- A poke always plans a roll of at least a quarter turn, which ends on the bed, face up or face down. It goes the way that it's pushed, unless there's no room for a quarter turn.
 
 **Checked at run time.** A drawing that's opened or reloaded is refused unless its parts have different ids, its points are on the sheet and its marks are in order. The proofs cover every drawing that passes.
 

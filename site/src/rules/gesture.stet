@@ -3,7 +3,7 @@
 import ./angle { Angle }
 import ./colours { Colour }
 import ./depth { Solid }
-import ./drawing { Change, Drawing, Part, ShapeId }
+import ./drawing { Change, Drawing, Part, ShapeId, max_parts }
 import ./geometry { Bounds, Point }
 import ./outline { Outline }
 import ./picking { Corner }
@@ -108,6 +108,15 @@ pub fn Gesture.is_click(self) -> Bool {
 // Makes the gesture's change, and returns the shape that it changed or added, if any.
 pub fn Gesture.apply(self, edit drawing: Drawing) -> ShapeId? {
   claim if result is none { identical(drawing, old drawing) }
+  claim (result is none)
+    == (@is_click() or (@aim is :add(_) and old drawing.parts.size >= max_parts))
+
+  // A new part goes on top, and leaves the others as they were.
+  claim if @aim is :add(_) and result is some(shape) {
+    drawing.parts.size == old drawing.parts.size + 1
+      and drawing.parts[..drawing.parts.size - 1] == old drawing.parts
+      and drawing.parts[drawing.parts.size - 1].id == shape.part
+  }
 
   // Any drag of a shape works on that shape's part, and on no other.
   claim if not @is_click()

@@ -20,7 +20,11 @@ pub const duration = wind_up + rolling + settling
 pub fn Roll.after_poke(from: Position, push: Way) -> Roll {
   claim result.from == from and result.to % half_turn == 0
   claim quarter_turn <= (result.to - from).abs() < 3 * quarter_turn
-  claim if from.abs() <= half_turn { result.way() == push }
+
+  // It comes toward the finger only if there's no room for a quarter turn the other way.
+  spec room = if push == :right { full_turn - from } else { full_turn + from }
+  claim (result.way() == push) == (room >= quarter_turn)
+  claim (result.way() == :right) == (result.to > from)
 
   to_right = (from + quarter_turn).ceil_div(half_turn) * half_turn
   to_left = (from - quarter_turn).floor_div(half_turn) * half_turn
