@@ -9,12 +9,23 @@ It's a page of HTML and SVG, written in Stet. Stet's pages are experimental, and
     stet prove
     stet release        # writes the site to site/dist
 
+## Questions for the owner
+
+The brief doesn't settle these. Each says what the page does today, and what it could do.
+
+1. **Should parts that are nearly level tie?** One that's up to 200 units in front, or about 20 pixels, can be painted under a later one, since both are pinned to the centre line. Without that pull, a head drawn a little off centre would swap layers with its body twice in every turn.
+2. **Should a drag on the front sheet stop when the side outline reaches the top or bottom?** Today the front goes on alone, so dragging a part to the top and back can leave its side lower than it was drawn. Stopping would keep the two level, but the part would stick for a reason that the front sheet doesn't show.
+3. **Should resizing keep the original stroke?** Fur that's shrunk to a speck and enlarged again is about 90 units off. Keeping the stroke would change the saved file.
+4. **Should a selected part always win a drag?** Today it loses to a smaller one on top, so that a belly can be dragged while the body is selected. A long part that's wholly hidden by shorter ones can then only be moved by the arrow keys, or from the other sheet.
+5. **Must the drawing outlast a crash?** A browser that's killed can lose its last minute of changes. The storage that outlasts one would need existing drawings moved into it, and makes a second copy at every change.
+6. **Are the limits under Strokes acceptable?** More detail in very long strokes would make the largest drawing slower still, and less would speed it up.
+
 ## Using it
 
 - **Poke** the bear and it rolls over, away from your finger, unless it would fall out of bed. Drag it, or the slider, to stop at any angle.
 - **Draw on the front sheet** with Shape, Oval or Line. A part that's drawn to one side gets a twin, and the Mirrored switch changes that.
 - **Adjust on the side sheet.** Drag a part to set its depth, or select it and draw it again. Until you do, the page guesses its side, and the list says so.
-- **Move** drags and resizes, **Bend** pulls an edge, and the arrow keys nudge. A part that's hidden can be selected in the list, and then dragged through whatever covers it.
+- **Move** drags and resizes, **Bend** pulls an edge, and the arrow keys nudge. A part that's hidden can be selected in the list, and then dragged through any larger part that covers it.
 - **With only a keyboard,** Enter on a sheet picks up a pen that does what a mouse does, with any tool. The arrow keys move it, Enter presses and lifts it, and Escape puts it away. It only goes across or down, so curves come from Oval and Bend.
 - **Save** downloads the roll as an animated SVG, or the drawing as a file to open later. The drawing is also kept in the browser. If that fails, the page says so, and the browser asks before the tab is closed. Every change to it can be undone, up to 200 steps back, until the page is reloaded or another tab changes it. A tab that has missed another's work doesn't save over it. At its next change it catches up instead, and says so.
 
@@ -32,7 +43,7 @@ It's a page of HTML and SVG, written in Stet. Stet's pages are experimental, and
 
 **Nothing flickers.**
 - Proved: From any angle, two shapes that swap layers don't swap back in less than half a turn. In a whole turn they swap at most twice. A roll starts where the bear is, never turns back, and never goes past its end.
-- Only tested: That no outline jumps at 0°, 90°, 180° or 270°, that a roll never leaps, and that the bed plays the roll that was planned.
+- Only tested: That no outline jumps at 0°, 90°, 180° or 270°, that a roll never leaps, that the bed plays the roll that was planned, and that a bear which is caught is dragged on from where it is.
 
 **Each mirrored part has exactly one twin, and editing either updates both.**
 - Proved: At every angle, each part shows once, with one twin if it's mirrored and none if it isn't. At 0°, the twin is its exact mirror image. The two are pinned at the same depth, straight across the centre line from each other, and have the same side outline.
@@ -46,7 +57,7 @@ These are proved too:
 
 **Checked at run time.** A drawing that's opened or reloaded is refused unless its parts have different ids, its points are on the sheet and its marks are in order. The proofs cover every drawing that passes.
 
-**Where the proofs stop.** They end at a list of shapes, and start from a gesture or a change. Apart from pinning and posing, they're about calls that return, so a panic in tracing a stroke, editing or inking is only looked for, by tests with random strokes, outlines and clicks. Picking, undo, saving and the views are only tested.
+**Where the proofs stop.** They end at a list of shapes, and start from a gesture or a change. Apart from pinning and posing, they're about calls that return, so a panic in tracing a stroke, editing or inking is only looked for, by tests with random strokes, outlines and clicks. Picking, undo, saving, the keyboard's pen and the views are only tested.
 
 **The saved animation** has its own markup, and is only tested. The tests read the file as a browser would. They check that it shows 40 frames 9° apart, at 16 a second and in a loop, that each has every shape in its layer and colours, and that it paints just what the bed, the sheets and the turnaround do.
 
@@ -65,6 +76,7 @@ Distances are in a drawing's units. A sheet is 4000 wide, so a pixel is about te
 
 - We look down on the bed, so the bear rolls about its spine and is upright, as on the sheets. Its back and far side are the two drawings in a mirror.
 - A shape is pinned at the middle of its two outlines. The pin is rounded to a multiple of 50 units, and pulled to the centre line from within 100, so that parts which look level tie. Outlines aren't moved by this. A guessed side is placed at its pin, and is narrowed if the sheet has no room for it there.
+- Between the drawn angles, a part can swing wider than the sheet. The turnaround and the depth map shrink to fit it, but a phone's narrow bed may cut it off.
 - A whole shape is either over another or under it, and so the two trade places in a single frame.
 - Dragging a part up or down on the front sheet takes its side outline along, as far as that has room. Nothing that's done on the side sheet changes a front outline.
 - A drawing has at most 60 parts, not counting twins.

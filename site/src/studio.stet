@@ -76,23 +76,22 @@ fn commit(take changed: Drawing, renames: PartId? = none) -> ignorable Bool {
   true
 }
 
-// A tab that was frozen may not have heard of another's work. Then it catches up, and returns
-// false.
+// Returns false, and catches up, if another tab has saved work that this one hasn't heard of.
 fn save(take changed: Drawing) -> ignorable Bool {
   shown = copy @bear
-  is_saved = @saved.change(newest => {
+  is_replaced = @saved.change(newest => {
     // The sample stands in when nothing is saved, and is nobody's work.
     may_replace = newest == shown or newest == sample
     if may_replace { newest = copy changed }
     may_replace
   })
 
-  if not is_saved {
+  if not is_replaced {
     forget_history()
     toasts.show("Another tab has changed the drawing, so that wasn't done.", kind: :warning)
   }
 
-  is_saved
+  is_replaced
 }
 
 // In the middle of a gesture, Undo takes back just that.

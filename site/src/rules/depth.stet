@@ -45,6 +45,7 @@ spec fn is_pin_for(pin: Int, position: Int) -> Bool {
   pin % 50 == 0 and -25 < outward <= 25
 }
 
+// Whether any position is pinned here.
 spec fn is_pin(pin: Int) -> Bool { pin == 0 or (pin % 50 == 0 and pin.abs() >= 100) }
 
 // Halfway from the outline's leftmost point to its rightmost.
