@@ -94,6 +94,11 @@ pub fn solids(drawing: Drawing) -> List<Solid> {
       every later in at..drawing.parts.size { solid.id.part != drawing.parts[later].id }
     }
 
+    invariant every id: ShapeId {
+      found.count(solid => solid.id == id)
+        == if drawing.parts[..at].any(done => done.shows_as(id)) { 1 } else { 0 }
+    }
+
     solid = place(part, found)
     found.push(solid)
     if part.is_mirrored { found.push(solid.twin()) }
