@@ -1,10 +1,22 @@
 // Helpers for page tests, which draw on the sheets and read the pictures back.
-import test_tabs { BrowserTab, css }
+import json
+import test_tabs { BrowserTab, css, open_tab }
+import ./rules/drawing { Drawing }
 import ./rules/geometry { Bounds, rounded_point }
 import ./rules/ruler
 
 pub const front = "Front sheet"
 pub const side = "Side sheet"
+
+pub fn open_with(drawing: Drawing) -> BrowserTab {
+  tab = open_tab("/")
+  tab.store(:local, "bear", json.encode(drawing))
+  tab
+}
+
+pub fn kept(tab: BrowserTab) -> Drawing {
+  json.try_decode<Drawing>(tab.stored(:local, "bear") else "") else panic("no drawing is kept")
+}
 
 // The path is in the drawing's own units.
 pub fn begin_stroke(tab: BrowserTab, sheet: Str, path: [(Int, Int)]) {

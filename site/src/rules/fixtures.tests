@@ -8,8 +8,12 @@ import ./tracing
 
 pub fn at(x: Int, y: Int) -> Point { Point { x, y } }
 
+pub fn oval(left: Int, top: Int, right: Int, bottom: Int) -> Outline {
+  tracing.oval(Bounds { left, top, right, bottom })
+}
+
 pub fn disc(x: Int, y: Int, radius: Int) -> Outline {
-  tracing.oval(Bounds { left: x - radius, top: y - radius, right: x + radius, bottom: y + radius })
+  oval(x - radius, y - radius, x + radius, y + radius)
 }
 
 // Turns generated numbers into a path that wanders over the sheet, and a little beyond it.

@@ -1,7 +1,7 @@
 // The page and the saved animation each have their own markup for a shape. These hold them
 // together.
-import json
 import test_tabs { BrowserTab, css, open_tab }
+import ../hands { open_with }
 import ../rules/depth
 import ../rules/drawing { Drawing, Part }
 import ../rules/easel { Coat, Element }
@@ -24,12 +24,6 @@ fn little_bear() -> Drawing {
     },
     Part { ..part(disc(0, 3000, 100), side: disc(-900, 3000, 100)), kind: :line, colour: :berry },
   ])
-}
-
-fn open_with(drawing: Drawing) -> BrowserTab {
-  tab = open_tab("/")
-  tab.store(:local, "bear", json.encode(drawing))
-  tab
 }
 
 const tags: List<Text> = ["path", "g", "clipPath", "rect", "pattern"]

@@ -1,5 +1,9 @@
 import test_tabs { BrowserTab, css, open_tab, wait }
-import ../hands { begin_stroke, bounds_of, front, is_about, path_of, shape_in, side, stroke }
+import ../hands {
+  begin_stroke, bounds_of, front, is_about, kept, open_with, path_of, shape_in, side, stroke,
+}
+import ../rules/drawing { Drawing }
+import ../rules/fixtures { drawing_of, oval, part }
 
 with test_tabs
 
@@ -179,4 +183,42 @@ test "a sheet shows one hint, which follows the selection" {
   expect tab.texts(css(".front figcaption")) == ["Click a part to select it, or drag it."]
   tab.click("Select Belly")
   expect tab.texts(css(".front figcaption")) == ["Drag the part, or a corner to resize it."]
+}
+
+// Its side is taller than its front, and so is the first to reach the top or the bottom.
+fn ear(across: Int = 0, down: Int = 0) -> Drawing {
+  drawing_of([
+    part(
+      oval(500 + across, 1000 + down, 900 + across, 1400 + down),
+      side: oval(-200, 600 + down, 200, 1700 + down),
+      is_mirrored: true,
+    ),
+  ])
+}
+
+fn stop_notices(tab: BrowserTab) -> Int {
+  tab.count(css("[data-kind]"), showing: "side outline has reached the edge")
+}
+
+test "an ear that's nudged to the top stops with its side, says so once, and comes back level" {
+  set_time_limit(120s)
+  tab = open_with(ear())
+  tab.click("Select Part")
+  for _ in 0..10 { tab.press_in(front, "shift+up") }
+  expect kept(tab) == ear(down: -600)
+  expect stop_notices(tab) == 1
+  for _ in 0..6 { tab.press("shift+down") }
+  expect kept(tab) == ear()
+}
+
+test "either ear is dragged up or down until its side stops it, and still goes sideways" {
+  set_time_limit(120s)
+  tab = open_with(ear())
+  stroke(tab, front, [(700, 1200), (1000, 50)])
+  expect kept(tab) == ear(across: 300, down: -600)
+  expect stop_notices(tab) == 1
+  tab.click("Undo")
+  stroke(tab, front, [(-700, 1200), (-700, 4350)])
+  expect kept(tab) == ear(down: 2700)
+  expect stop_notices(tab) == 1
 }
