@@ -108,7 +108,7 @@ pub fn solids(drawing: Drawing) -> List<Solid> {
 }
 
 // If the solid is one of this part's shapes, it has its kind and colour and the outlines that were
-// drawn for it, and is pinned at the middle of each.
+// drawn for it, and is pinned at the middle of each. A side that's guessed is level with the front.
 pub spec fn is_true_to(solid: Solid, part: Part) -> Bool {
   if solid.id.part == part.id {
     (solid.kind, solid.colour) == (part.kind, part.colour)
@@ -116,6 +116,7 @@ pub spec fn is_true_to(solid: Solid, part: Part) -> Bool {
       and is_pin_for(solid.anchor.x, middle(solid.front))
       and (part.side is none
         or (part.side == solid.side and is_pin_for(solid.anchor.z, middle(solid.side))))
+      and (part.side is not none or solid.side.is_level_with(part.front))
   } else {
     true
   }
@@ -215,6 +216,7 @@ fn guess_side(part: Part, earlier: [Solid]) -> (Outline, Offset) {
 fn side_at(front: Outline, pin: Offset, reach: Size) -> Outline {
   proved require is_pin(pin)
   claim is_pin_for(pin, middle(result))
+  claim result.is_level_with(front)
 
   // A middle that was exactly at the limit of the centre line's pull would be pinned to that line.
   centre = if pin.abs() == centre_line_pull { pin + pin.sign() } else { pin }

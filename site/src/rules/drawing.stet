@@ -131,6 +131,9 @@ pub fn Part.changed(self, is_twin: Bool, change: Change) -> Part {
 
   claim if change is :move_front(step) { result.is_dragged(self, is_twin, step) }
 
+  // However far a part is moved, its side stays just as high against its front.
+  claim if change is :move_front(_) { result.side_drop() == @side_drop() }
+
   // A name, a colour or a twin is all that these change.
   claim if change is :rename(name) { result == Part { ..self, name } }
   claim if change is :paint(colour) { result == Part { ..self, colour } }
@@ -159,6 +162,9 @@ pub fn Part.changed(self, is_twin: Bool, change: Change) -> Part {
     :forget_side => Part { ..self, side: none }
   }
 }
+
+// How far below the start of the front outline the side one starts, if that has been drawn.
+spec fn Part.side_drop(self) -> Int? { (try @side).points[0].y - @front.points[0].y }
 
 // The twin in hand follows the step as far as the sheet allows, and the other goes just as far down
 // and just as far the other way. A side outline only rises or falls with them, as far as it can.

@@ -76,6 +76,10 @@ pub spec fn Outline.is_shifted(self, from: Outline, across: Int, down: Int) -> B
   }
 }
 
+pub spec fn Outline.is_level_with(self, other: Outline) -> Bool {
+  @has_same_form(other) and every i, point in other.points { @points[i].y == point.y }
+}
+
 pub fn Outline.mirrored(self) -> Outline {
   claim result.is_mirror_of(self)
 
@@ -117,6 +121,7 @@ pub fn Outline.moved(self, step: Point) -> Outline {
 pub fn Outline.stretched(self, to: Bounds) -> Outline {
   require to.is_on_sheet()
   claim result.has_same_form(self)
+  claim if (to.top, to.bottom) == (@bounds().top, @bounds().bottom) { result.is_level_with(self) }
   claim if @bounds().width() > 0 {
     result.bounds().left == to.left and result.bounds().right == to.right
   } else {
@@ -133,6 +138,9 @@ pub fn Outline.stretched(self, to: Bounds) -> Outline {
 }
 
 fn rescale(offset: Int, old_size: Int, new_size: Int) -> Int {
+  claim if new_size == old_size and 0 <= offset <= old_size { result == offset }
+  claim if offset == old_size and old_size > 0 { result == new_size }
+
   if old_size == 0 { new_size / 2 } else { offset * new_size / old_size }
 }
 
