@@ -47,8 +47,12 @@ The brief doesn't settle these. Each says what the page does today, and what it 
 
 **Each mirrored part has exactly one twin, and editing either updates both.**
 - Proved: At every angle, each part shows once, with one twin if it's mirrored and none if it isn't. At 0°, the twin is its exact mirror image. The two are pinned at the same depth, straight across the centre line from each other, and have the same side outline.
-- Proved: Dragging either on the front sheet shifts all its points with the pointer, as far as the sheet allows, and shifts the other's just as far in the mirror. Giving either a new front outline gives the other its mirror image. Moving, resizing, bending or redrawing a shape touches no other part, and on the side sheet it leaves the front outline alone.
+- Proved: Dragging either on the front sheet shifts all its points with the pointer, as far as the sheets allow, and shifts the other's just as far in the mirror. Giving either a new front outline gives the other its mirror image. Moving, resizing, bending or redrawing a shape touches no other part, and on the side sheet it leaves the front outline alone.
 - Only tested: Which shape a press takes hold of, telling a click from a drag, the arrow keys, and the outline that resizing, bending or redrawing makes. It's proved only that the first two keep its number of points.
+
+**Moving a part on the front sheet never changes how high its side is against its front.**
+- Proved: Such a move, of either twin, raises or lowers both outlines by exactly the same amount. It stops going up or down when either touches its sheet's edge, and still goes sideways as far as the front sheet allows. A guessed side is always level with its front.
+- Only tested: That the arrow keys and the keyboard's pen make that move, and that the page says when it's the side outline that stops it, in one message at a time.
 
 These are proved too:
 - Every drawing can be pinned and posed at every angle. That always ends, and never panics unless memory runs out, and every shape has at least 64 points.
@@ -78,7 +82,7 @@ Distances are in a drawing's units. A sheet is 4000 wide, so a pixel is about te
 - A shape is pinned at the middle of its two outlines. The pin is rounded to a multiple of 50 units, and pulled to the centre line from within 100, so that parts which look level tie. Outlines aren't moved by this. A guessed side is placed at its pin, and is narrowed if the sheet has no room for it there.
 - Between the drawn angles, a part can swing wider than the sheet. The turnaround and the depth map shrink to fit it, but a phone's narrow bed may cut it off.
 - A whole shape is either over another or under it, and so the two trade places in a single frame.
-- Dragging a part up or down on the front sheet takes its side outline along, as far as that has room. Nothing that's done on the side sheet changes a front outline.
+- Nothing that's done on the side sheet changes a front outline.
 - A drawing has at most 60 parts, not counting twins.
 
 ## The code

@@ -149,7 +149,24 @@ fn select_at(sheet: Sheet, point: Point) {
 pub fn drag(sheet: Sheet, point: Point, pointer_id: Int) {
   if edit @stroke is some(stroke) and pointer_id == @pointer and stroke.sheet == sheet {
     stroke.path.push(point)
+    if stroke.aim is :move(solid) and not stroke.is_click() {
+      explain_any_stop(sheet, solid.id.part, stroke.step())
+    }
   }
+}
+
+// The front sheet doesn't show why a part sticks when it's the side outline that has no more room.
+fn explain_any_stop(sheet: Sheet, moved: PartId, step: Point) {
+  if sheet == :front and @bear.part(moved) is some(part) and part.is_stopped_by_side(step) {
+    say_side_has_stopped()
+  }
+}
+
+// A toast with a button can be waited for, so there's never a second while the first still shows.
+action say_side_has_stopped() {
+  skip if running
+
+  _ = await toasts.show_with_button("The side outline has reached the edge of its sheet.", "OK")
 }
 
 pub fn release(pointer_id: Int) {
@@ -197,7 +214,9 @@ pub fn begin_name() { @renamed = none }
 
 pub fn nudge(sheet: Sheet, step: Point) {
   cancel()
-  if @selection is some(solid) { change_selected(sheet.move(solid, step)) }
+  solid = @selection else return
+  explain_any_stop(sheet, solid.id.part, step)
+  change_selected(sheet.move(solid, step))
 }
 
 // The colour goes on the selected part, and on the parts that are drawn next.

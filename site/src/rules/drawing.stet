@@ -167,18 +167,37 @@ pub fn Part.changed(self, is_twin: Bool, change: Change) -> Part {
 spec fn Part.side_drop(self) -> Int? { (try @side).points[0].y - @front.points[0].y }
 
 // The twin in hand follows the step as far as the sheet allows, and the other goes just as far down
-// and just as far the other way. A side outline only rises or falls with them, as far as it can.
+// and just as far the other way. A side outline rises or falls with them, and may stop them sooner.
 pub spec fn Part.is_dragged(self, before: Part, is_twin: Bool, step: Point) -> Bool {
-  gone = before.front_outline(is_twin).room_for(step)
-  @front_outline(is_twin).is_shifted(before.front_outline(is_twin), gone.x, gone.y)
-    and @front_outline(not is_twin).is_shifted(before.front_outline(not is_twin), -gone.x, gone.y)
-    and @side == before.side.map(side => side.moved(Point { x: 0, y: gone.y }))
+  free = before.front_outline(is_twin).room_for(step)
+  down = if before.side is some(side) { side.room_for(free).y } else { free.y }
+  @front_outline(is_twin).is_shifted(before.front_outline(is_twin), free.x, down)
+    and @front_outline(not is_twin).is_shifted(before.front_outline(not is_twin), -free.x, down)
+    and match before.side {
+      some(was) => @side is some(side) and side.is_shifted(was, 0, down)
+      none => @side is none
+    }
     and self == Part { ..before, front: @front, side: @side }
 }
 
 // A part that's raised or lowered from the front takes its side outline along, so that it doesn't
 // slide up and down as the bear turns.
 fn Part.moved(self, step: Point) -> Part {
-  rise = Point { x: 0, y: @front.room_for(step).y }
-  Part { ..self, front: @front.moved(step), side: @side.map(side => side.moved(rise)) }
+  down = @room_down(step)
+  Part {
+    ..self,
+    front: @front.moved(Point { x: step.x, y: down }),
+    side: @side.map(side => side.moved(Point { x: 0, y: down })),
+  }
+}
+
+// How far down this step can take both outlines. It's negative for a step up.
+fn Part.room_down(self, step: Point) -> Int {
+  free = @front.room_for(step)
+  if @side is some(side) { side.room_for(free).y } else { free.y }
+}
+
+// Whether the front outline had room for more of this step than the side one lets it take.
+pub fn Part.is_stopped_by_side(self, step: Point) -> Bool {
+  @room_down(step) != @front.room_for(step).y
 }

@@ -133,7 +133,7 @@ pub fn Gesture.apply(self, edit drawing: Drawing) -> ShapeId? {
   }
 
   if @is_click() { return none }
-  step = @end().minus(@path[0])
+  step = @step()
   change = match @aim {
     :add(colour) => return ShapeId { part: try drawing.add(@new_part(colour, drawing)) }
     :move(solid) => @sheet.move(solid, step)
@@ -160,6 +160,8 @@ spec fn Gesture.has_edited(self, before: Part, after: Part) -> Bool {
 }
 
 fn Gesture.end(self) -> Point { @path[@path.size - 1] }
+
+pub fn Gesture.step(self) -> Point { @end().minus(@path[0]) }
 
 // Whether a freehand stroke's ink will have less detail than its pencil line.
 pub fn Gesture.is_simplified(self) -> Bool {

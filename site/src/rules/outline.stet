@@ -37,6 +37,7 @@ fn has_room_for(marks: Marks?, size: Int) -> Bool {
 // Points that are off the sheet are pressed against its edge.
 pub fn Outline.pressed_onto_sheet(points: [Point], marks: Marks? = none) -> Outline {
   require has_room_for(marks, points.size)
+  claim if points.all(point => point.is_on_sheet()) { result.points == points }
 
   Outline { points: points.map(point => point.nearest_on_sheet()), marks }
 }
@@ -134,6 +135,9 @@ pub fn Outline.stretched(self, to: Bounds) -> Outline {
     y: to.top + rescale(point.y - from.top, from.height(), to.height()),
   })
 
+  prove every point in points { to.has(point) }
+  prove from.width() == 0 or points.any(point => point.x == to.left)
+  prove from.width() == 0 or points.any(point => point.x == to.right)
   Outline.pressed_onto_sheet(points, marks: @marks)
 }
 

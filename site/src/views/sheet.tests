@@ -222,3 +222,41 @@ test "either ear is dragged up or down until its side stops it, and still goes s
   expect kept(tab) == ear(down: 2700)
   expect stop_notices(tab) == 1
 }
+
+test "the pen is stopped by the side too, and the page says so before it lifts" {
+  set_time_limit(120s)
+  tab = open_with(ear(down: 1000))
+  tab.press_in(front, "enter")
+  for _ in 0..7 { tab.press("shift+left") }
+  tab.press("enter")
+  for _ in 0..16 { tab.press("shift+up") }
+  expect stop_notices(tab) == 0
+  for _ in 0..3 { tab.press("shift+up") }
+  expect stop_notices(tab) == 1
+  tab.press("enter")
+  expect kept(tab) == ear(down: -600)
+}
+
+test "each stop has just one notice, however long after the last, and is no step to undo" {
+  set_time_limit(120s)
+  tab = open_with(ear(down: -600))
+  tab.click("Select Part")
+  for pause in [1s, 3s, 3s, 4s, 20s] {
+    tab.press_in(front, "up")
+    expect stop_notices(tab) == 1
+    wait(pause)
+  }
+
+  expect stop_notices(tab) == 0 and tab.is_disabled("Undo")
+}
+
+test "the side isn't blamed for a stop on its own sheet, or one that the front would make anyway" {
+  set_time_limit(120s)
+  corner = oval(1600, 0, 2000, 400)
+  tab = open_with(drawing_of([part(corner, side: oval(-200, 150, 200, 550))]))
+  tab.click("Select Part")
+  for sheet in [front, side, side, front] { tab.press_in(sheet, "shift+up") }
+  tab.press_in(front, "right")
+  expect kept(tab) == drawing_of([part(corner, side: oval(-200, 0, 200, 400))])
+  expect stop_notices(tab) == 0
+}
