@@ -1,5 +1,6 @@
-import test_tabs { css, open_tab, wait }
-import ./hands { begin_stroke, front, path_of, shape_in }
+import test_tabs { css, open_tab, role, wait }
+import ./hands { begin_stroke, front, kept, open_with, path_of, shape_in }
+import ./rules/fixtures { body_and_belly }
 
 with test_tabs
 
@@ -55,4 +56,22 @@ test "the help opens and closes" {
   expect tab.is_visible("Cancel or deselect")
   tab.click("Got it")
   expect not tab.is_visible("Cancel or deselect")
+}
+
+test "the keys don't delete or undo behind an open menu, and Escape only closes it" {
+  set_time_limit(120s)
+  tab = open_with(body_and_belly())
+  tab.click("Select Belly")
+  tab.click("Cream")
+  before = kept(tab)
+  tab.click(each("Save", "New bear"))
+  for key in ["backspace", "delete", "ctrl+z"] {
+    tab.press(key)
+    expect kept(tab) == before and tab.is_visible(role(:menu))
+  }
+
+  tab.press("escape")
+  expect not tab.is_visible(role(:menu)) and tab.value("Name") == "Belly"
+  tab.press("backspace")
+  expect tab.texts(css(".part")) == ["Body"]
 }

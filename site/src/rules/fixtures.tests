@@ -72,3 +72,10 @@ pub fn drawing_of(parts: [Part]) -> Drawing {
   for part in parts { _ = drawing.add(part) }
   drawing
 }
+
+pub fn body() -> Part { part(disc(0, 2800, 1000), side: disc(0, 2800, 1000)) }
+
+pub fn body_and_belly() -> Drawing {
+  belly = part(disc(0, 2800, 500), side: oval(600, 2300, 1000, 3300))
+  drawing_of([Part { ..body(), name: "Body" }, Part { ..belly, name: "Belly" }])
+}
