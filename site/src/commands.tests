@@ -1,5 +1,5 @@
 import test_tabs { css, open_tab, role, wait }
-import ./hands { begin_stroke, front, kept, open_with, path_of, shape_in }
+import ./hands { begin_stroke, front, kept, open_with, path_of, shape_in, stroke }
 import ./rules/fixtures { body_and_belly }
 
 with test_tabs
@@ -74,4 +74,40 @@ test "the keys don't delete or undo behind an open menu, and Escape only closes 
   expect not tab.is_visible(role(:menu)) and tab.value("Name") == "Belly"
   tab.press("backspace")
   expect tab.texts(css(".part")) == ["Body"]
+}
+
+test "no shortcut does anything while any menu is open, wherever the focus is" {
+  set_time_limit(300s)
+  tab = open_with(body_and_belly())
+
+  // There's a step to undo and one to redo, and typing that the browser itself could undo.
+  stroke(tab, front, [(0, 2800)])
+  tab.press_in("Name", "x")
+  tab.click("Cream")
+  tab.click("Undo")
+  keys = (commands + synonyms)
+    .map(command => command.keys.replace("mod", "ctrl"))
+    .filter(key => key != "escape")
+  labels = tab.texts(css("[aria-haspopup=menu]"))
+  expect labels.size >= 2
+  for label in labels {
+    for focused in [role(:menu), front] {
+      before = (kept(tab), tab.screen())
+      tab.click(label)
+      for key in keys + ["up", "shift+down", "left"] { tab.press_in(focused, key) }
+      if focused == front { tab.press("enter") }
+      expect tab.is_visible(role(:menu)) and tab.count(css(".nib")) == 0
+      tab.press("escape")
+      tab.focus(label)
+      expect tab.screen() == before.1 and kept(tab) == before.0
+    }
+  }
+}
+
+test "a menu's own keys still work" {
+  set_time_limit(120s)
+  tab = open_with(body_and_belly())
+  tab.press_in("New bear", "enter")
+  for key in each("down down enter", "end space", "p enter").split(' ') { tab.press(key) }
+  expect tab.is_visible("Select Eye patch") and not tab.is_visible("Hmph.")
 }
