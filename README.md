@@ -54,6 +54,9 @@ The brief doesn't settle these. Each says what the page does today, and what it 
 - Proved: Such a move, of either twin, raises or lowers both outlines by exactly the same amount. It stops going up or down when either touches its sheet's edge, and still goes sideways as far as the front sheet allows. A guessed side is always level with its front.
 - Only tested: That the arrow keys and the keyboard's pen make that move, and that the page says when it's the side outline that stops it, in one message at a time.
 
+**While a menu is open, no shortcut changes the drawing.**
+- Only tested: That the page's shortcuts and a sheet's keys then do nothing, that the menu's own keys still work, and that Escape only closes it.
+
 These are proved too:
 - Every drawing can be pinned and posed at every angle. That always ends, and never panics unless memory runs out, and every shape has at least 64 points.
 - A stroke that makes a new part is refused only when there are 60. The part goes last in the drawing order, and leaves the others as they were. Deleting or reordering a part leaves the others as they were, in order.

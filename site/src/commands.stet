@@ -1,4 +1,6 @@
 // The keyboard shortcuts.
+import page
+import widgets/menus
 import widgets/shortcuts { Command, Keys }
 import ./rules/gesture { Tool }
 import ./sleeper
@@ -38,8 +40,12 @@ const synonyms: List<Command<Action>> = [
 
 var listener = shortcuts.Listener()
 
+pub fn is_menu_open() -> Bool { page.exists("[role=menu]") }
+
 pub fn hear(key: KeyEvent) {
-  if @listener.press(key, commands + synonyms) is some(action) { run(action) }
+  // The listener takes the key even behind a menu, or the browser's own Undo would rename a part.
+  action = @listener.press(key, commands + synonyms) else return
+  if not is_menu_open() { run(action) } else if action == :deselect { menus.close_menu() }
 }
 
 fn run(action: Action) {

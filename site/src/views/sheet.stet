@@ -1,4 +1,5 @@
 // One of the two sheets of paper that the bear is drawn on.
+import ../commands
 import ../pen
 import ../rules/depth { Solid }
 import ../rules/geometry { Point, rounded_point, sheet_height, sheet_reach }
@@ -80,7 +81,7 @@ fn point_of(event: PointerEvent) -> Point {
 }
 
 fn hear(sheet: Sheet, event: KeyEvent) {
-  if event.alt or event.ctrl or event.meta { return }
+  if event.alt or event.ctrl or event.meta or commands.is_menu_open() { return }
   has_pen = pen.sheet == sheet
   if event.key == "Enter" and not event.repeat { return pen.advance(sheet) }
 
