@@ -2,8 +2,8 @@ import test_tabs { BrowserTab, css, open_tab, wait }
 import ../hands {
   begin_stroke, bounds_of, front, is_about, kept, open_with, path_of, shape_in, side, stroke,
 }
-import ../rules/drawing { Drawing }
-import ../rules/fixtures { drawing_of, oval, part }
+import ../rules/drawing { Drawing, Part }
+import ../rules/fixtures { body_and_belly, drawing_of, oval, part }
 
 with test_tabs
 
@@ -259,4 +259,43 @@ test "the side isn't blamed for a stop on its own sheet, or one that the front w
   tab.press_in(front, "right")
   expect kept(tab) == drawing_of([part(corner, side: oval(-200, 0, 200, 400))])
   expect stop_notices(tab) == 0
+}
+
+// The tail is longer than the head and the trunk, which together hide it from the front.
+fn hidden_tail(across: Int = 0) -> Drawing {
+  tail = part(oval(across - 100, 1000, across + 100, 3400), side: oval(-900, 1000, -700, 3400))
+  (head, trunk) = (oval(-500, 900, 500, 2300), oval(-500, 2100, 500, 3500))
+  drawing_of([
+    Part { ..tail, name: "Tail" },
+    Part { ..part(head, side: head), name: "Head" },
+    Part { ..part(trunk, side: trunk), name: "Trunk" },
+  ])
+}
+
+test "a hidden tail that's selected is dragged by its outline, but a click there selects the head" {
+  set_time_limit(120s)
+  tab = open_with(hidden_tail())
+  tab.click("Select Tail")
+  stroke(tab, front, [(87, 1600), (1087, 1600)])
+  expect tab.value("Name") == "Tail" and kept(tab) == hidden_tail(across: 1000)
+  tab.click("Undo")
+  stroke(tab, front, [(87, 1600)])
+  expect tab.value("Name") == "Head" and kept(tab) == hidden_tail()
+}
+
+test "the belly is dragged by its middle while the body is selected" {
+  set_time_limit(120s)
+  tab = open_with(body_and_belly())
+  tab.click("Select Body")
+  stroke(tab, front, [(0, 2800), (0, 3000)])
+  expect kept(tab).parts[0] == body_and_belly().parts[0]
+  expect kept(tab).parts[1].front == oval(-500, 2500, 500, 3500)
+}
+
+test "a click on bare paper lets the selected part go, even just beside its outline" {
+  set_time_limit(120s)
+  tab = open_with(body_and_belly())
+  tab.click("Select Body")
+  stroke(tab, front, [(1040, 2800)])
+  expect tab.is_visible("Paint for new shapes")
 }
