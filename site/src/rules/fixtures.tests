@@ -4,7 +4,7 @@ import random
 import ./drawing { Drawing, Part }
 import ./geometry { Bounds, Point, rounded_point }
 import ./outline { Outline, mark_count }
-import ./tracing
+import ./tracing { Kind }
 
 pub fn at(x: Int, y: Int) -> Point { Point { x, y } }
 
@@ -60,6 +60,19 @@ pub fn oddity(seed: u64) -> Outline {
   for _ in 0..size { points.push(places[2 - rng.below(choices)]) }
   while marks.size > mark_count { _ = marks.remove(1 + rng.below(marks.size - 1)) }
   if is_smooth { Outline { points } } else { Outline { points, marks } }
+}
+
+// An oval, one that's been bent hard, a freehand stroke or an oddity, often at the sheet's edge.
+pub fn any_outline(seed: u64, kind: Kind) -> Outline {
+  var rng = random.new(seed), places = List<Point>()
+  for _ in 0..4 { places.push(at(rng.below(6001) - 3000, rng.below(6401) - 1000).nearest_on_sheet()) }
+  round = tracing.oval(Bounds.around([places[0], places[0].toward(places[1], rng.float())]))
+  match rng.below(4) {
+    0 => round
+    1 => round.bent(places[2], places[3].minus(places[2]))
+    2 => tracing.trace(places, kind)
+    else => oddity(seed)
+  }
 }
 
 pub fn part(front: Outline, side: Outline? = none, is_mirrored: Bool = false) -> Part {

@@ -1,5 +1,8 @@
 import json
-import ./fixtures { at, disc, drawing_of, part, scribble, wander }
+import math { tau }
+import random
+import ./fixtures { any_outline, at, disc, drawing_of, part, scribble, wander }
+import ./geometry { rounded_point }
 import ./inking
 import ./ruler
 
@@ -125,4 +128,50 @@ test "whatever is drawn, with any tool and at any length, reads back from its fi
   set_time_limit(120s)
   drawing = after(sheet, tool, head, [at(0, 1500)] + wander(seed, 300, each(0, 4000, 400_000)))
   expect json.try_decode<Drawing>(json.encode(drawing)) == drawing
+}
+
+test "a drag from within 50 of any selected outline takes it, and any other takes what's picked" (
+  seed: u64,
+  kind: Kind,
+  sheet: Sheet,
+  is_twin: Bool,
+) {
+  set_time_limit(120s)
+  drawn = part(any_outline(seed, kind), side: any_outline(seed +% 1, kind), is_mirrored: true)
+  selected = ShapeId { part: 0, is_twin }
+  outline = if sheet == :front { drawn.front_outline(is_twin) } else { drawn.side else never }
+  ink = ruler.read(inking.outline_path(outline, kind))
+  var rng = random.new(seed)
+  for _ in 0..10 {
+    (spot, turn, off) = (ink[rng.below(ink.size)], tau * rng.float(), 100.0 * rng.float())
+    press = rounded_point(spot.x + off * turn.cos(), spot.y + off * turn.sin())
+
+    // A speck lies under the pointer, as near to the viewer as it can be.
+    speck = disc(press.x, press.y, 5)
+    cover = match sheet {
+      :front => part(speck, side: disc(2000, 100, 5))
+      :side => part(disc(-2000, 100, 5), side: speck)
+    }
+
+    solids = depth.solids(drawing_of([Part { ..drawn, kind }, cover]))
+    picked = picking.pick(pose.pose(solids, sheet.turned), press, selected)
+    distance = ruler.stray(ruler.spots([press]), ink)
+    for tool in [Tool.move, :bend] {
+      begun = Gesture.begin(solids, sheet, tool, :fur, selected, press)
+
+      // The page and the ruler each cut a curve into edges, so they can differ by a few units.
+      if tool == :move and picking.pick_handle(outline.bounds(), press) is not none {
+        expect begun?.aim is some(:resize(_, _))
+      } else if distance <= 47.0 {
+        expect begun?.target() == selected
+      } else if distance >= 53.0 {
+        expect begun?.target() == if tool == :bend { some(picked else selected) } else { picked }
+      }
+    }
+  }
+}
+
+test "the selected outline is taken from exactly 50 away, and no farther" {
+  expect after(:front, :move, head, [at(0, 2350), at(0, 2450)]).parts[0].front == disc(0, 1600, 800)
+  expect after(:front, :move, head, [at(0, 2351), at(0, 2451)]) == bear()
 }

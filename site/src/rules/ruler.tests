@@ -65,7 +65,8 @@ pub fn length(line: [Spot]) -> F64 {
 // The farthest that either line is from the other, anywhere along it.
 pub fn gap(first: [Spot], second: [Spot]) -> F64 { max(stray(first, second), stray(second, first)) }
 
-fn stray(line: [Spot], other: [Spot]) -> F64 {
+// The farthest that this line is from the other.
+pub fn stray(line: [Spot], other: [Spot]) -> F64 {
   var worst = 0.0, edge = 0
   for i, from in line {
     to = line[min(i + 1, line.size - 1)]
