@@ -68,7 +68,12 @@ pub fn Gesture.begin(
   point: Point,
 ) -> Gesture? {
   in_hand = find(solids, selected)
-  picked = find(solids, picking.pick(pose.pose(solids, sheet.turned), point, selected))
+  picked = if in_hand is some(solid) and picking.can_grip(sheet.outline(solid), solid.kind, point) {
+    in_hand
+  } else {
+    find(solids, picking.pick(pose.pose(solids, sheet.turned), point, selected))
+  }
+
   handle = if in_hand is some(solid) {
     picking.pick_handle(sheet.outline(solid).bounds(), point)
   } else {

@@ -1,8 +1,9 @@
 // Works out what's under the pointer.
 import ./drawing { ShapeId }
 import ./geometry { Bounds, Point }
+import ./outline { Outline, mark_count }
 import ./pose { Shape }
-import ./tracing
+import ./tracing { Kind }
 
 // How far from its ink a shape can be picked. A line has nothing else to be picked by.
 const line_reach = 70.0
@@ -24,8 +25,8 @@ fn size(shape: Shape) -> Int {
 
 fn is_at(shape: Shape, point: Point) -> Bool {
   match shape.kind {
-    :line => is_near(shape, point, line_reach)
-    :filled => encloses(shape.points, point) or is_near(shape, point, edge_reach)
+    :line => is_near(shape.points, shape.kind, point, line_reach)
+    :filled => encloses(shape.points, point) or is_near(shape.points, shape.kind, point, edge_reach)
   }
 }
 
@@ -42,10 +43,21 @@ fn encloses(points: [Point], point: Point) -> Bool {
   windings != 0
 }
 
-fn is_near(shape: Shape, point: Point, reach: F64) -> Bool {
-  for i in 0..tracing.span_count(shape.points.size, shape.kind) {
-    next = tracing.neighbour(shape.points, i + 1, shape.kind)
-    if point.distance_to_edge(shape.points[i], next) <= reach { return true }
+fn is_near(points: [Point], kind: Kind, point: Point, reach: F64) -> Bool {
+  for i in 0..tracing.span_count(points.size, kind) {
+    next = tracing.neighbour(points, i + 1, kind)
+    if point.distance_to_edge(points[i], next) <= reach { return true }
+  }
+
+  false
+}
+
+// The selected shape's outline shows through whatever covers it, and can be dragged from this far.
+const grip_reach = 50.0
+
+pub fn can_grip(outline: Outline, kind: Kind, point: Point) -> Bool {
+  for mark in 0..tracing.span_count(mark_count, kind) {
+    if is_near(tracing.span_of(outline, mark, kind), :line, point, grip_reach) { return true }
   }
 
   false
