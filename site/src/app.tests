@@ -1,6 +1,6 @@
 import json
-import test_tabs { BoundingBox, BrowserTab, css, open_tab }
-import ./hands { path_of, shape_in }
+import test_tabs { BrowserTab, css, open_tab }
+import ./hands { holds, path_of, shape_in }
 import ./rules/fixtures { disc, drawing_of, part }
 
 with test_tabs
@@ -59,13 +59,6 @@ test "selecting a part never moves a sheet, or changes how far the page can scro
       for i, layout in layouts(tab) { expect layout == unselected[i] }
     }
   }
-}
-
-fn holds(frame: BoundingBox, piece: BoundingBox) -> Bool {
-  frame.x <= piece.x
-    and piece.x + piece.width <= frame.x + frame.width
-    and frame.y <= piece.y
-    and piece.y + piece.height <= frame.y + frame.height
 }
 
 fn open_with_ball(x: Int, z: Int, radius: Int) -> BrowserTab {

@@ -1,6 +1,6 @@
 // Helpers for page tests, which draw on the sheets and read the pictures back.
 import json
-import test_tabs { BrowserTab, css, open_tab }
+import test_tabs { BoundingBox, BrowserTab, css, open_tab }
 import ./rules/drawing { Drawing }
 import ./rules/geometry { Bounds, rounded_point }
 import ./rules/ruler
@@ -48,4 +48,11 @@ pub fn is_about(found: Bounds, left: Int, top: Int, right: Int, bottom: Int) -> 
   [found.left - left, found.top - top, found.right - right, found.bottom - bottom].all(
     gap => gap.abs() <= 15
   )
+}
+
+pub fn holds(frame: BoundingBox, piece: BoundingBox) -> Bool {
+  frame.x <= piece.x
+    and piece.x + piece.width <= frame.x + frame.width
+    and frame.y <= piece.y
+    and piece.y + piece.height <= frame.y + frame.height
 }

@@ -1,7 +1,7 @@
 import json
-import test_tabs { BrowserTab, css, open_tab, wait }
-import ../hands { path_of, shape_in }
-import ../rules/fixtures { disc, drawing_of, part }
+import test_tabs { BoundingBox, BrowserTab, css, open_tab, wait }
+import ../hands { holds, open_with, path_of, shape_in }
+import ../rules/fixtures { body, disc, drawing_of, part }
 
 with test_tabs
 
@@ -134,5 +134,28 @@ test "whenever the bear is caught, a drag turns it just that far, and to an angl
         expect path_of(tab, shape_in(".bed", 0)) == dragged
       }
     }
+  }
+}
+
+// The outlines that cross the bed's border, or lie beyond one of its round corners.
+fn cut_off(tab: BrowserTab) -> List<BoundingBox> {
+  BoundingBox { x, y, width, height } = tab.bounding_box(css(".bed"))
+  inside = BoundingBox { x: x + 2.0, y: y + 2.0, width: width - 4.0, height: height - 4.0 }
+  tab.bounding_boxes(css(".bed .outline")).filter(outline => {
+    (across, down) = (outline.x + outline.width / 2.0 - x, outline.y + outline.height / 2.0 - y)
+    outward =
+      (across - across.clamp(18.0, width - 18.0)).hypot(down - down.clamp(18.0, height - 18.0))
+    not holds(inside, outline) or outward > 16.0
+  })
+}
+
+test "a paw from the sheets' far corners stays on a phone's bed" {
+  set_time_limit(120s)
+  paw = part(disc(1700, 2700, 300), side: disc(-1700, 2700, 300), is_mirrored: true)
+  tab = open_with(drawing_of([body(), paw]))
+  tab.resize(390, 800)
+  for degrees in ["330", "-330"] {
+    tab.type("Roll", degrees)
+    expect cut_off(tab) == []
   }
 }
