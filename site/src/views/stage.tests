@@ -1,7 +1,9 @@
 import json
 import test_tabs { BoundingBox, BrowserTab, css, open_tab, wait }
 import ../hands { holds, open_with, path_of, shape_in }
-import ../rules/fixtures { body, disc, drawing_of, part }
+import ../rules/drawing { Part }
+import ../rules/fixtures { at, body, disc, drawing_of, oval, part }
+import ../rules/outline { Outline, mark_count }
 
 with test_tabs
 
@@ -157,5 +159,64 @@ test "a paw from the sheets' far corners stays on a phone's bed" {
   for degrees in ["330", "-330"] {
     tab.type("Roll", degrees)
     expect cut_off(tab) == []
+  }
+}
+
+// These swing widest, reach the bed's corners, fill the sheet, and curve far past its edges.
+fn far_flung() -> List<Part> {
+  corners = [at(-2000, 0), at(2000, 4400)]
+  overshot = Outline { points: List.filled_by(mark_count, i => corners[i / 32]) }
+  [
+    part(disc(1990, 2200, 10), side: disc(-1990, 2200, 10), is_mirrored: true),
+    part(disc(1990, 10, 10), side: disc(0, 10, 10)),
+    part(disc(-1990, 4390, 10), side: disc(1990, 4390, 10)),
+    part(oval(-2000, 0, 2000, 4400)),
+    part(overshot, side: overshot),
+  ]
+}
+
+test "wherever a part is, it stays on the bed at one scale, in any window and at any angle" {
+  set_time_limit(300s)
+  tab = open_with(drawing_of([far_flung()[each(0..far_flung().size)]]))
+  for (width, height) in [(320, 560), (320, 1300), (390, 800), (820, 1180), (1280, 800)] {
+    tab.resize(width, height)
+    size = tab.bounding_box(css(".bear svg"))
+    for degrees in [-360, -330, -315, -225, -45, 0, 90, 135, 315, 345, 360] {
+      tab.type("Roll", "{degrees}")
+      expect cut_off(tab) == []
+      now = tab.bounding_box(css(".bear svg"))
+      expect now.width.is_near(size.width, 0.1) and now.height.is_near(size.width * 1.1, 0.1)
+    }
+  }
+}
+
+test "nor does the bounce of a poke take it off the bed" {
+  set_time_limit(300s)
+  tab = open_with(drawing_of([far_flung()[each(0..far_flung().size)]]))
+  tab.set_frame_rate(10)
+  for (width, height) in [(320, 1300), (390, 800)] {
+    tab.resize(width, height)
+    tab.click("Poke")
+    for _ in 0..23 {
+      wait(100ms)
+      expect cut_off(tab) == []
+    }
+  }
+
+  expect tab.value("Roll") == "360"
+}
+
+test "the sample bears are at full size, and travel as far as a sheet could, in any window" {
+  set_time_limit(120s)
+  tab = open_tab("/")
+  tab.click("New bear")
+  tab.click(each("Brown bear", "Panda"))
+  for (width, height) in [(320, 560), (320, 1300), (390, 800), (1280, 800)] {
+    tab.resize(width, height)
+    (bed, bear) = (tab.bounding_box(css(".bed")), tab.bounding_box(css(".bear svg")))
+    expect bear.width.is_near(bed.height * 0.87, 0.1) and cut_off(tab) == []
+    expect bear.y.is_near(bed.y + 2.0 + (bed.height - 4.0) * 0.02, 0.1)
+    travel = (bed.width - 4.0 - bear.width).clamp(0.0, bed.height * 3.4)
+    expect tab.bounding_box(css("#track")).width.is_near(travel, 0.1)
   }
 }
