@@ -57,6 +57,9 @@ The brief doesn't settle these. Each says what the page does today, and what it 
 **While a menu is open, no shortcut changes the drawing.**
 - Only tested: That the page's shortcuts and a sheet's keys then do nothing, that the menu's own keys still work, and that Escape only closes it.
 
+**In a window that's 320 pixels wide or more, every outline stays inside the bed.** A drawing that swings wide travels less far, and is shown smaller if that isn't enough. Its scale doesn't vary with the angle, and the sample bears are at full size.
+- Only tested: The room that a drawing needs, with random outlines, and the bed's layout, with far-flung parts in five sizes of window.
+
 These are proved too:
 - Every drawing can be pinned and posed at every angle. That always ends, and never panics unless memory runs out, and every shape has at least 64 points.
 - A stroke that makes a new part is refused only when there are 60. The part goes last in the drawing order, and leaves the others as they were. Deleting or reordering a part leaves the others as they were, in order.
@@ -83,13 +86,13 @@ Distances are in a drawing's units. A sheet is 4000 wide, so a pixel is about te
 
 - We look down on the bed, so the bear rolls about its spine and is upright, as on the sheets. Its back and far side are the two drawings in a mirror.
 - A shape is pinned at the middle of its two outlines. The pin is rounded to a multiple of 50 units, and pulled to the centre line from within 100, so that parts which look level tie. Outlines aren't moved by this. A guessed side is placed at its pin, and is narrowed if the sheet has no room for it there.
-- Between the drawn angles, a part can swing wider than the sheet. The turnaround and the depth map shrink to fit it, but a phone's narrow bed may cut it off.
+- Between the drawn angles, a part can swing wider than the sheet. The turnaround and the depth map shrink to fit it.
 - A whole shape is either over another or under it, and so the two trade places in a single frame.
 - Nothing that's done on the side sheet changes a front outline.
 - A drawing has at most 60 parts, not counting twins.
 
 ## The code
 
-site/src/rules/ has no vars or views. A drawing goes through it in this order: `drawing` holds the parts, `depth` pins them and adds the twins, `turning` and `matching` turn each one, `pose` layers them, and `inking` writes the paths. `gesture` says what the pointer does, and `tracing` turns a stroke into an `outline`. Every outline has 64 marks, by which it's lined up with another, and a traced one also keeps the corners between them. The state is in `studio`, `sleeper` and `pen`, and the markup is in site/src/views/.
+site/src/rules/ has no vars or views. A drawing goes through it in this order: `drawing` holds the parts, `depth` pins them and adds the twins, `turning` and `matching` turn each one, `pose` layers them, and `inking` writes the paths. `room` says how much of the bed they need. `gesture` says what the pointer does, and `tracing` turns a stroke into an `outline`. Every outline has 64 marks, by which it's lined up with another, and a traced one also keeps the corners between them. The state is in `studio`, `sleeper` and `pen`, and the markup is in site/src/views/.
 
 The page uses Stet's look, icons, sortable list, undo, menus, dialog, toasts, tooltips, shortcuts and file button. It leaves out zoomable and gestures, since a drag on a sheet has to draw and not pan. It leaves out panes and tabs, since the two sheets have to stay side by side at one scale for their level lines to meet.

@@ -65,7 +65,10 @@ pub fn oddity(seed: u64) -> Outline {
 // An oval, one that's been bent hard, a freehand stroke or an oddity, often at the sheet's edge.
 pub fn any_outline(seed: u64, kind: Kind) -> Outline {
   var rng = random.new(seed), places = List<Point>()
-  for _ in 0..4 { places.push(at(rng.below(6001) - 3000, rng.below(6401) - 1000).nearest_on_sheet()) }
+  for _ in 0..4 {
+    places.push(at(rng.below(6001) - 3000, rng.below(6401) - 1000).nearest_on_sheet())
+  }
+
   round = tracing.oval(Bounds.around([places[0], places[0].toward(places[1], rng.float())]))
   match rng.below(4) {
     0 => round

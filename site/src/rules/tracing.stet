@@ -131,6 +131,14 @@ pub fn span_of(outline: Outline, mark: Int, kind: Kind) -> List<Point> {
   [arc.from] + arc.walk(arc.edges_needed())
 }
 
+// A smooth curve can swing wide of its points, and even off the sheet.
+pub fn curve_bounds(outline: Outline, kind: Kind) -> Bounds {
+  if not outline.is_smooth() { return outline.bounds() }
+  var points = List<Point>()
+  for mark in 0..span_count(mark_count, kind) { points.append(span_of(outline, mark, kind)) }
+  Bounds.around(points)
+}
+
 // The smooth curve from one knot to the next, with its two Bézier handles.
 type Arc { from: Point, leaving: Point, arriving: Point, to: Point }
   claim @from.is_near_sheet() and @leaving.is_near_sheet()

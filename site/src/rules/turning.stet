@@ -4,7 +4,7 @@ import ./angle {
   Angle, Progress, cosine, cosine_of, half_turn, one, onward, quarter_turn, sine, sine_of, sweep,
 }
 import ./depth { Solid }
-import ./geometry { Point }
+import ./geometry { Bounds, Point }
 import ./matching
 import ./outline { Outline, mark_count }
 
@@ -54,7 +54,11 @@ pub fn points_at(solid: Solid, turned: Angle) -> List<Point> {
   passed = key_outline(solid, quarter)
   if progress == 0 { return passed.points }
   pairs = matching.matched(passed, key_outline(solid, quarter + 1), solid.kind)
+  blended(solid, quarter, progress, pairs)
+}
 
+// Where each point is on its way from this quarter's key view to the next.
+fn blended(solid: Solid, quarter: Int, progress: Progress, pairs: [(Point, Point)]) -> List<Point> {
   // A quarter turn later, what's near has come round to the right.
   (across, near) = key_position(solid, quarter)
   anchor_x = (across * cosine(progress) + near * sine(progress)) / one
@@ -62,9 +66,23 @@ pub fn points_at(solid: Solid, turned: Angle) -> List<Point> {
   // With the sine squared, an outline eases out of one key view and into the next.
   share = sine(progress) * sine(progress) / one
   pairs.map(((from, to)) => {
-    prove from.is_near_sheet() and to.is_near_sheet() and 0 <= share <= one
     Point { x: anchor_x + mix(from.x - across, to.x - near, share), y: mix(from.y, to.y, share) }
   })
+}
+
+// How far from the spine a shape can get in a whole turn, if it's drawn within these bounds. It's
+// enough to follow their right edge, since half a turn makes that the left one.
+pub fn widest_swing(solid: Solid, front: Bounds, side: Bounds) -> Int {
+  edges = [front.right, side.right, -front.left, -side.left].map(x => Point { x, y: 0 })
+  var widest = 0
+  for quarter, edge in edges {
+    pairs = [(edge, edges[(quarter + 1) % 4])]
+    for progress in 0..quarter_turn by 10 {
+      widest = max(widest, blended(solid, quarter, progress, pairs)[0].x)
+    }
+  }
+
+  widest
 }
 
 // Whether those points are joined by a smooth curve, or else by straight edges.

@@ -1,7 +1,8 @@
-.stage { --bed-height: clamp(240px, 36vh, 440px); --bear-width: calc(var(--bed-height) * 0.87); }
+.stage { --bed-height: clamp(240px, 36vh, 440px); --full-width: calc(var(--bed-height) * 0.87); }
 
 .bed {
   position: relative;
+  container-type: inline-size;
   height: var(--bed-height);
   overflow: hidden;
   border: 2px solid var(--ink);
@@ -17,18 +18,33 @@
   pointer-events: none;
 }
 
+/* The bear's picture is one sheet in size, but its ink may need less room than that, or more.
+   A wide bear travels less far, leaving 5% for its bounce, and shrinks only if that isn't enough. */
 #track {
+  --widest: calc(100cqw / var(--sheets-across));
+  --tallest: calc(var(--full-width) * 1.1 / var(--sheets-down));
+  --bear-width: min(var(--full-width), var(--widest), var(--tallest) / 1.1);
   position: absolute;
   z-index: 1;
   inset: 0;
-  width: min(100% - var(--bear-width), var(--bed-height) * 3.4);
+  width: min(100% - var(--bear-width) * max(1, var(--sheets-across) * 1.05), var(--bed-height) * 3.4);
   margin: auto;
 }
 
-.sleeper { position: absolute; top: 2%; width: var(--bear-width); translate: -50%; }
-.bear { display: block; width: 100%; padding: 0; background: none; border-radius: 30%; cursor: pointer; touch-action: pan-y; }
+.sleeper { position: absolute; top: calc(2% + (var(--full-width) - var(--bear-width)) * 1.1 / 2); width: var(--bear-width); translate: -50%; }
+.bear { position: relative; display: block; width: 100%; aspect-ratio: 1 / 1.1; padding: 0; background: none; border-radius: 30%; cursor: pointer; touch-action: pan-y; }
 .bear:active { cursor: grabbing; }
-.bear svg { display: block; width: 100%; height: auto; overflow: visible; filter: drop-shadow(6px 7px 0 #14183a47); }
+
+.bear svg {
+  position: absolute;
+  top: 50%;
+  left: 50%;
+  max-width: var(--widest);
+  max-height: var(--tallest);
+  overflow: visible;
+  translate: -50% -50%;
+  filter: drop-shadow(6px 7px 0 #14183a47);
+}
 
 .grumble, .vacant {
   position: absolute;

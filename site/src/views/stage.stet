@@ -3,9 +3,11 @@ import icons { Icon }
 import page
 import ../rules/angle { Angle, full_turn, quarter_turn }
 import ../rules/depth { Solid }
+import ../rules/geometry { sheet_height, sheet_reach }
 import ../rules/inking
 import ../rules/pose
 import ../rules/roll { Way }
+import ../rules/room
 import ../sleeper
 import ./bed { Bed }
 import ./picture { Picture }
@@ -19,10 +21,16 @@ const least_drag_span = 700.0
 data Grip { pointer: Int, x: F64 }
 
 pub view Stage(solids: [Solid]) {
+  live needed = room.needed_by(solids)
+
   <section class="stage" aria-label="The bed">
     <div class="bed">
       <Bed/>
-      <div id="track">
+      <div
+        id="track"
+        style.--sheets-across="{F64(@needed.across) / F64(sheet_reach)}"
+        style.--sheets-down="{F64(@needed.down) / F64(sheet_height / 2)}"
+      >
         if solids.is_empty() {
           <p class="vacant">"The bed is empty. Draw a bear on the front sheet."</p>
         } else {
@@ -113,7 +121,9 @@ view Bear(solids: [Solid]) {
       <svg
         viewBox={inking.view_box}
         aria-hidden="true"
-        style.scale="{1.0 + sleeper.squash} {1.0 - sleeper.squash}"
+        preserveAspectRatio="none"
+        style.width="{100.0 * (1.0 + sleeper.squash)}%"
+        style.height="{100.0 * (1.0 - sleeper.squash)}%"
       >
         <Picture shapes={@shapes} number={0}/>
       </svg>
