@@ -1,5 +1,5 @@
 import test_tabs { css, open_tab }
-import ../hands { path_of, shape_in, side, stroke }
+import ../hands { front, path_of, shape_in, side, stroke }
 
 with test_tabs
 
@@ -64,4 +64,14 @@ test "a part that's picked on a sheet is scrolled into view in the list" {
   stroke(tab, side, [(-1050, 3280)])
   expect tab.value("Name") == "Tail"
   expect tab.bounding_box("Select Tail").overlaps(tab.bounding_box(css("#part-rows")))
+}
+
+test "a Sky line's thumbnail is the same blue as the line on the bed" {
+  set_time_limit(120s)
+  tab = open_tab("/")
+  tab.click("Line")
+  stroke(tab, front, [(300, 1700), (900, 1600)])
+  tab.click("Sky")
+  expect tab.attribute(shape_in(".bed", 18), "stroke") == "#74a5d6"
+  expect tab.attribute(css("[aria-pressed=true] .thumbnail :last-child"), "stroke") == "#74a5d6"
 }
