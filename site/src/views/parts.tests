@@ -1,5 +1,9 @@
+import codec
 import test_tabs { css, open_tab }
-import ../hands { front, path_of, shape_in, side, stroke }
+import ../hands { front, open_with, path_of, shape_in, side, stroke }
+import ../rules/colours { Colour }
+import ../rules/fixtures { disc, drawing_of, part }
+import ../rules/tracing { Kind }
 
 with test_tabs
 
@@ -74,4 +78,27 @@ test "a Sky line's thumbnail is the same blue as the line on the bed" {
   tab.click("Sky")
   expect tab.attribute(shape_in(".bed", 18), "stroke") == "#74a5d6"
   expect tab.attribute(css("[aria-pressed=true] .thumbnail :last-child"), "stroke") == "#74a5d6"
+}
+
+// The list is about as light as Cream, whose red, green and blue add up to 658.
+fn stands_out(colour: Str) -> Bool {
+  (codec.from_hex(colour[1..]) else panic("not a colour")).sum(level => Int(level)) < 450
+}
+
+test "any thumbnail has the colour that the bed shows, and an edge that stands out from the list" {
+  set_time_limit(120s)
+  (kind, painted) = each((Kind.line, "stroke"), (Kind.filled, "fill"))
+  tab = open_with(drawing_of([Part { ..part(disc(0, 900, 300)), kind }]))
+  tab.click("Select Part")
+  (bottom, top) = (css(".thumbnail :first-child"), css(".thumbnail :last-child"))
+  for colour in Colour.all {
+    tab.click(colour.label)
+    expect tab.count(css(".bed .shape path[{painted}='{colour.paint}']")) > 0
+    expect tab.attribute(top, painted) == "{colour.paint}"
+    expect stands_out(tab.attribute(bottom, "stroke") else panic("no edge"))
+  }
+
+  // A line's paint mustn't cover its edge.
+  widths = [bottom, top].filter_map(coat => tab.attribute(coat, "stroke-width")?.to_float())
+  expect kind == :filled or widths[0] >= widths[1] + 1.0
 }
