@@ -26,6 +26,7 @@ The brief doesn't settle these. Each says what the page does today, and what it 
 - **Draw on the front sheet** with Shape, Oval or Line. A part that's drawn to one side gets a twin, and the Mirrored switch changes that.
 - **Adjust on the side sheet.** Drag a part to set its depth, or select it and draw it again. Until you do, the page guesses its side, and the list says so.
 - **Move** drags and resizes, **Bend** pulls an edge, and the arrow keys nudge. With either tool, on either sheet, a drag that begins within 50 units of the selected shape's blue outline takes that shape, whatever covers it. So a hidden part can be selected in the list, and then dragged. Resize handles come first. Any other drag, and every click, picks the shape on top, unless the selected one is there too and is no larger.
+- **The list** has a thumbnail of each part in its paint. A line's has a thin dark edge, so that a pale one shows.
 - **With only a keyboard,** Enter on a sheet picks up a pen that does what a mouse does, with any tool. The arrow keys move it, Enter presses and lifts it, and Escape puts it away. It only goes across or down, so curves come from Oval and Bend.
 - **Save** downloads the roll as an animated SVG, or the drawing as a file to open later. The drawing is also kept in the browser. If that fails, the page says so, and the browser asks before the tab is closed. Every change to it can be undone, up to 200 steps back, until the page is reloaded or another tab changes it. A tab that has missed another's work doesn't save over it. At its next change it catches up instead, and says so.
 

@@ -12,4 +12,4 @@ p { margin: 0.1rem 0 0.4rem; color: var(--muted-foreground); font-size: 0.8rem; 
 .name { flex: 1; overflow: hidden; text-overflow: ellipsis; white-space: nowrap; }
 small { color: var(--muted-foreground); font-style: italic; font-weight: 400; }
 .thumbnail { flex: none; width: 22px; height: 22px; }
-.thumbnail path { stroke-width: 1.3px; stroke-linecap: round; vector-effect: non-scaling-stroke; }
+.thumbnail path { stroke-linecap: round; stroke-linejoin: round; vector-effect: non-scaling-stroke; }

@@ -67,16 +67,25 @@ view Row(part: Part) {
 view Thumbnail(part: Part) {
   bounds = part.front.bounds()
   size = max(bounds.width(), bounds.height()) * 6 / 5 + 1
+  path = inking.outline_path(part.front, part.kind)
 
   <svg
     class="thumbnail"
     viewBox="{bounds.centre().x - size / 2} {bounds.centre().y - size / 2} {size} {size}"
     aria-hidden="true"
   >
-    <path
-      d={inking.outline_path(part.front, part.kind)}
-      fill={if part.kind == :filled { part.colour.paint } else { "none" }}
-      stroke={part.colour.edge}
-    />
+    match part.kind {
+      :filled => <path
+        d={path}
+        fill={part.colour.paint}
+        stroke={part.colour.edge}
+        stroke-width="1.3"
+      />
+      :line => {
+        // Without a thin edge, a pale line would be lost against the list.
+        <path d={path} fill="none" stroke={part.colour.edge} stroke-width="3.4"/>
+        <path d={path} fill="none" stroke={part.colour.paint} stroke-width="2.2"/>
+      }
+    }
   </svg>
 }
