@@ -9,17 +9,6 @@ It's a page of HTML and SVG, written in Stet. Stet's pages are experimental, and
     stet prove
     stet release        # writes the site to site/dist
 
-## Questions for the owner
-
-The brief doesn't settle these. Each says what the page does today, and what it could do.
-
-1. **Should parts that are nearly level tie?** One that's up to 200 units in front, or about 20 pixels, can be painted under a later one, since both are pinned to the centre line. Without that pull, a head drawn a little off centre would swap layers with its body twice in every turn.
-2. **Should a drag on the front sheet stop when the side outline reaches the top or bottom?** Today the front goes on alone, so dragging a part to the top and back can leave its side lower than it was drawn. Stopping would keep the two level, but the part would stick for a reason that the front sheet doesn't show.
-3. **Should resizing keep the original stroke?** Fur that's shrunk to a speck and enlarged again is about 90 units off. Keeping the stroke would change the saved file.
-4. **Should a selected part always win a drag?** Today it loses to a smaller one on top, so that a belly can be dragged while the body is selected. A long part that's wholly hidden by shorter ones can then only be moved by the arrow keys, or from the other sheet.
-5. **Must the drawing outlast a crash?** A browser that's killed can lose its last minute of changes. The storage that outlasts one would need existing drawings moved into it, and makes a second copy at every change.
-6. **Are the limits under Strokes acceptable?** More detail in very long strokes would make the largest drawing slower still, and less would speed it up.
-
 ## Using it
 
 - **Poke** the bear and it rolls over, away from your finger, unless it would fall out of bed. Drag it, or the slider, to stop at any angle.
@@ -28,7 +17,7 @@ The brief doesn't settle these. Each says what the page does today, and what it 
 - **Move** drags and resizes, **Bend** pulls an edge, and the arrow keys nudge. With either tool, on either sheet, a drag that begins within 50 units of the selected shape's blue outline takes that shape, whatever covers it. So a hidden part can be selected in the list, and then dragged. Resize handles come first. Any other drag, and every click, picks the shape on top, unless the selected one is there too and is no larger.
 - **The list** has a thumbnail of each part in its paint. A line's has a thin dark edge, so that a pale one shows.
 - **With only a keyboard,** Enter on a sheet picks up a pen that does what a mouse does, with any tool. The arrow keys move it, Enter presses and lifts it, and Escape puts it away. It only goes across or down, so curves come from Oval and Bend.
-- **Save** downloads the roll as an animated SVG, or the drawing as a file to open later. The drawing is also kept in the browser. If that fails, the page says so, and the browser asks before the tab is closed. Every change to it can be undone, up to 200 steps back, until the page is reloaded or another tab changes it. A tab that has missed another's work doesn't save over it. At its next change it catches up instead, and says so.
+- **Save** downloads the roll as an animated SVG, or the drawing as a file to open later. The drawing is also kept in the browser. If that fails, the page says so, and the browser asks before the tab is closed. A browser that's killed can lose its last minute of changes, so saving a file is the safe way. Every change to the drawing can be undone, up to 200 steps back, until the page is reloaded or another tab changes it. A tab that has missed another's work doesn't save over it. At its next change it catches up instead, and says so.
 
 ## Its rules
 
@@ -79,14 +68,14 @@ Distances are in a drawing's units. A sheet is 4000 wide, so a pixel is about te
 - **The ink follows the pencil line.** After a stroke with Shape, Line or Redraw, on either sheet, the outline is everywhere within 15 units of the pencil line, and the pencil line is everywhere within 15 of it. That counts the straight edge that closes a shape. It's measured to the middle of the ink, which is thickened on its shaded side.
 - **A stroke longer than 30,000 units may be simplified further,** if it also has too many corners to keep. The page then says so when the pen lifts.
 - The pencil line stops at the edge of the sheet, as the ink does.
-- Resizing rounds each point to a whole unit. So a part that's shrunk to a speck and enlarged again comes back rougher, though Undo restores it exactly.
+- Resizing doesn't keep the original stroke, and rounds each point to a whole unit. So a part that's shrunk to a speck and enlarged again comes back rougher, though Undo restores it exactly.
 - Whatever can be drawn can be saved as a file and opened again. The largest drawing takes 3.4 MB. It's slow, at about a second for a frame of the roll and five for a change with no GPU, and its animation takes 135 MB.
 - Drawings that were saved by earlier versions of the page still open, and all that was drawn in them looks as it did.
 
 ## Where the brief was silent
 
 - We look down on the bed, so the bear rolls about its spine and is upright, as on the sheets. Its back and far side are the two drawings in a mirror.
-- A shape is pinned at the middle of its two outlines. The pin is rounded to a multiple of 50 units, and pulled to the centre line from within 100, so that parts which look level tie. Outlines aren't moved by this. A guessed side is placed at its pin, and is narrowed if the sheet has no room for it there.
+- A shape is pinned at the middle of its two outlines. The pin is rounded to a multiple of 50 units, and pulled to the centre line from within 100, so that parts which look level tie. One that's up to 200 units in front can therefore be painted under a later one. Outlines aren't moved by this. A guessed side is placed at its pin, and is narrowed if the sheet has no room for it there.
 - Between the drawn angles, a part can swing wider than the sheet. The turnaround and the depth map shrink to fit it.
 - A whole shape is either over another or under it, and so the two trade places in a single frame.
 - Nothing that's done on the side sheet changes a front outline.
