@@ -94,6 +94,7 @@ pub fn solids(drawing: Drawing) -> List<Solid> {
       every later in at..drawing.parts.size { solid.id.part != drawing.parts[later].id }
     }
 
+    // Each shape of the parts so far has been found once. Saying so saves the prover a long search.
     invariant every id: ShapeId {
       found.count(solid => solid.id == id)
         == if drawing.parts[..at].any(done => done.shows_as(id)) { 1 } else { 0 }
