@@ -61,6 +61,19 @@ These are proved too:
 
 **The saved animation** has its own markup, and is only tested. The tests read the file as a browser would. They check that it shows 40 frames 9° apart, at 16 a second and in a loop, that each has every shape in its layer and colours, and that it paints just what the bed, the sheets and the turnaround do.
 
+## Attaching
+
+A part *carries* those that are attached to it, and all that they carry. No part ever carries itself, or is attached to one that's gone.
+
+- **Attached to** offers Nothing, and every other part that the selected one doesn't carry. The choice changes no outline, guess or layer. A new part is attached to nothing, and so is every part of a drawing that was saved before there were attachments. In the sample bears, the body carries everything.
+- **Deleting** a part leaves those that were attached to it where they are, attached to whatever it was attached to.
+- **Twins.** A shape that's attached to a mirrored part follows the twin whose middle is nearer on the front sheet, or the one that was drawn in a tie. Its own twin follows the other. That's settled on attaching, which includes being handed on by a deletion, and again only when either part's Mirrored switch changes.
+- **A move** takes every carried shape exactly as far as the shape that it follows, and changes no other part. On the front sheet, drawn sides rise or fall with their fronts, and guessed ones stay guessed. On the side sheet no front changes, and a guessed side goes from where it was shown and becomes drawn. When any of the outlines touches its sheet's edge, they all stop in that direction. The page names a carried part that stops them sooner than the part in hand would have.
+- **A mirrored part on a single one** can't follow it sideways, so a move on the front sheet that carries such a part goes only up or down. The page says why if the pull is clearly sideways, which is straight across, or more than 50 units plus a quarter of the way that it has gone up or down.
+- **Resizing** stretches what's carried on that sheet in the same proportions, about the same fixed point, to within 2 units. Sides that are stretched become drawn. On the front sheet, a carried mirrored part on a single one is widened about the centre line, with all that it carries. Growth stops, across or down, before any carried outline would cross an edge. A flat line has no proportions across its width, so what it carries just keeps its distance from it.
+- **Move alone** makes moving and resizing carry nothing, and keeps the attachments. It's off when the page loads. Bend, Redraw, paint, Mirrored and the drawing order always affect only the one part.
+- Each attachment, move, resize or deletion is one step of Undo. There's one message at a time about why a move stopped, and a new reason replaces it.
+
 ## Strokes
 
 Distances are in a drawing's units. A sheet is 4000 wide, so a pixel is about ten.
