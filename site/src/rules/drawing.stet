@@ -1,5 +1,6 @@
 // What the cartoonist has drawn, and the ways to change it.
 import json { Json }
+import ./ancestry
 import ./colours { Colour }
 import ./geometry { Point }
 import ./outline { Outline }
@@ -18,11 +19,12 @@ pub data Part is Json {
   colour: Colour,
   is_mirrored: Bool,
   front: Outline,
-  side: Outline? = none,  // Until this is drawn, the page guesses it.
+  side: Outline? = none,         // Until this is drawn, the page guesses it.
+  attached_to: ShapeId? = none,  // The shape that it follows. Its twin follows that shape's twin.
 }
 
 // A part shows as one shape, or as two if it's mirrored.
-pub data ShapeId { part: PartId, is_twin: Bool = false }
+pub data ShapeId is Json { part: PartId, is_twin: Bool = false }
 
 pub fn ShapeId.other(self) -> ShapeId { ShapeId { part: @part, is_twin: not @is_twin } }
 
@@ -40,12 +42,51 @@ pub fn Part.front_outline(self, is_twin: Bool) -> Outline {
   if is_twin { @front.mirrored() } else { @front }
 }
 
+// The part that this one is attached to.
+pub fn Part.carrier(self) -> PartId? { @attached_to?.part }
+
+// The shape that this part follows when it's attached to that one.
+fn Part.hold_on(self, carrier: Part?) -> ShapeId? { (try carrier).nearer_twin(self) }
+
+spec fn Part.attached(self, carrier: Part?) -> Part {
+  Part { ..self, attached_to: @hold_on(carrier) }
+}
+
+// If this part was attached to `from`, it's now attached to `to`.
+spec fn Part.handed_on(self, from: PartId, to: Part?) -> Part {
+  if @carrier() == from { @attached(to) } else { self }
+}
+
+// The one of this part's shapes whose middle is nearer to the other part's on the front sheet. In a
+// tie, it's the one that was drawn.
+pub fn Part.nearer_twin(self, other: Part) -> ShapeId {
+  claim @shows_as(result)
+  claim result.is_twin
+    == (@is_mirrored and gap(@front.mirrored(), other.front) < gap(@front, other.front))
+
+  (ours, theirs) = (@front.bounds(), other.front.bounds())
+  is_across = (ours.left + ours.right).sign() * (theirs.left + theirs.right).sign() < 0
+  ShapeId { part: @id, is_twin: @is_mirrored and is_across }
+}
+
+// Twice the distance across from one outline's middle to the other's. Twins are level with each
+// other, so that settles which is nearer.
+spec fn gap(a: Outline, b: Outline) -> Int {
+  (a.bounds().left + a.bounds().right - b.bounds().left - b.bounds().right).abs()
+}
+
 // The parts are in drawing order, with the earliest first.
 pub type Drawing { pub readonly parts: List<Part> = [] }
   // allow(slow-guard): there are only max_parts ids, so a longer list soon repeats one.
   claim every later in 0..@parts.size {
     every earlier in 0..later { @parts[earlier].id != @parts[later].id }
   }
+  // No part is attached to one that's gone, or to a twin that isn't there.
+  // allow(slow-guard): the claim above has limited the list to max_parts.
+  claim every part in @parts {
+    if part.attached_to is some(shape) { @parts.any(other => other.shows_as(shape)) }
+  }
+  claim ancestry.has_no_loop(@parts)
 
 pub Drawing is Json
 
@@ -55,16 +96,93 @@ pub fn Drawing.part(self, id: PartId) -> read Part? { @parts.first_where(part =>
 
 pub fn Drawing.has(self, shape: ShapeId) -> Bool { @parts.any(part => part.shows_as(shape)) }
 
-// Adds a part on top of the others, under an id that's free. Returns none if there's no room.
+// A part carries those that are attached to it, and all that they carry.
+pub spec fn Drawing.is_carried(self, id: PartId, by: PartId) -> Bool {
+  decreases ancestry.ranks_of(@parts)[id]
+
+  carrier = @part(id)?.carrier() else return false
+  carrier == by or @is_carried(carrier, by)
+}
+
+pub fn Drawing.carries(self, by: PartId, id: PartId) -> Bool {
+  claim result == @is_carried(id, by)
+
+  carrier = @part(id)?.carrier() else return false
+  carrier == by or @carries(by, carrier)
+}
+
+pub proof fn no_part_carries_itself(drawing: Drawing, id: PartId) {
+  claim not drawing.is_carried(id, id)
+
+  carrier_ranks_first(drawing, id, id)
+}
+
+proof fn carrier_ranks_first(drawing: Drawing, id: PartId, by: PartId) {
+  claim if drawing.is_carried(id, by) {
+    ancestry.ranks_of(drawing.parts)[by] < ancestry.ranks_of(drawing.parts)[id]
+  }
+
+  decreases ancestry.ranks_of(drawing.parts)[id]
+
+  if drawing.part(id)?.carrier() is some(carrier) { carrier_ranks_first(drawing, carrier, by) }
+}
+
+pub fn Drawing.can_attach(self, id: PartId, carrier: PartId) -> Bool {
+  @part(carrier) is not none and carrier != id and not @carries(id, carrier)
+}
+
+// Attaches a part to another, or to nothing. It's left as it was if that would make a loop.
+pub fn Drawing.attach(edit self, id: PartId, carrier: PartId?) {
+  spec is_allowed = if carrier is some(chosen) { old @can_attach(id, chosen) } else { true }
+  claim @parts.size == old @parts.size
+  claim every i, before in old @parts {
+    @parts[i]
+      == if before.id == id and is_allowed {
+        before.attached(find(old @parts, carrier))
+      } else {
+        before
+      }
+  }
+
+  if carrier is some(chosen) and not @can_attach(id, chosen) { return }
+  index = @parts.find_where(part => part.id == id) else return
+  spec ranks = @ranks_with_last(id)
+  @parts[index].attached_to = @parts[index].hold_on(find(@parts, carrier))
+  proof ancestry.ranking_rules_out_loops(@parts, ranks)
+}
+
+// Ranks this part, and all that it carries, after every other.
+spec fn Drawing.ranks_with_last(self, last: PartId) -> [Int] {
+  claim result.size == max_parts
+  claim every id: PartId {
+    result[id]
+      == ancestry.ranks_of(@parts)[id]
+        + if id == last or @is_carried(id, last) { max_parts + 1 } else { 0 }
+  }
+
+  range_list(0, max_parts).map(
+    id => ancestry.ranks_of(@parts)[id]
+      + if id == last or @is_carried(id, last) { max_parts + 1 } else { 0 }
+  )
+}
+
+fn find(parts: [Part], id: PartId?) -> Part? { parts.first_where(part => part.id == id) }
+
+// Adds a part on top of the others, under an id that's free, and attached to nothing. Returns none
+// if there's no room.
 pub fn Drawing.add(edit self, take part: Part) -> PartId? {
-  claim if result is some(id) { @parts == old @parts + [Part { ..old part, id }] }
+  claim if result is some(id) {
+    @parts == old @parts + [Part { ..old part, id, attached_to: none }]
+  }
+
   claim if result is none { identical(self, old self) }
   claim (result is none) == (old @parts.size >= max_parts)
 
   proof pigeonhole_in_range(@parts, other => other.id, 0, max_parts)
   for id in 0..max_parts {
     if @parts.all(other => other.id != id) {
-      @parts.push(Part { ..part, id })
+      @parts.push(Part { ..part, id, attached_to: none })
+      proof ancestry.ranking_rules_out_loops(@parts, ancestry.ranks_of(old @parts))
       return id
     }
   }
@@ -74,13 +192,32 @@ pub fn Drawing.add(edit self, take part: Part) -> PartId? {
   none
 }
 
-// A twin goes with its part.
+// A twin goes with its part. Those that were attached to it are handed on to its own carrier.
 pub fn Drawing.remove(edit self, id: PartId) {
   claim not @has(ShapeId { part: id }) and not @has(ShapeId { part: id, is_twin: true })
-  claim @parts == (old @parts).filter(part => part.id != id)
+  spec others = (old @parts).filter(part => part.id != id)
+  spec heir = find(old @parts, (old self).part(id)?.carrier())
+  claim @parts.size == others.size
+  claim every i, before in others { @parts[i] == before.handed_on(id, heir) }
 
   index = @parts.find_where(part => part.id == id) else return
-  _ = @parts.remove(index)
+  removed = @parts.remove(index)
+  carrier = find(@parts, removed.carrier())
+  prove @parts == others
+  prove (old self).part(id) == removed
+  prove removed.carrier() != id
+  prove carrier == heir
+  hand_on(edit @parts, id, carrier)
+  proof ancestry.ranking_rules_out_loops(@parts, ancestry.ranks_of(old @parts))
+}
+
+fn hand_on(edit parts: List<Part>, from: PartId, to: Part?) {
+  claim parts.size == old parts.size
+  claim every i, before in old parts { parts[i] == before.handed_on(from, to) }
+
+  for edit part in parts {
+    if part.carrier() == from { part.attached_to = part.hold_on(to) }
+  }
 }
 
 // Moves a part to another place in the drawing order.
@@ -95,6 +232,7 @@ pub fn Drawing.reorder(edit self, id: PartId, place: Size) {
   prove others == (old @parts).filter(other => other.id != id)
   @parts.insert(min(place, @parts.size), part)
   prove @parts.filter(other => other.id != id) == others
+  proof ancestry.ranking_rules_out_loops(@parts, ancestry.ranks_of(old @parts))
 }
 
 pub type Change =
@@ -108,19 +246,43 @@ pub type Change =
 
 // Makes a change to one shape, which may be a twin.
 pub fn Drawing.change(edit self, shape: ShapeId, change: Change) {
+  spec is_switch = change is :mirror(is_on)
+    and (old @parts).any(part => part.id == shape.part and part.is_mirrored != is_on)
+
   // The part with this id takes the change, and no other part is touched.
   claim @parts.size == old @parts.size
-  claim every i, before in old @parts {
-    @parts[i]
-      == if before.id == shape.part { before.changed(shape.is_twin, change) } else { before }
+  claim if not is_switch {
+    every i, before in old @parts {
+      @parts[i]
+        == if before.id == shape.part { before.changed(shape.is_twin, change) } else { before }
+    }
+  }
+
+  // But if its twin comes or goes, it's attached afresh, and so are those attached to it.
+  claim if is_switch {
+    every i, before in old @parts {
+      @parts[i]
+        == if before.id == shape.part {
+          before.changed(shape.is_twin, change).attached(find(old @parts, before.carrier()))
+        } else {
+          before.handed_on(shape.part, find(@parts, shape.part))
+        }
+    }
   }
 
   index = @parts.find_where(part => part.id == shape.part) else return
-  @parts[index] = @parts[index].changed(shape.is_twin, change)
+  var changed = @parts[index].changed(shape.is_twin, change)
+  if changed.is_mirrored != @parts[index].is_mirrored {
+    changed.attached_to = changed.hold_on(find(@parts, changed.carrier()))
+    hand_on(edit @parts, shape.part, changed)
+  }
+
+  @parts[index] = changed
+  proof ancestry.ranking_rules_out_loops(@parts, ancestry.ranks_of(old @parts))
 }
 
 pub fn Part.changed(self, is_twin: Bool, change: Change) -> Part {
-  claim result.id == @id and result.kind == @kind
+  claim result.id == @id and result.kind == @kind and result.attached_to == @attached_to
 
   // Whichever twin is redrawn gets the new outline, and the other gets its mirror image.
   claim if change is :draw_front(outline) {

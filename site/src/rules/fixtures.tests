@@ -95,3 +95,39 @@ pub fn body_and_belly() -> Drawing {
   belly = part(disc(0, 2800, 500), side: oval(600, 2300, 1000, 3300))
   drawing_of([Part { ..body(), name: "Body" }, Part { ..belly, name: "Belly" }])
 }
+
+// The ids of the parts of `attached_bear`, and of the bow that can be added to it.
+pub const body_id = 0
+pub const head_id = 1
+pub const ear_id = 2
+pub const inner_ear_id = 3
+pub const nose_id = 4
+pub const bow_id = 5
+
+// The head is loose, and carries the ears and the nose. The inner ear is drawn on the left.
+pub fn attached_bear() -> Drawing {
+  (trunk, head) = (oval(-1000, 2100, 1000, 4000), oval(-800, 800, 800, 2200))
+  ear = part(oval(500, 600, 900, 1000), side: oval(-200, 500, 200, 1000), is_mirrored: true)
+  inner = part(oval(-750, 700, -550, 900), side: oval(100, 700, 300, 900), is_mirrored: true)
+  nose = part(oval(-100, 1500, 100, 1700), side: oval(700, 1500, 1000, 1700))
+  var drawing = drawing_of([
+    Part { ..part(trunk, side: trunk), name: "Body" },
+    Part { ..part(head, side: head), name: "Head" },
+    Part { ..ear, name: "Ear" },
+    Part { ..inner, name: "Inner ear" },
+    Part { ..nose, name: "Nose" },
+  ])
+
+  drawing.attach(ear_id, head_id)
+  drawing.attach(inner_ear_id, ear_id)
+  drawing.attach(nose_id, head_id)
+  drawing
+}
+
+// The bow isn't mirrored, and is on the left ear.
+pub fn bear_with_bow() -> Drawing {
+  var drawing = attached_bear()
+  _ = drawing.add(Part { ..part(oval(-1000, 500, -800, 700)), name: "Bow" })
+  drawing.attach(bow_id, ear_id)
+  drawing
+}
