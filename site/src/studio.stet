@@ -225,6 +225,13 @@ pub fn paint(chosen: Colour) {
   change_selected(:paint(chosen))
 }
 
+pub fn attach_selected(carrier: PartId?) {
+  shape = @selection?.id else return
+  var changed = @bear
+  changed.attach(shape.part, carrier)
+  commit(changed)
+}
+
 pub fn delete_selected() {
   shape = @selection?.id else return
   var changed = @bear

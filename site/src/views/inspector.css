@@ -4,7 +4,9 @@ h2, .heading { display: flex; gap: 0.25rem; align-items: center; height: 2.25rem
 
 /* A press that selects a part swaps these, and mustn't change the page's height. */
 p, .options { display: flex; align-items: center; justify-content: space-between; height: 2.4rem; margin: 0; }
-p { color: var(--muted-foreground); font-size: 0.8rem; }
+p { height: calc(2 * 2.4rem + 0.6rem); color: var(--muted-foreground); font-size: 0.8rem; }
+label.options { flex-direction: row; gap: 0.6rem; white-space: nowrap; }
+select { flex: 1; width: 0; background-color: var(--sheet); text-overflow: ellipsis; }
 
 .swatches { display: grid; grid-template-columns: repeat(6, minmax(0, 2.8rem)); gap: 0.4rem; }
 .swatches button { height: 1.7rem; min-height: 0; border: 1.5px solid var(--ink); border-radius: 55% 45% 50% 48% / 52% 55% 45% 50%; }

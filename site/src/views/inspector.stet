@@ -1,4 +1,4 @@
-// The selected part's name, colour and twin.
+// The selected part's name, colour and twin, and what it's attached to.
 import icons { Icon }
 import ../rules/colours { Colour }
 import ../rules/drawing { Part }
@@ -12,7 +12,7 @@ pub view Inspector() {
     } else {
       <h2>"Paint for new shapes"</h2>
       <Swatches chosen={studio.colour}/>
-      <p>"Select a part to recolour, rename or mirror it."</p>
+      <p>"Select a part to recolour, rename, mirror or attach it."</p>
     }
     <DepthMap/>
   </section>
@@ -56,6 +56,15 @@ view Details(part: Part) {
       if part.side is none { "Side is guessed" } else { "Guess the side" }
     </button>
   </div>
+  <label class="options">
+    "Attached to"
+    <select value={part.carrier()} on.change={studio.attach_selected(value)}>
+      <option value="">"Nothing"</option>
+      for other in studio.bear.parts.reversed() if studio.bear.can_attach(part.id, other.id) {
+        <option value={other.id}>{other.title()}</option>
+      }
+    </select>
+  </label>
 }
 
 view Swatches(chosen: Colour) {

@@ -9,7 +9,9 @@ p { margin: 0.1rem 0 0.4rem; color: var(--muted-foreground); font-size: 0.8rem; 
 .part:hover { background: #38241c0f; }
 .part[aria-pressed="true"] { background: #3f7fbf2e; font-weight: 600; }
 .pair { color: var(--muted-foreground); font-size: 0.8rem; }
-.name { flex: 1; overflow: hidden; text-overflow: ellipsis; white-space: nowrap; }
+.names { display: grid; flex: 1; line-height: 1.2; }
+.name, .carrier { overflow: hidden; text-overflow: ellipsis; white-space: nowrap; }
+.carrier { color: var(--muted-foreground); font-size: 0.72rem; font-weight: 400; }
 small { color: var(--muted-foreground); font-style: italic; font-weight: 400; }
 .thumbnail { flex: none; width: 22px; height: 22px; }
 .thumbnail path { stroke-linecap: round; stroke-linejoin: round; vector-effect: non-scaling-stroke; }

@@ -58,7 +58,12 @@ view Row(part: Part) {
     on.click={studio.select(ShapeId { part: part.id })}
   >
     <Thumbnail part={part}/>
-    <span class="name">{part.title()}</span>
+    <span class="names">
+      <span class="name">{part.title()}</span>
+      if part.carrier() is some(id) and studio.bear.part(id) is some(carrier) {
+        <span class="carrier">"attached to {carrier.title()}"</span>
+      }
+    </span>
     if part.side is none { <small>"guessed"</small> }
     if part.is_mirrored { <span class="pair">"×2"</span> }
   </button>
