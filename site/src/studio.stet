@@ -3,6 +3,7 @@ import router
 import storage
 import extra/undo
 import widgets/toasts
+import ./rules/carrying { Hand }
 import ./rules/colours { Colour }
 import ./rules/depth { Solid }
 import ./rules/drawing { Change, Drawing, PartId, ShapeId, max_parts }
@@ -216,7 +217,9 @@ pub fn nudge(sheet: Sheet, step: Point) {
   cancel()
   solid = @selection else return
   explain_any_stop(sheet, solid.id.part, step)
-  change_selected(sheet.move(solid, step))
+  var changed = @bear
+  Hand { sheet, solid }.move(edit changed, step)
+  commit(changed)
 }
 
 // The colour goes on the selected part, and on the parts that are drawn next.

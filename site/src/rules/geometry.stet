@@ -87,6 +87,14 @@ pub fn Bounds.is_on_sheet(self) -> Bool {
   -sheet_reach <= @left <= @right <= sheet_reach and 0 <= @top <= @bottom <= sheet_height
 }
 
+// Returns as much of this step as the bounds can take without leaving the sheet.
+pub fn Bounds.room_for(self, step: Point) -> Point {
+  Point {
+    x: step.x.clamp(-sheet_reach - @left, sheet_reach - @right),
+    y: step.y.clamp(-@top, sheet_height - @bottom),
+  }
+}
+
 pub fn Bounds.width(self) -> Int { @right - @left }
 
 pub fn Bounds.height(self) -> Int { @bottom - @top }

@@ -1,6 +1,7 @@
 // What a press, a drag and a release on a sheet do to the drawing. A gesture only records the
 // pointer's path, so there's nothing to take back if it's interrupted.
 import ./angle { Angle }
+import ./carrying { Hand }
 import ./colours { Colour }
 import ./depth { Solid }
 import ./drawing { Change, Drawing, Part, ShapeId, max_parts }
@@ -19,14 +20,6 @@ pub fn Sheet.outline(self, solid: Solid) -> Outline {
   match self {
     :front => solid.front
     :side => solid.side
-  }
-}
-
-// The change that moves this shape on this sheet.
-pub fn Sheet.move(self, solid: Solid, step: Point) -> Change {
-  match self {
-    :front => :move_front(step)
-    :side => :draw_side(solid.side.moved(step))
   }
 }
 
@@ -141,7 +134,10 @@ pub fn Gesture.apply(self, edit drawing: Drawing) -> ShapeId? {
   step = @step()
   change = match @aim {
     :add(colour) => return ShapeId { part: try drawing.add(@new_part(colour, drawing)) }
-    :move(solid) => @sheet.move(solid, step)
+    :move(solid) => {
+      @hand(solid).move(edit drawing, step)
+      return solid.id
+    }
     :resize(solid, corner) => @sheet.draw(@resized(solid, corner, step))
     :bend(solid) => @sheet.draw(@sheet.outline(solid).bent(@path[0], step))
     :redraw(_) => @sheet.draw(@stroke(@kind()))
@@ -163,6 +159,8 @@ spec fn Gesture.has_edited(self, before: Part, after: Part) -> Bool {
     (:side, _) => after.side is not none and after == Part { ..before, side: after.side }
   }
 }
+
+pub fn Gesture.hand(self, solid: Solid) -> Hand { Hand { sheet: @sheet, solid } }
 
 fn Gesture.end(self) -> Point { @path[@path.size - 1] }
 

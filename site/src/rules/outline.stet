@@ -93,11 +93,7 @@ pub fn Outline.room_for(self, step: Point) -> Point {
   claim if @points.all(point => point.plus(step).is_on_sheet()) { result == step }
   claim @follows(step, result)
 
-  bounds = @bounds()
-  Point {
-    x: step.x.clamp(-sheet_reach - bounds.left, sheet_reach - bounds.right),
-    y: step.y.clamp(-bounds.top, sheet_height - bounds.bottom),
-  }
+  @bounds().room_for(step)
 }
 
 // Each way, the outline goes as far as the step, or else toward it until it touches the edge.

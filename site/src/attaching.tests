@@ -1,0 +1,131 @@
+// Moves and resizes attached parts on the page.
+import test_tabs { BrowserTab, css, open_tab, wait }
+import ./hands { bounds_of, front, kept, open_with, shape_in, side, stroke }
+import ./rules/drawing { Drawing, Part }
+import ./rules/fixtures {
+  at, attached_bear, bear_with_bow, body_id, bow_id, ear_id, head_id, inner_ear_id, nose_id, oval,
+}
+import ./rules/geometry { Bounds }
+
+with test_tabs
+
+fn press_times(tab: BrowserTab, sheet: Str, key: Str, times: Int) {
+  for _ in 0..times { tab.press_in(sheet, key) }
+}
+
+// The left and right of a shape on the front sheet.
+fn span(tab: BrowserTab, part: Int, is_twin: Bool = false) -> (Int, Int) {
+  bounds = bounds_of(tab, shape_in(".front", part, is_twin: is_twin))
+  (bounds.left, bounds.right)
+}
+
+fn with_head_lowered(down: Int) -> List<Part> {
+  attached_bear().parts.map(part => if part.id == body_id {
+    part
+  } else {
+    Part { ..part, front: part.front.moved(at(0, down)), side: part.side?.moved(at(0, down)) }
+  })
+}
+
+test "a head that's dragged down and sideways takes its face straight down, in one step to undo" {
+  set_time_limit(120s)
+  tab = open_with(attached_bear())
+  stroke(tab, front, [(0, 1200), (150, 1350), (300, 1500)])
+  expect kept(tab).parts == with_head_lowered(300)
+  tab.click("Undo")
+  expect kept(tab) == attached_bear() and tab.is_disabled("Undo")
+}
+
+test "a head that's nudged up stops when the ear's side does, and comes back exactly" {
+  set_time_limit(120s)
+  tab = open_with(attached_bear())
+  tab.click("Select Head")
+  press_times(tab, front, "shift+up", 8)
+  expect kept(tab).parts == with_head_lowered(-500)
+  expect bounds_of(tab, shape_in(".side", ear_id)).top == 0
+  press_times(tab, front, "shift+down", 5)
+  expect kept(tab) == attached_bear()
+}
+
+test "the keyboard's pen carries the face too" {
+  set_time_limit(120s)
+  tab = open_with(attached_bear())
+  tab.press_in(front, "enter")
+  press_times(tab, front, "shift+up", 10)
+  for key in ["enter", "shift+down", "shift+right", "shift+down", "enter"] { tab.press(key) }
+  expect kept(tab).parts == with_head_lowered(200)
+}
+
+fn add_bow(tab: BrowserTab) {
+  tab.click("Oval")
+  stroke(tab, front, [(-1000, 500), (-800, 700)])
+  tab.type("Name", "Bow")
+  tab.click("Mirrored")
+  tab.type("Attached to", "Ear")
+  tab.click("Move")
+}
+
+fn expect_bow_to_follow_left_ear(tab: BrowserTab) {
+  stroke(tab, front, [(850, 800), (1050, 800)])
+  expect span(tab, ear_id) == (700, 1100) and span(tab, ear_id, is_twin: true) == (-1100, -700)
+  expect span(tab, inner_ear_id, is_twin: true) == (750, 950)
+    and span(tab, inner_ear_id) == (-950, -750)
+  expect span(tab, bow_id) == (-1200, -1000) and tab.has_text("Select Bow", "guessed")
+  expect kept(tab).parts[head_id] == attached_bear().parts[head_id]
+  tab.click("Undo")
+  press_times(tab, front, "shift+left", 10)
+  expect span(tab, ear_id) == (-500, -100)
+    and span(tab, inner_ear_id, is_twin: true) == (-450, -250)
+  expect span(tab, bow_id) == (0, 200)
+}
+
+test "a bow follows its own ear, even across the centre line" {
+  set_time_limit(120s)
+  tab = open_with(attached_bear())
+  add_bow(tab)
+  expect_bow_to_follow_left_ear(tab)
+}
+
+fn open_file(tab: BrowserTab, bytes: [u8]) {
+  tab.add_file("bear.json", "application/json", bytes)
+  tab.type("Open", "bear.json")
+  wait(1s)
+}
+
+test "attachments outlast a file and a reload, and a file with a loop or a missing part is refused" {
+  set_time_limit(120s)
+  tab = open_with(attached_bear())
+  tab.click("Save")
+  tab.click("Drawing, to open later")
+  file = tab.downloads()[0].text()
+  tab.click("New bear")
+  tab.click("Blank sheets")
+  open_file(tab, file)
+  tab.reload()
+  add_bow(tab)
+  expect_bow_to_follow_left_ear(tab)
+  before = kept(tab)
+  for carrier in [inner_ear_id, 17] {
+    wait(10s)
+    open_file(tab, file.replace(`"Head",`, "\"Head\",\"attached_to\":\{\"part\":{carrier}},"))
+    expect tab.is_visible("That file isn't a drawing that was saved from this page.")
+    expect kept(tab) == before and tab.count(css(".part")) == 6
+  }
+}
+
+test "on the side sheet the nose stops the head, and a guessed nose goes from where it was shown" {
+  set_time_limit(120s)
+  tab = open_with(attached_bear())
+  stroke(tab, side, [(-400, 1500), (1200, 1600)])
+  parts = kept(tab).parts
+  expect parts[head_id].side == oval(200, 900, 1800, 2300)
+  expect parts[ear_id].side == oval(800, 600, 1200, 1100)
+  expect parts[nose_id].side == oval(1700, 1600, 2000, 1800)
+  expect parts.map(part => part.front) == attached_bear().parts.map(part => part.front)
+  for button in ["Undo", "Select Nose", "Guess the side", "Select Head"] { tab.click(button) }
+  was = bounds_of(tab, shape_in(".side", nose_id))
+  tab.press_in(side, "shift+right")
+  expect bounds_of(tab, shape_in(".side", nose_id))
+    == Bounds { ..was, left: was.left + 100, right: was.right + 100 }
+  expect not tab.has_text("Select Nose", "guessed")
+}

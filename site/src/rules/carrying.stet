@@ -1,0 +1,111 @@
+// Moves the shape in hand, along with all that its part carries.
+import ./depth { Solid }
+import ./drawing { Change, Drawing, Part, PartId, ShapeId }
+import ./geometry { Bounds, Point }
+import ./gesture { Sheet }
+import ./outline { Outline }
+
+pub data Hand { sheet: Sheet, solid: Solid }
+
+// How a part goes along with the shape in hand, on the front sheet.
+data Way {
+  is_opposite: Bool,  // It follows that shape's twin, and so goes the other way across.
+  is_centred: Bool,   // It's a mirrored part on a single one, or is carried by such a part.
+}
+
+fn Way.passed_on(self, carrier: Part, part: Part) -> Way {
+  Way {
+    is_opposite: @is_opposite != (part.attached_to?.is_twin == true),
+    is_centred: @is_centred or (part.is_mirrored and not carrier.is_mirrored),
+  }
+}
+
+// Returns none for a part that's neither in hand nor carried.
+fn way_of(drawing: Drawing, held: ShapeId, part: Part) -> Way? {
+  if part.id == held.part { return Way { is_opposite: held.is_twin, is_centred: false } }
+  carrier = try drawing.part(try part.carrier())
+  (try way_of(drawing, held, carrier)).passed_on(carrier, part)
+}
+
+// A part that's in hand or carried. If it goes the opposite way, this is its mirror image, so that
+// every piece takes the same step.
+data Piece {
+  shape: ShapeId,
+  outline: Outline,  // As the sheet shows it.
+  extent: Bounds,    // All that a move has to keep on the sheet.
+  is_centred: Bool,
+}
+
+// Has an item for each of the drawing's parts, which is none if the part stays behind.
+fn Hand.pieces(self, drawing: Drawing) -> List<Piece?> {
+  ways = drawing.parts.map(part => way_of(drawing, @solid.id, part))
+  needs_guess = @sheet == :side
+    and drawing.parts.any(part => part.side is none and drawing.carries(@solid.id.part, part.id))
+  guesses: List<Solid> = if needs_guess { depth.solids(drawing) } else { [] }
+  var pieces = List<Piece?>()
+  for i, part in drawing.parts { pieces.push(ways[i].map(way => @piece(part, way, guesses))) }
+  pieces
+}
+
+fn Hand.piece(self, part: Part, way: Way, guesses: [Solid]) -> Piece {
+  if @sheet == :side {
+    side = if part.id == @solid.id.part {
+      @solid.side
+    } else {
+      part.side else guess_for(part, guesses)
+    }
+
+    return Piece {
+      shape: ShapeId { part: part.id },
+      outline: side,
+      extent: side.bounds(),
+      is_centred: false,
+    }
+  }
+
+  // A drawn side rises and falls with its front.
+  outline = part.front_outline(way.is_opposite)
+  (front, side) = (outline.bounds(), (part.side else outline).bounds())
+  Piece {
+    shape: ShapeId { part: part.id, is_twin: way.is_opposite },
+    outline,
+    extent: Bounds {
+      ..front,
+      top: min(front.top, side.top),
+      bottom: max(front.bottom, side.bottom),
+    },
+    is_centred: way.is_centred,
+  }
+}
+
+fn guess_for(part: Part, guesses: [Solid]) -> Outline {
+  (guesses.first_where(solid => solid.id.part == part.id) else panic("every part is pinned")).side
+}
+
+// Returns as much of this step as all the pieces can take together.
+fn room_for(pieces: [Piece?], step: Point) -> Point {
+  var gone = step
+  for item in pieces {
+    piece = item else continue
+    gone = piece.extent.room_for(if piece.is_centred { Point { x: 0, y: gone.y } } else { gone })
+  }
+
+  gone
+}
+
+// Returns how far the shape in hand went.
+pub fn Hand.move(self, edit drawing: Drawing, step: Point) -> ignorable Point {
+  pieces = @pieces(drawing)
+  gone = room_for(pieces, step)
+  for item in pieces {
+    piece = item else continue
+    change: Change = match @sheet {
+      :front => :move_front(gone)
+      :side => :draw_side(piece.outline.moved(gone))
+    }
+
+    drawing.change(piece.shape, change)
+  }
+
+  gone
+}
