@@ -13,6 +13,17 @@ fn press_times(tab: BrowserTab, sheet: Str, key: Str, times: Int) {
   for _ in 0..times { tab.press_in(sheet, key) }
 }
 
+// What each toast says, without its buttons.
+fn messages(tab: BrowserTab) -> List<Text> {
+  tab.texts(css("[data-kind]")).map(text => Text(text.cut_text(" OK").0))
+}
+
+const kept_to_line =
+  "Head only goes up or down, since it carries a mirrored part that can't follow it sideways."
+
+const ear_stops = "Ear has reached the edge of the side sheet."
+const nose_stops = "Nose has reached the edge of the sheet."
+
 // The left and right of a shape on the front sheet.
 fn span(tab: BrowserTab, part: Int, is_twin: Bool = false) -> (Int, Int) {
   bounds = bounds_of(tab, shape_in(".front", part, is_twin: is_twin))
@@ -31,7 +42,7 @@ test "a head that's dragged down and sideways takes its face straight down, in o
   set_time_limit(120s)
   tab = open_with(attached_bear())
   stroke(tab, front, [(0, 1200), (150, 1350), (300, 1500)])
-  expect kept(tab).parts == with_head_lowered(300)
+  expect kept(tab).parts == with_head_lowered(300) and messages(tab) == [kept_to_line]
   tab.click("Undo")
   expect kept(tab) == attached_bear() and tab.is_disabled("Undo")
 }
@@ -41,7 +52,7 @@ test "a head that's nudged up stops when the ear's side does, and comes back exa
   tab = open_with(attached_bear())
   tab.click("Select Head")
   press_times(tab, front, "shift+up", 8)
-  expect kept(tab).parts == with_head_lowered(-500)
+  expect kept(tab).parts == with_head_lowered(-500) and messages(tab) == [ear_stops]
   expect bounds_of(tab, shape_in(".side", ear_id)).top == 0
   press_times(tab, front, "shift+down", 5)
   expect kept(tab) == attached_bear()
@@ -53,7 +64,7 @@ test "the keyboard's pen carries the face too" {
   tab.press_in(front, "enter")
   press_times(tab, front, "shift+up", 10)
   for key in ["enter", "shift+down", "shift+right", "shift+down", "enter"] { tab.press(key) }
-  expect kept(tab).parts == with_head_lowered(200)
+  expect kept(tab).parts == with_head_lowered(200) and messages(tab) == [kept_to_line]
 }
 
 fn add_bow(tab: BrowserTab) {
@@ -117,6 +128,7 @@ test "on the side sheet the nose stops the head, and a guessed nose goes from wh
   set_time_limit(120s)
   tab = open_with(attached_bear())
   stroke(tab, side, [(-400, 1500), (1200, 1600)])
+  expect messages(tab) == [nose_stops]
   parts = kept(tab).parts
   expect parts[head_id].side == oval(200, 900, 1800, 2300)
   expect parts[ear_id].side == oval(800, 600, 1200, 1100)
@@ -128,4 +140,40 @@ test "on the side sheet the nose stops the head, and a guessed nose goes from wh
   expect bounds_of(tab, shape_in(".side", nose_id))
     == Bounds { ..was, left: was.left + 100, right: was.right + 100 }
   expect not tab.has_text("Select Nose", "guessed")
+}
+
+test "a drag that only wanders sideways gets no message, and a sideways nudge gets one" {
+  set_time_limit(120s)
+  tab = open_with(attached_bear())
+  stroke(tab, front, [(0, 1200), (40, 1230), (60, 1400), (120, 1900)])
+  expect kept(tab).parts == with_head_lowered(700) and messages(tab) == []
+  tab.click("Undo")
+  press_times(tab, front, "left", 3)
+  expect messages(tab) == [kept_to_line] and tab.is_disabled("Undo")
+}
+
+test "a new reason for stopping replaces the last, and two at once share a message" {
+  set_time_limit(120s)
+  tab = open_with(attached_bear())
+  stroke(tab, front, [(0, 1200), (0, 500), (600, 400), (0, 300)])
+  wait(1s)
+  expect messages(tab) == ["{kept_to_line} {ear_stops}"]
+  press_times(tab, side, "shift+right", 11)
+  wait(1s)
+  expect messages(tab) == [nose_stops]
+}
+
+test "a bow that stops an ear from going outward is named, and the ear still goes down" {
+  set_time_limit(120s)
+  tab = open_with(bear_with_bow())
+  stroke(tab, front, [(850, 800), (1950, 1000)])
+  expect kept(tab).parts[bow_id].front == oval(-2000, 700, -1800, 900)
+  expect messages(tab) == ["Bow has reached the edge of the sheet."]
+}
+
+test "no carried part is blamed when the one in hand reaches the edge" {
+  set_time_limit(120s)
+  tab = open_with(attached_bear())
+  stroke(tab, side, [(-400, 1500), (-1900, 4300)])
+  expect kept(tab).parts[head_id].side == oval(-2000, 3000, -400, 4400) and messages(tab) == []
 }

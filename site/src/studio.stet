@@ -3,10 +3,10 @@ import router
 import storage
 import extra/undo
 import widgets/toasts
-import ./rules/carrying { Hand }
+import ./rules/carrying { Hand, Stop }
 import ./rules/colours { Colour }
 import ./rules/depth { Solid }
-import ./rules/drawing { Change, Drawing, PartId, ShapeId, max_parts }
+import ./rules/drawing { Change, Drawing, Part, PartId, ShapeId, max_parts }
 import ./rules/geometry { Point }
 import ./rules/gesture { Gesture, Sheet, Tool }
 import ./rules/picking
@@ -151,23 +151,37 @@ pub fn drag(sheet: Sheet, point: Point, pointer_id: Int) {
   if edit @stroke is some(stroke) and pointer_id == @pointer and stroke.sheet == sheet {
     stroke.path.push(point)
     if stroke.aim is :move(solid) and not stroke.is_click() {
-      explain_any_stop(sheet, solid.id.part, stroke.step())
+      explain_any_stop(stroke.hand(solid), stroke.step())
     }
   }
 }
 
-// The front sheet doesn't show why a part sticks when it's the side outline that has no more room.
-fn explain_any_stop(sheet: Sheet, moved: PartId, step: Point) {
-  if sheet == :front and @bear.part(moved) is some(part) and part.is_stopped_by_side(step) {
-    say_side_has_stopped()
+// The reasons that the latest message gave for a move's falling short.
+var explained: List<Text> = []
+
+// The outline in hand doesn't show why it sticks when it's another one that has no more room.
+fn explain_any_stop(hand: Hand, step: Point) {
+  held = @bear.part(hand.solid.id.part) else return
+  reasons = hand.stops(@bear, step).map(stop => reason_for(stop, held))
+  if reasons.all(reason => explain.running and @explained.has(reason)) { return }
+  explain(reasons)
+}
+
+fn reason_for(stop: Stop, held: Part) -> Text {
+  match stop {
+    :kept_to_line => "{held.title()} only goes up or down, since it carries a mirrored part that can't follow it sideways."
+    :at_edge(part) => "{part.title()} has reached the edge of the sheet."
+    :side_at_edge(part) if part.id == held.id => "The side outline has reached the edge of its sheet."
+    :side_at_edge(part) => "{part.title()} has reached the edge of the side sheet."
   }
 }
 
-// A toast with a button can be waited for, so there's never a second while the first still shows.
-action say_side_has_stopped() {
-  skip if running
+// A toast with a button goes when its action is stopped, so there's never a second beside it.
+action explain(reasons: List<Text>) {
+  restart if running
 
-  _ = await toasts.show_with_button("The side outline has reached the edge of its sheet.", "OK")
+  @explained = reasons
+  _ = await toasts.show_with_button(reasons.join(" "), "OK")
 }
 
 pub fn release(pointer_id: Int) {
@@ -216,9 +230,10 @@ pub fn begin_name() { @renamed = none }
 pub fn nudge(sheet: Sheet, step: Point) {
   cancel()
   solid = @selection else return
-  explain_any_stop(sheet, solid.id.part, step)
+  hand = Hand { sheet, solid }
+  explain_any_stop(hand, step)
   var changed = @bear
-  Hand { sheet, solid }.move(edit changed, step)
+  hand.move(edit changed, step)
   commit(changed)
 }
 

@@ -109,3 +109,36 @@ pub fn Hand.move(self, edit drawing: Drawing, step: Point) -> ignorable Point {
 
   gone
 }
+
+// A reason why a move falls short, which the outline in hand doesn't show.
+pub type Stop = kept_to_line | at_edge(Part) | side_at_edge(Part)
+
+pub fn Hand.stops(self, drawing: Drawing, step: Point) -> List<Stop> {
+  pieces = @pieces(drawing)
+  held = drawing.parts.find_where(part => part.id == @solid.id.part) else return []
+  is_kept_to_line = pieces.any(piece => piece?.is_centred == true)
+  (gone, own) = (room_for(pieces, step), room_for(pieces[held..held + 1], step))
+  var stops = List<Stop>()
+  if is_kept_to_line and is_clearly_sideways(step) { stops.push(:kept_to_line) }
+
+  // A carried part is blamed only if it stops the move sooner than the one in hand would.
+  rooms = pieces.map(piece => piece?.extent.room_for(step))
+  if not is_kept_to_line and gone.x != own.x and rooms.find_where(room => room?.x == gone.x) is some(i) {
+    stops.push(:at_edge(drawing.parts[i]))
+  }
+
+  stopper = if gone.y == own.y { held } else { rooms.find_where(room => room?.y == gone.y) else never }
+  part = drawing.parts[stopper]
+  if @sheet == :front and part.is_stopped_by_side(step) {
+    stops.push(:side_at_edge(part))
+  } else if stopper != held and not stops.has(:at_edge(part)) {
+    stops.push(:at_edge(part))
+  }
+
+  stops
+}
+
+// A hand wanders a little to the side as it drags up or down, and more on a longer way.
+fn is_clearly_sideways(step: Point) -> Bool {
+  if step.y == 0 { step.x != 0 } else { step.x.abs() > 50 + step.y.abs() / 4 }
+}
