@@ -177,3 +177,26 @@ test "no carried part is blamed when the one in hand reaches the edge" {
   stroke(tab, side, [(-400, 1500), (-1900, 4300)])
   expect kept(tab).parts[head_id].side == oval(-2000, 3000, -400, 4400) and messages(tab) == []
 }
+
+fn front_of(tab: BrowserTab, part: Int) -> (Int, Int, Int, Int) {
+  Bounds { left, top, right, bottom } = kept(tab).parts[part].front.bounds()
+  (left, top, right, bottom)
+}
+
+test "a head that's resized stretches its face, until the ears touch the edges" {
+  set_time_limit(120s)
+  tab = open_with(attached_bear())
+  tab.click("Select Head")
+  stroke(tab, front, [(860, 2260), (1260, 2960)])
+  expect front_of(tab, head_id) == (-1200, 800, 1200, 2900)
+  expect front_of(tab, ear_id) == (750, 500, 1350, 1100)
+  expect front_of(tab, nose_id) == (-150, 1850, 150, 2150)
+  expect kept(tab).parts.map(part => part.side) == attached_bear().parts.map(part => part.side)
+  tab.click("Undo")
+  expect kept(tab) == attached_bear()
+  stroke(tab, front, [(860, 2260), (1960, 2260)])
+  expect front_of(tab, head_id) == (-1778, 800, 1778, 2200)
+  expect front_of(tab, ear_id) == (1111, 600, 2000, 1000)
+  round = oval(1111, 600, 2000, 1000).points
+  for i, point in kept(tab).parts[ear_id].front.points { expect point.distance_to(round[i]) <= 3.0 }
+}

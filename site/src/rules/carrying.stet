@@ -1,9 +1,11 @@
-// Moves the shape in hand, along with all that its part carries.
+// Moves or resizes the shape in hand, along with all that its part carries.
 import ./depth { Solid }
 import ./drawing { Change, Drawing, Part, PartId, ShapeId }
 import ./geometry { Bounds, Point }
 import ./gesture { Sheet }
 import ./outline { Outline }
+import ./picking { Corner }
+import ./resizing { Handle, Stretch }
 
 pub data Hand { sheet: Sheet, solid: Solid }
 
@@ -32,7 +34,8 @@ fn way_of(drawing: Drawing, held: ShapeId, part: Part) -> Way? {
 data Piece {
   shape: ShapeId,
   outline: Outline,  // As the sheet shows it.
-  extent: Bounds,    // All that a move has to keep on the sheet.
+  bounds: Bounds,
+  extent: Bounds,  // All that a move has to keep on the sheet.
   is_centred: Bool,
 }
 
@@ -58,6 +61,7 @@ fn Hand.piece(self, part: Part, way: Way, guesses: [Solid]) -> Piece {
     return Piece {
       shape: ShapeId { part: part.id },
       outline: side,
+      bounds: side.bounds(),
       extent: side.bounds(),
       is_centred: false,
     }
@@ -69,6 +73,7 @@ fn Hand.piece(self, part: Part, way: Way, guesses: [Solid]) -> Piece {
   Piece {
     shape: ShapeId { part: part.id, is_twin: way.is_opposite },
     outline,
+    bounds: front,
     extent: Bounds {
       ..front,
       top: min(front.top, side.top),
@@ -110,6 +115,24 @@ pub fn Hand.move(self, edit drawing: Drawing, step: Point) -> ignorable Point {
   gone
 }
 
+pub fn Hand.resize(self, edit drawing: Drawing, corner: Corner, step: Point) {
+  pieces = @pieces(drawing)
+  handle = Handle {
+    bounds: @sheet.outline(@solid).bounds(),
+    corner,
+    grows_both_ways: @sheet == :front and @solid.anchor.x == 0,
+  }
+
+  stretch = handle.pulled(step, tried => pieces.all(piece => piece?.fits(tried) != false))
+  for item in pieces {
+    piece = item else continue
+    outline = piece.outline.stretched(stretch.of(piece.bounds, piece.is_centred))
+    drawing.change(piece.shape, @sheet.draw(outline))
+  }
+}
+
+fn Piece.fits(self, stretch: Stretch) -> Bool { stretch.of(@bounds, @is_centred).is_on_sheet() }
+
 // A reason why a move falls short, which the outline in hand doesn't show.
 pub type Stop = kept_to_line | at_edge(Part) | side_at_edge(Part)
 
@@ -123,11 +146,18 @@ pub fn Hand.stops(self, drawing: Drawing, step: Point) -> List<Stop> {
 
   // A carried part is blamed only if it stops the move sooner than the one in hand would.
   rooms = pieces.map(piece => piece?.extent.room_for(step))
-  if not is_kept_to_line and gone.x != own.x and rooms.find_where(room => room?.x == gone.x) is some(i) {
+  if not is_kept_to_line
+      and gone.x != own.x
+      and rooms.find_where(room => room?.x == gone.x) is some(i) {
     stops.push(:at_edge(drawing.parts[i]))
   }
 
-  stopper = if gone.y == own.y { held } else { rooms.find_where(room => room?.y == gone.y) else never }
+  stopper = if gone.y == own.y {
+    held
+  } else {
+    rooms.find_where(room => room?.y == gone.y) else never
+  }
+
   part = drawing.parts[stopper]
   if @sheet == :front and part.is_stopped_by_side(step) {
     stops.push(:side_at_edge(part))

@@ -65,12 +65,12 @@ test "any move takes all that's carried as far as the model says, and leaves the
   before = any_drawing(edit rng)
   hand = any_hand(edit rng, before, sheet)
   step = at(rng.below(2001) - 1000, rng.below(2001) - 1000)
-  (shown, taken) = (depth.solids(before), signs(before, hand))
+  (solids, taken) = (depth.solids(before), signs(before, hand))
 
   // The step is shortened a unit at a time, until nothing crosses an edge.
   var gone = copy step
   if sheet == :front and taken.any((_, sign) => sign == 0) { gone.x = 0 }
-  for solid in shown {
+  for solid in solids {
     sign = if sheet == :side and taken.has(solid.id) {
       1
     } else {
@@ -88,7 +88,7 @@ test "any move takes all that's carried as far as the model says, and leaves the
 
   var after = copy before
   expect hand.move(edit after, step) == gone
-  for solid in shown {
+  for solid in solids {
     (was, now) = (before.parts[solid.id.part], after.parts[solid.id.part])
     if taken.get(solid.id) is some(sign) {
       expect now == Part { ..was, front: now.front, side: now.side }
@@ -103,4 +103,93 @@ test "any move takes all that's carried as far as the model says, and leaves the
       expect now == was
     }
   }
+}
+
+// Where a place goes when the span `from` is stretched onto the span `to`.
+fn ideal(place: Int, from: (Int, Int), to: (Int, Int)) -> F64 {
+  F64(to.0) + F64(place - from.0) * F64(to.1 - to.0) / F64(from.1 - from.0)
+}
+
+test "any resize stretches all that's carried in proportion, and is cut short only at an edge" (
+  seed: u64,
+  sheet: Sheet,
+  corner: Corner,
+) {
+  set_time_limit(120s)
+  var rng = random.new(seed)
+  before = any_drawing(edit rng)
+  hand = any_hand(edit rng, before, sheet)
+  step = at(rng.below(2001) - 1000, rng.below(2001) - 1000)
+  (held, taken) = (hand.solid.id, signs(before, hand))
+  var after = copy before, loose = copy before
+  hand.resize(edit after, corner, step)
+  for part in before.parts { loose.attach(part.id, none) }
+  hand.resize(edit loose, corner, step)
+  from = sheet.outline(hand.solid).bounds()
+  (to, free) = (shown(after, sheet, held).bounds(), shown(loose, sheet, held).bounds())
+
+  // A flat line has no proportions, and has a test of its own.
+  if from.width() == 0 or from.height() == 0 { return }
+  var gap_across = sheet_reach, gap_down = sheet_height
+  for solid in depth.solids(before) {
+    (was, now) = (before.parts[solid.id.part], after.parts[solid.id.part])
+    sign = taken.get(solid.id) else {
+      expect now == was
+      continue
+    }
+
+    expect now
+      == if sheet == :front {
+        Part { ..was, front: now.front }
+      } else {
+        Part { ..was, side: now.side else never }
+      }
+
+    stretched = shown(after, sheet, solid.id)
+    for i, point in sheet.outline(solid).points {
+      x = match if sheet == :side { 1 } else { sign } {
+        0 => ideal(point.x, (0, from.width()), (0, to.width()))
+        1 => ideal(point.x, (from.left, from.right), (to.left, to.right))
+        else => ideal(point.x, (-from.right, -from.left), (-to.right, -to.left))
+      }
+
+      y = ideal(point.y, (from.top, from.bottom), (to.top, to.bottom))
+      found = stretched.points[i]
+      expect (F64(found.x) - x).abs() <= 2.0 and (F64(found.y) - y).abs() <= 2.0
+      if solid.id.part != held.part {
+        gap_across = min(gap_across, sheet_reach - found.x.abs())
+        gap_down = min(gap_down, min(found.y, sheet_height - found.y))
+      }
+    }
+  }
+
+  // One more unit of growth in hand moves a distant point by this much, at most.
+  expect to.width() == free.width() or gap_across <= 2 * sheet_reach / from.width() + 2
+  expect to.height() == free.height() or gap_down <= sheet_height / from.height() + 2
+  expect to.width() <= free.width() and to.height() <= free.height()
+}
+
+fn shown(drawing: Drawing, sheet: Sheet, shape: ShapeId) -> Outline {
+  sheet.outline(gesture.find(depth.solids(drawing), shape) else panic("no such shape"))
+}
+
+test "what a flat line carries keeps its size and its distance, and stops it at the edge" {
+  var drawing = drawing_of([part(oval(500, 1000, 500, 2000)), part(oval(600, 1000, 800, 1200))])
+  drawing.attach(1, 0)
+  Hand { sheet: :front, solid: depth.solids(drawing)[0] }.resize(
+    edit drawing,
+    :bottom_right,
+    at(400, 1000),
+  )
+  expect drawing.parts[0].front.bounds()
+    == Bounds { left: 700, top: 1000, right: 700, bottom: 3000 }
+  expect drawing.parts[1].front.bounds()
+    == Bounds { left: 800, top: 1000, right: 1000, bottom: 1400 }
+  drawing.change(ShapeId { part: 1 }, :move_front(at(900, 0)))
+  Hand { sheet: :front, solid: depth.solids(drawing)[0] }.resize(
+    edit drawing,
+    :bottom_right,
+    at(900, 0),
+  )
+  expect drawing.parts.map(part => part.front.bounds().right) == [800, 2000]
 }

@@ -23,7 +23,7 @@ pub fn Sheet.outline(self, solid: Solid) -> Outline {
   }
 }
 
-fn Sheet.draw(self, outline: Outline) -> Change {
+pub fn Sheet.draw(self, outline: Outline) -> Change {
   match self {
     :front => :draw_front(outline)
     :side => :draw_side(outline)
@@ -47,9 +47,6 @@ pub data Gesture { sheet: Sheet, tool: Tool, aim: Aim, path: Path }
 
 // A press that stays this near to where it began is a click, and changes nothing.
 const click_reach = 30.0
-
-// Nothing can be resized to less than this, so it can always be found again.
-const least_size = 30
 
 // Returns none if there's nothing here for the tool to work on.
 pub fn Gesture.begin(
@@ -138,7 +135,10 @@ pub fn Gesture.apply(self, edit drawing: Drawing) -> ShapeId? {
       @hand(solid).move(edit drawing, step)
       return solid.id
     }
-    :resize(solid, corner) => @sheet.draw(@resized(solid, corner, step))
+    :resize(solid, corner) => {
+      @hand(solid).resize(edit drawing, corner, step)
+      return solid.id
+    }
     :bend(solid) => @sheet.draw(@sheet.outline(solid).bent(@path[0], step))
     :redraw(_) => @sheet.draw(@stroke(@kind()))
   }
@@ -215,25 +215,4 @@ fn unused_name(drawing: Drawing, stem: Str) -> Text {
   var number = 1
   while drawing.parts.any(part => part.name == "{stem} {number}") { number += 1 }
   "{stem} {number}"
-}
-
-// The opposite corner stays put, except that a part on the centre line grows to both sides.
-fn Gesture.resized(self, solid: Solid, corner: Corner, step: Point) -> Outline {
-  outline = @sheet.outline(solid)
-  from = outline.bounds()
-  is_centred = @sheet == :front and solid.anchor.x == 0
-  spare_width = max(from.width() - least_size, 0) / if is_centred { 2 } else { 1 }
-  wider = max(if corner.is_left { -step.x } else { step.x }, -spare_width)
-  taller = max(if corner.is_top { -step.y } else { step.y }, -max(from.height() - least_size, 0))
-  top_left = Point {
-    x: if corner.is_left or is_centred { from.left - wider } else { from.left },
-    y: if corner.is_top { from.top - taller } else { from.top },
-  }
-
-  bottom_right = Point {
-    x: if not corner.is_left or is_centred { from.right + wider } else { from.right },
-    y: if corner.is_top { from.bottom } else { from.bottom + taller },
-  }
-
-  outline.stretched(Bounds.around([top_left.nearest_on_sheet(), bottom_right.nearest_on_sheet()]))
 }
