@@ -200,3 +200,36 @@ test "a head that's resized stretches its face, until the ears touch the edges" 
   round = oval(1111, 600, 2000, 1000).points
   for i, point in kept(tab).parts[ear_id].front.points { expect point.distance_to(round[i]) <= 3.0 }
 }
+
+test "Move alone drags, nudges and resizes just the head, keeps its attachments, and isn't kept" {
+  set_time_limit(120s)
+  tab = open_with(attached_bear())
+  expect not tab.is_checked("Move alone")
+  tab.click("Move alone")
+  stroke(tab, front, [(0, 1200), (300, 1500)])
+  expect front_of(tab, head_id) == (-500, 1100, 1100, 2500) and messages(tab) == []
+  tab.press_in(side, "shift+left")
+  stroke(tab, front, [(1160, 2560), (1360, 2560)])
+  expect front_of(tab, head_id) == (-500, 1100, 1300, 2500)
+  expect kept(tab).parts[head_id].side == oval(-900, 1100, 700, 2500)
+  expect all_but_head(kept(tab)) == all_but_head(attached_bear())
+  tab.reload()
+  expect not tab.is_checked("Move alone")
+}
+
+fn all_but_head(drawing: Drawing) -> List<Part> { drawing.parts.filter(part => part.id != head_id) }
+
+test "bending, redrawing, painting or mirroring the head leaves what it carries as it was" {
+  set_time_limit(120s)
+  tab = open_with(attached_bear())
+  tab.click("Select Head")
+  for (tool, sheet) in [("Bend", front), ("Bend", side), ("Redraw", front), ("Redraw", side)] {
+    before = kept(tab)
+    tab.click(tool)
+    stroke(tab, sheet, [(-780, 1500), (-1200, 1100), (0, 900)])
+    expect kept(tab) != before and all_but_head(kept(tab)) == all_but_head(attached_bear())
+  }
+
+  for control in ["Moss", "Mirrored", "Mirrored"] { tab.click(control) }
+  expect all_but_head(kept(tab)) == all_but_head(attached_bear())
+}

@@ -43,6 +43,7 @@ var renamed: PartId? = none
 
 pub var tool = Tool.move
 pub var colour = Colour.fur
+pub var moves_alone = false
 var selected: ShapeId? = none
 
 // The gesture that's under way, and the pointer that's making it.
@@ -130,6 +131,11 @@ pub fn choose_tool(chosen: Tool) {
   @tool = chosen
 }
 
+pub fn set_moves_alone(is_on: Bool) {
+  cancel()
+  @moves_alone = is_on
+}
+
 pub fn select(shape: ShapeId?) {
   cancel()
   @selected = shape
@@ -139,7 +145,7 @@ pub fn press(sheet: Sheet, point: Point, pointer_id: Int) {
   // A second finger doesn't disturb the first.
   if @stroke is not none and pointer_id != @pointer { return }
   @pointer = pointer_id
-  @stroke = Gesture.begin(@solids, sheet, @tool, @colour, @selected, point)
+  @stroke = Gesture.begin(@solids, sheet, @tool, @colour, @selected, point, is_alone: @moves_alone)
   if @stroke is some(stroke) { @selected = stroke.target() } else { select_at(sheet, point) }
 }
 
@@ -230,7 +236,7 @@ pub fn begin_name() { @renamed = none }
 pub fn nudge(sheet: Sheet, step: Point) {
   cancel()
   solid = @selection else return
-  hand = Hand { sheet, solid }
+  hand = Hand { sheet, solid, is_alone: @moves_alone }
   explain_any_stop(hand, step)
   var changed = @bear
   hand.move(edit changed, step)

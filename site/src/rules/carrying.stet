@@ -7,7 +7,12 @@ import ./outline { Outline }
 import ./picking { Corner }
 import ./resizing { Handle, Stretch }
 
-pub data Hand { sheet: Sheet, solid: Solid }
+// A hand that moves its shape alone carries nothing.
+pub data Hand { sheet: Sheet, solid: Solid, is_alone: Bool = false }
+
+pub fn Hand.carries(self, drawing: Drawing, id: PartId) -> Bool {
+  not @is_alone and drawing.carries(@solid.id.part, id)
+}
 
 // How a part goes along with the shape in hand, on the front sheet.
 data Way {
@@ -22,11 +27,11 @@ fn Way.passed_on(self, carrier: Part, part: Part) -> Way {
   }
 }
 
-// Returns none for a part that's neither in hand nor carried.
-fn way_of(drawing: Drawing, held: ShapeId, part: Part) -> Way? {
+// The part has to be in hand, or carried.
+fn way_of(drawing: Drawing, held: ShapeId, part: Part) -> Way {
   if part.id == held.part { return Way { is_opposite: held.is_twin, is_centred: false } }
-  carrier = try drawing.part(try part.carrier())
-  (try way_of(drawing, held, carrier)).passed_on(carrier, part)
+  carrier = drawing.part(part.carrier() else never) else never
+  way_of(drawing, held, carrier).passed_on(carrier, part)
 }
 
 // A part that's in hand or carried. If it goes the opposite way, this is its mirror image, so that
@@ -41,12 +46,17 @@ data Piece {
 
 // Has an item for each of the drawing's parts, which is none if the part stays behind.
 fn Hand.pieces(self, drawing: Drawing) -> List<Piece?> {
-  ways = drawing.parts.map(part => way_of(drawing, @solid.id, part))
-  needs_guess = @sheet == :side
-    and drawing.parts.any(part => part.side is none and drawing.carries(@solid.id.part, part.id))
+  needs_guess =
+    @sheet == :side and drawing.parts.any(part => part.side is none and @carries(drawing, part.id))
   guesses: List<Solid> = if needs_guess { depth.solids(drawing) } else { [] }
   var pieces = List<Piece?>()
-  for i, part in drawing.parts { pieces.push(ways[i].map(way => @piece(part, way, guesses))) }
+  for part in drawing.parts {
+    is_taken = part.id == @solid.id.part or @carries(drawing, part.id)
+    pieces.push(
+      if is_taken { @piece(part, way_of(drawing, @solid.id, part), guesses) } else { none }
+    )
+  }
+
   pieces
 }
 

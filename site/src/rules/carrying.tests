@@ -24,7 +24,7 @@ fn any_drawing(edit rng: random.Rng) -> Drawing {
 
 fn any_hand(edit rng: random.Rng, drawing: Drawing, sheet: Sheet) -> Hand {
   solids = depth.solids(drawing)
-  Hand { sheet, solid: solids[rng.below(solids.size)] }
+  Hand { sheet, solid: solids[rng.below(solids.size)], is_alone: rng.below(8) == 0 }
 }
 
 // A slow model from the ticket's words, which works down from the hand, a shape at a time. A shape
@@ -33,6 +33,7 @@ fn signs(drawing: Drawing, hand: Hand) -> Map<ShapeId, Int> {
   var found = Map<ShapeId, Int>()
   found[hand.solid.id] = 1
   if drawing.has(hand.solid.id.other()) { found[hand.solid.id.other()] = -1 }
+  if hand.is_alone { return found }
   for _ in drawing.parts {
     for follower in drawing.parts {
       leader = follower.attached_to else continue

@@ -43,7 +43,7 @@ pub type Aim = move(Solid) | resize(Solid, Corner) | bend(Solid) | redraw(Solid)
 
 pub type Path = List<Point> where it.size > 0
 
-pub data Gesture { sheet: Sheet, tool: Tool, aim: Aim, path: Path }
+pub data Gesture { sheet: Sheet, tool: Tool, aim: Aim, path: Path, is_alone: Bool = false }
 
 // A press that stays this near to where it began is a click, and changes nothing.
 const click_reach = 30.0
@@ -56,6 +56,7 @@ pub fn Gesture.begin(
   colour: Colour,
   selected: ShapeId?,
   point: Point,
+  is_alone: Bool = false,
 ) -> Gesture? {
   in_hand = find(solids, selected)
   picked = if in_hand is some(solid) and picking.can_grip(sheet.outline(solid), solid.kind, point) {
@@ -77,7 +78,7 @@ pub fn Gesture.begin(
     :shape | :oval | :line | :redraw => :redraw(try in_hand)
   }
 
-  Gesture { sheet, tool, aim, path: [point] }
+  Gesture { sheet, tool, aim, path: [point], is_alone }
 }
 
 pub fn find(solids: [Solid], id: ShapeId?) -> Solid? { solids.first_where(solid => solid.id == id) }
@@ -160,7 +161,7 @@ spec fn Gesture.has_edited(self, before: Part, after: Part) -> Bool {
   }
 }
 
-pub fn Gesture.hand(self, solid: Solid) -> Hand { Hand { sheet: @sheet, solid } }
+pub fn Gesture.hand(self, solid: Solid) -> Hand { Hand { sheet: @sheet, solid, is_alone: @is_alone } }
 
 fn Gesture.end(self) -> Point { @path[@path.size - 1] }
 

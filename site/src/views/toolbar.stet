@@ -25,5 +25,9 @@ pub view Toolbar() {
         {tool.label}
       </button>
     }
+    <label data-tip="Move or resize a part without those that it carries">
+      <input type="checkbox" role="switch" checked={studio.moves_alone} on.change={studio.set_moves_alone(checked)}/>
+      "Move alone"
+    </label>
   </div>
 }
