@@ -1,6 +1,6 @@
 // Moves and resizes attached parts on the page.
 import test_tabs { BrowserTab, css, open_tab, wait }
-import ./hands { bounds_of, front, kept, open_with, shape_in, side, stroke }
+import ./hands { bounds_of, front, kept, open_with, path_of, shape_in, side, stroke }
 import ./rules/drawing { Drawing, Part }
 import ./rules/fixtures {
   at, attached_bear, bear_with_bow, body_id, bow_id, ear_id, head_id, inner_ear_id, nose_id, oval,
@@ -232,4 +232,26 @@ test "bending, redrawing, painting or mirroring the head leaves what it carries 
 
   for control in ["Moss", "Mirrored", "Mirrored"] { tab.click(control) }
   expect all_but_head(kept(tab)) == all_but_head(attached_bear())
+}
+
+// How many outlines are marked on a sheet, for each part.
+fn marks(tab: BrowserTab, sheet: Str) -> List<Int> {
+  List.filled_by(6, part => tab.count(css("{sheet} .carried[data-part='{part}']")))
+}
+
+test "both sheets mark what the selected part carries, and the marks go along with it" {
+  set_time_limit(120s)
+  tab = open_with(bear_with_bow())
+  tab.click("Select Head")
+  expect marks(tab, ".front") == [0, 0, 2, 2, 1, 1] and marks(tab, ".side") == [0, 0, 1, 1, 1, 1]
+  stroke(tab, front, [(0, 1200), (0, 1500)])
+  for sheet in [".front", ".side"] {
+    expect path_of(tab, css("{sheet} .carried[data-part='{nose_id}']"))
+      == path_of(tab, shape_in(sheet, nose_id))
+  }
+
+  tab.click("Select Ear")
+  expect marks(tab, ".front") == [0, 0, 0, 2, 0, 1]
+  tab.click("Select Body")
+  expect tab.count(css(".carried")) == 0
 }

@@ -62,6 +62,9 @@ figcaption span { grid-area: 1 / 1; }
 .level { stroke-width: 9; opacity: 0.55; }
 .halo { stroke: white; stroke-width: 50; opacity: 0.85; }
 .chosen { stroke-width: 26; }
+.load .halo { stroke-width: 34; }
+.carried { stroke: #1c8a63; stroke-width: 24; stroke-dasharray: 0 40; }
+.left-behind { opacity: 0.4; }
 .pencil { stroke-width: 30; }
 .nib { stroke: var(--ink); stroke-width: 24; stroke-linecap: round; }
 .twin { stroke-width: 26; stroke-dasharray: 40 55; }

@@ -117,17 +117,28 @@ view Nib() {
   </g>
 }
 
-// The outline shows through whatever covers it. The level lines come from the other sheet.
+// The outline shows through whatever covers it, and so do those that its part carries. The level
+// lines come from the other sheet.
 view Selection(sheet: Sheet, solid: Solid) {
   live outline = sheet.outline(solid)
   live bounds = @outline.bounds()
   live opposite = if sheet == :front { solid.side.bounds() } else { solid.front.bounds() }
+
+  // From the side, twins have the same outline.
+  live carried = studio.previewed.filter(other => (sheet == :front or not other.id.is_twin) and studio.bear.carries(solid.id.part, other.id.part))
 
   <g class="selection">
     <path
       class="level"
       d="M{-sheet_reach},{@opposite.top} H{sheet_reach} M{-sheet_reach},{@opposite.bottom} H{sheet_reach}"
     />
+    <g class="load" class.left-behind={studio.moves_alone}>
+      for other in @carried {
+        path = inking.outline_path(sheet.outline(other), other.kind)
+        <path class="halo" d={path}/>
+        <path class="carried" data-part={other.id.part} d={path}/>
+      }
+    </g>
     if sheet == :front and gesture.find(studio.previewed, solid.id.other()) is some(twin) {
       <path class="twin" d={inking.outline_path(twin.front, solid.kind)}/>
     }
