@@ -177,7 +177,8 @@ fn reason_for(stop: Stop, held: Part) -> Text {
   match stop {
     :kept_to_line => "{held.title()} only goes up or down, since it carries a mirrored part that can't follow it sideways."
     :at_edge(part) => "{part.title()} has reached the edge of the sheet."
-    :side_at_edge(part) if part.id == held.id => "The side outline has reached the edge of its sheet."
+    :side_at_edge(part) if part.id == held.id =>
+      "The side outline has reached the edge of its sheet."
     :side_at_edge(part) => "{part.title()} has reached the edge of the side sheet."
   }
 }

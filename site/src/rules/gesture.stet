@@ -161,7 +161,9 @@ spec fn Gesture.has_edited(self, before: Part, after: Part) -> Bool {
   }
 }
 
-pub fn Gesture.hand(self, solid: Solid) -> Hand { Hand { sheet: @sheet, solid, is_alone: @is_alone } }
+pub fn Gesture.hand(self, solid: Solid) -> Hand {
+  Hand { sheet: @sheet, solid, is_alone: @is_alone }
+}
 
 fn Gesture.end(self) -> Point { @path[@path.size - 1] }
 

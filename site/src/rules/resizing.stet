@@ -64,11 +64,16 @@ pub fn Stretch.of(self, bounds: Bounds, is_centred: Bool) -> Bounds {
 }
 
 fn Stretch.across(self, x: Int, is_centred: Bool) -> Int {
-  if not is_centred { return @to.left + scaled(x - @from.left, @from.width(), @to.width()) }
+  if not is_centred {
+    return @to.left + scaled(x - @from.left, @from.width(), @to.width())
+  }
+
   if @from.width() == 0 { x } else { scaled(x, @from.width(), @to.width()) }
 }
 
-fn Stretch.down(self, y: Int) -> Int { @to.top + scaled(y - @from.top, @from.height(), @to.height()) }
+fn Stretch.down(self, y: Int) -> Int {
+  @to.top + scaled(y - @from.top, @from.height(), @to.height())
+}
 
 // A flat line stays flat, in the middle of its new bounds, and the rest keeps its distance from it.
 fn scaled(offset: Int, old_size: Int, new_size: Int) -> Int {

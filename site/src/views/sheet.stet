@@ -125,7 +125,10 @@ view Selection(sheet: Sheet, solid: Solid) {
   live opposite = if sheet == :front { solid.side.bounds() } else { solid.front.bounds() }
 
   // From the side, twins have the same outline.
-  live carried = studio.previewed.filter(other => (sheet == :front or not other.id.is_twin) and studio.bear.carries(solid.id.part, other.id.part))
+  live carried = studio.previewed.filter(
+    other => (sheet == :front or not other.id.is_twin)
+      and studio.bear.carries(solid.id.part, other.id.part)
+  )
 
   <g class="selection">
     <path

@@ -26,7 +26,12 @@ pub view Toolbar() {
       </button>
     }
     <label data-tip="Move or resize a part without those that it carries">
-      <input type="checkbox" role="switch" checked={studio.moves_alone} on.change={studio.set_moves_alone(checked)}/>
+      <input
+        type="checkbox"
+        role="switch"
+        checked={studio.moves_alone}
+        on.change={studio.set_moves_alone(checked)}
+      />
       "Move alone"
     </label>
   </div>
