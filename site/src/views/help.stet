@@ -24,6 +24,10 @@ pub view Help() {
             "The page guesses each part's side view. Drag a part forward or back, or select it and draw it again. The arrow keys nudge it."
           </li>
           <li>
+            <b>"Attach the parts. "</b>
+            "Select an ear, and set Attached to Head. Moving or resizing the head then takes the ear along, with all that's attached to it, and green dots mark them. A single part that carries a mirrored one goes only up or down on the front sheet. Turn on Move alone to move or resize just one part."
+          </li>
+          <li>
             <b>"Poke it. "</b>
             "The bear rolls away from your finger. Drag it across the bed to stop at any angle."
           </li>
