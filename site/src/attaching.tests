@@ -1,4 +1,5 @@
 // Moves and resizes attached parts on the page.
+import json
 import test_tabs { BrowserTab, css, open_tab, wait }
 import ./hands { bounds_of, front, kept, open_with, path_of, shape_in, side, stroke }
 import ./rules/drawing { Drawing, Part }
@@ -6,6 +7,7 @@ import ./rules/fixtures {
   at, attached_bear, bear_with_bow, body_id, bow_id, ear_id, head_id, inner_ear_id, nose_id, oval,
 }
 import ./rules/geometry { Bounds }
+import ./rules/samples
 
 with test_tabs
 
@@ -254,4 +256,54 @@ test "both sheets mark what the selected part carries, and the marks go along wi
   expect marks(tab, ".front") == [0, 0, 0, 2, 0, 1]
   tab.click("Select Body")
   expect tab.count(css(".carried")) == 0
+}
+
+// The names of the parts that differ from an earlier drawing's, each of which has gone 100 down.
+fn lowered_since(tab: BrowserTab, before: Drawing) -> Text {
+  var names = List<Text>()
+  for i, part in kept(tab).parts {
+    was = before.parts[i]
+    if part == was { continue }
+    expect part.front == was.front.moved(at(0, 100)) and part.side == was.side?.moved(at(0, 100))
+    names.push(part.name)
+  }
+
+  names.join(", ")
+}
+
+test "each sample's body carries everything, its head takes its face along, and each leg its pad" {
+  set_time_limit(120s)
+  (label, bear, face) = each(
+    (
+      "Brown bear",
+      samples.brown_bear(),
+      "Cheek, Eye, Muzzle, Mouth, Nose, Cap tip, Pompom, Nightcap, Brim",
+    ),
+    ("Panda", samples.panda(), "Eye patch, Eye, Muzzle, Mouth, Nose"),
+  )
+
+  (body, pad) = (1, 4)
+  expect bear.parts.filter(part => not bear.carries(body, part.id)).map(part => part.name)
+    == ["Body"]
+  tab = open_with(attached_bear())
+  for button in ["New bear", label, "Select Head"] { tab.click(button) }
+  tab.press_in(front, "shift+down")
+  expect lowered_since(tab, bear) == "Ear, Inner ear, Head, {face}"
+  (left, right) = span(tab, pad)
+  tab.click("Select Leg")
+  tab.press_in(front, "shift+right")
+  expect left > 0 and span(tab, pad) == (left + 100, right + 100)
+  expect span(tab, pad, is_twin: true) == (-right - 100, -left - 100)
+}
+
+const early_bear: [u8] = embed "golden/brown_bear.json"
+
+test "a brown bear from before attachments has none, and its head moves alone" {
+  set_time_limit(120s)
+  tab = open_tab("/")
+  open_file(tab, early_bear)
+  expect tab.count(css(".part")) == 18 and tab.count(css(".carrier")) == 0
+  tab.click("Select Head")
+  tab.press_in(front, "shift+down")
+  expect lowered_since(tab, json.decode<Drawing>(early_bear)) == "Head"
 }

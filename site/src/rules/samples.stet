@@ -162,7 +162,23 @@ fn brim() -> Outline {
 fn drawing_of(parts: [Part]) -> Drawing {
   var drawing = Drawing()
   for part in parts { _ = drawing.add(part) }
+  for part in copy drawing.parts {
+    carrier = drawing.parts.first_where(other => other.name == carrier_name(part.name))?.id
+    drawing.attach(part.id, carrier)
+  }
+
   drawing
+}
+
+table carrier_name(name: Str) -> Str? {
+  "Tail" or "Belly" or "Leg" or "Arm" or "Head" => "Body"
+  "Foot pad"          => "Leg"
+  "Ear" or "Cheek" or "Eye patch" or "Eye" or "Muzzle" or "Nightcap" => "Head"
+  "Inner ear"         => "Ear"
+  "Mouth" or "Nose"   => "Muzzle"
+  "Cap tip" or "Brim" => "Nightcap"
+  "Pompom"            => "Cap tip"
+  else                => none
 }
 
 fn single(name: Str, colour: Colour, front: Outline, side: Outline) -> Part {
