@@ -326,15 +326,21 @@ pub fn Part.changed(self, is_twin: Bool, change: Change) -> Part {
 }
 
 // How far below the start of the front outline the side one starts, if that has been drawn.
-spec fn Part.side_drop(self) -> Int? { (try @side).points[0].y - @front.points[0].y }
+pub spec fn Part.side_drop(self) -> Int? { (try @side).points[0].y - @front.points[0].y }
 
 // The twin in hand follows the step as far as the sheet allows, and the other goes just as far down
 // and just as far the other way. A side outline rises or falls with them, and may stop them sooner.
 pub spec fn Part.is_dragged(self, before: Part, is_twin: Bool, step: Point) -> Bool {
   free = before.front_outline(is_twin).room_for(step)
   down = if before.side is some(side) { side.room_for(free).y } else { free.y }
-  @front_outline(is_twin).is_shifted(before.front_outline(is_twin), free.x, down)
-    and @front_outline(not is_twin).is_shifted(before.front_outline(not is_twin), -free.x, down)
+  @has_gone(before, is_twin, free.x, down)
+}
+
+// This twin has gone just so far, and the other as far in the mirror. A side that was drawn has
+// gone as far down, one that was guessed still is, and nothing else has changed.
+pub spec fn Part.has_gone(self, before: Part, is_twin: Bool, across: Int, down: Int) -> Bool {
+  @front_outline(is_twin).is_shifted(before.front_outline(is_twin), across, down)
+    and @front_outline(not is_twin).is_shifted(before.front_outline(not is_twin), -across, down)
     and match before.side {
       some(was) => @side is some(side) and side.is_shifted(was, 0, down)
       none => @side is none

@@ -114,18 +114,37 @@ pub fn Gesture.apply(self, edit drawing: Drawing) -> ShapeId? {
       and drawing.parts[drawing.parts.size - 1].id == shape.part
   }
 
-  // Any drag of a shape works on that shape's part, and on no other.
+  // Any drag of a shape works on that shape's part, and on no other, unless it's a move or a resize
+  // and the other is carried.
   claim if not @is_click()
       and @aim is :move(solid) | :resize(solid, _) | :bend(solid) | :redraw(solid) {
     result == solid.id
       and drawing.parts.size == old drawing.parts.size
       and every i, before in old drawing.parts {
-        if before.id == solid.id.part {
-          @has_edited(before, drawing.parts[i])
+        if before.id == solid.id.part
+            or (@aim is :move(_) | :resize(_, _) and @hand(solid).carries(old drawing, before.id)) {
+          @aim is :move(_) or @has_edited(before, drawing.parts[i])
         } else {
           drawing.parts[i] == before
         }
       }
+  }
+
+  // A move takes all that's carried the same way, as far as they can all go.
+  claim if not @is_click() and @aim is :move(solid) {
+    any gone: Point {
+      @hand(solid).has_moved(old drawing, drawing, gone)
+        and @hand(solid).goes_as_far_as_it_can(old drawing, @step(), gone)
+    }
+  }
+
+  // A part that carries nothing is stopped by its own outlines alone.
+  claim if not @is_click()
+      and @aim is :move(solid)
+      and every part in old drawing.parts { not @hand(solid).carries(old drawing, part.id) } {
+    every i, before in old drawing.parts {
+      before.id != solid.id.part or @has_edited(before, drawing.parts[i])
+    }
   }
 
   if @is_click() { return none }
@@ -133,7 +152,16 @@ pub fn Gesture.apply(self, edit drawing: Drawing) -> ShapeId? {
   change = match @aim {
     :add(colour) => return ShapeId { part: try drawing.add(@new_part(colour, drawing)) }
     :move(solid) => {
-      @hand(solid).move(edit drawing, step)
+      gone = @hand(solid).move(edit drawing, step)
+      prove every i, before in old drawing.parts {
+        if before.id == solid.id.part
+            and (old drawing).parts.all(part => not @hand(solid).carries(old drawing, part.id)) {
+          @has_edited(before, drawing.parts[i])
+        }
+      } by {
+        carrying.goes_by_itself(@hand(solid), old drawing, drawing, step, gone, i)
+      }
+
       return solid.id
     }
     :resize(solid, corner) => {
