@@ -70,11 +70,7 @@ pub proof fn ranking_rules_out_loops(parts: [Part], ranks: [Int]) {
       counted(parts, shape.part, max_parts) < counted(parts, part.id, max_parts)
     }
   } by {
-    if part.attached_to is some(shape) {
-      fewer_are_below(ranks, ranks[shape.part], ranks[part.id], shape.part)
-      count_range(ranks, rank => rank < ranks[part.id])
-      count_ends(parts, ranks, shape.part, max_parts - 1)
-    }
+    if part.attached_to is some(shape) { count_ends(parts, ranks, shape.part, max_parts - 1) }
   }
 }
 
@@ -84,15 +80,7 @@ proof fn count_ends(parts: [Part], ranks: [Int], id: PartId, limit: Int) {
   claim counted(parts, id, limit) == counted(parts, id, limit + 1)
   decreases limit
 
-  if carrier_of(parts, id) is some(carrier) {
-    fewer_are_below(ranks, ranks[carrier], ranks[id], carrier)
-    count_ends(parts, ranks, carrier, limit - 1)
-  }
+  if carrier_of(parts, id) is some(carrier) { count_ends(parts, ranks, carrier, limit - 1) }
 }
 
 spec fn below(ranks: [Int], limit: Int) -> Int { ranks.count(rank => rank < limit) }
-
-proof fn fewer_are_below(ranks: [Int], low: Int, high: Int, at: Int) {
-  require low < high, 0 <= at < ranks.size, ranks[at] == low
-  claim 0 <= below(ranks, low) < below(ranks, high) <= ranks.size
-}

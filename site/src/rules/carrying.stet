@@ -181,9 +181,7 @@ fn room_for(pieces: [Piece?], step: Point) -> Point {
   claim is_room_for(pieces, step, result)
 
   var gone = step
-  for at, item in pieces {
-    invariant is_room_for(pieces[..at], step, gone)
-
+  for item in pieces {
     piece = item else continue
     gone = piece.extent.room_for(if piece.is_centred { Point { x: 0, y: gone.y } } else { gone })
   }
@@ -282,14 +280,6 @@ proof fn has_no_more_room(
   require pieces.size == drawing.parts.size, is_room_for(pieces, step, gone)
   require every i, part in drawing.parts { hand.is_piece_for(pieces[i], drawing, part) }
   claim hand.goes_as_far_as_it_can(drawing, step, gone)
-
-  prove every i, part in drawing.parts {
-    if pieces[i] is some(piece) {
-      piece.extent.room_for(step).x == hand.shown(drawing, part).room_for(step).x
-        and (piece.extent.room_for(step).y == hand.shown(drawing, part).room_for(step).y
-          or piece.extent.room_for(step).y == hand.beside(drawing, part).room_for(step).y)
-    }
-  }
 }
 
 // A part that carries nothing is stopped by its own outlines alone.
