@@ -128,6 +128,9 @@ proof fn carrier_ranks_first(drawing: Drawing, id: PartId, by: PartId) {
 }
 
 pub fn Drawing.can_attach(self, id: PartId, carrier: PartId) -> Bool {
+  claim result
+    == (@has(ShapeId { part: carrier }) and carrier != id and not @is_carried(carrier, id))
+
   @part(carrier) is not none and carrier != id and not @carries(id, carrier)
 }
 
