@@ -150,6 +150,7 @@ type Edit =
   | paint
   | rename
   | mirror
+  | attach
   | delete
   | nudge
   | drag
@@ -165,6 +166,7 @@ fn make(tab: BrowserTab, change: Edit) {
     :paint => tab.click("Sky")
     :rename => tab.type("Name", "B")
     :mirror => tab.click("Mirrored")
+    :attach => tab.type("Attached to", "Part")
     :delete => tab.click("Delete part")
     :nudge => tab.press_in(side, "left")
     :drag => stroke(tab, front, [(0, 2000), (600, 2000)])

@@ -1,6 +1,8 @@
 import random
-import ./fixtures { at, drawing_of, oval, part }
+import ./drawing { max_parts }
+import ./fixtures { at, cornered, drawing_of, oval, part }
 import ./geometry { sheet_height, sheet_reach }
+import ./outline { max_points }
 
 fn any_oval(edit rng: random.Rng) -> Outline {
   (left, top) = (rng.below(3400) - 2000, rng.below(3800))
@@ -193,4 +195,17 @@ test "what a flat line carries keeps its size and its distance, and stops it at 
     at(900, 0),
   )
   expect drawing.parts.map(part => part.front.bounds().right) == [800, 2000]
+}
+
+test "the largest drawing is moved and resized as one chain, on both sheets" (sheet: Sheet) {
+  set_time_limit(120s)
+  densest = cornered(List.filled_by(max_points, i => at(1000 + i % 2 * 40, 1000 + i)))
+  var chain = drawing_of(List.filled(max_parts, part(densest, is_mirrored: true)))
+  for id in 1..max_parts { chain.attach(id, id - 1) }
+  last = ShapeId { part: max_parts - 1 }
+  was = shown(chain, sheet, last)
+  Hand { sheet, solid: depth.solids(chain)[0] }.move(edit chain, at(100, 100))
+  expect shown(chain, sheet, last).points == shifted(was, 100, 100)
+  Hand { sheet, solid: depth.solids(chain)[0] }.resize(edit chain, :bottom_right, at(0, 500))
+  expect shown(chain, sheet, last).bounds().bottom == was.bounds().bottom + 600
 }
