@@ -15,7 +15,8 @@ It's a page of HTML and SVG, written in Stet. Stet's pages are experimental, and
 - **Draw on the front sheet** with Shape, Oval or Line. A part that's drawn to one side gets a twin, and the Mirrored switch changes that.
 - **Adjust on the side sheet.** Drag a part to set its depth, or select it and draw it again. Until you do, the page guesses its side, and the list says so.
 - **Move** drags and resizes, **Bend** pulls an edge, and the arrow keys nudge. With either tool, on either sheet, a drag that begins within 50 units of the selected shape's blue outline takes that shape, whatever covers it. So a hidden part can be selected in the list, and then dragged. Resize handles come first. Any other drag, and every click, picks the shape on top, unless the selected one is there too and is no larger.
-- **The list** has a thumbnail of each part in its paint. A line's has a thin dark edge, so that a pale one shows.
+- **Attach** a part with its Attached to choice, and it goes along when that part is moved or resized, unless Move alone is on. Both sheets mark what the selected part carries with green dots. See [Attaching](#attaching).
+- **The list** says what each part is attached to, and has a thumbnail of it in its paint. A line's has a thin dark edge, so that a pale one shows.
 - **With only a keyboard,** Enter on a sheet picks up a pen that does what a mouse does, with any tool. The arrow keys move it, Enter presses and lifts it, and Escape puts it away. It only goes across or down, so curves come from Oval and Bend.
 - **Save** downloads the roll as an animated SVG, or the drawing as a file to open later. The drawing is also kept in the browser. If that fails, the page says so, and the browser asks before the tab is closed. A browser that's killed can lose its last minute of changes, so saving a file is the safe way. Every change to the drawing can be undone, up to 200 steps back, until the page is reloaded or another tab changes it. A tab that has missed another's work doesn't save over it. At its next change it catches up instead, and says so.
 
@@ -37,12 +38,23 @@ It's a page of HTML and SVG, written in Stet. Stet's pages are experimental, and
 
 **Each mirrored part has exactly one twin, and editing either updates both.**
 - Proved: At every angle, each part shows once, with one twin if it's mirrored and none if it isn't. At 0°, the twin is its exact mirror image. The two are pinned at the same depth, straight across the centre line from each other, and have the same side outline.
-- Proved: Dragging either on the front sheet shifts all its points with the pointer, as far as the sheets allow, and shifts the other's just as far in the mirror. Giving either a new front outline gives the other its mirror image. Moving, resizing, bending or redrawing a shape touches no other part, and on the side sheet it leaves the front outline alone.
-- Only tested: Which shape a press takes hold of, telling a click from a drag, the arrow keys, and the outline that resizing, bending or redrawing makes. It's proved only that the first two keep its number of points.
+- Proved: Dragging either on the front sheet shifts all its points with the pointer, as far as the sheets and what it carries allow, and shifts the other's just as far in the mirror. Carried twins go as far as each other in the mirror too. Giving either a new front outline gives the other its mirror image. Bending or redrawing a shape touches no other part, and moving or resizing it touches only those that it carries. On the side sheet, they all leave every front outline alone.
+- Only tested: Which shape a press takes hold of, telling a click from a drag, the arrow keys, and the outline that resizing, bending or redrawing makes. It's proved only that stretching or bending an outline keeps its number of points.
 
 **Moving a part on the front sheet never changes how high its side is against its front.**
-- Proved: Such a move, of either twin, raises or lowers both outlines by exactly the same amount. It stops going up or down when either touches its sheet's edge, and still goes sideways as far as the front sheet allows. A guessed side is always level with its front.
+- Proved: Such a move, of either twin, raises or lowers both outlines by exactly the same amount, and those of every part that it carries. It stops going up or down when any of them touches its sheet's edge. A part that carries nothing still goes sideways as far as the front sheet allows. A guessed side is always level with its front.
 - Only tested: That the arrow keys and the keyboard's pen make that move, and that the page says when it's the side outline that stops it, in one message at a time.
+
+**Unless Move alone is on, a move takes every carried shape exactly as far as the shape that it follows, and changes no part that isn't in hand or carried.**
+- Proved: That's so of a drag on either sheet, for every point of every carried shape and twin. On the front sheet a guessed side stays guessed, and on the side sheet it goes from where it was shown and becomes drawn. With Move alone, only the part in hand changes. No move or resize changes an attachment.
+- Proved: A move goes as far as the pointer, across and down, unless one of its outlines touches an edge first. The one exception is a move on the front sheet that carries a mirrored part on a single one, which goes only up or down.
+- Proved: A resize changes only that sheet's outlines, of the part in hand and those that it carries.
+- Only tested: A resize's proportions and where its growth stops, the messages, the marks on the sheets, and that the arrow keys and the switch are wired to these rules.
+
+**No part ever carries itself, or is attached to a part that's gone.**
+- Proved: That holds of every drawing, whatever is done to it, and no part follows a twin that isn't there. An attachment is refused only if it would break that, and it changes nothing else in the drawing.
+- Proved: Attaching picks the twin whose middle is nearer, or the drawn one in a tie. Deleting a part hands on those attached to it, and a Mirrored switch picks again for its part and those attached to it. No other change to a shape alters an attachment.
+- Only tested: That the choice and the list show this, and how the samples are attached.
 
 **While a menu is open, no shortcut changes the drawing.**
 - Only tested: That the page's shortcuts and a sheet's keys then do nothing, that the menu's own keys still work, and that Escape only closes it.
@@ -52,10 +64,10 @@ It's a page of HTML and SVG, written in Stet. Stet's pages are experimental, and
 
 These are proved too:
 - Every drawing can be pinned and posed at every angle. That always ends, and never panics unless memory runs out, and every shape has at least 64 points.
-- A stroke that makes a new part is refused only when there are 60. The part goes last in the drawing order, and leaves the others as they were. Deleting or reordering a part leaves the others as they were, in order.
+- A stroke that makes a new part is refused only when there are 60. The part goes last in the drawing order, attached to nothing, and leaves the others as they were. Deleting or reordering a part leaves the others as they were, in order, apart from the attachments that a deletion hands on.
 - A poke always plans a roll of at least a quarter turn, which ends on the bed, face up or face down. It goes the way that it's pushed, unless there's no room for a quarter turn.
 
-**Checked at run time.** A drawing that's opened or reloaded is refused unless its parts have different ids, its points are on the sheet and its marks are in order. The proofs cover every drawing that passes.
+**Checked at run time.** A drawing that's opened or reloaded is refused unless its parts have different ids, its points are on the sheet, its marks are in order, and its attachments make no loop and name no missing part or twin. The proofs cover every drawing that passes.
 
 **Where the proofs stop.** They end at a list of shapes, and start from a gesture or a change. Apart from pinning and posing, they're about calls that return, so a panic in tracing a stroke, editing or inking is only looked for, by tests with random strokes, outlines and clicks. Picking, undo, saving, the keyboard's pen and the views are only tested.
 
@@ -67,10 +79,10 @@ A part *carries* those that are attached to it, and all that they carry. No part
 
 - **Attached to** offers Nothing, and every other part that the selected one doesn't carry. The choice changes no outline, guess or layer. A new part is attached to nothing, and so is every part of a drawing that was saved before there were attachments. In the sample bears, the body carries everything.
 - **Deleting** a part leaves those that were attached to it where they are, attached to whatever it was attached to.
-- **Twins.** A shape that's attached to a mirrored part follows the twin whose middle is nearer on the front sheet, or the one that was drawn in a tie. Its own twin follows the other. That's settled on attaching, which includes being handed on by a deletion, and again only when either part's Mirrored switch changes.
+- **Twins.** A shape that's attached to a mirrored part follows the twin whose middle is nearer on the front sheet, or the one that was drawn in a tie. Its own twin, if any, follows the other. That's settled on attaching, which includes being handed on by a deletion, and again only when either part's Mirrored switch changes.
 - **A move** takes every carried shape exactly as far as the shape that it follows, and changes no other part. On the front sheet, drawn sides rise or fall with their fronts, and guessed ones stay guessed. On the side sheet no front changes, and a guessed side goes from where it was shown and becomes drawn. When any of the outlines touches its sheet's edge, they all stop in that direction. The page names a carried part that stops them sooner than the part in hand would have.
 - **A mirrored part on a single one** can't follow it sideways, so a move on the front sheet that carries such a part goes only up or down. The page says why if the pull is clearly sideways, which is straight across, or more than 50 units plus a quarter of the way that it has gone up or down.
-- **Resizing** stretches what's carried on that sheet in the same proportions, about the same fixed point, to within 2 units. Sides that are stretched become drawn. On the front sheet, a carried mirrored part on a single one is widened about the centre line, with all that it carries. Growth stops, across or down, before any carried outline would cross an edge. A flat line has no proportions across its width, so what it carries just keeps its distance from it.
+- **Resizing** stretches what's carried on that sheet in the same proportions, about the same fixed point, to within 2 units. Sides that are stretched become drawn. On the front sheet, a carried mirrored part on a single one is widened about the centre line, with all that it carries. Growth stops, across or down, before any carried outline would cross an edge. A flat line has no proportions across its width, so what it carries just keeps its distance from it. The part in hand can't be shrunk below 30 units, but a carried one can, since it keeps its proportion.
 - **Move alone** makes moving and resizing carry nothing, and keeps the attachments. It's off when the page loads. Bend, Redraw, paint, Mirrored and the drawing order always affect only the one part.
 - Each attachment, move, resize or deletion is one step of Undo. There's one message at a time about why a move stopped, and a new reason replaces it.
 
@@ -96,6 +108,6 @@ Distances are in a drawing's units. A sheet is 4000 wide, so a pixel is about te
 
 ## The code
 
-site/src/rules/ has no vars or views. A drawing goes through it in this order: `drawing` holds the parts, `depth` pins them and adds the twins, `turning` and `matching` turn each one, `pose` layers them, and `inking` writes the paths. `room` says how much of the bed they need. `gesture` says what the pointer does, and `tracing` turns a stroke into an `outline`. Every outline has 64 marks, by which it's lined up with another, and a traced one also keeps the corners between them. The state is in `studio`, `sleeper` and `pen`, and the markup is in site/src/views/.
+site/src/rules/ has no vars or views. A drawing goes through it in this order: `drawing` holds the parts, `depth` pins them and adds the twins, `turning` and `matching` turn each one, `pose` layers them, and `inking` writes the paths. `room` says how much of the bed they need. `gesture` says what the pointer does, and `tracing` turns a stroke into an `outline`. `carrying` moves or resizes a part with all that it carries, `resizing` works out the stretch, and `ancestry` shows that attachments make no loop. Every outline has 64 marks, by which it's lined up with another, and a traced one also keeps the corners between them. The state is in `studio`, `sleeper` and `pen`, and the markup is in site/src/views/.
 
-The page uses Stet's look, icons, sortable list, undo, menus, dialog, toasts, tooltips, shortcuts and file button. It leaves out zoomable and gestures, since a drag on a sheet has to draw and not pan. It leaves out panes and tabs, since the two sheets have to stay side by side at one scale for their level lines to meet.
+The page uses Stet's look, icons, sortable list, undo, menus, dialog, toasts, tooltips, shortcuts and file button. It leaves out zoomable and gestures, since a drag on a sheet has to draw and not pan. It leaves out panes and tabs, since the two sheets have to stay side by side at one scale for their level lines to meet. Attached to is a plain select and not a combobox, since it has at most 60 plain names, and typing already finds one.
