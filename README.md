@@ -12,6 +12,7 @@ It's a page of HTML and SVG, written in Stet. Stet's pages are experimental, and
 ## Using it
 
 - **Poke** the bear and it rolls over, away from your finger, unless it would fall out of bed. Drag it, or the slider, to stop at any angle.
+- **Wobble,** the switch beside Poke, makes the outlines waver as they do in a flipbook. See [Wobble](#wobble).
 - **Draw on the front sheet** with Shape, Oval or Line. A part that's drawn to one side gets a twin, and the Mirrored switch changes that.
 - **Adjust on the side sheet.** Drag a part to set its depth, or select it and draw it again. Until you do, the page guesses its side, and the list says so.
 - **Move** drags and resizes, **Bend** pulls an edge, and the arrow keys nudge. With either tool, on either sheet, a drag that begins within 50 units of the selected shape's blue outline takes that shape, whatever covers it. So a hidden part can be selected in the list, and then dragged. Resize handles come first. Any other drag, and every click, picks the shape on top, unless the selected one is there too and is no larger.
@@ -85,6 +86,15 @@ A part *carries* those that are attached to it, and all that they carry. No part
 - **Resizing** stretches what's carried on that sheet in the same proportions, about the same fixed point, to within 2 units. Sides that are stretched become drawn. On the front sheet, a carried mirrored part on a single one is widened about the centre line, with all that it carries. Growth stops, across or down, before any carried outline would cross an edge. A flat line has no proportions across its width, so what it carries just keeps its distance from it. The part in hand can't be shrunk below 30 units, but a carried one can, since it keeps its proportion.
 - **Move alone** makes moving and resizing carry nothing, and keeps the attachments. It's off when the page loads. Bend, Redraw, paint, Mirrored and the drawing order always affect only the one part.
 - Each attachment, move, resize or deletion is one step of Undo. There's one message at a time about why a move stopped, and a new reason replaces it.
+
+## Wobble
+
+- While it's on, filled shapes and lines waver about their true outlines on the bed, in the turnaround and in a saved animation, with a few slow bumps that change as the bear turns. Paint and shading go with the outline. The sheets and the thumbnails never wobble, and colours, layers and timing don't change.
+- **Nothing wobbles at exactly 0° or 90°.** The ticket asked for a wobble in each frame, but the brief says that at the two drawn angles every part looks exactly as it was drawn, and that comes first. So the switch shows nothing until the bear is turned. The wobble dies away over the last 4.5° on either side, so that no outline jumps. The back and the far side weren't drawn, so they do wobble.
+- An outline strays at most 40 units, and at most a tenth of its width or its height at that angle, whichever is greater.
+- The wobble depends only on the drawing and the angle, so a bear at rest holds still.
+- A drawing that only just fits the bed or the turnaround is given a little more room while the switch is on, so that no bump is cut off. The sample bears keep their size.
+- The switch is off when the page loads. It isn't saved with the drawing, and isn't a step of Undo. While it's off, every picture and file is as it would be without it.
 
 ## Strokes
 
