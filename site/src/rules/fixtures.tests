@@ -96,6 +96,14 @@ pub fn body_and_belly() -> Drawing {
   drawing_of([Part { ..body(), name: "Body" }, Part { ..belly, name: "Belly" }])
 }
 
+pub fn ball_and_dot() -> Drawing {
+  (ball, dot) = (oval(-1000, 1200, 1000, 3200), oval(-50, 500, 50, 600))
+  drawing_of([
+    Part { ..part(ball, side: ball), name: "Ball" },
+    Part { ..part(dot, side: dot), name: "Dot" },
+  ])
+}
+
 // The ids of the parts of `attached_bear`, and of the bow that can be added to it.
 pub const body_id = 0
 pub const head_id = 1
