@@ -25,7 +25,7 @@ pub fn posed(solids: [Solid], turned: Angle, is_wobbly: Bool) -> List<Shape> {
 fn wobbled(shape: Shape, turned: Angle) -> Shape {
   bounds = Bounds.around(shape.points)
   size = max(bounds.width(), bounds.height())
-  wanted = min(max_swing, size / 24) * strength(turned) / angle.one
+  wanted = min(max_swing, size / 32) * strength(turned) / angle.one
 
   // A curve through points that are far apart can swing wider than they do, so it may get less.
   for swing in reverse 1..=wanted {
@@ -50,12 +50,14 @@ fn strength(turned: Angle) -> Int {
 // go by where a point is, and not by its place in the outline, so a thin shape keeps its thickness
 // and fur doesn't turn to fuzz. They're slanted and unequal, so that no two sides look alike.
 fn push(from_centre: Point, size: Int, part: PartId, turned: Angle, swing: Int) -> Point {
-  (x, y) = (F64(from_centre.x) / F64(size), F64(from_centre.y) / F64(size))
+  // A small shape gets fewer bumps than a large one, or it would look crumpled.
+  scale = F64(size + min(size, 500))
+  (x, y) = (F64(from_centre.x) / scale, F64(from_centre.y) / scale)
 
   // Each wave drifts a whole number of times in a turn, so the roll joins up with its start.
   turn = F64(turned) / F64(full_turn)
-  across = 1.7 * y - 0.5 * x + 9.0 * turn + 0.38 * F64(part)
-  down = 2.0 * x + 0.6 * y - 7.0 * turn + 0.29 * F64(part)
+  across = 2.2 * y - 0.6 * x + 9.0 * turn + 0.38 * F64(part)
+  down = 2.5 * x + 0.8 * y - 7.0 * turn + 0.29 * F64(part)
   rounded_point(F64(swing) * (tau * across).sin(), F64(swing) * (tau * down).sin())
 }
 
