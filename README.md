@@ -93,7 +93,7 @@ A part *carries* those that are attached to it, and all that they carry. No part
 - **Nothing wobbles at exactly 0° or 90°.** The ticket asked for a wobble in each frame, but the brief says that at the two drawn angles every part looks exactly as it was drawn, and that comes first. So the switch shows nothing until the bear is turned. The wobble dies away over the last 4.5° on either side, so that no outline jumps. The back and the far side weren't drawn, so they do wobble.
 - An outline strays at most 40 units, and at most a tenth of its width or its height at that angle, whichever is greater.
 - The wobble depends only on the drawing and the angle, so a bear at rest holds still.
-- A drawing that only just fits the bed or the turnaround is given a little more room while the switch is on, so that no bump is cut off. The sample bears keep their size.
+- A drawing that only just fits the bed or the turnaround is given a little more room while the switch is on, so that no bump is cut off. The sample bears keep their size, except in a window under 330 pixels wide and over about 1190 tall. There their arms already touch the bed's sides, so they're shown up to 2.5% smaller.
 - The switch is off when the page loads. It isn't saved with the drawing, and isn't a step of Undo. While it's off, every picture and file is as it would be without it.
 
 ## Strokes

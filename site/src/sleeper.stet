@@ -14,6 +14,7 @@ const grumbles: List<Text> = [
 pub var position: Position = 0
 pub var squash = 0.0
 pub var way = Way.right
+pub var is_wobbly = false
 var pokes = 0
 
 pub live degrees = @position / 10
@@ -39,6 +40,8 @@ pub action poke(push: Way) {
     if is_bouncy { @squash = roll.squash_at(time) }
   }
 }
+
+pub fn set_wobbly(is_on: Bool) { @is_wobbly = is_on }
 
 // Puts the bear somewhere by hand, which ends any roll. A hand works in whole degrees, so that it
 // can find the drawn angles exactly.

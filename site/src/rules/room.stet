@@ -3,6 +3,7 @@ import ./depth { Solid }
 import ./geometry { sheet_height }
 import ./tracing
 import ./turning
+import ./wobble
 
 // How far the bear reaches from the middle of its sheet, to either side and up or down.
 pub data Room { across: Int, down: Int }
@@ -13,7 +14,8 @@ const ink_reach = 28
 // The bed's round corners take no more than this, at the smallest that a bear is shown.
 const corner = 350
 
-pub fn needed_by(solids: [Solid]) -> Room {
+pub fn needed_by(solids: [Solid], is_wobbly: Bool) -> Room {
+  stray = if is_wobbly { wobble.max_stray } else { 0 }
   var room = Room { across: ink_reach, down: ink_reach }
   for solid in solids {
     front = tracing.curve_bounds(solid.front, solid.kind)
@@ -21,9 +23,10 @@ pub fn needed_by(solids: [Solid]) -> Room {
     clearance = min(min(front.top, side.top), sheet_height - max(front.bottom, side.bottom))
 
     // The nearer a shape comes to the top or the bottom, the farther it has to keep from the sides.
-    inset = (corner - clearance).clamp(0, corner)
+    // A round corner takes less than that, which leaves room there for a wobble.
+    inset = (corner - clearance).clamp(stray, corner)
     room.across = max(room.across, turning.widest_swing(solid, front, side) + ink_reach + inset)
-    room.down = max(room.down, sheet_height / 2 - clearance)
+    room.down = max(room.down, sheet_height / 2 - clearance + stray)
   }
 
   room

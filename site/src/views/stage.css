@@ -85,13 +85,16 @@
   .snore span { animation-play-state: paused; }
 }
 
-.controls { display: grid; grid-template-columns: 10.5rem 1fr 10.5rem; gap: 1rem; align-items: center; margin-top: 0.6rem; }
-.controls button { justify-self: start; }
-.controls input { width: 100%; }
+.controls { display: grid; grid-template-columns: 11.5rem 1fr 11.5rem; gap: 1rem; align-items: center; margin-top: 0.6rem; }
+.buttons { display: flex; gap: 0.75rem; align-items: center; }
+.controls > input { width: 100%; }
 .reading { margin: 0; color: var(--muted-foreground); font-variant-numeric: tabular-nums; text-align: right; }
 .reading.drawn { color: var(--primary-text); font-weight: 600; }
 
 @media (max-width: 640px) {
   .controls { grid-template-columns: auto 1fr; gap: 0.4rem 1rem; }
-  .controls input { grid-area: 2 / 1 / 3 / 3; }
+  .controls > input { grid-area: 2 / 1 / 3 / 3; }
+
+  /* On a small phone this takes two lines, which mustn't be taller than the button beside it. */
+  .reading { line-height: 1.1; }
 }

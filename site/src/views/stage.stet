@@ -5,9 +5,9 @@ import ../rules/angle { Angle, full_turn, quarter_turn }
 import ../rules/depth { Solid }
 import ../rules/geometry { sheet_height, sheet_reach }
 import ../rules/inking
-import ../rules/pose
 import ../rules/roll { Way }
 import ../rules/room
+import ../rules/wobble
 import ../sleeper
 import ./bed { Bed }
 import ./picture { Picture }
@@ -21,7 +21,7 @@ const least_drag_span = 700.0
 data Grip { pointer: Int, x: F64 }
 
 pub view Stage(solids: [Solid]) {
-  live needed = room.needed_by(solids)
+  live needed = room.needed_by(solids, sleeper.is_wobbly)
 
   <section class="stage" aria-label="The bed">
     <div class="bed">
@@ -39,9 +39,20 @@ pub view Stage(solids: [Solid]) {
       </div>
     </div>
     <div class="controls">
-      <button class="primary" disabled={solids.is_empty()} on.click={sleeper.poke(sleeper.way)}>
-        <Icon name={icons.pointer}/>"Poke"
-      </button>
+      <div class="buttons">
+        <button class="primary" disabled={solids.is_empty()} on.click={sleeper.poke(sleeper.way)}>
+          <Icon name={icons.pointer}/>"Poke"
+        </button>
+        <label data-tip="Outlines waver as the bear turns, except at the two angles that you drew">
+          <input
+            type="checkbox"
+            role="switch"
+            checked={sleeper.is_wobbly}
+            on.change={sleeper.set_wobbly(checked)}
+          />
+          "Wobble"
+        </label>
+      </div>
       <input
         type="range"
         aria-label="Roll"
@@ -74,7 +85,7 @@ view Bear(solids: [Solid]) {
 
   // Where the bear was when the last press became a drag. It may have rolled on until then.
   var dragged_from: Int? = none
-  live shapes = pose.pose(solids, sleeper.turned)
+  live shapes = wobble.posed(solids, sleeper.turned, sleeper.is_wobbly)
 
   fn take_hold(event: PointerEvent) {
     if event.button != 0 { return }

@@ -178,6 +178,7 @@ fn far_flung() -> List<Part> {
 test "wherever a part is, it stays on the bed at one scale, in any window and at any angle" {
   set_time_limit(300s)
   tab = open_with(drawing_of([far_flung()[each(0..far_flung().size)]]))
+  if each(false, true) { tab.click("Wobble") }
   for (width, height) in [(320, 560), (320, 1300), (390, 800), (820, 1180), (1280, 800)] {
     tab.resize(width, height)
     size = tab.bounding_box(css(".bear svg"))
@@ -193,6 +194,7 @@ test "wherever a part is, it stays on the bed at one scale, in any window and at
 test "nor does the bounce of a poke take it off the bed" {
   set_time_limit(300s)
   tab = open_with(drawing_of([far_flung()[each(0..far_flung().size)]]))
+  if each(false, true) { tab.click("Wobble") }
   tab.set_frame_rate(10)
   for (width, height) in [(320, 1300), (390, 800)] {
     tab.resize(width, height)
@@ -218,5 +220,27 @@ test "the sample bears are at full size, and travel as far as a sheet could, in 
     expect bear.y.is_near(bed.y + 2.0 + (bed.height - 4.0) * 0.02, 0.1)
     travel = (bed.width - 4.0 - bear.width).clamp(0.0, bed.height * 3.4)
     expect tab.bounding_box(css("#track")).width.is_near(travel, 0.1)
+  }
+}
+
+test "Wobble leaves a sample bear where it is, unless its arms already touch the bed's sides" {
+  set_time_limit(120s)
+  tab = open_tab("/")
+  tab.click("New bear")
+  tab.click(each("Brown bear", "Panda"))
+  tab.type("Roll", "180")
+  for (width, height) in [(320, 560), (320, 1100), (390, 800), (1280, 800), (320, 1300)] {
+    tab.resize(width, height)
+    steady = tab.bounding_box(css(".bear svg"))
+    tab.click("Wobble")
+    wobbling = tab.bounding_box(css(".bear svg"))
+    expect cut_off(tab) == []
+    if height == 1300 {
+      expect (wobbling.width / steady.width).is_near(0.975, 0.001)
+    } else {
+      expect wobbling == steady
+    }
+
+    tab.click("Wobble")
   }
 }

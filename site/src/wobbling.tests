@@ -1,0 +1,159 @@
+// The Wobble switch, as it shows all over the page.
+import test_tabs { BoundingBox, BrowserTab, css, open_tab, wait }
+import ./hands { holds, open_with, path_of, shape_in }
+import ./rules/fixtures { ball_and_dot }
+import ./rules/ruler { Spot }
+
+with test_tabs
+
+const ball = 0
+const dot = 1
+
+fn outlines(tab: BrowserTab, picture: Str) -> List<Text> {
+  List.filled_by(tab.count(css("{picture} .shape")), layer => {
+    path_of(tab, css("{picture} .shape:nth-child({layer + 1}) .outline"))
+  })
+}
+
+fn bed_at(tab: BrowserTab, degrees: Int) -> List<Text> {
+  tab.type("Roll", "{degrees}")
+  outlines(tab, ".bed")
+}
+
+fn ink(tab: BrowserTab, part: Int) -> List<Spot> {
+  ruler.read(path_of(tab, shape_in(".bed", part)))
+}
+
+fn off_circle(tab: BrowserTab) -> List<F64> {
+  ink(tab, ball).map(spot => (spot.x.hypot(spot.y - 2200.0) - 1000.0).abs())
+}
+
+test "the ball wavers within 40 of its circle, and the dot within 10" {
+  set_time_limit(120s)
+  tab = open_with(ball_and_dot())
+  steady = bed_at(tab, 45)
+  expect off_circle(tab).all(gap => gap <= 2.0)
+  steady_dot = ink(tab, dot)
+  tab.click("Wobble")
+  expect off_circle(tab).all(gap => gap <= 40.0) and off_circle(tab).any(gap => gap >= 15.0)
+  expect 0.0 < ruler.gap(ink(tab, dot), steady_dot) <= 10.0
+  tab.click("Wobble")
+  expect outlines(tab, ".bed") == steady
+}
+
+test "the ball is different at 36°, 45° and 54°" {
+  set_time_limit(120s)
+  tab = open_with(ball_and_dot())
+  tab.click("Wobble")
+  var seen = List<List<Spot>>()
+  for degrees in [36, 45, 54] {
+    tab.type("Roll", "{degrees}")
+    line = ink(tab, ball)
+    expect seen.all(other => ruler.stray(line, other) >= 10.0 and ruler.stray(other, line) >= 10.0)
+    seen.push(line)
+  }
+}
+
+test "an angle looks the same at rest, however it's reached, and after a reload" {
+  set_time_limit(120s)
+  tab = open_with(ball_and_dot())
+  tab.set_frame_rate(10)
+  steady = bed_at(tab, 45)
+  tab.click("Wobble")
+  noted = outlines(tab, ".bed")
+  wait(5s)
+  expect noted != steady and outlines(tab, ".bed") == noted
+  expect bed_at(tab, 200) != noted and bed_at(tab, 45) == noted and bed_at(tab, -315) == noted
+  tab.reload()
+  expect not tab.is_checked("Wobble") and bed_at(tab, 45) == steady
+  tab.click("Wobble")
+  expect outlines(tab, ".bed") == noted
+}
+
+test "the bear is still exactly as it was drawn at 0° and 90°" {
+  set_time_limit(120s)
+  tab = open_tab("/")
+  tab.click("Wobble")
+  for degrees in [-360, 0, 360] { expect bed_at(tab, degrees) == outlines(tab, ".front") }
+  for degrees in [-270, 90] { expect bed_at(tab, degrees) == outlines(tab, ".side") }
+}
+
+fn thumbnails(tab: BrowserTab) -> List<Text> {
+  [1, 2].map(row => path_of(tab, css(".parts li:nth-child({row}) .part svg path")))
+}
+
+test "the keyboard turns it on, and the drawing, the sheets, the list and Undo are untouched" {
+  set_time_limit(120s)
+  tab = open_with(ball_and_dot())
+  steady = bed_at(tab, 45)
+  before = (outlines(tab, ".front"), outlines(tab, ".side"), thumbnails(tab))
+  stored = tab.stored(:local, "bear")
+  tab.click("Save")
+  tab.click("Drawing, to open later")
+  tab.focus("Poke")
+  tab.press("tab")
+  tab.press("space")
+  expect tab.is_checked("Wobble") and outlines(tab, ".bed") != steady
+  tab.click("Save")
+  tab.click("Drawing, to open later")
+  expect tab.downloads()[0].text() == tab.downloads()[1].text()
+  expect (outlines(tab, ".front"), outlines(tab, ".side"), thumbnails(tab)) == before
+  expect tab.is_disabled("Undo") and tab.stored(:local, "bear") == stored
+}
+
+// Each shape on the bed, from the bottom up, with the colours of each of its coats.
+fn layers(tab: BrowserTab) -> List<List<Text?>> {
+  List.filled_by(tab.count(css(".bed .shape")), layer => {
+    shape = ".bed .shape:nth-child({layer + 1})"
+    paint = css("{shape} > g > path:first-child")
+    ["data-part", "data-twin", "stroke"].map(name => tab.attribute(css(shape), name)) + [
+      tab.attribute(css("{shape} .outline"), "stroke"),
+      if tab.count(paint) == 1 { tab.attribute(paint, "fill") } else { none },
+    ]
+  })
+}
+
+test "the brown bear keeps its shapes, layers and colours, and its eyes are lines that waver" {
+  set_time_limit(120s)
+  tab = open_tab("/")
+  tab.click("New bear")
+  tab.click("Brown bear")
+  tab.type("Roll", each("27", "135", "310"))
+  eyes = [false, true].map(is_twin => shape_in(".bed", 10, is_twin: is_twin))
+  (steady, steady_eyes) = (layers(tab), eyes.map(eye => path_of(tab, eye)))
+  tab.click("Wobble")
+  expect layers(tab) == steady and steady.size == 25
+  for i, eye in eyes {
+    path = path_of(tab, eye)
+    expect not path.ends_with("Z") and tab.attribute(eye, "stroke-width") == "38"
+    expect ruler.gap(ruler.read(path), ruler.read(steady_eyes[i])) >= 5.0
+  }
+}
+
+fn are_apart(a: BoundingBox, b: BoundingBox) -> Bool {
+  a.x + a.width <= b.x or b.x + b.width <= a.x or a.y + a.height <= b.y or b.y + b.height <= a.y
+}
+
+test "Poke, Wobble and the slider fit any window, and stay put as the bear turns" {
+  set_time_limit(120s)
+  tab = open_tab("/")
+  controls = [".controls button", ".controls label", ".controls > input", ".reading"]
+  for width in [320, 390, 641, 1280] {
+    tab.resize(width, 700)
+    slider = tab.bounding_box("Roll")
+    for degrees in [0, 90, 180, 270, 359] {
+      tab.type("Roll", "{degrees}")
+      boxes = controls.map(control => tab.bounding_box(css(control)))
+      for i, box in boxes {
+        expect holds(tab.bounding_box(css("main")), box)
+        expect boxes[..i].all(other => are_apart(box, other))
+      }
+
+      expect tab.bounding_box("Roll") == slider and not tab.overflows_horizontally(css("html"))
+    }
+
+    was_on = tab.is_checked("Wobble")
+    tab.click("Wobble")
+    expect tab.is_checked("Wobble") != was_on
+  }
+}
