@@ -1,6 +1,7 @@
 import widgets/toasts
 import widgets/tooltips
 import ./commands
+import ./sleeper
 import ./studio
 import ./views/actions { Actions }
 import ./views/inspector { Inspector }
@@ -29,7 +30,7 @@ view Page() {
       <Paper sheet={:side}/>
       <Inspector/>
     </section>
-    <Turnaround solids={studio.solids}/>
+    <Turnaround solids={studio.solids} is_wobbly={sleeper.is_wobbly}/>
     <toasts.ToastList/>
     <tooltips.Tooltips/>
   </main>

@@ -1,7 +1,7 @@
 // The Wobble switch, as it shows all over the page.
 import test_tabs { BoundingBox, BrowserTab, css, open_tab, wait }
 import ./hands { holds, open_with, path_of, shape_in }
-import ./rules/fixtures { ball_and_dot }
+import ./rules/fixtures { ball_and_dot, drawing_of, oval, part }
 import ./rules/ruler { Spot }
 
 with test_tabs
@@ -20,9 +20,7 @@ fn bed_at(tab: BrowserTab, degrees: Int) -> List<Text> {
   outlines(tab, ".bed")
 }
 
-fn ink(tab: BrowserTab, part: Int) -> List<Spot> {
-  ruler.read(path_of(tab, shape_in(".bed", part)))
-}
+fn ink(tab: BrowserTab, id: Int) -> List<Spot> { ruler.read(path_of(tab, shape_in(".bed", id))) }
 
 fn off_circle(tab: BrowserTab) -> List<F64> {
   ink(tab, ball).map(spot => (spot.x.hypot(spot.y - 2200.0) - 1000.0).abs())
@@ -63,6 +61,7 @@ test "an angle looks the same at rest, however it's reached, and after a reload"
   noted = outlines(tab, ".bed")
   wait(5s)
   expect noted != steady and outlines(tab, ".bed") == noted
+  expect outlines(tab, ".turnaround li:nth-child(2)") == noted
   expect bed_at(tab, 200) != noted and bed_at(tab, 45) == noted and bed_at(tab, -315) == noted
   tab.reload()
   expect not tab.is_checked("Wobble") and bed_at(tab, 45) == steady
@@ -128,6 +127,29 @@ test "the brown bear keeps its shapes, layers and colours, and its eyes are line
     expect not path.ends_with("Z") and tab.attribute(eye, "stroke-width") == "38"
     expect ruler.gap(ruler.read(path), ruler.read(steady_eyes[i])) >= 5.0
   }
+}
+
+test "the turnaround shows all of a wobbling shape that fills the sheet" {
+  set_time_limit(120s)
+  full = oval(-2000, 0, 2000, 4400)
+  tab = open_with(drawing_of([part(full, side: full)]))
+  first = css(".turnaround li:first-child svg")
+  expect tab.attribute(first, "viewBox") == "-2038 0 4076 4400"
+  tab.click("Wobble")
+  view_box = tab.attribute(first, "viewBox") else panic("no view box")
+  [left, top, width, height] =
+    view_box.split(' ').list().filter_map(word => word.to_float()) else panic("not four numbers")
+  for eighth in 1..=8 {
+    line = ruler.read(outlines(tab, ".turnaround li:nth-child({eighth})")[0])
+    expect line.all(spot => left < spot.x < left + width and top < spot.y < top + height)
+  }
+}
+
+test "the sample's turnaround keeps its scale" {
+  set_time_limit(120s)
+  tab = open_tab("/")
+  tab.click("Wobble")
+  expect tab.attribute(css(".turnaround li:first-child svg"), "viewBox") == "-2000 0 4000 4400"
 }
 
 fn are_apart(a: BoundingBox, b: BoundingBox) -> Bool {

@@ -9,14 +9,18 @@ pub const edge_width = 27
 pub const line_width = 38
 
 // Between the drawn angles, a part can swing out past the sheet. This is the sheet's view box,
-// widened if it has to be to hold these shapes and their ink.
-pub fn view_box_around(shapes: [Shape]) -> Text {
-  var reach = sheet_reach
+// widened if it has to be to hold these shapes and their ink. A wobble can take them over the top
+// or the bottom too.
+pub fn view_box_around(shapes: [Shape], is_wobbly: Bool) -> Text {
+  var reach = sheet_reach, margin = 0
   for shape in shapes {
-    for point in shape.points { reach = max(reach, point.x.abs() + line_width) }
+    for point in shape.points {
+      reach = max(reach, point.x.abs() + line_width)
+      if is_wobbly { margin = max(margin, max(-point.y, point.y - sheet_height) + line_width) }
+    }
   }
 
-  "{-reach} 0 {2 * reach} {sheet_height}"
+  "{-reach} {-margin} {2 * reach} {sheet_height + 2 * margin}"
 }
 
 // A path that goes through every one of the points.

@@ -2,16 +2,16 @@
 import ../rules/angle { Angle }
 import ../rules/depth { Solid }
 import ../rules/inking
-import ../rules/pose
+import ../rules/wobble
 import ./picture { Picture }
 
 fn angle_of(eighth: Int) -> Angle { angle.wrapped(eighth * angle.full_turn / 8) }
 
-pub view Turnaround(solids: [Solid]) {
-  live poses = List.filled_by(8, eighth => pose.pose(solids, angle_of(eighth)))
+pub view Turnaround(solids: [Solid], is_wobbly: Bool) {
+  live poses = List.filled_by(8, eighth => wobble.posed(solids, angle_of(eighth), is_wobbly))
 
   // The pictures share a scale.
-  live view_box = inking.view_box_around(@poses.flat_map(shapes => shapes))
+  live view_box = inking.view_box_around(@poses.flat_map(shapes => shapes), is_wobbly)
 
   <section class="turnaround" aria-label="Turnaround">
     <hgroup>
