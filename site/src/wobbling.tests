@@ -1,4 +1,6 @@
 // The Wobble switch, as it shows all over the page.
+import codec
+import sha256
 import test_tabs { BoundingBox, BrowserTab, css, open_tab, wait }
 import ./hands { holds, open_with, path_of, shape_in }
 import ./rules/fixtures { ball_and_dot, drawing_of, oval, part }
@@ -75,6 +77,37 @@ test "the bear is still exactly as it was drawn at 0° and 90°" {
   tab.click("Wobble")
   for degrees in [-360, 0, 360] { expect bed_at(tab, degrees) == outlines(tab, ".front") }
   for degrees in [-270, 90] { expect bed_at(tab, degrees) == outlines(tab, ".side") }
+}
+
+fn save_animation(tab: BrowserTab) -> Text {
+  tab.click("Save")
+  tab.click("Animation, to show a friend")
+  tab.downloads().last()?.text() else panic("no download")
+}
+
+test "a saved animation wobbles as the bed does, and is as it always was with the switch off" {
+  set_time_limit(120s)
+  tab = open_with(ball_and_dot())
+  tab.click("Wobble")
+  wobbling = save_animation(tab).split_text(`<g class="frame"`).list().map(piece => Text(piece))
+  expect wobbling.size == 41
+  for number in [4, 5, 6] {
+    expect bed_at(tab, number * 9).all(path => wobbling[1 + number].contains(`d="` + path + `"`))
+  }
+
+  tab.click("Wobble")
+  file = save_animation(tab)
+  steady = file.split_text(`<g class="frame"`).list()
+
+  // The timing comes before the first frame.
+  expect steady[0] == wobbling[0]
+  for number in 0..40 {
+    expect (steady[1 + number] == wobbling[1 + number]) == (number is 0 | 10)
+  }
+
+  // This is the sum of the file that was saved before there was a switch.
+  expect codec.hex(sha256.sha256(file))
+    == "d24484cb2b9afef0aad6fa4917711fc435aad20a7d71e58ff9bd5fadca908c24"
 }
 
 fn thumbnails(tab: BrowserTab) -> List<Text> {

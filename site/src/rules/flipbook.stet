@@ -5,6 +5,7 @@ import ./angle { full_turn }
 import ./depth { Solid }
 import ./inking
 import ./pose { Shape }
+import ./wobble
 
 // Markup allows no holes in an animation's values, so the file's text repeats these numbers.
 const columns = 8
@@ -19,8 +20,8 @@ const jumps: Html = """
     values="0,0;0,-4800;0,-9600;0,-14400;0,-19200" dur="2.5s" repeatCount="indefinite"/>
   """
 
-pub fn svg(solids: [Solid]) -> Text {
-  frames = List.filled_by(columns * rows, number => frame(solids, number))
+pub fn svg(solids: [Solid], is_wobbly: Bool) -> Text {
+  frames = List.filled_by(columns * rows, number => frame(solids, number, is_wobbly))
   file: Html = """
     <svg xmlns="http://www.w3.org/2000/svg" viewBox="0 0 {frame_width} {frame_height}" fill="none"
       stroke-width="{inking.edge_width}" stroke-linecap="round" stroke-linejoin="round">
@@ -39,9 +40,10 @@ pub fn svg(solids: [Solid]) -> Text {
   file.xml()
 }
 
-fn frame(solids: [Solid], number: Int) -> Html {
+fn frame(solids: [Solid], number: Int, is_wobbly: Bool) -> Html {
+  turned = angle.wrapped(number * full_turn / (columns * rows))
   var shapes = List<Html>()
-  for layer, shape in pose.pose(solids, angle.wrapped(number * full_turn / (columns * rows))) {
+  for layer, shape in wobble.posed(solids, turned, is_wobbly) {
     shapes.push(inked(shape, number, layer))
   }
 

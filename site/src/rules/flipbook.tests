@@ -6,7 +6,9 @@ import ./geometry { Point }
 import ./ruler
 import ./samples
 
-fn film(drawing: Drawing) -> Element { easel.parse(svg(depth.solids(drawing))) }
+fn film(drawing: Drawing, is_wobbly: Bool = false) -> Element {
+  easel.parse(svg(depth.solids(drawing), is_wobbly))
+}
 
 fn frames_of(film: Element) -> List<Element> {
   film.all().filter(element => element.get("class") == "frame")
@@ -38,7 +40,7 @@ fn grid_shift(grid: Element, microseconds: Int) -> Point {
 }
 
 test "the animation shows each of its 40 frames in turn, for a sixteenth of a second, and loops" {
-  file = film(drawing_of([part(disc(0, 500, 50))]))
+  file = film(drawing_of([part(disc(0, 500, 50))]), is_wobbly: each(false, true))
   (window, frames) = (window_of(file), frames_of(file))
   expect file.needs("viewBox") == "0 0 6000 4800" and frames.size == 40
   expect window.attributes == [("width", "6000"), ("height", "4800")]
@@ -98,5 +100,14 @@ test "a part in the farthest corner swings out past the sheet, but stays in the 
   coats = frames_of(file).flat_map(frame => easel.coats(frame, Coat {}))
   ink = coats.flat_map(coat => ruler.read(coat.path))
   expect ink.any(spot => spot.x > 2800.0)
+  expect ink.all(spot => spot.x.abs() < 2950.0 and -150.0 < spot.y < 4550.0)
+}
+
+test "so does a large one that wobbles there" {
+  corner = cornered(List.filled_by(64, i => at(2000 - i % 2 * 900, i / 2 * 4400 / 31)))
+  file = film(drawing_of([part(corner, side: corner, is_mirrored: true)]), is_wobbly: true)
+  coats = frames_of(file).flat_map(frame => easel.coats(frame, Coat {}))
+  ink = coats.flat_map(coat => ruler.read(coat.path))
+  expect ink.any(spot => spot.y < 0.0)
   expect ink.all(spot => spot.x.abs() < 2950.0 and -150.0 < spot.y < 4550.0)
 }

@@ -40,11 +40,7 @@ pub view Actions() {
     </Menu>
     <Menu class="ghost" disabled={studio.solids.is_empty()}>
       view label() { <Icon name={icons.download}/>"Save" }
-      <MenuItem
-        on.click={download("rolling-bear.svg", "image/svg+xml", flipbook.svg(studio.solids))}
-      >
-        "Animation, to show a friend"
-      </MenuItem>
+      <MenuItem on.click={save_animation()}>"Animation, to show a friend"</MenuItem>
       <MenuItem on.click={download("bear.json", "application/json", json.encode(studio.bear))}>
         "Drawing, to open later"
       </MenuItem>
@@ -66,6 +62,10 @@ fn replace_bear(take fresh: Drawing) {
   if not studio.start_over(fresh) { return }
   sleeper.turn_to(0)
   if is_loss { toasts.show("Undo brings your last bear back.") }
+}
+
+fn save_animation() {
+  download("rolling-bear.svg", "image/svg+xml", flipbook.svg(studio.solids, sleeper.is_wobbly))
 }
 
 fn download(name: Str, content_type: Str, text: Str) {

@@ -57,6 +57,7 @@ fn coats_in(tab: BrowserTab, place: Str) -> List<Coat> {
 test "the animation paints just what the bed, the sheets and the turnaround do, coat for coat" {
   set_time_limit(300s)
   tab = open_with(little_bear())
+  if each(false, true) { tab.click("Wobble") }
   tab.click("Save")
   tab.click("Animation, to show a friend")
   file = easel.parse(tab.downloads()[0].text())
