@@ -212,3 +212,10 @@ test "Poke, Wobble and the slider fit any window, and stay put as the bear turns
     expect tab.is_checked("Wobble") != was_on
   }
 }
+
+test "Help explains the switch" {
+  set_time_limit(120s)
+  tab = open_tab("/")
+  tab.click("Help")
+  expect tab.has_text(css("dialog"), "Turn on Wobble")
+}

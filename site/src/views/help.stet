@@ -32,6 +32,10 @@ pub view Help() {
             "The bear rolls away from your finger. Drag it across the bed to stop at any angle."
           </li>
           <li>
+            <b>"Let it wobble. "</b>
+            "Turn on Wobble, and the outlines waver as in a flipbook: on the bed, in the turnaround and in a saved animation. At 0° and 90° the bear stays just as you drew it."
+          </li>
+          <li>
             <b>"No mouse? "</b>
             "On a sheet, Enter picks up a pen. The arrow keys move it, faster with Shift, and Enter presses and lifts it. Escape puts it away."
           </li>
