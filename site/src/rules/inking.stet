@@ -16,7 +16,9 @@ pub fn view_box_around(shapes: [Shape], is_wobbly: Bool) -> Text {
   for shape in shapes {
     for point in shape.points {
       reach = max(reach, point.x.abs() + line_width)
-      if is_wobbly { margin = max(margin, max(-point.y, point.y - sheet_height) + line_width) }
+      if is_wobbly {
+        margin = max(margin, max(-point.y, point.y - sheet_height) + line_width)
+      }
     }
   }
 

@@ -5,7 +5,7 @@ import ./depth { Solid }
 import ./drawing { PartId }
 import ./geometry { Bounds, Point, rounded_point }
 import ./pose { Shape }
-import ./tracing
+import ./tracing { handle }
 
 // No outline strays farther than this, or than a tenth of its size.
 pub const max_stray = 40
@@ -18,13 +18,52 @@ const fade_span = 45
 
 // The bear as the bed, the turnaround and the animation show it.
 pub fn posed(solids: [Solid], turned: Angle, is_wobbly: Bool) -> List<Shape> {
+  spec steady = pose.pose(solids, turned)
+  claim if not is_wobbly or turned == angle.front or turned == angle.side { result == steady }
+  claim result.size == steady.size and every i, shape in steady { is_tracing_of(result[i], shape) }
+
   shapes = pose.pose(solids, turned)
   if is_wobbly { shapes.map(shape => wobbled(shape, turned)) } else { shapes }
 }
 
+// It's the same shape, and neither a point nor a handle of its curve has strayed too far.
+spec fn is_tracing_of(traced: Shape, steady: Shape) -> Bool {
+  (traced.id, traced.kind, traced.colour) == (steady.id, steady.kind, steady.colour)
+    and traced.is_smooth == steady.is_smooth
+    and traced.points.size == steady.points.size
+    and every i in 0..steady.points.size { is_near_at(traced.points, steady, i, allowance(steady)) }
+}
+
+spec fn is_near_at(points: [Point], steady: Shape, i: Int, limit: Int) -> Bool {
+  gap_squared(points[i], steady.points[i]) <= limit * limit
+    and if steady.is_smooth {
+      gap_squared(handle(points, i, 1, steady.kind), handle(steady.points, i, 1, steady.kind))
+          <= limit * limit
+        and gap_squared(
+          handle(points, i, -1, steady.kind),
+          handle(steady.points, i, -1, steady.kind),
+        ) <= limit * limit
+    }
+}
+
+// That's 40, or a tenth of the greater of the shape's width and its height if that's less.
+spec fn allowance(steady: Shape) -> Int {
+  bounds = Bounds.around(steady.points)
+  min(40, max(bounds.right - bounds.left, bounds.bottom - bounds.top) / 10)
+}
+
+spec fn gap_squared(a: Point, b: Point) -> Int {
+  (a.x - b.x) * (a.x - b.x) + (a.y - b.y) * (a.y - b.y)
+}
+
 fn wobbled(shape: Shape, turned: Angle) -> Shape {
+  claim is_tracing_of(result, shape)
+  claim if turned == angle.front or turned == angle.side { result == shape }
+
   bounds = Bounds.around(shape.points)
   size = max(bounds.width(), bounds.height())
+  limit = min(max_stray, size / 10)
+  prove limit == allowance(shape)
   wanted = min(max_swing, size / 32) * strength(turned) / angle.one
 
   // A curve through points that are far apart can swing wider than they do, so it may get less.
@@ -33,7 +72,7 @@ fn wobbled(shape: Shape, turned: Angle) -> Shape {
       point.plus(push(point.minus(bounds.centre()), size, shape.id.part, turned, swing))
     })
 
-    if stays_within(points, shape, min(max_stray, size / 10)) { return Shape { ..shape, points } }
+    if stays_near(points, shape, limit) { return Shape { ..shape, points } }
   }
 
   shape
@@ -63,22 +102,33 @@ fn push(from_centre: Point, size: Int, part: PartId, turned: Angle, swing: Int) 
 
 // Whether the ink through these points is everywhere within the limit of the shape's own. A curve
 // moves no farther than its ends and its handles do.
-fn stays_within(points: [Point], shape: Shape, limit: Int) -> Bool {
+fn stays_near(points: [Point], shape: Shape, limit: Int) -> Bool {
+  claim if result {
+    every i in 0..points.size { is_near_at(points, shape, i, limit) }
+  }
+
   for i, point in points {
+    invariant every done in 0..i { is_near_at(points, shape, done, limit) }
+
     if not is_within(point, shape.points[i], limit) { return false }
-    if not shape.is_smooth { continue }
-    for way in [-1, 1] {
-      handle = tracing.handle(points, i, way, shape.kind)
-      if not is_within(handle, tracing.handle(shape.points, i, way, shape.kind), limit) {
-        return false
-      }
+    if shape.is_smooth
+        and not (is_handle_within(points, shape, i, 1, limit)
+          and is_handle_within(points, shape, i, -1, limit)) {
+      return false
     }
   }
 
   true
 }
 
+fn is_handle_within(points: [Point], shape: Shape, index: Int, way: Int, limit: Int) -> Bool {
+  steady = handle(shape.points, index, way, shape.kind)
+  is_within(handle(points, index, way, shape.kind), steady, limit)
+}
+
 fn is_within(point: Point, other: Point, limit: Int) -> Bool {
+  claim result == (gap_squared(point, other) <= limit * limit)
+
   step = point.minus(other)
   step.dot(step) <= limit * limit
 }
