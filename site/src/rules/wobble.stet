@@ -5,6 +5,7 @@ import ./depth { Solid }
 import ./drawing { PartId }
 import ./geometry { Bounds, Point, rounded_point }
 import ./pose { Shape }
+import ./straying { allowance, are_near, handle_at, is_near_at, is_tracing_of, spot }
 import ./tracing { handle }
 
 // No outline strays farther than this, or than a tenth of its size.
@@ -24,36 +25,6 @@ pub fn posed(solids: [Solid], turned: Angle, is_wobbly: Bool) -> List<Shape> {
 
   shapes = pose.pose(solids, turned)
   if is_wobbly { shapes.map(shape => wobbled(shape, turned)) } else { shapes }
-}
-
-// It's the same shape, and neither a point nor a handle of its curve has strayed too far.
-spec fn is_tracing_of(traced: Shape, steady: Shape) -> Bool {
-  (traced.id, traced.kind, traced.colour) == (steady.id, steady.kind, steady.colour)
-    and traced.is_smooth == steady.is_smooth
-    and traced.points.size == steady.points.size
-    and every i in 0..steady.points.size { is_near_at(traced.points, steady, i, allowance(steady)) }
-}
-
-spec fn is_near_at(points: [Point], steady: Shape, i: Int, limit: Int) -> Bool {
-  gap_squared(points[i], steady.points[i]) <= limit * limit
-    and if steady.is_smooth {
-      gap_squared(handle(points, i, 1, steady.kind), handle(steady.points, i, 1, steady.kind))
-          <= limit * limit
-        and gap_squared(
-          handle(points, i, -1, steady.kind),
-          handle(steady.points, i, -1, steady.kind),
-        ) <= limit * limit
-    }
-}
-
-// That's 40, or a tenth of the greater of the shape's width and its height if that's less.
-spec fn allowance(steady: Shape) -> Int {
-  bounds = Bounds.around(steady.points)
-  min(40, max(bounds.right - bounds.left, bounds.bottom - bounds.top) / 10)
-}
-
-spec fn gap_squared(a: Point, b: Point) -> Int {
-  (a.x - b.x) * (a.x - b.x) + (a.y - b.y) * (a.y - b.y)
 }
 
 fn wobbled(shape: Shape, turned: Angle) -> Shape {
@@ -103,6 +74,7 @@ fn push(from_centre: Point, size: Int, part: PartId, turned: Angle, swing: Int) 
 // Whether the ink through these points is everywhere within the limit of the shape's own. A curve
 // moves no farther than its ends and its handles do.
 fn stays_near(points: [Point], shape: Shape, limit: Int) -> Bool {
+  proved require points.size == shape.points.size
   claim if result {
     every i in 0..points.size { is_near_at(points, shape, i, limit) }
   }
@@ -122,12 +94,19 @@ fn stays_near(points: [Point], shape: Shape, limit: Int) -> Bool {
 }
 
 fn is_handle_within(points: [Point], shape: Shape, index: Int, way: Int, limit: Int) -> Bool {
+  proved require 0 <= index < points.size, points.size == shape.points.size, way == 1 or way == -1
+  claim result == are_near(
+    handle_at(points, index, way, shape.kind),
+    handle_at(shape.points, index, way, shape.kind),
+    limit,
+  )
+
   steady = handle(shape.points, index, way, shape.kind)
   is_within(handle(points, index, way, shape.kind), steady, limit)
 }
 
 fn is_within(point: Point, other: Point, limit: Int) -> Bool {
-  claim result == (gap_squared(point, other) <= limit * limit)
+  claim result == are_near(spot(point), spot(other), limit)
 
   step = point.minus(other)
   step.dot(step) <= limit * limit
