@@ -67,8 +67,6 @@ pub proof fn ink_keeps_its_limit(traced: Shape, steady: Shape, from: Size, to: S
 
   claim are_near(ink_at(traced, from, to, share), ink_at(steady, from, to, share), limit * scale)
 
-  prove is_near_at(traced.points, steady, from, limit)
-  prove is_near_at(traced.points, steady, to, limit)
   spec (new, own) = (span(traced, from, to), span(steady, from, to))
   if steady.is_smooth {
     curves_stay_near(new, own, share, limit)
@@ -172,10 +170,4 @@ proof fn discs_are_convex(x1: Int, y1: Int, x2: Int, y2: Int, done: Int, left: I
 
   spec (x, y, reach) = (left * x1 + done * x2, left * y1 + done * y2, radius * (done + left))
   claim x * x + y * y <= reach * reach
-
-  prove (x1 - x2) * (x1 - x2) + (y1 - y2) * (y1 - y2) >= 0
-  prove x1 * x2 + y1 * y2 <= radius * radius
-  prove done * left * (x1 * x2 + y1 * y2) <= done * left * (radius * radius)
-  prove left * left * (x1 * x1 + y1 * y1) <= left * left * (radius * radius)
-  prove done * done * (x2 * x2 + y2 * y2) <= done * done * (radius * radius)
 }

@@ -5,7 +5,7 @@ import ./depth { Solid }
 import ./drawing { PartId }
 import ./geometry { Bounds, Point, rounded_point }
 import ./pose { Shape }
-import ./straying { allowance, are_near, handle_at, is_near_at, is_tracing_of, spot }
+import ./straying { are_near, handle_at, is_near_at, is_tracing_of, spot }
 import ./tracing { handle }
 
 // No outline strays farther than this, or than a tenth of its size.
@@ -34,7 +34,6 @@ fn wobbled(shape: Shape, turned: Angle) -> Shape {
   bounds = Bounds.around(shape.points)
   size = max(bounds.width(), bounds.height())
   limit = min(max_stray, size / 10)
-  prove limit == allowance(shape)
   wanted = min(max_swing, size / 32) * strength(turned) / angle.one
 
   // A curve through points that are far apart can swing wider than they do, so it may get less.
