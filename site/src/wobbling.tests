@@ -3,7 +3,9 @@ import codec
 import sha256
 import test_tabs { BoundingBox, BrowserTab, css, open_tab, wait }
 import ./hands { holds, open_with, path_of, shape_in }
-import ./rules/fixtures { ball_and_dot, drawing_of, oval, part }
+import ./rules/drawing { Part, max_parts }
+import ./rules/fixtures { at, ball_and_dot, cornered, drawing_of, oval, part }
+import ./rules/outline { max_points }
 import ./rules/ruler { Spot }
 
 with test_tabs
@@ -218,4 +220,19 @@ test "Help explains the switch" {
   tab = open_tab("/")
   tab.click("Help")
   expect tab.has_text(css("dialog"), "Turn on Wobble")
+}
+
+test "the largest drawing wobbles on the bed and in the turnaround" {
+  set_time_limit(300s)
+  densest = cornered(List.filled_by(max_points, i => at(-1000 - i % 2 * 40, 1000 + i * 2)))
+  heavy = Part { ..part(densest, side: densest, is_mirrored: true), kind: :line }
+  tab = open_with(drawing_of(List.filled(max_parts, heavy)))
+  tab.type("Roll", "45")
+  last = shape_in(".bed", max_parts - 1, is_twin: true)
+  steady = path_of(tab, last)
+  tab.click("Wobble")
+  wobbling = path_of(tab, last)
+  expect 15.0 <= ruler.gap(ruler.read(wobbling), ruler.read(steady)) <= 40.0
+  expect wobbling
+    == path_of(tab, shape_in(".turnaround li:nth-child(2)", max_parts - 1, is_twin: true))
 }
