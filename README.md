@@ -24,7 +24,7 @@ It's a page of HTML and SVG, written in Stet. Stet's pages are experimental, and
 ## Its rules
 
 **At the two drawn angles, every part looks exactly as it was drawn.**
-- Proved: At 0°, every shape has exactly the points of its front outline, joined in the same way, by a curve or by straight edges. At 90°, it has those of its side outline, if one was drawn. At 180° and 270°, it has the mirror images of those. At every angle it has its part's colour, and stays a filled shape or a line.
+- Proved: At 0°, every shape has exactly the points of its front outline, joined in the same way, by a curve or by straight edges. At 90°, it has those of its side outline, if one was drawn. That's so with Wobble on too. With it off, at 180° and 270° it has the mirror images of those. At every angle it has its part's colour, and stays a filled shape or a line.
 - Only tested: That the ink is within 15 units of the pencil line, what a guessed side looks like, where the points go between those four angles, and turning a shape into SVG.
 
 **Parts are layered by depth, and ties go by drawing order.**
@@ -57,11 +57,19 @@ It's a page of HTML and SVG, written in Stet. Stet's pages are experimental, and
 - Proved: Attaching picks the twin whose middle is nearer, or the drawn one in a tie. Deleting a part hands on those attached to it, and a Mirrored switch picks again for its part and those attached to it. No other change to a shape alters an attachment.
 - Only tested: That the choice and the list show this, and how the samples are attached.
 
+**A wobbling outline strays at most 40 units, and at most a tenth of its width or its height, whichever is greater.**
+- Proved: That's so at every angle, for every point of every shape, and all along the edges or curves between them. The shapes are the same ones, in the same order and colours. The limit is checked on every call, and a wobble that would break it is weakened until it doesn't.
+- Only tested: That there's a wobble at all, that it's a few gentle bumps which differ in each frame, and that the bed, the turnaround and the animation show the same one and the sheets none.
+
+**With Wobble off, every picture and saved file is as it was before there was a switch.**
+- Proved: The shapes are then exactly the unwobbled ones, at every angle.
+- Only tested: The bed's and the turnaround's scale, and the saved files.
+
 **While a menu is open, no shortcut changes the drawing.**
 - Only tested: That the page's shortcuts and a sheet's keys then do nothing, that the menu's own keys still work, and that Escape only closes it.
 
-**In a window that's 320 pixels wide or more, every outline stays inside the bed.** A drawing that swings wide travels less far, and is shown smaller if that isn't enough. Its scale doesn't vary with the angle, and the sample bears are at full size.
-- Only tested: The room that a drawing needs, with random outlines, and the bed's layout, with far-flung parts in five sizes of window.
+**In a window that's 320 pixels wide or more, every outline stays inside the bed.** A drawing that swings wide travels less far, and is shown smaller if that isn't enough. Its scale doesn't vary with the angle, and the sample bears are at full size, with one small exception for [Wobble](#wobble).
+- Only tested: The room that a drawing needs, with random outlines, and the bed's layout, with far-flung parts in five sizes of window. Both are tried with Wobble off and on.
 
 These are proved too:
 - Every drawing can be pinned and posed at every angle. That always ends, and never panics unless memory runs out, and every shape has at least 64 points.
@@ -70,7 +78,7 @@ These are proved too:
 
 **Checked at run time.** A drawing that's opened or reloaded is refused unless its parts have different ids, its points are on the sheet, its marks are in order, and its attachments make no loop and name no missing part or twin. The proofs cover every drawing that passes.
 
-**Where the proofs stop.** They end at a list of shapes, and start from a gesture or a change. Apart from pinning and posing, they're about calls that return, so a panic in tracing a stroke, editing or inking is only looked for, by tests with random strokes, outlines and clicks. Picking, undo, saving, the keyboard's pen and the views are only tested.
+**Where the proofs stop.** They end at a list of shapes, and start from a gesture or a change. Apart from pinning and posing, they're about calls that return, so a panic in tracing a stroke, editing, wobbling or inking is only looked for, by tests with random strokes, outlines and clicks. Picking, undo, saving, the keyboard's pen and the views are only tested.
 
 **The saved animation** has its own markup, and is only tested. The tests read the file as a browser would. They check that it shows 40 frames 9° apart, at 16 a second and in a loop, that each has every shape in its layer and colours, and that it paints just what the bed, the sheets and the turnaround do.
 
@@ -91,7 +99,7 @@ A part *carries* those that are attached to it, and all that they carry. No part
 
 - While it's on, filled shapes and lines waver about their true outlines on the bed, in the turnaround and in a saved animation, with a few slow bumps that change as the bear turns. Paint and shading go with the outline. The sheets and the thumbnails never wobble, and colours, layers and timing don't change.
 - **Nothing wobbles at exactly 0° or 90°.** The ticket asked for a wobble in each frame, but the brief says that at the two drawn angles every part looks exactly as it was drawn, and that comes first. So the switch shows nothing until the bear is turned. The wobble dies away over the last 4.5° on either side, so that no outline jumps. The back and the far side weren't drawn, so they do wobble.
-- An outline strays at most 40 units, and at most a tenth of its width or its height at that angle, whichever is greater.
+- An outline strays at most 40 units, and at most a tenth of its width or its height at that angle, whichever is greater. A small shape has fewer bumps, and a speck under 32 units has none.
 - The wobble depends only on the drawing and the angle, so a bear at rest holds still.
 - A drawing that only just fits the bed or the turnaround is given a little more room while the switch is on, so that no bump is cut off. The sample bears keep their size, except in a window under 330 pixels wide and over about 1190 tall. There their arms already touch the bed's sides, so they're shown up to 2.5% smaller.
 - The switch is off when the page loads. It isn't saved with the drawing, and isn't a step of Undo. While it's off, every picture and file is as it would be without it.
@@ -118,6 +126,6 @@ Distances are in a drawing's units. A sheet is 4000 wide, so a pixel is about te
 
 ## The code
 
-site/src/rules/ has no vars or views. A drawing goes through it in this order: `drawing` holds the parts, `depth` pins them and adds the twins, `turning` and `matching` turn each one, `pose` layers them, and `inking` writes the paths. `room` says how much of the bed they need. `gesture` says what the pointer does, and `tracing` turns a stroke into an `outline`. `carrying` moves or resizes a part with all that it carries, `resizing` works out the stretch, and `ancestry` shows that attachments make no loop. Every outline has 64 marks, by which it's lined up with another, and a traced one also keeps the corners between them. The state is in `studio`, `sleeper` and `pen`, and the markup is in site/src/views/.
+site/src/rules/ has no vars or views. A drawing goes through it in this order: `drawing` holds the parts, `depth` pins them and adds the twins, `turning` and `matching` turn each one, `pose` layers them, `wobble` makes them waver within the limit that `straying` defines, and `inking` writes the paths. `room` says how much of the bed they need. `gesture` says what the pointer does, and `tracing` turns a stroke into an `outline`. `carrying` moves or resizes a part with all that it carries, `resizing` works out the stretch, and `ancestry` shows that attachments make no loop. Every outline has 64 marks, by which it's lined up with another, and a traced one also keeps the corners between them. The state is in `studio`, `sleeper` and `pen`, and the markup is in site/src/views/.
 
 The page uses Stet's look, icons, sortable list, undo, menus, dialog, toasts, tooltips, shortcuts and file button. It leaves out zoomable and gestures, since a drag on a sheet has to draw and not pan. It leaves out panes and tabs, since the two sheets have to stay side by side at one scale for their level lines to meet. Attached to is a plain select and not a combobox, since it has at most 60 plain names, and typing already finds one.
