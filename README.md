@@ -23,13 +23,18 @@ It's a page of HTML and SVG, written in Stet. Stet's pages are experimental, and
 
 ## Its rules
 
+Distances are in a drawing's units, and a sheet is 4000 wide. A *shape* is a part or its twin, and its *pin* is the point that gives it its depth.
+
+**A guessed side can change when another part does.** Where a rule says that an edit leaves a part alone, that's proved of what was drawn for it. A side that's still guessed is worked out afresh from the parts before it, so it can shift when one of those is changed, deleted or reordered, even with Move alone on. That can change what covers what, from the front too. Dragging or drawing a side settles it.
+
 **At the two drawn angles, every part looks exactly as it was drawn.**
-- Proved: At 0°, every shape has exactly the points of its front outline, joined in the same way, by a curve or by straight edges. At 90°, it has those of its side outline, if one was drawn. That's so with Wobble on too. With it off, at 180° and 270° it has the mirror images of those. At every angle it has its part's colour, and stays a filled shape or a line.
+- Proved: At 0°, every shape has exactly the points of its front outline, joined in the same way, by a curve or by straight edges. At 90°, it has those of its side outline, if one was drawn. That's so with Wobble on too. With Wobble off, 180° and 270° show those two outlines in a mirror. At every angle it has its part's colour, and stays a filled shape or a line.
 - Only tested: That the ink is within 15 units of the pencil line, what a guessed side looks like, where the points go between those four angles, and turning a shape into SVG.
 
 **Parts are layered by depth, and ties go by drawing order.**
-- Proved: A shape is pinned at the middle of its front outline, and of its side outline, drawn or guessed, rounded as described below. So a drag on the side sheet never sends it the other way in depth, and one that's straight up or down leaves its depth alone. At every angle, its depth is that pin's, turned by the page's own sine and cosine. Of any two shapes, the nearer is painted on top, or the later one if they're level. Shapes whose drawn outlines have the same middles tie at every angle.
-- Proved: Rounding can't upset a clear lead. At 0°, a part whose middle is over 200 units farther right on the side sheet is on top, if both sides were drawn. At 90°, so is a shape whose middle is over 200 farther left on the front sheet.
+- Proved: A shape's pin is at the middle of its front and side outlines, [rounded](#where-the-brief-was-silent). So on the side sheet, a drag to the right never sends it back, a drag to the left never brings it forward, and one that's straight up or down leaves its depth alone.
+- Proved: At every angle, a shape's depth is its pin's, turned by the page's own sine and cosine. Of any two shapes, the nearer is painted on top, or the later one if they're level. Shapes whose drawn outlines have the same middles tie at every angle.
+- Proved: Rounding never hides a part that's clearly nearer. At 0°, a part is on top of another if its middle is over 200 units farther right on the side sheet, and both sides were drawn. At 90°, a shape is on top if its middle is over 200 farther left on the front sheet.
 - Proved: A shape whose side is still guessed is pinned at least as near to the front as every earlier shape whose bounds it overlaps, so at 0° a new stroke can't vanish behind what it was drawn on.
 - Only tested: How much nearer a guessed side is pinned, that the page's sine is within 0.2% of the true one, and that the SVG keeps the order.
 
@@ -39,7 +44,8 @@ It's a page of HTML and SVG, written in Stet. Stet's pages are experimental, and
 
 **Each mirrored part has exactly one twin, and editing either updates both.**
 - Proved: At every angle, each part shows once, with one twin if it's mirrored and none if it isn't. At 0°, the twin is its exact mirror image. The two are pinned at the same depth, straight across the centre line from each other, and have the same side outline.
-- Proved: Dragging either on the front sheet shifts all its points with the pointer, as far as the sheets and what it carries allow, and shifts the other's just as far in the mirror. Carried twins go as far as each other in the mirror too. Giving either a new front outline gives the other its mirror image. Bending or redrawing a shape touches no other part, and moving or resizing it touches only those that it carries. On the side sheet, they all leave every front outline alone.
+- Proved: When either twin is dragged or carried on the front sheet, the other goes just as far in the mirror. Giving either a new front outline gives the other its mirror image.
+- Proved: Bending or redrawing a shape changes no other part, and moving or resizing it changes only those that it carries. Nothing that's done on the side sheet changes a front outline.
 - Only tested: Which shape a press takes hold of, telling a click from a drag, the arrow keys, and the outline that resizing, bending or redrawing makes. It's proved only that stretching or bending an outline keeps its number of points.
 
 **Moving a part on the front sheet never changes how high its side is against its front.**
@@ -54,7 +60,7 @@ It's a page of HTML and SVG, written in Stet. Stet's pages are experimental, and
 
 **No part ever carries itself, or is attached to a part that's gone.**
 - Proved: That holds of every drawing, whatever is done to it, and no part follows a twin that isn't there. An attachment is refused only if it would break that, and it changes nothing else in the drawing.
-- Proved: Attaching picks the twin whose middle is nearer, or the drawn one in a tie. Deleting a part hands on those attached to it, and a Mirrored switch picks again for its part and those attached to it. No other change to a shape alters an attachment.
+- Proved: Attaching picks the twin whose middle is nearer, or the drawn one in a tie. When a part is deleted, those attached to it pass to whatever it was attached to. Changing a part's Mirrored switch picks the nearer twin again, for it and for those attached to it. No other change to a shape alters an attachment.
 - Only tested: That the choice and the list show this, and how the samples are attached.
 
 **A wobbling outline strays at most 40 units, and at most a tenth of its width or its height, whichever is greater.**
@@ -73,12 +79,12 @@ It's a page of HTML and SVG, written in Stet. Stet's pages are experimental, and
 
 These are proved too:
 - Every drawing can be pinned and posed at every angle. That always ends, and never panics unless memory runs out, and every shape has at least 64 points.
-- A stroke that makes a new part is refused only when there are 60. The part goes last in the drawing order, attached to nothing, and leaves the others as they were. Deleting or reordering a part leaves the others as they were, in order, apart from the attachments that a deletion hands on.
+- A stroke that makes a new part is refused only when there are 60. The part goes last in the drawing order, attached to nothing, and leaves the others as they were. Deleting or reordering a part leaves the others as they were, and in order, except that those attached to a deleted part are attached afresh.
 - A poke always plans a roll of at least a quarter turn, which ends on the bed, face up or face down. It goes the way that it's pushed, unless there's no room for a quarter turn.
 
 **Checked at run time.** A drawing that's opened or reloaded is refused unless its parts have different ids, its points are on the sheet, its marks are in order, and its attachments make no loop and name no missing part or twin. The proofs cover every drawing that passes.
 
-**Where the proofs stop.** They end at a list of shapes, and start from a gesture or a change. Apart from pinning and posing, they're about calls that return, so a panic in tracing a stroke, editing, wobbling or inking is only looked for, by tests with random strokes, outlines and clicks. Picking, undo, saving, the keyboard's pen and the views are only tested.
+**Where the proofs stop.** They start from a gesture that's already been read from the pointer, and end at the list of shapes to paint. Only pinning and posing are proved never to crash. A crash in tracing a stroke, editing, wobbling or inking is only looked for, by tests with random strokes, outlines and clicks. Picking, undo, saving, the keyboard's pen and the views are only tested.
 
 **The saved animation** has its own markup, and is only tested. The tests read the file as a browser would. They check that it shows 40 frames 9° apart, at 16 a second and in a loop, that each has every shape in its layer and colours, and that it paints just what the bed, the sheets and the turnaround do.
 
