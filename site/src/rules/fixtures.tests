@@ -42,6 +42,14 @@ pub fn star(centre: Point, tips: Int, first: Int, second: Int) -> List<Point> {
   })
 }
 
+// A path round a circle, in degrees clockwise from its top. A negative sweep runs the other way.
+pub fn arc(centre: Point, radius: Int, start: Int, sweep: Int) -> List<Point> {
+  List.filled_by(sweep.abs() / 6 + 1, i => {
+    turn = F64(start + 6 * i * sweep.sign()).to_radians()
+    centre.plus(rounded_point(F64(radius) * turn.sin(), -F64(radius) * turn.cos()))
+  })
+}
+
 pub fn fur(tufts: Int) -> List<Point> { star(at(0, 2200), tufts, 900, 1100) }
 
 // An outline of straight edges through just these points.
