@@ -110,6 +110,11 @@ A part *carries* those that are attached to it, and all that they carry. No part
 - A drawing that only just fits the bed or the turnaround is given a little more room while the switch is on, so that no bump is cut off. The sample bears keep their size, except in a window under 330 pixels wide and over about 1190 tall. There their arms already touch the bed's sides, so they're shown up to 2.5% smaller.
 - The switch is off when the page loads. It isn't saved with the drawing, and isn't a step of Undo. While it's off, every picture and file is as it would be without it.
 
+## Between the views
+
+- **A ring** is a line whose ends are no farther apart than a quarter of its width or its height, whichever is greater. When a part's front and side are both rings, it turns as it would if drawn with Shape, wherever the pen began and whichever way it ran. It stays an unfilled line. Any other line is blended end to end, and so is a ring whose other view isn't one, even if that's a guessed side.
+- **A ring's gap or overlap never jumps.** If it's at the same place in two neighbouring views, it stays. Otherwise one view's has closed by halfway, with the straight edge that Shape would draw, and then the other's opens. In a degree of turn, each end goes at most a 400th of the way round. Where the two views look alike, that moves the ink by at most a hundredth of the ring's width or height, plus 3 units for rounding.
+
 ## Strokes
 
 Distances are in a drawing's units. A sheet is 4000 wide, so a pixel is about ten.
@@ -132,6 +137,6 @@ Distances are in a drawing's units. A sheet is 4000 wide, so a pixel is about te
 
 ## The code
 
-site/src/rules/ has no vars or views. A drawing goes through it in this order: `drawing` holds the parts, `depth` pins them and adds the twins, `turning` and `matching` turn each one, `pose` layers them, `wobble` makes them waver within the limit that `straying` defines, and `inking` writes the paths. `room` says how much of the bed they need. `gesture` says what the pointer does, and `tracing` turns a stroke into an `outline`. `carrying` moves or resizes a part with all that it carries, `resizing` works out the stretch, and `ancestry` shows that attachments make no loop. Every outline has 64 marks, by which it's lined up with another, and a traced one also keeps the corners between them. The state is in `studio`, `sleeper` and `pen`, and the markup is in site/src/views/.
+site/src/rules/ has no vars or views. A drawing goes through it in this order: `drawing` holds the parts, `depth` pins them and adds the twins, `turning`, `matching` and `rings` turn each one, `pose` layers them, `wobble` makes them waver within the limit that `straying` defines, and `inking` writes the paths. `room` says how much of the bed they need. `gesture` says what the pointer does, and `tracing` turns a stroke into an `outline`. `carrying` moves or resizes a part with all that it carries, `resizing` works out the stretch, and `ancestry` shows that attachments make no loop. Every outline has 64 marks, by which it's lined up with another, and a traced one also keeps the corners between them. The state is in `studio`, `sleeper` and `pen`, and the markup is in site/src/views/.
 
 The page uses Stet's look, icons, sortable list, undo, menus, dialog, toasts, tooltips, shortcuts and file button. It leaves out zoomable and gestures, since a drag on a sheet has to draw and not pan. It leaves out panes and tabs, since the two sheets have to stay side by side at one scale for their level lines to meet. Attached to is a plain select and not a combobox, since it has at most 60 plain names, and typing already finds one.

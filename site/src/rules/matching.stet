@@ -55,7 +55,7 @@ fn span_between(outline: Outline, start: Int, end: Int, kind: Kind) -> List<Poin
 }
 
 // Numbers the marks of `to`, starting and running so that they lie closest to those of `from`.
-fn matched_marks(from: [Point], to: [Point], kind: Kind) -> List<Int> {
+pub fn matched_marks(from: [Point], to: [Point], kind: Kind) -> List<Int> {
   proved require are_marks(from), are_marks(to)
   claim never panics
   claim result.size == mark_count and every mark in result { 0 <= mark < mark_count }

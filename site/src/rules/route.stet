@@ -18,6 +18,19 @@ pub fn Route.new(take points: List<Point>) -> Route {
   Route { points, distances }
 }
 
+// Goes on along a leg that starts where this route ends. The leg counts as this long, whatever its
+// real length is.
+pub fn Route.extend(edit self, leg: Route, length: F64) {
+  proved require 0.0 <= length <= 30_000.0
+  claim never panics
+
+  passed = @length()
+  for share in leg.corners() + [1.0] {
+    @points.push(leg.at(share))
+    @distances.push(passed + share * length)
+  }
+}
+
 pub fn Route.length(self) -> F64 { @distances[@distances.size - 1] }
 
 // The point that is this share of the way along.

@@ -7,6 +7,7 @@ import ./depth { Solid }
 import ./geometry { Bounds, Point }
 import ./matching
 import ./outline { Outline, mark_count }
+import ./rings
 
 // The back and the far side are the two drawn views in a mirror.
 fn key_outline(solid: Solid, quarter: Int) -> Outline {
@@ -53,8 +54,25 @@ pub fn points_at(solid: Solid, turned: Angle) -> List<Point> {
   (quarter, progress) = (turned / quarter_turn, turned % quarter_turn)
   passed = key_outline(solid, quarter)
   if progress == 0 { return passed.points }
-  pairs = matching.matched(passed, key_outline(solid, quarter + 1), solid.kind)
+  next = key_outline(solid, quarter + 1)
+  pairs = if turns_as_ring(solid) {
+    rings.matched(passed, next, share_at(progress))
+  } else {
+    matching.matched(passed, next, solid.kind)
+  }
+
   blended(solid, quarter, progress, pairs)
+}
+
+fn turns_as_ring(solid: Solid) -> Bool {
+  solid.kind == :line and rings.is_ring(solid.front) and rings.is_ring(solid.side)
+}
+
+// With the sine squared, an outline eases out of one key view and into the next.
+fn share_at(progress: Progress) -> Int {
+  claim 0 <= result <= one
+
+  sine(progress) * sine(progress) / one
 }
 
 // Where each point is on its way from this quarter's key view to the next.
@@ -62,9 +80,7 @@ fn blended(solid: Solid, quarter: Int, progress: Progress, pairs: [(Point, Point
   // A quarter turn later, what's near has come round to the right.
   (across, near) = key_position(solid, quarter)
   anchor_x = (across * cosine(progress) + near * sine(progress)) / one
-
-  // With the sine squared, an outline eases out of one key view and into the next.
-  share = sine(progress) * sine(progress) / one
+  share = share_at(progress)
   pairs.map(((from, to)) => {
     Point { x: anchor_x + mix(from.x - across, to.x - near, share), y: mix(from.y, to.y, share) }
   })
@@ -90,7 +106,7 @@ pub fn is_smooth_at(solid: Solid, turned: Angle) -> Bool {
   match turned % half_turn {
     angle.front => solid.front.is_smooth()
     angle.side => solid.side.is_smooth()
-    else => solid.front.is_smooth() and solid.side.is_smooth()
+    else => solid.front.is_smooth() and solid.side.is_smooth() and not turns_as_ring(solid)
   }
 }
 
