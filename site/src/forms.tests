@@ -6,6 +6,7 @@ import ./hands { bounds_of, front, open_with, path_of, shape_in, side, stroke }
 import ./rules/drawing { Drawing, Part }
 import ./rules/fixtures { arc, at, drawing_of, part }
 import ./rules/geometry { Bounds, Point }
+import ./rules/ruler
 import ./rules/samples
 import ./rules/tracing
 
@@ -67,6 +68,21 @@ test "both lenses of the brown bear's spectacles stay round, with their side gue
   for bounds in bounds_all_round(tab, 18, [false, true]) {
     expect 230 <= bounds.width() <= 550 and 470 <= bounds.height() <= 550
   }
+}
+
+test "a bow tie whose stroke crosses itself is a bow tie at every angle" {
+  set_time_limit(120s)
+  tab = open_with(Drawing())
+  corners = [at(-600, 1700), at(700, 2350), at(700, 1650), at(-600, 2300)]
+  draw(tab, "Shape", front, corners + [corners[0]])
+  for bounds in bounds_all_round(tab, 0, [false]) {
+    expect bounds.width() >= 1200 and bounds.height() >= 550
+  }
+
+  // It still has its knot.
+  tab.type("Roll", "135")
+  knot = ruler.read(path_of(tab, shape_in(".bed", 0))).filter(spot => spot.x.abs() < 100.0)
+  expect knot.size > 0 and knot.all(spot => spot.y.is_near(2000.0, 100.0))
 }
 
 fn half_circle() -> Drawing {
