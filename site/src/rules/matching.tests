@@ -173,3 +173,82 @@ test "a gap that's in the same place in both views stays open" {
   ring = Part { ..part(front, side: side), kind: :line }
   expect ruler.gap(ink_at(ring, each(0..8) * 450), ink_at(ring, 0)) <= 5.0
 }
+
+// The corners of a figure that's the same in a mirror, and usually crosses itself. If it's twisted,
+// each loop winds the other way from its mirror image, as a bow tie's wings do.
+fn tangle(seed: u64, is_twisted: Bool) -> List<Point> {
+  var rng = random.new(seed), half = List<Point>()
+  for _ in 0..2 + rng.below(3) {
+    half.push(at(rng.below(2001) - 1000, 1200 + rng.below(2001)))
+  }
+
+  other = half.map(point => point.mirrored())
+  half + if is_twisted { other } else { other.reversed() }
+}
+
+// No hand draws a figure twice just the same.
+fn roughly(figure: [Point], seed: u64) -> List<Point> {
+  var rng = random.new(seed), corners = List<Point>()
+  for corner in figure {
+    (across, down) = (rng.float() - 0.5, rng.float() - 0.5)
+    corners.push(
+      corner.plus(rounded_point(across * size_of(figure) / 25.0, down * size_of(figure) / 25.0))
+    )
+  }
+
+  corners
+}
+
+test "a shape or a ring that's nearly alike in every view keeps its look, even if it crosses itself" (
+  seeds: (u64, u64, u64),
+  is_twisted: Bool,
+  kind: Kind,
+  is_guessed: Bool,
+  is_early: Bool,
+) {
+  set_time_limit(120s)
+  figure = tangle(seeds.0, is_twisted)
+  [front, side] = [seeds.1, seeds.2].map(
+    seed => traced(stroke_round(roughly(figure, seed), seed, 0.0), kind, is_early)
+  ) else never
+
+  drawn = Part { ..part(front, side: if is_guessed { none } else { some(side) }), kind }
+  look = ruler.closed(ruler.spots(figure))
+  for quarter in 0..4 {
+    halfway = ink_at(drawn, quarter * quarter_turn + 450)
+    expect ruler.gap(halfway, look) <= size_of(figure) / 25.0 + 1.5 * ruler.length(look) / 64.0
+  }
+}
+
+test "a bow tie keeps its height however narrow its side is, and whichever wing is larger" {
+  (reach, is_backward) = (each(60, 300, 900), each(false, true))
+  front = [at(-600, 1700), at(700, 2350), at(700, 1650), at(-600, 2300)]
+  side = [at(-reach, 1650), at(reach, 2300), at(reach, 1700), at(-reach, 2350)]
+  tie = part(
+    tracing.trace(front, :filled),
+    side: tracing.trace(if is_backward { side.reversed() } else { side }, :filled),
+  )
+  ink = ink_at(tie, each(0..8) * 450)
+  expect ink.any(spot => spot.y < 1750.0) and ink.any(spot => spot.y > 2250.0)
+}
+
+// Its corners go once round a point, so it never crosses itself, however lopsided it is.
+fn splash(seed: u64) -> List<Point> {
+  var rng = random.new(seed), corners = List<Point>()
+  count = 4 + rng.below(12)
+  for i in 0..count {
+    (turn, reach) =
+      (tau * (F64(i) + rng.float()) / F64(count), 200.0 + 1800.0 * rng.float().powi(3))
+    corners.push(rounded_point(reach * turn.sin(), 2200.0 - reach * turn.cos()))
+  }
+
+  corners
+}
+
+test "a shape that doesn't cross itself is never turned inside out" (seeds: (u64, u64)) {
+  crescent = arc(at(0, 2200), 900, 0, 180) + arc(at(-480, 2200), 1020, 150, -120)
+  from = tracing.trace(each(splash(seeds.0), crescent), :filled)
+  to = each(from.mirrored(), tracing.trace(splash(seeds.1), :filled))
+  pairs = matched(from, to, :filled)
+  expect is_clockwise(pairs.map(pair => pair.0)) == is_clockwise(pairs.map(pair => pair.1))
+}
