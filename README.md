@@ -114,6 +114,8 @@ A part *carries* those that are attached to it, and all that they carry. No part
 
 - **A ring** is a line whose ends are no farther apart than a quarter of its width or its height, whichever is greater. When a part's front and side are both rings, it turns as it would if drawn with Shape, wherever the pen began and whichever way it ran. It stays an unfilled line. Any other line is blended end to end, and so is a ring whose other view isn't one, even if that's a guessed side.
 - **A ring's gap or overlap never jumps.** If it's at the same place in two neighbouring views, it stays. Otherwise one view's has closed by halfway, with the straight edge that Shape would draw, and then the other's opens. In a degree of turn, each end goes at most a 400th of the way round. Where the two views look alike, that moves the ink by at most a hundredth of the ring's width or height, plus 3 units for rounding.
+- **A filled shape or a ring that looks nearly alike in two neighbouring views keeps that look between them,** even if its stroke crosses itself, wherever the pen began and whichever way it ran. Its corners can be a little blunter on the way.
+- **That isn't promised if the two strokes take different routes round the same figure,** such as a bow tie that's crossed on one sheet and only pinched on the other, or a circle that the pen went round twice on just one. Nor is it for views that look unlike, such as a fish with a small crossed tail and its mirror image. Such a shape, or one loop of it, can thin or go flat between the views.
 
 ## Strokes
 

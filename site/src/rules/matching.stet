@@ -1,6 +1,6 @@
 // Decides which point of one outline should turn into which point of another. Without this, two
 // strokes that began in different places, or ran in opposite directions, would knot halfway.
-import ./geometry { Point }
+import ./geometry { Bounds, Point }
 import ./outline { Outline, mark_count }
 import ./route { Route }
 import ./tracing { Kind }
@@ -64,12 +64,7 @@ pub fn matched_marks(from: [Point], to: [Point], kind: Kind) -> List<Int> {
       or (every i, mark in result { mark == mark_count - 1 - i })
   }
 
-  is_backward = if kind == :line {
-    agreement(from, to) < 0
-  } else {
-    is_clockwise(from) != is_clockwise(to)
-  }
-
+  is_backward = if kind == :line { agreement(from, to) < 0 } else { runs_backward(from, to) }
   order = List.filled_by(mark_count, i => if is_backward { mark_count - 1 - i } else { i })
   if kind == :line { return order }
   start = best_start(from, order.map(mark => to[mark]))
@@ -100,6 +95,44 @@ fn agreement(first: [Point], second: [Point]) -> Int {
   total
 }
 
+// Two closed outlines are made to wind the same way, or a shape would turn inside out. But a stroke
+// that crosses itself winds both ways, so the other direction is taken if it fits far better.
+fn runs_backward(from: [Point], to: [Point]) -> Bool {
+  proved require are_marks(from), are_marks(to)
+  claim never panics
+
+  is_opposite = is_clockwise(from) != is_clockwise(to)
+  (first, second) = (squared(from), squared(to))
+
+  // There's no doubt about outlines that enclose half of their bounds, and most do.
+  if doubled_area(first).abs() + doubled_area(second).abs() >= 2 * square_width * square_width {
+    return is_opposite
+  }
+
+  (forward, backward) = (misfit(first, second), misfit(first, second.reversed()))
+  if is_opposite { 2 * backward <= 3 * forward } else { 3 * backward < 2 * forward }
+}
+
+const square_width = 1000
+
+// Stretches the marks to fill a square, so that a narrower view of a shape still fits it.
+fn squared(marks: [Point]) -> List<Point> {
+  proved require are_marks(marks)
+  claim never panics
+  claim are_marks(result)
+
+  square = Bounds { left: 0, top: 0, right: square_width, bottom: square_width }
+  Outline { points: marks }.stretched(square).points
+}
+
+// The least sum of squared distances between two outlines' marks, wherever the second is started.
+fn misfit(from: [Point], to: [Point]) -> Int {
+  proved require are_marks(from), are_marks(to)
+  claim never panics
+
+  closeness(from, from, 0) + closeness(to, to, 0) - 2 * closeness(from, to, best_start(from, to))
+}
+
 fn best_start(from: [Point], to: [Point]) -> Int {
   proved require are_marks(from), are_marks(to)
 
@@ -117,6 +150,7 @@ fn best_start(from: [Point], to: [Point]) -> Int {
 fn closeness(from: [Point], to: [Point], start: Int) -> Int {
   proved require are_marks(from), are_marks(to), 0 <= start < mark_count
   claim never panics
+  claim result.abs() <= mark_count * max_product
 
   var total = 0
   for i in 0..mark_count {
@@ -132,8 +166,12 @@ fn is_clockwise(points: [Point]) -> Bool { doubled_area(points) >= 0 }
 
 // This is negative for points that run counterclockwise.
 fn doubled_area(points: [Point]) -> Int {
+  claim if are_marks(points) { result.abs() <= mark_count * max_product }
+
   var total = 0
   for i, point in points {
+    invariant if are_marks(points) { -i * max_product <= total <= i * max_product }
+
     next = points[(i + 1) % points.size]
     total += point.x * next.y - next.x * point.y
   }
