@@ -20,6 +20,7 @@ It's a page of HTML and SVG, written in Stet. Stet's pages are experimental, and
 - **The list** says what each part is attached to, and has a thumbnail of it in its paint. A line's has a thin dark edge, so that a pale one shows.
 - **With only a keyboard,** Enter on a sheet picks up a pen that does what a mouse does, with any tool. The arrow keys move it, Enter presses and lifts it, and Escape puts it away. It only goes across or down, so curves come from Oval and Bend.
 - **Save** downloads the roll as an animated SVG, or the drawing as a file to open later. The drawing is also kept in the browser. If that fails, the page says so, and the browser asks before the tab is closed. A browser that's killed can lose its last minute of changes, so saving a file is the safe way. Every change to the drawing can be undone, up to 200 steps back, until the page is reloaded or another tab changes it. A tab that has missed another's work doesn't save over it. At its next change it catches up instead, and says so.
+- **New bear and Open** ask before they replace unsaved work. See [Replacing a drawing](#replacing-a-drawing).
 
 ## Its rules
 
@@ -71,6 +72,10 @@ Distances are in a drawing's units, and a sheet is 4000 wide. A *shape* is a par
 - Proved: The shapes are then exactly the unwobbled ones, at every angle.
 - Only tested: The bed's and the turnaround's scale, and the saved files.
 
+**New bear and Open never replace unsaved work without your say.**
+- Proved: The step that they share for replacing the drawing is taken only after the page has found no unsaved work, or has asked and been told to replace it.
+- Only tested: What counts as unsaved, that only Replace says yes, that no key changes the drawing while the question is open, and what happens if another tab changes it meanwhile.
+
 **While a menu is open, no shortcut changes the drawing.**
 - Only tested: That the page's shortcuts and a sheet's keys then do nothing, that the menu's own keys still work, and that Escape only closes it.
 
@@ -100,6 +105,13 @@ A part *carries* those that are attached to it, and all that they carry. No part
 - **Resizing** stretches what's carried on that sheet in the same proportions, about the same fixed point, to within 2 units. Sides that are stretched become drawn. On the front sheet, a carried mirrored part on a single one is widened about the centre line, with all that it carries. Growth stops, across or down, before any carried outline would cross an edge. A flat line has no proportions across its width, so what it carries just keeps its distance from it. The part in hand can't be shrunk below 30 units, but a carried one can, since it keeps its proportion.
 - **Move alone** makes moving and resizing carry nothing, and keeps the attachments. It's off when the page loads. Bend, Redraw, paint, Mirrored and the drawing order always affect only the one part.
 - Each attachment, move, resize or deletion is one step of Undo. There's one message at a time about why a move stopped, and a new reason replaces it.
+
+## Replacing a drawing
+
+- A drawing is *unsaved* unless it's blank, an unchanged sample, or the same as the drawing file that this tab last saved or opened since it loaded. An animation doesn't count, and nor does the copy that the browser keeps.
+- New bear and Open ask before they replace one. Replace is a step of Undo. Cancel and Escape change nothing, and no shortcut works while the question is open. A bad file is refused without asking.
+- If another tab changes the drawing while the question is open, Replace leaves that work alone and says so.
+- The message that Undo brings the last bear back goes as soon as another tab's change ends Undo.
 
 ## Wobble
 
@@ -141,4 +153,4 @@ Distances are in a drawing's units. A sheet is 4000 wide, so a pixel is about te
 
 site/src/rules/ has no vars or views. A drawing goes through it in this order: `drawing` holds the parts, `depth` pins them and adds the twins, `turning`, `matching` and `rings` turn each one, `pose` layers them, `wobble` makes them waver within the limit that `straying` defines, and `inking` writes the paths. `room` says how much of the bed they need. `gesture` says what the pointer does, and `tracing` turns a stroke into an `outline`. `carrying` moves or resizes a part with all that it carries, `resizing` works out the stretch, and `ancestry` shows that attachments make no loop. Every outline has 64 marks, by which it's lined up with another, and a traced one also keeps the corners between them. The state is in `studio`, `sleeper` and `pen`, and the markup is in site/src/views/.
 
-The page uses Stet's look, icons, sortable list, undo, menus, dialog, toasts, tooltips, shortcuts and file button. It leaves out zoomable and gestures, since a drag on a sheet has to draw and not pan. It leaves out panes and tabs, since the two sheets have to stay side by side at one scale for their level lines to meet. Attached to is a plain select and not a combobox, since it has at most 60 plain names, and typing already finds one.
+The page uses Stet's look, icons, sortable list, undo, menus, dialog, toasts, tooltips, shortcuts and file button. It leaves out zoomable and gestures, since a drag on a sheet has to draw and not pan. It leaves out panes and tabs, since the two sheets have to stay side by side at one scale for their level lines to meet. The question about unsaved work is an AlertDialog and not `dialog.confirm`, which in tests declined without showing itself when a file came before any click or key. Attached to is a plain select and not a combobox, since it has at most 60 plain names, and typing already finds one.

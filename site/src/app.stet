@@ -7,10 +7,16 @@ import ./views/actions { Actions }
 import ./views/inspector { Inspector }
 import ./views/parts { Parts }
 import ./views/picture
+import ./views/question { Question }
 import ./views/sheet { Paper }
 import ./views/stage { Stage }
 import ./views/toolbar { Toolbar }
 import ./views/turnaround { Turnaround }
+
+// New bear and Open never replace unsaved work without being told to.
+claim before studio.start_over(_) {
+  studio.has_unsaved_work returned false or question.may_replace returned true
+}
 
 view Page() {
   <main class="light" on.keydown={commands.hear(event)}>
@@ -31,6 +37,7 @@ view Page() {
       <Inspector/>
     </section>
     <Turnaround solids={studio.solids} is_wobbly={sleeper.is_wobbly}/>
+    <Question/>
     <toasts.ToastList/>
     <tooltips.Tooltips/>
   </main>

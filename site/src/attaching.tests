@@ -286,7 +286,7 @@ test "each sample's body carries everything, its head takes its face along, and 
   expect bear.parts.filter(part => not bear.carries(body, part.id)).map(part => part.name)
     == ["Body"]
   tab = open_with(attached_bear())
-  for button in ["New bear", label, "Select Head"] { tab.click(button) }
+  for button in ["New bear", label, "Replace", "Select Head"] { tab.click(button) }
   tab.press_in(front, "shift+down")
   expect lowered_since(tab, bear) == "Ear, Inner ear, Head, {face}"
   (left, right) = span(tab, pad)

@@ -109,5 +109,6 @@ test "a menu's own keys still work" {
   tab = open_with(body_and_belly())
   tab.press_in("New bear", "enter")
   for key in each("down down enter", "end space", "p enter").split(' ') { tab.press(key) }
+  tab.click("Replace")
   expect tab.is_visible("Select Eye patch") and not tab.is_visible("Hmph.")
 }

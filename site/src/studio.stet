@@ -14,6 +14,7 @@ import ./rules/pose
 import ./rules/samples
 
 const sample = samples.brown_bear()
+const panda = samples.panda()
 
 live saved = storage.slot("bear", sample, on.outside_change: forget_history())
 pub live bear = @saved.value
@@ -90,10 +91,14 @@ fn save(take changed: Drawing) -> ignorable Bool {
 
   if not is_replaced {
     forget_history()
-    toasts.show("Another tab has changed the drawing, so that wasn't done.", kind: :warning)
+    report_overtaken()
   }
 
   is_replaced
+}
+
+pub fn report_overtaken() {
+  toasts.show("Another tab has changed the drawing, so that wasn't done.", kind: :warning)
 }
 
 // In the middle of a gesture, Undo takes back just that.
@@ -115,15 +120,34 @@ pub fn redo_step() {
 fn forget_history() {
   select(none)
   @history.clear()
+  mention_undo.stop()
   @renamed = none
+}
+
+// The drawing in the file that this tab last saved or opened.
+var filed: Drawing? = none
+
+pub fn mark_as_filed() { @filed = copy @bear }
+
+pub fn has_unsaved_work() -> Bool {
+  not (@bear.parts.is_empty() or @bear == sample or @bear == panda or @bear == @filed)
 }
 
 // Returns false if the drawing couldn't be replaced.
 pub fn start_over(take fresh: Drawing) -> Bool {
+  is_loss = fresh != @bear and not @bear.parts.is_empty()
   if not commit(fresh) { return false }
   @selected = none
   @tool = if @bear.parts.is_empty() { :shape } else { :move }
+  if is_loss { mention_undo() }
   true
+}
+
+// Only a toast with a button can be taken away early, which is done by stopping its action.
+action mention_undo() {
+  restart if running
+
+  _ = await toasts.show_with_button("Undo brings your last bear back.", "OK", duration: 5s)
 }
 
 pub fn choose_tool(chosen: Tool) {

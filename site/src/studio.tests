@@ -180,12 +180,16 @@ fn make(tab: BrowserTab, change: Edit) {
     }
     :undo => tab.click("Undo")
     :redo => tab.click("Redo")
-    :start_over => start_with(tab, "Blank sheets")
+    :start_over => {
+      start_with(tab, "Blank sheets")
+      tab.click("Replace")
+    }
     :open => {
       file = json.encode(drawing_of([part(disc(0, 900, 300))]))
       tab.add_file("bear.json", "application/json", file.bytes)
       tab.type("Open", "bear.json")
       wait(1s)
+      tab.click("Replace")
     }
   }
 }

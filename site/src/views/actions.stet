@@ -11,6 +11,7 @@ import ../rules/samples
 import ../sleeper
 import ../studio
 import ./help { Help }
+import ./question
 
 pub view Actions() {
   <div class="row actions">
@@ -41,9 +42,7 @@ pub view Actions() {
     <Menu class="ghost" disabled={studio.solids.is_empty()}>
       view label() { <Icon name={icons.download}/>"Save" }
       <MenuItem on.click={save_animation()}>"Animation, to show a friend"</MenuItem>
-      <MenuItem on.click={download("bear.json", "application/json", json.encode(studio.bear))}>
-        "Drawing, to open later"
-      </MenuItem>
+      <MenuItem on.click={save_drawing()}>"Drawing, to open later"</MenuItem>
     </Menu>
     <FileButton
       class="ghost"
@@ -57,11 +56,25 @@ pub view Actions() {
   </div>
 }
 
-fn replace_bear(take fresh: Drawing) {
-  is_loss = fresh != studio.bear and not studio.bear.parts.is_empty()
+// A file may finish loading while the question about a new bear is still open.
+action replace_bear(fresh: Drawing, is_from_file: Bool = false) {
+  queue if running
+
+  if studio.has_unsaved_work() {
+    studio.cancel()
+    asked_about = copy studio.bear
+    if not await question.may_replace() { return }
+    if studio.bear != asked_about { return studio.report_overtaken() }
+  }
+
   if not studio.start_over(fresh) { return }
+  if is_from_file { studio.mark_as_filed() }
   sleeper.turn_to(0)
-  if is_loss { toasts.show("Undo brings your last bear back.") }
+}
+
+fn save_drawing() {
+  download("bear.json", "application/json", json.encode(studio.bear))
+  studio.mark_as_filed()
 }
 
 fn save_animation() {
@@ -82,7 +95,7 @@ action open_file(file: File) {
 
   // Unknown fields are skipped, so some other program's JSON reads as a drawing with no parts.
   if json.try_decode<Drawing>(text else "") is some(opened) and not opened.parts.is_empty() {
-    replace_bear(opened)
+    replace_bear(opened, is_from_file: true)
   } else {
     toasts.show("That file isn't a drawing that was saved from this page.", kind: :error)
   }
