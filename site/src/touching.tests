@@ -1,6 +1,9 @@
 // A finger that slips a little is still tapping.
+import json
 import test_tabs { BrowserTab, css, open_blank_tab }
-import ./hands { bounds_of, front, shape_in, side, stroke }
+import ./hands { bounds_of, front, kept, shape_in, side, stroke }
+import ./rules/fixtures { body_and_belly }
+import ./rules/gesture { Tool }
 
 with test_tabs
 
@@ -46,4 +49,41 @@ test "a finger's drag counts from where it began, and a mouse still drags by 3 p
   tab.click("Undo")
   stroke(tab, front, [(0, 3000), (0, 3039)])
   expect (bounds_of(tab, belly).top - top - 39).abs() <= 1
+}
+
+test "with any tool on either sheet, a finger taps within 8 pixels, and drags once it's past them" {
+  set_time_limit(300s)
+  tab = touch_screen(each(320, 1000))
+  drawing = body_and_belly()
+  tab.store(:local, "bear", json.encode(drawing))
+  for sheet in [front, side] {
+    for tool in Tool.all {
+      for button in ["Select Body", tool.label] { tab.click(button) }
+      touch(tab, sheet, -800.0, 2800.0, [(0.0, 8.0), (-8.0, 0.0), (5.0, -6.0)])
+      expect kept(tab) == drawing and tab.is_disabled("Undo") and tab.value("Name") == "Body"
+      touch(tab, sheet, -800.0, 2800.0, [(0.0, 8.5), (1.0, 1.0)])
+      expect kept(tab) != drawing
+      tab.click("Undo")
+    }
+
+    // This is one of the body's resize handles.
+    for button in ["Select Body", "Move"] { tab.click(button) }
+    touch(tab, sheet, 1060.0, 3860.0, [(8.0, 0.0)])
+    expect kept(tab) == drawing and tab.is_disabled("Undo")
+  }
+}
+
+test "nothing moves under a finger until it's dragging, and then it follows the finger back" {
+  set_time_limit(120s)
+  tab = touch_screen(390)
+  (belly, scale) = (shape_in(".bed", 2), pixel(tab))
+  top = bounds_of(tab, belly).top
+  tab.finger_down(front, 0.0, 3000.0)
+  for (pixels, moved) in [(8.0, 0), (9.0, 116), (2.0, 26)] {
+    tab.finger_move(front, 0.0, 3000.0 + pixels * scale)
+    expect bounds_of(tab, belly).top == top + moved
+  }
+
+  tab.finger_up()
+  expect bounds_of(tab, belly).top == top + 26
 }
