@@ -47,7 +47,7 @@ Distances are in a drawing's units, and a sheet is 4000 wide. A *shape* is a par
 - Proved: At every angle, each part shows once, with one twin if it's mirrored and none if it isn't. At 0°, the twin is its exact mirror image. The two are pinned at the same depth, straight across the centre line from each other, and have the same side outline.
 - Proved: When either twin is dragged or carried on the front sheet, the other goes just as far in the mirror. Giving either a new front outline gives the other its mirror image.
 - Proved: Bending or redrawing a shape changes no other part, and moving or resizing it changes only those that it carries. Nothing that's done on the side sheet changes a front outline.
-- Only tested: Which shape a press takes hold of, telling a click from a drag, the arrow keys, and the outline that resizing, bending or redrawing makes. It's proved only that stretching or bending an outline keeps its number of points.
+- Only tested: Which shape a press takes hold of, telling a click or a tap from a drag, the arrow keys, and the outline that resizing, bending or redrawing makes. It's proved only that stretching or bending an outline keeps its number of points.
 
 **Moving a part on the front sheet never changes how high its side is against its front.**
 - Proved: Such a move, of either twin, raises or lowers both outlines by exactly the same amount, and those of every part that it carries. It stops going up or down when any of them touches its sheet's edge. A part that carries nothing still goes sideways as far as the front sheet allows. A guessed side is always level with its front.
@@ -133,6 +133,7 @@ A part *carries* those that are attached to it, and all that they carry. No part
 
 Distances are in a drawing's units. A sheet is 4000 wide, so a pixel is about ten.
 
+- **A press is a click, and only selects, until it has gone more than 30 units.** A finger gets 8 pixels, if that's farther. After that it's a drag, counted from where it began, even if it comes back. That's so with any tool, on either sheet.
 - **The ink follows the pencil line.** After a stroke with Shape, Line or Redraw, on either sheet, the outline is everywhere within 15 units of the pencil line, and the pencil line is everywhere within 15 of it. That counts the straight edge that closes a shape. It's measured to the middle of the ink, which is thickened on its shaded side.
 - **A stroke longer than 30,000 units may be simplified further,** if it also has too many corners to keep. The page then says so when the pen lifts.
 - The pencil line stops at the edge of the sheet, as the ink does.

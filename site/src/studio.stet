@@ -165,11 +165,11 @@ pub fn select(shape: ShapeId?) {
   @selected = shape
 }
 
-pub fn press(sheet: Sheet, point: Point, pointer_id: Int) {
+pub fn press(sheet: Sheet, point: Point, pointer_id: Int, reach: F64 = gesture.click_reach) {
   // A second finger doesn't disturb the first.
   if @stroke is not none and pointer_id != @pointer { return }
   @pointer = pointer_id
-  @stroke = Gesture.begin(@solids, sheet, @tool, @colour, @selected, point, is_alone: @moves_alone)
+  @stroke = Gesture.begin(@solids, sheet, @tool, @colour, @selected, point, is_alone: @moves_alone, reach: reach)
   if @stroke is some(stroke) { @selected = stroke.target() } else { select_at(sheet, point) }
 }
 

@@ -43,10 +43,21 @@ pub type Aim = move(Solid) | resize(Solid, Corner) | bend(Solid) | redraw(Solid)
 
 pub type Path = List<Point> where it.size > 0
 
-pub data Gesture { sheet: Sheet, tool: Tool, aim: Aim, path: Path, is_alone: Bool = false }
+pub data Gesture {
+  sheet: Sheet,
+  tool: Tool,
+  aim: Aim,
+  path: Path,
+  is_alone: Bool = false,
+  reach: F64 = click_reach,
+}
 
 // A press that stays this near to where it began is a click, and changes nothing.
-const click_reach = 30.0
+pub const click_reach = 30.0
+
+// A finger slips, so it's given 8 pixels if that's farther. They're rounded up, since the path's
+// points are rounded too.
+pub fn tap_reach(units_in_pixel: F64) -> F64 { max((8.0 * units_in_pixel).ceil(), click_reach) }
 
 // Returns none if there's nothing here for the tool to work on.
 pub fn Gesture.begin(
@@ -57,6 +68,7 @@ pub fn Gesture.begin(
   selected: ShapeId?,
   point: Point,
   is_alone: Bool = false,
+  reach: F64 = click_reach,
 ) -> Gesture? {
   in_hand = find(solids, selected)
   picked = if in_hand is some(solid) and picking.can_grip(sheet.outline(solid), solid.kind, point) {
@@ -78,7 +90,7 @@ pub fn Gesture.begin(
     :shape | :oval | :line | :redraw => :redraw(try in_hand)
   }
 
-  Gesture { sheet, tool, aim, path: [point], is_alone }
+  Gesture { sheet, tool, aim, path: [point], is_alone, reach }
 }
 
 pub fn find(solids: [Solid], id: ShapeId?) -> Solid? { solids.first_where(solid => solid.id == id) }
@@ -97,9 +109,7 @@ pub fn Gesture.is_freehand(self) -> Bool { @tool is :redraw | :shape | :line }
 // The line stops at the sheet's edge, since that's where its ink will be.
 pub fn Gesture.pencil_line(self) -> List<Point> { @path.map(point => point.nearest_on_sheet()) }
 
-pub fn Gesture.is_click(self) -> Bool {
-  @path.all(point => point.distance_to(@path[0]) <= click_reach)
-}
+pub fn Gesture.is_click(self) -> Bool { @path.all(point => point.distance_to(@path[0]) <= @reach) }
 
 // Makes the gesture's change, and returns the shape that it changed or added, if any.
 pub fn Gesture.apply(self, edit drawing: Drawing) -> ShapeId? {

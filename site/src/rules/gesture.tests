@@ -31,6 +31,10 @@ test "a click changes nothing, whatever the tool" (sheet: Sheet, tool: Tool) {
   expect after(sheet, tool, head, [at(0, 1500), at(10, 1510)]) == bear()
 }
 
+test "a finger's tap reaches 8 pixels, or 30 units on a sheet so large that that's farther" {
+  expect [13.0, 4.0, 3.0].map(tap_reach) == [104.0, 32.0, 30.0]
+}
+
 test "on the side sheet a pen redraws the selected part, and does nothing without one" {
   path = [at(-400, 500), at(0, 900)]
   expect after(:side, :oval, left_ear, path).parts[1].side == disc(-200, 700, 200)

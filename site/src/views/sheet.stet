@@ -72,11 +72,14 @@ table key_hint(has_pen: Bool, is_drawing: Bool) -> Str {
 fn press(sheet: Sheet, event: PointerEvent) {
   if event.button != 0 { return }
   pen.put_away()
-  studio.press(sheet, point_of(event), event.id)
+  reach = if event.touch { gesture.tap_reach(scale_of(event)) } else { gesture.click_reach }
+  studio.press(sheet, point_of(event), event.id, reach: reach)
 }
 
+fn scale_of(event: PointerEvent) -> F64 { F64(2 * sheet_reach) / max(event.width, 1.0) }
+
 fn point_of(event: PointerEvent) -> Point {
-  scale = F64(2 * sheet_reach) / max(event.width, 1.0)
+  scale = scale_of(event)
   rounded_point(event.x * scale - F64(sheet_reach), event.y * scale)
 }
 
