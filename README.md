@@ -16,6 +16,7 @@ It's a page of HTML and SVG, written in Stet. Stet's pages are experimental, and
 - **Draw on the front sheet** with Shape, Oval or Line. A part that's drawn to one side gets a twin, and the Mirrored switch changes that.
 - **Adjust on the side sheet.** Drag a part to set its depth, or select it and draw it again. Until you do, the page guesses its side, and the list says so.
 - **Move** drags and resizes, **Bend** pulls an edge, and the arrow keys nudge. With either tool, on either sheet, a drag that begins within 50 units of the selected shape's blue outline takes that shape, whatever covers it. So a hidden part can be selected in the list, and then dragged. Resize handles come first. Any other drag, and every click, picks the shape on top, unless the selected one is there too and is no larger.
+- **A held arrow key** is one step of Undo, as a drag is, on a sheet or in Attached to. Each fresh press is a new step. So are the repeats that follow any other change, Undo or Redo, or that go on to another shape or sheet.
 - **Attach** a part with its Attached to choice, and it goes along when that part is moved or resized, unless Move alone is on. Both sheets mark what the selected part carries with green dots. See [Attaching](#attaching).
 - **The list** says what each part is attached to, and has a thumbnail of it in its paint. A line's has a thin dark edge, so that a pale one shows.
 - **With only a keyboard,** Enter on a sheet picks up a pen that does what a mouse does, with any tool. The arrow keys move it, Enter presses and lifts it, and Escape puts it away. It only goes across or down, so curves come from Oval and Bend.

@@ -39,8 +39,11 @@ var history = undo.History<Drawing>.new(max_steps: 200)
 pub live can_undo = @history.can_undo()
 pub live can_redo = @history.can_redo()
 
-// The part whose name is being typed, so that all its letters are one step to undo.
-var renamed: PartId? = none
+// The letters of a name are one step to undo, and so are the repeats of a held key. Changes join
+// the last step for as long as they belong to the same run.
+type Run = rename(PartId) | nudge(ShapeId) | attach(PartId)
+
+var last_run: Run? = none
 
 pub var tool = Tool.move
 pub var colour = Colour.fur
@@ -69,13 +72,13 @@ fn preview(stroke: Gesture) -> List<Solid> {
 }
 
 // Every change to the drawing comes through here. Returns false if it couldn't be made.
-fn commit(take changed: Drawing, renames: PartId? = none) -> ignorable Bool {
+fn commit(take changed: Drawing, run: Run? = none) -> ignorable Bool {
   cancel()
   if changed == @bear { return true }
   before = copy @bear
   if not save(changed) { return false }
-  if renames is none or renames != @renamed { @history.record(before) }
-  @renamed = renames
+  if run is none or run != @last_run { @history.record(before) }
+  @last_run = run
   true
 }
 
@@ -106,14 +109,14 @@ pub fn undo_step() {
   if @stroke is not none { return cancel() }
   var earlier = copy @bear
   if @history.undo(edit earlier) { save(earlier) }
-  @renamed = none
+  @last_run = none
 }
 
 pub fn redo_step() {
   cancel()
   var later = copy @bear
   if @history.redo(edit later) { save(later) }
-  @renamed = none
+  @last_run = none
 }
 
 // Another tab has changed the drawing, and Undo here mustn't erase its work.
@@ -121,7 +124,7 @@ fn forget_history() {
   select(none)
   @history.clear()
   mention_undo.stop()
-  @renamed = none
+  @last_run = none
 }
 
 // The drawing in the file that this tab last saved or opened.
@@ -169,7 +172,16 @@ pub fn press(sheet: Sheet, point: Point, pointer_id: Int, reach: F64 = gesture.c
   // A second finger doesn't disturb the first.
   if @stroke is not none and pointer_id != @pointer { return }
   @pointer = pointer_id
-  @stroke = Gesture.begin(@solids, sheet, @tool, @colour, @selected, point, is_alone: @moves_alone, reach: reach)
+  @stroke = Gesture.begin(
+    @solids,
+    sheet,
+    @tool,
+    @colour,
+    @selected,
+    point,
+    is_alone: @moves_alone,
+    reach: reach,
+  )
   if @stroke is some(stroke) { @selected = stroke.target() } else { select_at(sheet, point) }
 }
 
@@ -250,13 +262,15 @@ pub fn change_selected(change: Change) {
   shape = @selection?.id else return
   var changed = @bear
   changed.change(shape, change)
-  if not commit(changed, renames: if change is :rename(_) { shape.part } else { none }) { return }
+  run: Run? = if change is :rename(_) { :rename(shape.part) } else { none }
+  if not commit(changed, run: run) { return }
 
   // A twin that outlives its pair becomes the part itself.
   if not @bear.has(shape) { @selected = shape.other() }
 }
 
-pub fn begin_name() { @renamed = none }
+// The next change is a new step to undo.
+pub fn begin_step() { @last_run = none }
 
 pub fn nudge(sheet: Sheet, step: Point) {
   cancel()
@@ -265,7 +279,7 @@ pub fn nudge(sheet: Sheet, step: Point) {
   explain_any_stop(hand, step)
   var changed = @bear
   hand.move(edit changed, step)
-  commit(changed)
+  commit(changed, run: :nudge(solid.id))
 }
 
 // The colour goes on the selected part, and on the parts that are drawn next.
@@ -274,11 +288,12 @@ pub fn paint(chosen: Colour) {
   change_selected(:paint(chosen))
 }
 
-pub fn attach_selected(carrier: PartId?) {
+pub fn attach_selected(carrier: PartId?, is_repeat: Bool) {
   shape = @selection?.id else return
+  if not is_repeat { begin_step() }
   var changed = @bear
   changed.attach(shape.part, carrier)
-  commit(changed)
+  commit(changed, run: :attach(shape.part))
 }
 
 pub fn delete_selected() {

@@ -19,13 +19,16 @@ pub view Inspector() {
 }
 
 view Details(part: Part) {
+  // An arrow key that's held in a select makes a choice at each repeat.
+  var is_repeat = false
+
   <div class="heading">
     <input
       aria-label="Name"
       maxlength="30"
       value={part.name}
       on.input={studio.change_selected(:rename(value))}
-      on.focus={studio.begin_name()}
+      on.focus={studio.begin_step()}
     />
     <button
       class="ghost icon"
@@ -58,7 +61,13 @@ view Details(part: Part) {
   </div>
   <label class="options">
     "Attached to"
-    <select value={part.carrier()} on.change={studio.attach_selected(value)}>
+    <select
+      value={part.carrier()}
+      on.change={studio.attach_selected(value, @is_repeat)}
+      on.keydown={@is_repeat = event.repeat}
+      on.keyup={@is_repeat = false}
+      on.blur={@is_repeat = false}
+    >
       <option value="">"Nothing"</option>
       for other in studio.bear.parts.reversed() if studio.bear.can_attach(part.id, other.id) {
         <option value={other.id}>{other.title()}</option>

@@ -27,6 +27,7 @@ pub view Paper(sheet: Sheet) {
       on.pointerup={studio.release(event.id)}
       on.pointercancel={studio.lose_pointer(event.id)}
       on.keydown={hear(sheet, event)}
+      on.focus={studio.begin_step()}
       on.blur={pen.put_away()}
     >
       <line class="centre-line" y2={sheet_height}/>
@@ -84,6 +85,7 @@ fn point_of(event: PointerEvent) -> Point {
 }
 
 fn hear(sheet: Sheet, event: KeyEvent) {
+  if arrow_step(event) is not none and not event.repeat { studio.begin_step() }
   if event.alt or event.ctrl or event.meta or commands.is_menu_open() { return }
   has_pen = pen.sheet == sheet
   if event.key == "Enter" and not event.repeat { return pen.advance(sheet) }
