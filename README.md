@@ -31,7 +31,7 @@ Distances are in a drawing's units, and a sheet is 4000 wide. A *shape* is a par
 
 **At the two drawn angles, every part looks exactly as it was drawn.**
 - Proved: At 0°, every shape has exactly the points of its front outline, joined in the same way, by a curve or by straight edges. At 90°, it has those of its side outline, if one was drawn. That's so with Wobble on too. With Wobble off, 180° and 270° show those two outlines in a mirror. At every angle it has its part's colour, and stays a filled shape or a line.
-- Only tested: That the ink is within 15 units of the pencil line, what a guessed side looks like, where the points go between those four angles, and turning a shape into SVG.
+- Only tested: That the ink is within 15 units of the pencil line, what a guessed side looks like, where the points go [between those four angles](#between-the-views), including that rings and crossed shapes keep their form, and turning a shape into SVG.
 
 **Parts are layered by depth, and ties go by drawing order.**
 - Proved: A shape's pin is at the middle of its front and side outlines, [rounded](#where-the-brief-was-silent). So on the side sheet, a drag to the right never sends it back, a drag to the left never brings it forward, and one that's straight up or down leaves its depth alone.
@@ -42,7 +42,7 @@ Distances are in a drawing's units, and a sheet is 4000 wide. A *shape* is a par
 
 **Nothing flickers.**
 - Proved: From any angle, two shapes that swap layers don't swap back in less than half a turn. In a whole turn they swap at most twice. A roll starts where the bear is, never turns back, and never goes past its end.
-- Only tested: That no outline jumps at 0°, 90°, 180° or 270°, that a roll never leaps, that the bed plays the roll that was planned, and that a bear which is caught is dragged on from where it is.
+- Only tested: That no outline jumps at 0°, 90°, 180° or 270°, that a ring's gap never does, that a roll never leaps, that the bed plays the roll that was planned, and that a bear which is caught is dragged on from where it is.
 
 **Each mirrored part has exactly one twin, and editing either updates both.**
 - Proved: At every angle, each part shows once, with one twin if it's mirrored and none if it isn't. At 0°, the twin is its exact mirror image. The two are pinned at the same depth, straight across the centre line from each other, and have the same side outline.
