@@ -1,6 +1,5 @@
-import json
 import test_tabs { BrowserTab, css, open_tab }
-import ./hands { holds, path_of, shape_in }
+import ./hands { holds, open_with, path_of, shape_in }
 import ./rules/fixtures { disc, drawing_of, part }
 
 with test_tabs
@@ -47,9 +46,8 @@ fn layouts(tab: BrowserTab) -> List<(Int, List<F64>, F64)> {
 
 test "selecting a part never moves a sheet, or changes how far the page can scroll" {
   set_time_limit(300s)
-  tab = open_tab("/")
   ball = disc(0, 500, 100)
-  tab.store(:local, "bear", json.encode(drawing_of([part(ball), part(ball, side: ball)])))
+  tab = open_with(drawing_of([part(ball), part(ball, side: ball)]))
   for tool in ["Move", "Redraw", "Oval"] {
     tab.click(tool)
     tab.press("escape")
@@ -62,10 +60,7 @@ test "selecting a part never moves a sheet, or changes how far the page can scro
 }
 
 fn open_with_ball(x: Int, z: Int, radius: Int) -> BrowserTab {
-  tab = open_tab("/")
-  ball = part(disc(x, 2000, radius), side: disc(z, 2000, radius))
-  tab.store(:local, "bear", json.encode(drawing_of([ball])))
-  tab
+  open_with(drawing_of([part(disc(x, 2000, radius), side: disc(z, 2000, radius))]))
 }
 
 test "a paw that's held out and forward is in the turnaround at 45°" {

@@ -1,7 +1,10 @@
 // Moves and resizes attached parts on the page.
 import json
 import test_tabs { BrowserTab, css, open_tab, wait }
-import ./hands { bounds_of, front, kept, open_with, path_of, shape_in, side, stroke }
+import ./hands {
+  bounds_of, download_drawing, front, kept, open_file, open_with, path_of, shape_in, side,
+  start_with, stroke,
+}
 import ./rules/drawing { Drawing, Part }
 import ./rules/fixtures {
   at, attached_bear, bear_with_bow, body_id, bow_id, ear_id, head_id, inner_ear_id, nose_id, oval,
@@ -99,20 +102,11 @@ test "a bow follows its own ear, even across the centre line" {
   expect_bow_to_follow_left_ear(tab)
 }
 
-fn open_file(tab: BrowserTab, bytes: [u8]) {
-  tab.add_file("bear.json", "application/json", bytes)
-  tab.type("Open", "bear.json")
-  wait(1s)
-}
-
 test "attachments outlast a file and a reload, and a file with a loop or a missing part is refused" {
   set_time_limit(120s)
   tab = open_with(attached_bear())
-  tab.click("Save")
-  tab.click("Drawing, to open later")
-  file = tab.downloads()[0].text()
-  tab.click("New bear")
-  tab.click("Blank sheets")
+  file = download_drawing(tab)
+  start_with(tab, "Blank sheets")
   open_file(tab, file)
   tab.reload()
   add_bow(tab)
@@ -286,7 +280,8 @@ test "each sample's body carries everything, its head takes its face along, and 
   expect bear.parts.filter(part => not bear.carries(body, part.id)).map(part => part.name)
     == ["Body"]
   tab = open_with(attached_bear())
-  for button in ["New bear", label, "Replace", "Select Head"] { tab.click(button) }
+  start_with(tab, label)
+  for button in ["Replace", "Select Head"] { tab.click(button) }
   tab.press_in(front, "shift+down")
   expect lowered_since(tab, bear) == "Ear, Inner ear, Head, {face}"
   (left, right) = span(tab, pad)

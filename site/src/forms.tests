@@ -2,7 +2,9 @@
 import codec
 import sha256
 import test_tabs { BrowserTab, open_tab }
-import ./hands { bounds_of, front, open_with, path_of, shape_in, side, stroke }
+import ./hands {
+  bounds_of, download_animation, front, open_with, path_of, reel_of, shape_in, side, stroke,
+}
 import ./rules/drawing { Drawing, Part }
 import ./rules/fixtures { arc, at, drawing_of, part }
 import ./rules/geometry { Bounds, Point }
@@ -17,16 +19,10 @@ fn draw(tab: BrowserTab, tool: Str, sheet: Str, path: [Point]) {
   stroke(tab, sheet, path.map(point => (point.x, point.y)))
 }
 
-fn animation(tab: BrowserTab) -> Text {
-  tab.click("Save")
-  tab.click("Animation, to show a friend")
-  tab.downloads()[0].text()
-}
-
 // The bounds of a part's shapes at each of the animation's angles. The bed, the animation and the
 // turnaround have to agree on them.
 fn bounds_all_round(tab: BrowserTab, part: Int, twins: [Bool]) -> List<Bounds> {
-  frames = animation(tab).split_text(`<g class="frame"`).list()[1..].map(frame => Text(frame))
+  frames = reel_of(download_animation(tab)).frames
   var found = List<Bounds>()
   for number in 0..40 {
     tab.type("Roll", "{number * 9}")
@@ -98,5 +94,5 @@ test "the animations of the sample bears and of a half circle are as they always
     (half_circle(), "c68cd3694ebaf29b83a6922d2a42b1f2c132499a5bd375c232ca5a925239a23d"),
   )
 
-  expect codec.hex(sha256.sha256(animation(open_with(drawing)))) == sum
+  expect codec.hex(sha256.sha256(download_animation(open_with(drawing)))) == sum
 }

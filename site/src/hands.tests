@@ -1,6 +1,6 @@
 // Helpers for page tests, which draw on the sheets and read the pictures back.
 import json
-import test_tabs { BoundingBox, BrowserTab, css, open_tab }
+import test_tabs { BoundingBox, BrowserTab, css, open_tab, wait }
 import ./rules/drawing { Drawing }
 import ./rules/geometry { Bounds, rounded_point }
 import ./rules/ruler
@@ -8,14 +8,59 @@ import ./rules/ruler
 pub const front = "Front sheet"
 pub const side = "Side sheet"
 
-pub fn open_with(drawing: Drawing) -> BrowserTab {
-  tab = open_tab("/")
-  tab.store(:local, "bear", json.encode(drawing))
+pub fn open_with(drawing: Drawing, browser: Str = "tab") -> BrowserTab {
+  tab = open_tab("/", browser: browser)
+  keep(tab, drawing)
   tab
+}
+
+// Puts a drawing in the browser's storage, as another tab would.
+pub fn keep(tab: BrowserTab, drawing: Drawing, is_heard: Bool = true) {
+  tab.store(:local, "bear", json.encode(drawing), is_heard: is_heard)
 }
 
 pub fn kept(tab: BrowserTab) -> Drawing {
   json.try_decode<Drawing>(tab.stored(:local, "bear") else "") else panic("no drawing is kept")
+}
+
+pub fn start_with(tab: BrowserTab, choice: Str) {
+  tab.click("New bear")
+  tab.click(choice)
+}
+
+pub fn blank_sheets() -> BrowserTab {
+  tab = open_tab("/")
+  start_with(tab, "Blank sheets")
+  tab
+}
+
+pub fn open_file(tab: BrowserTab, bytes: [u8]) {
+  tab.add_file("bear.json", "application/json", bytes)
+  tab.type("Open", "bear.json")
+  wait(1s)
+}
+
+pub fn download_drawing(tab: BrowserTab) -> ignorable Text {
+  download(tab, "Drawing, to open later")
+}
+
+pub fn download_animation(tab: BrowserTab) -> ignorable Text {
+  download(tab, "Animation, to show a friend")
+}
+
+fn download(tab: BrowserTab, choice: Str) -> Text {
+  earlier = tab.downloads().size
+  tab.click("Save")
+  tab.click(choice)
+  tab.downloads()[earlier].text()
+}
+
+// An animation's text, cut into the heading that has its timing, and then its frames.
+pub data Reel { heading: Text, frames: List<Text> }
+
+pub fn reel_of(animation: Str) -> Reel {
+  pieces = animation.split_text(`<g class="frame"`).list().map(piece => Text(piece))
+  Reel { heading: pieces[0], frames: pieces[1..] }
 }
 
 // The path is in the drawing's own units.

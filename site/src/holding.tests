@@ -53,8 +53,7 @@ test "whatever breaks into a hold, on either sheet, the repeats after it are one
   set_time_limit(300s)
   (sheet, other_sheet) = each((front, side), (side, front))
   for event in Break.all {
-    tab = open_tab("/", browser: event.name)
-    tab.store(:local, "bear", json.encode(ball_and_dot()))
+    tab = open_with(ball_and_dot(), browser: event.name)
     tab.click("Select Dot")
     tab.focus(sheet)
     tab.key_down("down")

@@ -1,6 +1,6 @@
 import json
 import test_tabs { BrowserTab, css, open_tab }
-import ./hands { bounds_of, front, shape_in, stroke }
+import ./hands { blank_sheets, bounds_of, front, keep, shape_in, stroke }
 import ./rules/depth
 import ./rules/drawing { ShapeId }
 import ./rules/fixtures { at, disc, drawing_of, part }
@@ -8,13 +8,6 @@ import ./rules/geometry { Bounds }
 import ./rules/gesture { Gesture, Sheet, Tool }
 
 with test_tabs
-
-fn blank_sheets() -> BrowserTab {
-  tab = open_tab("/")
-  tab.click("New bear")
-  tab.click("Blank sheets")
-  tab
-}
 
 fn press_keys(tab: BrowserTab, keys: Str) {
   for key in keys.split(' ') { tab.press(key) }
@@ -40,7 +33,7 @@ test "with every tool and on both sheets, the keys do just what a pointer does o
     (Sheet.side, ("shift+down", at(0, 2300))),
   ] {
     for (tool, (keys, start)) in Tool.all.map(tool => (tool, on_twin)) + [(Tool.move, on_handle)] {
-      tab.store(:local, "bear", json.encode(ears))
+      keep(tab, ears)
       tab.reload()
       tab.click("Select Part")
       tab.click(tool.label)

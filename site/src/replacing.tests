@@ -2,7 +2,9 @@
 import json
 import random
 import test_tabs { BrowserTab, css, open_tab, role, wait }
-import ./hands { front, kept, open_with }
+import ./hands {
+  download_animation, download_drawing, keep, kept, open_file, open_with, start_with,
+}
 import ./rules/drawing { Drawing }
 import ./rules/fixtures { ball_and_dot, body_and_belly }
 import ./rules/samples
@@ -10,22 +12,6 @@ import ./rules/samples
 with test_tabs
 
 const undo_message = "Undo brings your last bear back."
-
-fn start_with(tab: BrowserTab, choice: Str) {
-  tab.click("New bear")
-  tab.click(choice)
-}
-
-fn open_file(tab: BrowserTab, text: Str) {
-  tab.add_file("bear.json", "application/json", text.bytes)
-  tab.type("Open", "bear.json")
-  wait(1s)
-}
-
-fn save(tab: BrowserTab, choice: Str) {
-  tab.click("Save")
-  tab.click(choice)
-}
 
 fn paint_nose(tab: BrowserTab, colour: Str) {
   tab.click("Select Nose")
@@ -50,7 +36,7 @@ test "a recoloured panda is kept until it's been saved, and only the drawing's f
   expect kept(tab) == samples.panda()
   tab.click("Redo")
 
-  save(tab, "Animation, to show a friend")
+  download_animation(tab)
   file = json.encode(ball_and_dot())
   open_file(tab, file)
   expect is_asking(tab)
@@ -59,7 +45,7 @@ test "a recoloured panda is kept until it's been saved, and only the drawing's f
   expect tab.is_visible("That file isn't a drawing that was saved from this page.")
   expect not is_asking(tab) and kept(tab) == mine
 
-  save(tab, "Drawing, to open later")
+  download_drawing(tab)
   start_with(tab, "Blank sheets")
   expect not is_asking(tab) and kept(tab) == Drawing()
   tab.click("Undo")
@@ -101,15 +87,15 @@ test "whatever came before, the page asks just when there's unsaved work, and do
       }
       :undo => if tab.is_enabled("Undo") { tab.click("Undo") }
       :save_drawing => if not is_blank {
-        save(tab, "Drawing, to open later")
+        download_drawing(tab)
         filed = copy before
       }
-      :save_animation => if not is_blank { save(tab, "Animation, to show a friend") }
+      :save_animation => if not is_blank { download_animation(tab) }
       :reload => {
         tab.reload()
         filed = none
       }
-      :other_tab => tab.store(:local, "bear", json.encode(files[rng.below(2)]))
+      :other_tab => keep(tab, files[rng.below(2)])
       :new_bear => {
         (label, drawing) = choices[rng.below(3)]
         start_with(tab, label)
@@ -193,7 +179,7 @@ test "Replace doesn't take away what another tab drew while the question was ope
   set_time_limit(120s)
   tab = open_with(body_and_belly())
   start_with(tab, "Panda")
-  tab.store(:local, "bear", json.encode(ball_and_dot()), is_heard: each(true, false))
+  keep(tab, ball_and_dot(), is_heard: each(true, false))
   tab.click("Replace")
   expect kept(tab) == ball_and_dot() and not tab.is_visible(undo_message)
   expect tab.is_visible("Another tab has changed the drawing, so that wasn't done.")
@@ -204,7 +190,7 @@ test "the message about Undo also goes when the tab finds that it has missed a c
   tab = open_tab("/")
   start_with(tab, "Panda")
   expect tab.is_visible(undo_message)
-  tab.store(:local, "bear", json.encode(ball_and_dot()), is_heard: false)
+  keep(tab, ball_and_dot(), is_heard: false)
   tab.click("Undo")
   expect kept(tab) == ball_and_dot() and not tab.is_visible(undo_message)
 }

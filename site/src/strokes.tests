@@ -1,6 +1,9 @@
 // What's drawn freehand looks like the pencil line, wherever it's shown.
 import test_tabs { BrowserTab, css, open_tab, wait }
-import ./hands { begin_stroke, front, path_of, shape_in, side, stroke }
+import ./hands {
+  begin_stroke, blank_sheets, download_animation, download_drawing, front, open_file, path_of,
+  reel_of, shape_in, side, stroke,
+}
 import ./rules/fixtures { at, fur, star }
 import ./rules/geometry { Point }
 import ./rules/ruler { Spot, closed, gap }
@@ -8,13 +11,6 @@ import ./rules/ruler { Spot, closed, gap }
 with test_tabs
 
 const notice = "That stroke was too long to keep every detail, so it was simplified."
-
-fn blank_sheets() -> BrowserTab {
-  tab = open_tab("/")
-  tab.click("New bear")
-  tab.click("Blank sheets")
-  tab
-}
 
 // Returns the pencil line as it was just before the pen lifted.
 fn draw(tab: BrowserTab, tool: Str, sheet: Str, path: [Point]) -> List<Spot> {
@@ -109,17 +105,10 @@ test "fur is the same after undoing, reloading, saving and opening, and in the a
   tab.reload()
   expect path_of(tab, body) == drawn
 
-  for choice in ["Drawing, to open later", "Animation, to show a friend"] {
-    tab.click("Save")
-    tab.click(choice)
-  }
-
   other = open_tab("/", browser: "friend")
-  other.add_file("bear.json", "application/json", tab.downloads()[0].body)
-  other.type("Open", "bear.json")
-  wait(1s)
+  open_file(other, download_drawing(tab))
   expect path_of(other, body) == drawn
-  expect tab.downloads()[1].text().split_text(`<g class="frame"`).list()[1].contains(drawn)
+  expect reel_of(download_animation(tab)).frames[0].contains(drawn)
 }
 
 test "a very long zigzag with few corners is kept whole" {

@@ -1,17 +1,15 @@
 import json
 import test_tabs { BrowserTab, css, open_tab, wait }
-import ./hands { begin_stroke, bounds_of, front, path_of, shape_in, side, stroke }
+import ./hands {
+  begin_stroke, blank_sheets, bounds_of, front, open_file, open_with, path_of, shape_in, side,
+  start_with, stroke,
+}
 import ./rules/drawing { Part }
 import ./rules/fixtures { disc, drawing_of, part }
 
 with test_tabs
 
 fn part_count(tab: BrowserTab) -> Int { tab.count(css(".part")) }
-
-fn start_with(tab: BrowserTab, choice: Str) {
-  tab.click("New bear")
-  tab.click(choice)
-}
 
 test "a drag is one step to undo, and a click is none" {
   set_time_limit(120s)
@@ -52,9 +50,7 @@ test "each visit to the name field is its own step to undo, whatever comes betwe
 
 test "Undo goes back 200 steps, and no farther" {
   set_time_limit(300s)
-  tab = open_tab("/")
-  dot = drawing_of([Part { ..part(disc(0, 100, 50)), kind: :line }])
-  tab.store(:local, "bear", json.encode(dot))
+  tab = open_with(drawing_of([Part { ..part(disc(0, 100, 50)), kind: :line }]))
   tab.click("Select Part")
   tab.press_in(front, "down")
   after_first = tab.stored(:local, "bear")
@@ -66,8 +62,7 @@ test "Undo goes back 200 steps, and no farther" {
 
 test "starting over can be undone" {
   set_time_limit(120s)
-  tab = open_tab("/")
-  start_with(tab, "Blank sheets")
+  tab = blank_sheets()
   expect part_count(tab) == 0 and tab.is_disabled("Poke")
   expect tab.is_visible("The bed is empty. Draw a bear on the front sheet.")
   tab.click("Undo")
@@ -125,9 +120,7 @@ test "two tabs take turns at one drawing" {
 
 test "a full drawing says so, and takes no more parts" {
   set_time_limit(120s)
-  tab = open_tab("/")
-  full = drawing_of(List.filled(max_parts, part(disc(0, 500, 100))))
-  tab.store(:local, "bear", json.encode(full))
+  tab = open_with(drawing_of(List.filled(max_parts, part(disc(0, 500, 100)))))
   tab.click("Oval")
   stroke(tab, front, [(0, 2000), (600, 2600)])
   expect tab.is_visible("A bear can have 60 parts. Delete one to make room.")
@@ -185,10 +178,7 @@ fn make(tab: BrowserTab, change: Edit) {
       tab.click("Replace")
     }
     :open => {
-      file = json.encode(drawing_of([part(disc(0, 900, 300))]))
-      tab.add_file("bear.json", "application/json", file.bytes)
-      tab.type("Open", "bear.json")
-      wait(1s)
+      open_file(tab, json.encode(drawing_of([part(disc(0, 900, 300))])))
       tab.click("Replace")
     }
   }

@@ -1,7 +1,7 @@
 // A finger that slips a little is still tapping.
 import json
 import test_tabs { BrowserTab, css, open_blank_tab }
-import ./hands { bounds_of, front, kept, shape_in, side, stroke }
+import ./hands { bounds_of, front, keep, kept, shape_in, side, stroke }
 import ./rules/fixtures { body_and_belly }
 import ./rules/gesture { Tool }
 
@@ -55,7 +55,7 @@ test "with any tool on either sheet, a finger taps within 8 pixels, and drags on
   set_time_limit(300s)
   tab = touch_screen(each(320, 1000))
   drawing = body_and_belly()
-  tab.store(:local, "bear", json.encode(drawing))
+  keep(tab, drawing)
   for sheet in [front, side] {
     for tool in Tool.all {
       for button in ["Select Body", tool.label] { tab.click(button) }

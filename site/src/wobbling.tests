@@ -2,7 +2,9 @@
 import codec
 import sha256
 import test_tabs { BoundingBox, BrowserTab, css, open_tab, wait }
-import ./hands { holds, open_with, path_of, shape_in }
+import ./hands {
+  download_animation, download_drawing, holds, open_with, path_of, reel_of, shape_in, start_with,
+}
 import ./rules/drawing { Part, max_parts }
 import ./rules/fixtures { at, ball_and_dot, cornered, drawing_of, oval, part }
 import ./rules/outline { max_points }
@@ -81,30 +83,22 @@ test "the bear is still exactly as it was drawn at 0° and 90°" {
   for degrees in [-270, 90] { expect bed_at(tab, degrees) == outlines(tab, ".side") }
 }
 
-fn save_animation(tab: BrowserTab) -> Text {
-  tab.click("Save")
-  tab.click("Animation, to show a friend")
-  tab.downloads().last()?.text() else panic("no download")
-}
-
 test "a saved animation wobbles as the bed does, and is as it always was with the switch off" {
   set_time_limit(120s)
   tab = open_with(ball_and_dot())
   tab.click("Wobble")
-  wobbling = save_animation(tab).split_text(`<g class="frame"`).list().map(piece => Text(piece))
-  expect wobbling.size == 41
+  wobbling = reel_of(download_animation(tab))
+  expect wobbling.frames.size == 40
   for number in [4, 5, 6] {
-    expect bed_at(tab, number * 9).all(path => wobbling[1 + number].contains(`d="` + path + `"`))
+    expect bed_at(tab, number * 9).all(path => wobbling.frames[number].contains(`d="` + path + `"`))
   }
 
   tab.click("Wobble")
-  file = save_animation(tab)
-  steady = file.split_text(`<g class="frame"`).list()
-
-  // The timing comes before the first frame.
-  expect steady[0] == wobbling[0]
+  file = download_animation(tab)
+  steady = reel_of(file)
+  expect steady.heading == wobbling.heading
   for number in 0..40 {
-    expect (steady[1 + number] == wobbling[1 + number]) == (number is 0 | 10)
+    expect (steady.frames[number] == wobbling.frames[number]) == (number is 0 | 10)
   }
 
   // This is the sum of the file that was saved before there was a switch.
@@ -122,15 +116,12 @@ test "the keyboard turns it on, and the drawing, the sheets, the list and Undo a
   steady = bed_at(tab, 45)
   before = (outlines(tab, ".front"), outlines(tab, ".side"), thumbnails(tab))
   stored = tab.stored(:local, "bear")
-  tab.click("Save")
-  tab.click("Drawing, to open later")
+  file = download_drawing(tab)
   tab.focus("Poke")
   tab.press("tab")
   tab.press("space")
   expect tab.is_checked("Wobble") and outlines(tab, ".bed") != steady
-  tab.click("Save")
-  tab.click("Drawing, to open later")
-  expect tab.downloads()[0].text() == tab.downloads()[1].text()
+  expect download_drawing(tab) == file
   expect (outlines(tab, ".front"), outlines(tab, ".side"), thumbnails(tab)) == before
   expect tab.is_disabled("Undo") and tab.stored(:local, "bear") == stored
 }
@@ -150,8 +141,7 @@ fn layers(tab: BrowserTab) -> List<List<Text?>> {
 test "the brown bear keeps its shapes, layers and colours, and its eyes are lines that waver" {
   set_time_limit(120s)
   tab = open_tab("/")
-  tab.click("New bear")
-  tab.click("Brown bear")
+  start_with(tab, "Brown bear")
   tab.type("Roll", each("27", "135", "310"))
   eyes = [false, true].map(is_twin => shape_in(".bed", 10, is_twin: is_twin))
   (steady, steady_eyes) = (layers(tab), eyes.map(eye => path_of(tab, eye)))

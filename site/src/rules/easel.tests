@@ -39,6 +39,11 @@ pub fn parse(svg: Str) -> Element {
   file.children[0]
 }
 
+// The frames of a saved animation.
+pub fn frames_of(film: Element) -> List<Element> {
+  film.all().filter(element => element.get("class") == "frame")
+}
+
 // One path, filled or stroked. The defaults are SVG's.
 pub data Coat {
   path: Text = "",

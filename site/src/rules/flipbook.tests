@@ -1,6 +1,6 @@
 import ./depth
 import ./drawing { Drawing, Part, max_parts }
-import ./easel { Coat, Element }
+import ./easel { Coat, Element, frames_of }
 import ./fixtures { at, cornered, disc, drawing_of, fur, part }
 import ./geometry { Point }
 import ./ruler
@@ -8,10 +8,6 @@ import ./samples
 
 fn film(drawing: Drawing, is_wobbly: Bool = false) -> Element {
   easel.parse(svg(depth.solids(drawing), is_wobbly))
-}
-
-fn frames_of(film: Element) -> List<Element> {
-  film.all().filter(element => element.get("class") == "frame")
 }
 
 // The grid is the group that's animated, and the window is the <svg> that it slides behind.

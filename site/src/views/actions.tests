@@ -2,7 +2,9 @@ import codec
 import json
 import sha256
 import test_tabs { css, open_tab, wait }
-import ../hands { path_of, shape_in }
+import ../hands {
+  download_animation, download_drawing, open_file, path_of, reel_of, shape_in, start_with,
+}
 import ../rules/drawing { Part, max_parts }
 import ../rules/fixtures { at, cornered, drawing_of, part }
 import ../rules/outline { max_points }
@@ -12,14 +14,9 @@ with test_tabs
 test "a saved drawing opens in another browser just as it was" {
   set_time_limit(120s)
   tab = open_tab("/")
-  tab.click("New bear")
-  tab.click("Panda")
-  tab.click("Save")
-  tab.click("Drawing, to open later")
+  start_with(tab, "Panda")
   other = open_tab("/", browser: "friend")
-  other.add_file("bear.json", "application/json", tab.downloads()[0].body)
-  other.type("Open", "bear.json")
-  wait(1s)
+  open_file(other, download_drawing(tab))
   expect other.texts(css(".part")) == tab.texts(css(".part"))
   expect path_of(other, shape_in(".side", 9)) == path_of(tab, shape_in(".side", 9))
 }
@@ -32,14 +29,10 @@ test "the largest drawing opens, outlasts a reload, and is saved just as it was"
   widest = Part { ..part(densest, side: densest), name: "\u{1}".repeat(30) }
   file = json.encode(drawing_of(List.filled(max_parts, widest)))
   tab = open_tab("/")
-  tab.add_file("bear.json", "application/json", file.bytes)
-  tab.type("Open", "bear.json")
-  wait(1s)
+  open_file(tab, file)
   tab.reload()
   expect tab.count(css(".part")) == max_parts
-  tab.click("Save")
-  tab.click("Drawing, to open later")
-  expect tab.downloads()[0].text() == file
+  expect download_drawing(tab) == file
 }
 
 // This was saved when every outline had 64 points. The sums are of the paths that it had then.
@@ -48,11 +41,8 @@ const early_bear: [u8] = embed "../golden/brown_bear.json"
 test "an early file opens, and looks and rolls exactly as it did" {
   set_time_limit(120s)
   tab = open_tab("/")
-  tab.click("New bear")
-  tab.click("Panda")
-  tab.add_file("bear.json", "application/json", early_bear)
-  tab.type("Open", "bear.json")
-  wait(1s)
+  start_with(tab, "Panda")
+  open_file(tab, early_bear)
   expect tab.count(css(".part")) == 18
   for (degrees, sum) in [
     (0, "3e4334e0b589468f2afb415772095951925ce4169391db6bcd0d9c4aeebb635c"),
@@ -70,9 +60,7 @@ test "a file that isn't a drawing is refused, and the bear is kept" {
   set_time_limit(120s)
   text = each("hello", `{"name": "some other JSON"}`, `{"parts": [{"id": 0}]}`)
   tab = open_tab("/")
-  tab.add_file("odd.json", "application/json", text.bytes)
-  tab.type("Open", "odd.json")
-  wait(1s)
+  open_file(tab, text)
   expect tab.is_visible("That file isn't a drawing that was saved from this page.")
   expect tab.count(css(".part")) == 18
 }
@@ -80,9 +68,7 @@ test "a file that isn't a drawing is refused, and the bear is kept" {
 test "the animation's frames have the outlines that the bed shows" {
   set_time_limit(120s)
   tab = open_tab("/")
-  tab.click("Save")
-  tab.click("Animation, to show a friend")
-  frames = tab.downloads()[0].text().split_text(`<g class="frame"`).list()[1..]
+  frames = reel_of(download_animation(tab)).frames
   expect frames.size == 40
   for number in [0, 10, 13] {
     tab.type("Roll", "{number * 9}")

@@ -1,7 +1,7 @@
 // The page and the saved animation each have their own markup for a shape. These hold them
 // together.
 import test_tabs { BrowserTab, css, open_tab }
-import ../hands { open_with }
+import ../hands { download_animation, open_with }
 import ../rules/depth
 import ../rules/drawing { Drawing, Part }
 import ../rules/easel { Coat, Element }
@@ -58,12 +58,8 @@ test "the animation paints just what the bed, the sheets and the turnaround do, 
   set_time_limit(300s)
   tab = open_with(little_bear())
   if each(false, true) { tab.click("Wobble") }
-  tab.click("Save")
-  tab.click("Animation, to show a friend")
-  file = easel.parse(tab.downloads()[0].text())
-  frames = file.all()
-    .filter(element => element.get("class") == "frame")
-    .map(frame => easel.coats(frame, Coat {}.styled(file)))
+  file = easel.parse(download_animation(tab))
+  frames = easel.frames_of(file).map(frame => easel.coats(frame, Coat {}.styled(file)))
   expect frames[0].size == 21
   expect coats_in(tab, ".front") == frames[0] and coats_in(tab, ".side") == frames[10]
   for eighth in 0..8 {

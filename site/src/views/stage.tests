@@ -1,6 +1,5 @@
-import json
 import test_tabs { BoundingBox, BrowserTab, css, open_tab, wait }
-import ../hands { holds, open_with, path_of, shape_in }
+import ../hands { holds, open_with, path_of, shape_in, start_with }
 import ../rules/drawing { Part }
 import ../rules/fixtures { at, body, disc, drawing_of, oval, part }
 import ../rules/outline { Outline, mark_count }
@@ -119,9 +118,8 @@ test "a bear that's caught as it rolls can be dragged to exactly its side" {
 
 test "whenever the bear is caught, a drag turns it just that far, and to an angle on the slider" {
   set_time_limit(300s)
-  tab = open_tab("/")
+  tab = open_with(drawing_of([part(disc(1500, 2000, 100))]))
   tab.set_frame_rate(10)
-  tab.store(:local, "bear", json.encode(drawing_of([part(disc(1500, 2000, 100))])))
   for rolled in [0ms, 500ms, 1100ms] {
     for held in [0ms, 300ms, 2s] {
       for degrees in [-40, 15] {
@@ -211,8 +209,7 @@ test "nor does the bounce of a poke take it off the bed" {
 test "the sample bears are at full size, and travel as far as a sheet could, in any window" {
   set_time_limit(120s)
   tab = open_tab("/")
-  tab.click("New bear")
-  tab.click(each("Brown bear", "Panda"))
+  start_with(tab, each("Brown bear", "Panda"))
   for (width, height) in [(320, 560), (320, 1300), (390, 800), (1280, 800)] {
     tab.resize(width, height)
     (bed, bear) = (tab.bounding_box(css(".bed")), tab.bounding_box(css(".bear svg")))
@@ -226,8 +223,7 @@ test "the sample bears are at full size, and travel as far as a sheet could, in 
 test "Wobble leaves a sample bear where it is, unless its arms already touch the bed's sides" {
   set_time_limit(120s)
   tab = open_tab("/")
-  tab.click("New bear")
-  tab.click(each("Brown bear", "Panda"))
+  start_with(tab, each("Brown bear", "Panda"))
   tab.type("Roll", "180")
   for (width, height) in [(320, 560), (320, 1100), (390, 800), (1280, 800), (320, 1300)] {
     tab.resize(width, height)
