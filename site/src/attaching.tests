@@ -2,12 +2,13 @@
 import json
 import test_tabs { BrowserTab, css, open_tab, wait }
 import ./hands {
-  bounds_of, download_drawing, front, kept, open_file, open_with, path_of, shape_in, side,
-  start_with, stroke,
+  bounds_of, download_drawing, front, kept, messages, open_file, open_with, part_count, path_of,
+  shape_in, side, start_with, stroke,
 }
 import ./rules/drawing { Drawing, Part }
 import ./rules/fixtures {
-  at, attached_bear, bear_with_bow, body_id, bow_id, ear_id, head_id, inner_ear_id, nose_id, oval,
+  at, attached_bear, bear_with_bow, body_id, bow_id, ear_id, early_bear, head_id, inner_ear_id,
+  nose_id, oval,
 }
 import ./rules/geometry { Bounds }
 import ./rules/samples
@@ -16,11 +17,6 @@ with test_tabs
 
 fn press_times(tab: BrowserTab, sheet: Str, key: Str, times: Int) {
   for _ in 0..times { tab.press_in(sheet, key) }
-}
-
-// What each toast says, without its buttons.
-fn messages(tab: BrowserTab) -> List<Text> {
-  tab.texts(css("[data-kind]")).map(text => Text(text.cut_text(" OK").0))
 }
 
 const kept_to_line =
@@ -116,7 +112,7 @@ test "attachments outlast a file and a reload, and a file with a loop or a missi
     wait(10s)
     open_file(tab, file.replace(`"Head",`, "\"Head\",\"attached_to\":\{\"part\":{carrier}},"))
     expect tab.is_visible("That file isn't a drawing that was saved from this page.")
-    expect kept(tab) == before and tab.count(css(".part")) == 6
+    expect kept(tab) == before and part_count(tab) == 6
   }
 }
 
@@ -291,13 +287,11 @@ test "each sample's body carries everything, its head takes its face along, and 
   expect span(tab, pad, is_twin: true) == (-right - 100, -left - 100)
 }
 
-const early_bear: [u8] = embed "golden/brown_bear.json"
-
 test "a brown bear from before attachments has none, and its head moves alone" {
   set_time_limit(120s)
   tab = open_tab("/")
   open_file(tab, early_bear)
-  expect tab.count(css(".part")) == 18 and tab.count(css(".carrier")) == 0
+  expect part_count(tab) == 18 and tab.count(css(".carrier")) == 0
   tab.click("Select Head")
   tab.press_in(front, "shift+down")
   expect lowered_since(tab, json.decode<Drawing>(early_bear)) == "Head"

@@ -1,5 +1,7 @@
 import test_tabs { css, open_tab, role, wait }
-import ./hands { begin_stroke, front, kept, open_with, path_of, shape_in, stroke }
+import ./hands {
+  begin_stroke, chosen_tool, front, kept, open_with, part_count, path_of, shape_in, stroke,
+}
 import ./rules/fixtures { body_and_belly }
 
 with test_tabs
@@ -11,7 +13,7 @@ test "each tool has its key" {
     ("b", "Bend"), ("r", "Redraw"), ("s", "Shape"), ("o", "Oval"), ("l", "Line"), ("v", "Move"),
   ] {
     tab.press(key)
-    expect tab.texts(css(".tools [aria-pressed=true]")) == [label]
+    expect chosen_tool(tab) == label
   }
 }
 
@@ -21,7 +23,7 @@ test "the keys delete, undo, redo and poke" {
   tab.click("Select Brim")
   for (key, parts) in [("delete", 17), ("ctrl+z", 18), ("ctrl+shift+z", 17)] {
     tab.press(key)
-    expect tab.count(css(".part")) == parts
+    expect part_count(tab) == parts
   }
 
   tab.press("p")
@@ -34,7 +36,7 @@ test "Backspace in the name field doesn't delete the part" {
   tab = open_tab("/")
   tab.click("Select Brim")
   tab.press_in("Name", "backspace")
-  expect tab.count(css(".part")) == 18
+  expect part_count(tab) == 18
 }
 
 test "a key that interrupts a drag puts the part back, and letting go does nothing" {

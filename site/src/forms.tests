@@ -3,21 +3,15 @@ import codec
 import sha256
 import test_tabs { BrowserTab, open_tab }
 import ./hands {
-  bounds_of, download_animation, front, open_with, path_of, reel_of, shape_in, side, stroke,
+  bounds_of, download_animation, draw, front, ink_in, open_with, path_of, reel_of, shape_in, side,
 }
 import ./rules/drawing { Drawing, Part }
 import ./rules/fixtures { arc, at, drawing_of, part }
-import ./rules/geometry { Bounds, Point }
-import ./rules/ruler
+import ./rules/geometry { Bounds }
 import ./rules/samples
 import ./rules/tracing
 
 with test_tabs
-
-fn draw(tab: BrowserTab, tool: Str, sheet: Str, path: [Point]) {
-  tab.click(tool)
-  stroke(tab, sheet, path.map(point => (point.x, point.y)))
-}
 
 // The bounds of a part's shapes at each of the animation's angles. The bed, the animation and the
 // turnaround have to agree on them.
@@ -77,7 +71,7 @@ test "a bow tie whose stroke crosses itself is a bow tie at every angle" {
 
   // It still has its knot.
   tab.type("Roll", "135")
-  knot = ruler.read(path_of(tab, shape_in(".bed", 0))).filter(spot => spot.x.abs() < 100.0)
+  knot = ink_in(tab, ".bed", 0).filter(spot => spot.x.abs() < 100.0)
   expect knot.size > 0 and knot.all(spot => spot.y.is_near(2000.0, 100.0))
 }
 

@@ -2,8 +2,8 @@
 import json
 import test_tabs { BoundingBox, BrowserTab, css, open_tab, wait }
 import ./rules/drawing { Drawing }
-import ./rules/geometry { Bounds, rounded_point }
-import ./rules/ruler
+import ./rules/geometry { Bounds, Point, rounded_point }
+import ./rules/ruler { Spot }
 
 pub const front = "Front sheet"
 pub const side = "Side sheet"
@@ -76,12 +76,50 @@ pub fn stroke(tab: BrowserTab, sheet: Str, path: [(Int, Int)]) {
   tab.pointer_up()
 }
 
+// Draws with a freehand tool, and returns the pencil line as it was just before the pen lifted.
+pub fn draw(tab: BrowserTab, tool: Str, sheet: Str, path: [Point]) -> ignorable List<Spot> {
+  tab.click(tool)
+  begin_stroke(tab, sheet, path.map(point => (point.x, point.y)))
+  pencil = tab.attribute(css(".pencil:not(.twin)"), "points") else panic("no pencil line")
+  tab.pointer_up()
+  ruler.read(pencil)
+}
+
+pub fn part_count(tab: BrowserTab) -> Int { tab.count(css(".part")) }
+
+pub fn chosen_tool(tab: BrowserTab) -> Text {
+  [label] = tab.texts(css(".tools [aria-pressed=true]")) else panic("not one tool")
+  label
+}
+
+// What each toast says, without its buttons.
+pub fn messages(tab: BrowserTab) -> List<Text> {
+  tab.texts(css("[data-kind]")).map(text => Text(text.cut_text(" OK").0))
+}
+
 pub fn shape_in(picture: Str, part: Int, is_twin: Bool = false) -> Text {
   css("{picture} .shape[data-part='{part}'][data-twin='{is_twin}'] .outline")
 }
 
 pub fn path_of(tab: BrowserTab, shape: Str) -> Text {
   tab.attribute(shape, "d") else panic("no path")
+}
+
+// The path of each shape in a picture, from the bottom up.
+pub fn paths_in(tab: BrowserTab, picture: Str) -> List<Text> {
+  List.filled_by(tab.count(css("{picture} .shape")), layer => {
+    path_of(tab, css("{picture} .shape:nth-child({layer + 1}) .outline"))
+  })
+}
+
+// Turns the bear, and returns the paths that the bed then shows.
+pub fn bed_at(tab: BrowserTab, degrees: Int) -> List<Text> {
+  tab.type("Roll", "{degrees}")
+  paths_in(tab, ".bed")
+}
+
+pub fn ink_in(tab: BrowserTab, picture: Str, part: Int, is_twin: Bool = false) -> List<Spot> {
+  ruler.read(path_of(tab, shape_in(picture, part, is_twin: is_twin)))
 }
 
 pub fn bounds_of(tab: BrowserTab, shape: Str) -> Bounds {

@@ -1,5 +1,4 @@
 // A key that's held is one step to undo, as a drag is.
-import json
 import test_tabs { BrowserTab, open_tab }
 import ./hands { bounds_of, front, kept, open_with, shape_in, side, stroke }
 import ./rules/drawing { Drawing }

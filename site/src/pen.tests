@@ -1,6 +1,6 @@
 import json
 import test_tabs { BrowserTab, css, open_tab }
-import ./hands { blank_sheets, bounds_of, front, keep, shape_in, stroke }
+import ./hands { blank_sheets, bounds_of, front, keep, part_count, shape_in, stroke }
 import ./rules/depth
 import ./rules/drawing { ShapeId }
 import ./rules/fixtures { at, disc, drawing_of, part }
@@ -18,7 +18,7 @@ test "an oval can be drawn with only the keyboard" {
   tab = blank_sheets()
   tab.focus(front)
   press_keys(tab, "o enter enter shift+right shift+down shift+down enter")
-  expect tab.count(css(".part")) == 1
+  expect part_count(tab) == 1
   expect bounds_of(tab, shape_in(".front", 0))
     == Bounds { left: 0, top: 2200, right: 100, bottom: 2400 }
 }
@@ -68,9 +68,9 @@ test "a stroke is kept when the focus leaves its sheet, or a mouse takes over" {
   tab = blank_sheets()
   tab.focus(front)
   press_keys(tab, "l enter enter shift+down tab")
-  expect tab.count(css(".part")) == 1 and tab.count(css(".nib")) == 0
+  expect part_count(tab) == 1 and tab.count(css(".nib")) == 0
   tab.focus(front)
   press_keys(tab, "enter enter shift+down")
   stroke(tab, front, [(0, 500), (0, 900)])
-  expect tab.count(css(".part")) == 3 and tab.count(css(".nib")) == 0
+  expect part_count(tab) == 3 and tab.count(css(".nib")) == 0
 }

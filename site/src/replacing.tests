@@ -1,9 +1,9 @@
 // New bear and Open ask before they replace unsaved work.
 import json
 import random
-import test_tabs { BrowserTab, css, open_tab, role, wait }
+import test_tabs { BrowserTab, css, open_tab }
 import ./hands {
-  download_animation, download_drawing, keep, kept, open_file, open_with, start_with,
+  chosen_tool, download_animation, download_drawing, keep, kept, open_file, open_with, start_with,
 }
 import ./rules/drawing { Drawing }
 import ./rules/fixtures { ball_and_dot, body_and_belly }
@@ -151,7 +151,7 @@ test "no key changes the drawing while the question is open, wherever the focus 
 
   tab.press("escape")
   expect tab.value("Name") == before.parts[1].name and tab.is_enabled("Redo")
-  expect tab.texts(css(".tools [aria-pressed=true]")) == ["Move"]
+  expect chosen_tool(tab) == "Move"
 }
 
 test "nor does a key that's pressed on a message, which can still take the focus" {

@@ -1,8 +1,8 @@
 // What's drawn freehand looks like the pencil line, wherever it's shown.
-import test_tabs { BrowserTab, css, open_tab, wait }
+import test_tabs { BrowserTab, css, open_tab }
 import ./hands {
-  begin_stroke, blank_sheets, download_animation, download_drawing, front, open_file, path_of,
-  reel_of, shape_in, side, stroke,
+  bed_at, blank_sheets, download_animation, download_drawing, draw, front, ink_in, open_file,
+  part_count, path_of, reel_of, shape_in, side, stroke,
 }
 import ./rules/fixtures { at, fur, star }
 import ./rules/geometry { Point }
@@ -11,24 +11,6 @@ import ./rules/ruler { Spot, closed, gap }
 with test_tabs
 
 const notice = "That stroke was too long to keep every detail, so it was simplified."
-
-// Returns the pencil line as it was just before the pen lifted.
-fn draw(tab: BrowserTab, tool: Str, sheet: Str, path: [Point]) -> List<Spot> {
-  tab.click(tool)
-  begin_stroke(tab, sheet, path.map(point => (point.x, point.y)))
-  pencil = tab.attribute(css(".pencil:not(.twin)"), "points") else panic("no pencil line")
-  tab.pointer_up()
-  ruler.read(pencil)
-}
-
-fn ink(tab: BrowserTab, picture: Str, is_twin: Bool = false) -> List<Spot> {
-  ruler.read(path_of(tab, shape_in(picture, 0, is_twin: is_twin)))
-}
-
-fn bed_at(tab: BrowserTab, degrees: Int) -> List<Spot> {
-  tab.type("Roll", "{degrees}")
-  ink(tab, ".bed")
-}
 
 fn draw_furry_body(tab: BrowserTab) -> List<Spot> {
   corners = fur(32)
@@ -44,7 +26,7 @@ test "fur keeps its tufts on the front sheet, the bed and the turnaround" {
   tab = blank_sheets()
   pencil = closed(draw_furry_body(tab))
   for picture in [".front", ".bed", ".turnaround li:nth-child(1)"] {
-    expect gap(ink(tab, picture), pencil) <= 15.0
+    expect gap(ink_in(tab, picture, 0), pencil) <= 15.0
   }
 }
 
@@ -53,43 +35,45 @@ test "an oval whose side is redrawn as fur blends from one to the other" {
   tab = blank_sheets()
   tab.click("Oval")
   stroke(tab, front, [(-1000, 1200), (1000, 3200)])
-  oval = ink(tab, ".front")
+  oval = ink_in(tab, ".front", 0)
   pencil = closed(draw(tab, "Redraw", side, fur(30)))
-  expect gap(bed_at(tab, 90), pencil) <= 15.0
-  expect ink(tab, ".turnaround li:nth-child(3)") == bed_at(tab, 90)
-  expect bed_at(tab, 0) == oval
-  expect gap(bed_at(tab, 1), oval) <= 15.0
-  expect gap(bed_at(tab, 89), bed_at(tab, 90)) <= 15.0
+  [at_0, at_1, at_89, at_90] =
+    [0, 1, 89, 90].map(degrees => ruler.read(bed_at(tab, degrees)[0])) else never
+  expect gap(at_90, pencil) <= 15.0
+  expect ink_in(tab, ".turnaround li:nth-child(3)", 0) == at_90
+  expect at_0 == oval
+  expect gap(at_1, oval) <= 15.0
+  expect gap(at_89, at_90) <= 15.0
 }
 
 test "a triangle has three sharp tips and straight edges" {
   set_time_limit(120s)
   tab = blank_sheets()
   pencil = draw(tab, "Shape", front, [at(0, 600), at(900, 2200), at(-900, 2200)])
-  expect gap(ink(tab, ".front"), closed(pencil)) <= 15.0
+  expect gap(ink_in(tab, ".front", 0), closed(pencil)) <= 15.0
 }
 
 test "a zigzag reaches every point, and stays open" {
   set_time_limit(120s)
   tab = blank_sheets()
   pencil = draw(tab, "Line", front, zigzag(25, 75, 2000, 2300))
-  expect gap(ink(tab, ".front"), pencil) <= 15.0
+  expect gap(ink_in(tab, ".front", 0), pencil) <= 15.0
 }
 
 test "a star's twin is its mirror image, and both stay sharp when it's dragged" {
   set_time_limit(120s)
   tab = blank_sheets()
   pencil = draw(tab, "Shape", front, star(at(1100, 900), 5, 400, 150))
-  drawn = ink(tab, ".front")
+  drawn = ink_in(tab, ".front", 0)
   expect gap(drawn, closed(pencil)) <= 15.0 and tab.count(css(".front .shape")) == 2
-  expect ink(tab, ".front", is_twin: true) == drawn.map(spot => Spot { ..spot, x: -spot.x })
+  expect ink_in(tab, ".front", 0, is_twin: true) == drawn.map(spot => Spot { ..spot, x: -spot.x })
 
   tab.click("Move")
   stroke(tab, front, [(-1100, 900), (-1100, 1400)])
-  drop = ink(tab, ".front")[0].y - drawn[0].y
+  drop = ink_in(tab, ".front", 0)[0].y - drawn[0].y
   lowered = drawn.map(spot => Spot { ..spot, y: spot.y + drop })
-  expect drop.is_near(500.0, 15.0) and ink(tab, ".front") == lowered
-  expect ink(tab, ".front", is_twin: true) == lowered.map(spot => Spot { ..spot, x: -spot.x })
+  expect drop.is_near(500.0, 15.0) and ink_in(tab, ".front", 0) == lowered
+  expect ink_in(tab, ".front", 0, is_twin: true) == lowered.map(spot => Spot { ..spot, x: -spot.x })
 }
 
 test "fur is the same after undoing, reloading, saving and opening, and in the animation" {
@@ -115,7 +99,7 @@ test "a very long zigzag with few corners is kept whole" {
   set_time_limit(120s)
   tab = blank_sheets()
   pencil = draw(tab, "Line", front, zigzag(31, 100, 1000, 3000))
-  expect gap(ink(tab, ".front"), pencil) <= 15.0 and not tab.is_visible(notice)
+  expect gap(ink_in(tab, ".front", 0), pencil) <= 15.0 and not tab.is_visible(notice)
 }
 
 test "the page says so when it simplifies a stroke" {
@@ -123,19 +107,19 @@ test "the page says so when it simplifies a stroke" {
   tab = blank_sheets()
 
   // Long sweeps make every span long, and then the teeth at the end all fall in the last one.
-  _ = draw(
+  draw(
     tab,
     "Line",
     front,
     zigzag(41, 90, 100, 4300)
       + zigzag(31, 30, 100, 160).map(point => point.plus(at(1400, 0))).reversed(),
   )
-  expect tab.is_visible(notice) and tab.count(css(".part")) == 1
+  expect tab.is_visible(notice) and part_count(tab) == 1
 }
 
 test "a stroke that strays off the sheet is inked as the pencil showed it" {
   set_time_limit(120s)
   tab = blank_sheets()
   pencil = draw(tab, "Line", front, [at(1000, 1000), at(2600, 2000), at(1000, 3000)])
-  expect gap(ink(tab, ".front"), pencil) <= 15.0
+  expect gap(ink_in(tab, ".front", 0), pencil) <= 15.0
 }

@@ -1,15 +1,13 @@
 import json
 import test_tabs { BrowserTab, css, open_tab, wait }
 import ./hands {
-  begin_stroke, blank_sheets, bounds_of, front, open_file, open_with, path_of, shape_in, side,
-  start_with, stroke,
+  begin_stroke, blank_sheets, bounds_of, front, open_file, open_with, part_count, path_of, shape_in,
+  side, start_with, stroke,
 }
 import ./rules/drawing { Part }
 import ./rules/fixtures { disc, drawing_of, part }
 
 with test_tabs
-
-fn part_count(tab: BrowserTab) -> Int { tab.count(css(".part")) }
 
 test "a drag is one step to undo, and a click is none" {
   set_time_limit(120s)

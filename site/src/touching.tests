@@ -1,6 +1,5 @@
 // A finger that slips a little is still tapping.
-import json
-import test_tabs { BrowserTab, css, open_blank_tab }
+import test_tabs { BrowserTab, open_blank_tab }
 import ./hands { bounds_of, front, keep, kept, shape_in, side, stroke }
 import ./rules/fixtures { body_and_belly }
 import ./rules/gesture { Tool }

@@ -3,11 +3,11 @@ import codec
 import sha256
 import test_tabs { BoundingBox, BrowserTab, css, open_tab, wait }
 import ./hands {
-  download_animation, download_drawing, holds, open_with, path_of, reel_of, shape_in, start_with,
+  bed_at, download_animation, download_drawing, holds, ink_in, open_with, path_of, paths_in,
+  reel_of, shape_in, start_with,
 }
 import ./rules/drawing { Part, max_parts }
-import ./rules/fixtures { at, ball_and_dot, cornered, drawing_of, oval, part }
-import ./rules/outline { max_points }
+import ./rules/fixtures { ball_and_dot, densest, drawing_of, oval, part }
 import ./rules/ruler { Spot }
 
 with test_tabs
@@ -15,21 +15,8 @@ with test_tabs
 const ball = 0
 const dot = 1
 
-fn outlines(tab: BrowserTab, picture: Str) -> List<Text> {
-  List.filled_by(tab.count(css("{picture} .shape")), layer => {
-    path_of(tab, css("{picture} .shape:nth-child({layer + 1}) .outline"))
-  })
-}
-
-fn bed_at(tab: BrowserTab, degrees: Int) -> List<Text> {
-  tab.type("Roll", "{degrees}")
-  outlines(tab, ".bed")
-}
-
-fn ink(tab: BrowserTab, id: Int) -> List<Spot> { ruler.read(path_of(tab, shape_in(".bed", id))) }
-
 fn off_circle(tab: BrowserTab) -> List<F64> {
-  ink(tab, ball).map(spot => (spot.x.hypot(spot.y - 2200.0) - 1000.0).abs())
+  ink_in(tab, ".bed", ball).map(spot => (spot.x.hypot(spot.y - 2200.0) - 1000.0).abs())
 }
 
 test "the ball wavers within 40 of its circle, and the dot within 10" {
@@ -37,12 +24,12 @@ test "the ball wavers within 40 of its circle, and the dot within 10" {
   tab = open_with(ball_and_dot())
   steady = bed_at(tab, 45)
   expect off_circle(tab).all(gap => gap <= 2.0)
-  steady_dot = ink(tab, dot)
+  steady_dot = ink_in(tab, ".bed", dot)
   tab.click("Wobble")
   expect off_circle(tab).all(gap => gap <= 40.0) and off_circle(tab).any(gap => gap >= 15.0)
-  expect 0.0 < ruler.gap(ink(tab, dot), steady_dot) <= 10.0
+  expect 0.0 < ruler.gap(ink_in(tab, ".bed", dot), steady_dot) <= 10.0
   tab.click("Wobble")
-  expect outlines(tab, ".bed") == steady
+  expect paths_in(tab, ".bed") == steady
 }
 
 test "the ball is different at 36°, 45° and 54°" {
@@ -52,7 +39,7 @@ test "the ball is different at 36°, 45° and 54°" {
   var seen = List<List<Spot>>()
   for degrees in [36, 45, 54] {
     tab.type("Roll", "{degrees}")
-    line = ink(tab, ball)
+    line = ink_in(tab, ".bed", ball)
     expect seen.all(other => ruler.stray(line, other) >= 10.0 and ruler.stray(other, line) >= 10.0)
     seen.push(line)
   }
@@ -64,23 +51,23 @@ test "an angle looks the same at rest, however it's reached, and after a reload"
   tab.set_frame_rate(10)
   steady = bed_at(tab, 45)
   tab.click("Wobble")
-  noted = outlines(tab, ".bed")
+  noted = paths_in(tab, ".bed")
   wait(5s)
-  expect noted != steady and outlines(tab, ".bed") == noted
-  expect outlines(tab, ".turnaround li:nth-child(2)") == noted
+  expect noted != steady and paths_in(tab, ".bed") == noted
+  expect paths_in(tab, ".turnaround li:nth-child(2)") == noted
   expect bed_at(tab, 200) != noted and bed_at(tab, 45) == noted and bed_at(tab, -315) == noted
   tab.reload()
   expect not tab.is_checked("Wobble") and bed_at(tab, 45) == steady
   tab.click("Wobble")
-  expect outlines(tab, ".bed") == noted
+  expect paths_in(tab, ".bed") == noted
 }
 
 test "the bear is still exactly as it was drawn at 0° and 90°" {
   set_time_limit(120s)
   tab = open_tab("/")
   tab.click("Wobble")
-  for degrees in [-360, 0, 360] { expect bed_at(tab, degrees) == outlines(tab, ".front") }
-  for degrees in [-270, 90] { expect bed_at(tab, degrees) == outlines(tab, ".side") }
+  for degrees in [-360, 0, 360] { expect bed_at(tab, degrees) == paths_in(tab, ".front") }
+  for degrees in [-270, 90] { expect bed_at(tab, degrees) == paths_in(tab, ".side") }
 }
 
 test "a saved animation wobbles as the bed does, and is as it always was with the switch off" {
@@ -114,15 +101,15 @@ test "the keyboard turns it on, and the drawing, the sheets, the list and Undo a
   set_time_limit(120s)
   tab = open_with(ball_and_dot())
   steady = bed_at(tab, 45)
-  before = (outlines(tab, ".front"), outlines(tab, ".side"), thumbnails(tab))
+  before = (paths_in(tab, ".front"), paths_in(tab, ".side"), thumbnails(tab))
   stored = tab.stored(:local, "bear")
   file = download_drawing(tab)
   tab.focus("Poke")
   tab.press("tab")
   tab.press("space")
-  expect tab.is_checked("Wobble") and outlines(tab, ".bed") != steady
+  expect tab.is_checked("Wobble") and paths_in(tab, ".bed") != steady
   expect download_drawing(tab) == file
-  expect (outlines(tab, ".front"), outlines(tab, ".side"), thumbnails(tab)) == before
+  expect (paths_in(tab, ".front"), paths_in(tab, ".side"), thumbnails(tab)) == before
   expect tab.is_disabled("Undo") and tab.stored(:local, "bear") == stored
 }
 
@@ -165,7 +152,7 @@ test "the turnaround shows all of a wobbling shape that fills the sheet" {
   [left, top, width, height] =
     view_box.split(' ').list().filter_map(word => word.to_float()) else panic("not four numbers")
   for eighth in 1..=8 {
-    line = ruler.read(outlines(tab, ".turnaround li:nth-child({eighth})")[0])
+    line = ruler.read(paths_in(tab, ".turnaround li:nth-child({eighth})")[0])
     expect line.all(spot => left < spot.x < left + width and top < spot.y < top + height)
   }
 }
@@ -214,8 +201,7 @@ test "Help explains the switch" {
 
 test "the largest drawing wobbles on the bed and in the turnaround" {
   set_time_limit(300s)
-  densest = cornered(List.filled_by(max_points, i => at(-1000 - i % 2 * 40, 1000 + i * 2)))
-  heavy = Part { ..part(densest, side: densest, is_mirrored: true), kind: :line }
+  heavy = Part { ..part(densest(), side: densest(), is_mirrored: true), kind: :line }
   tab = open_with(drawing_of(List.filled(max_parts, heavy)))
   tab.type("Roll", "45")
   last = shape_in(".bed", max_parts - 1, is_twin: true)

@@ -1,8 +1,8 @@
 import random
 import ./drawing { max_parts }
-import ./fixtures { at, cornered, drawing_of, oval, part }
+import ./fixtures { at, densest, drawing_of, oval, part }
 import ./geometry { sheet_height, sheet_reach }
-import ./outline { max_points }
+import ./outline
 
 fn any_oval(edit rng: random.Rng) -> Outline {
   (left, top) = (rng.below(3400) - 2000, rng.below(3800))
@@ -199,8 +199,7 @@ test "what a flat line carries keeps its size and its distance, and stops it at 
 
 test "the largest drawing is moved and resized as one chain, on both sheets" (sheet: Sheet) {
   set_time_limit(120s)
-  densest = cornered(List.filled_by(max_points, i => at(1000 + i % 2 * 40, 1000 + i)))
-  var chain = drawing_of(List.filled(max_parts, part(densest, is_mirrored: true)))
+  var chain = drawing_of(List.filled(max_parts, part(densest(), is_mirrored: true)))
   for id in 1..max_parts { chain.attach(id, id - 1) }
   last = ShapeId { part: max_parts - 1 }
   was = shown(chain, sheet, last)

@@ -1,7 +1,7 @@
 import json
 import ./fixtures {
   at, attached_bear, bear_with_bow, body_id, bow_id, cornered, disc, drawing_of, ear_id, fur,
-  head_id, inner_ear_id, nose_id, oval, part,
+  head_id, inner_ear_id, nose_id, part,
 }
 
 const twin = ShapeId { part: 0, is_twin: true }

@@ -1,9 +1,14 @@
-// Small outlines and drawings that the tests share.
+// The outlines and drawings that the tests share, and ways to measure their ink.
 import math { tau }
 import random
+import ./angle
+import ./depth
 import ./drawing { Drawing, Part }
 import ./geometry { Bounds, Point, rounded_point }
-import ./outline { Outline, mark_count }
+import ./inking
+import ./outline { Outline, mark_count, max_points }
+import ./pose { Shape }
+import ./ruler { Spot }
 import ./tracing { Kind }
 
 pub fn at(x: Int, y: Int) -> Point { Point { x, y } }
@@ -57,6 +62,11 @@ pub fn cornered(points: [Point]) -> Outline {
   Outline { points, marks: List.filled_by(mark_count, i => i * points.size / mark_count) }
 }
 
+// It has the most points that an outline can, and each number has as many digits as it can.
+pub fn densest() -> Outline {
+  cornered(List.filled_by(max_points, i => at(-1000 - i % 2 * 40, 1000 + i * 2)))
+}
+
 // An outline that a file may hold, though no pen would draw it. Its marks are bunched anyhow, and
 // its points repeat, and leap between a few places that include the sheet's far corners.
 pub fn oddity(seed: u64) -> Outline {
@@ -96,6 +106,19 @@ pub fn drawing_of(parts: [Part]) -> Drawing {
   for part in parts { _ = drawing.add(part) }
   drawing
 }
+
+pub fn ink_of(shape: Shape) -> List<Spot> {
+  ruler.read(inking.path(shape.points, shape.kind, shape.is_smooth))
+}
+
+// The ink of a part that's all there is of its drawing, turned by any number of tenths of a degree.
+pub fn ink_at(drawn: Part, turned: Int, is_twin: Bool = false) -> List<Spot> {
+  shapes = pose.pose(depth.solids(drawing_of([drawn])), angle.wrapped(turned))
+  ink_of(shapes.first_where(shape => shape.id.is_twin == is_twin) else panic("no such shape"))
+}
+
+// The brown bear, in a file whose outlines have no marks and whose parts have no attachments.
+pub const early_bear: [u8] = embed "../golden/brown_bear.json"
 
 pub fn body() -> Part { part(disc(0, 2800, 1000), side: disc(0, 2800, 1000)) }
 

@@ -1,7 +1,7 @@
 import json
 import math { tau }
 import random
-import ./fixtures { any_outline, at, disc, drawing_of, part, scribble, wander }
+import ./fixtures { any_outline, at, disc, drawing_of, ink_of, part, scribble, wander }
 import ./geometry { rounded_point }
 import ./inking
 import ./ruler
@@ -120,8 +120,7 @@ test "at its drawn angle, a stroke is inked within 15 of the pen's path, or is l
   shapes = pose.pose(depth.solids(after(sheet, pen, selected, path)), sheet.turned)
   shape = shapes.first_where(shape => shape.id == drawn) else panic("nothing was drawn")
   pencil = if is_new and pen == :line { ruler.spots(path) } else { ruler.closed(ruler.spots(path)) }
-  expect ruler.gap(ruler.read(inking.path(shape.points, shape.kind, shape.is_smooth)), pencil)
-    <= 15.0
+  expect ruler.gap(ink_of(shape), pencil) <= 15.0
 }
 
 test "whatever is drawn, with any tool and at any length, reads back from its file" (

@@ -2,19 +2,10 @@
 import math { tau }
 import random
 import ./angle { Angle, quarter_turn }
-import ./depth
 import ./drawing { Part }
-import ./fixtures { arc, at, cornered, drawing_of, oddity, part, wander }
+import ./fixtures { arc, at, ink_at, oddity, part, wander }
 import ./geometry { Bounds, rounded_point }
-import ./inking
-import ./pose
-import ./ruler { Spot }
-
-fn ink_at(drawn: Part, turned: Int, is_twin: Bool = false) -> List<Spot> {
-  shapes = pose.pose(depth.solids(drawing_of([drawn])), angle.wrapped(turned))
-  shape = shapes.first_where(shape => shape.id.is_twin == is_twin) else panic("no such shape")
-  ruler.read(inking.path(shape.points, shape.kind, shape.is_smooth))
-}
+import ./ruler
 
 fn size_of(points: [Point]) -> F64 {
   bounds = Bounds.around(points)

@@ -1,8 +1,7 @@
 import json
-import ./fixtures { disc, drawing_of, oddity, part }
+import ./fixtures { disc, drawing_of, ink_of, oddity, part }
 import ./geometry { Bounds, rounded_point }
 import ./inking
-import ./ruler
 
 fn order_at(parts: [Part], turned: Angle) -> List<Text> {
   pose(depth.solids(drawing_of(parts)), turned)
@@ -56,10 +55,7 @@ test "whatever outlines a file holds, it opens, and every shape is inked through
   shapes = pose(depth.solids(opened), turned)
   expect shapes.size == 2
   for shape in shapes {
-    ink = Set.of(
-      ruler.read(inking.path(shape.points, kind, shape.is_smooth))
-        .map(spot => rounded_point(spot.x, spot.y))
-    )
+    ink = Set.of(ink_of(shape).map(spot => rounded_point(spot.x, spot.y)))
     expect shape.points.all(point => ink.has(point))
     expect inking.shade_width(shape.points) >= 0
   }

@@ -1,8 +1,7 @@
 import ./angle { Angle }
 import ./drawing { Part }
-import ./fixtures { any_outline, disc, drawing_of, part }
+import ./fixtures { any_outline, disc, drawing_of, ink_of, part }
 import ./inking
-import ./ruler
 import ./tracing { Kind }
 
 test "a ball needs just the room of its circle round the spine, and its ink" {
@@ -26,7 +25,7 @@ test "at any angle, the ink of any shape is within the room that it asked for" (
   room = needed_by(solids, is_wobbly)
   for onward in 0..angle.full_turn by 300 {
     shape = wobble.posed(solids, angle.wrapped(start + onward), is_wobbly)[0]
-    for spot in ruler.read(inking.path(shape.points, kind, shape.is_smooth)) {
+    for spot in ink_of(shape) {
       expect spot.x.abs() + F64(inking.line_width / 2) <= F64(room.across)
 
       // The page and the ruler each cut a curve into edges, so they can differ by a few units.

@@ -1,8 +1,7 @@
-import ./fixtures { at, cornered, disc, drawing_of, fur, oddity, part, scribble, wander }
+import ./fixtures { at, cornered, disc, drawing_of, fur, ink_at, oddity, part, scribble, wander }
 import ./drawing { Part }
 import ./geometry { Bounds }
-import ./inking
-import ./ruler { Spot }
+import ./ruler
 import ./tracing { Kind }
 
 fn solid_of(part: Part) -> Solid { depth.solids(drawing_of([part]))[0] }
@@ -52,11 +51,6 @@ test "no outline jumps as it passes a key view" (
   }
 }
 
-fn ink_at(solid: Solid, turned: Int) -> List<Spot> {
-  wrapped = angle.wrapped(turned)
-  ruler.read(inking.path(points_at(solid, wrapped), solid.kind, is_smooth_at(solid, wrapped)))
-}
-
 test "the ink doesn't jump at a key view, whether each outline is smooth or has corners" (
   first: (u64, Bool),
   second: (u64, Bool),
@@ -68,19 +62,19 @@ test "the ink doesn't jump at a key view, whether each outline is smooth or has 
     if is_smooth { Outline { points: path[..64] } } else { cornered(path) }
   })
 
-  solid = solid_of(Part { ..part(outlines[0], side: outlines[1]), kind })
+  drawn = Part { ..part(outlines[0], side: outlines[1]), kind }
   key = each(0..4) * quarter_turn
   for step in [-1, 1] {
-    expect ruler.gap(ink_at(solid, key), ink_at(solid, key + step)) <= 8.0
+    expect ruler.gap(ink_at(drawn, key), ink_at(drawn, key + step)) <= 8.0
   }
 }
 
 test "nor does it jump for outlines that only a file could hold" (seeds: (u64, u64), kind: Kind) {
   set_time_limit(300s)
-  solid = solid_of(Part { ..part(oddity(seeds.0), side: oddity(seeds.1)), kind })
+  drawn = Part { ..part(oddity(seeds.0), side: oddity(seeds.1)), kind }
   key = each(0..4) * quarter_turn
   for step in [-1, 1] {
-    expect ruler.gap(ink_at(solid, key), ink_at(solid, key + step)) <= 8.0
+    expect ruler.gap(ink_at(drawn, key), ink_at(drawn, key + step)) <= 8.0
   }
 }
 
@@ -88,7 +82,7 @@ test "fur grows evenly out of a smooth ball, wherever it began and whichever way
   (start, is_backward) = (each(0, 1, 37), each(false, true))
   tufts = fur(50)[start..] + fur(50)[..start]
   side = cornered(if is_backward { tufts.reversed() } else { tufts })
-  halfway = ink_at(solid_of(part(disc(0, 2200, 1000), side: side)), 450)
+  halfway = ink_at(part(disc(0, 2200, 1000), side: side), 450)
   reaches = halfway.map(spot => spot.x.hypot(spot.y - 2200.0))
   expect reaches.all(reach => 945.0 <= reach <= 1055.0)
   for level in [955.0, 1045.0] {

@@ -1,14 +1,9 @@
 import ./drawing { Drawing, Part, ShapeId, max_parts }
-import ./fixtures { any_outline, at, ball_and_dot, cornered, disc, drawing_of, fur, part }
-import ./inking
+import ./fixtures { any_outline, at, ball_and_dot, cornered, disc, drawing_of, fur, ink_of, part }
 import ./outline { Outline }
 import ./ruler { Spot }
 import ./samples
 import ./tracing { Kind }
-
-fn ink(shape: Shape) -> List<Spot> {
-  ruler.read(inking.path(shape.points, shape.kind, shape.is_smooth))
-}
 
 fn first_at(drawing: Drawing, turned: Int, is_wobbly: Bool = true) -> Shape {
   posed(depth.solids(drawing), angle.wrapped(turned), is_wobbly)[0]
@@ -27,7 +22,7 @@ fn allowed(line: [Spot]) -> F64 {
 
 fn keeps_its_limit(shape: Shape, steady: Shape) -> Bool {
   shape == Shape { ..steady, points: shape.points }
-    and ruler.gap(ink(shape), ink(steady)) <= allowed(ink(steady))
+    and ruler.gap(ink_of(shape), ink_of(steady)) <= allowed(ink_of(steady))
 }
 
 // The animation's angles, apart from the two that were drawn.
@@ -43,7 +38,7 @@ test "in every frame, the sample bears keep their shapes and layers, and each ou
     expect steady == pose.pose(solids, turned) and shapes.size == steady.size
     for i, shape in shapes {
       expect keeps_its_limit(shape, steady[i])
-      expect ruler.gap(ink(shape), ink(steady[i])) >= allowed(ink(steady[i])) / 4.0
+      expect ruler.gap(ink_of(shape), ink_of(steady[i])) >= allowed(ink_of(steady[i])) / 4.0
     }
   }
 }
@@ -117,7 +112,7 @@ test "a straight line bends, whichever way it runs" {
   line = tracing.trace([at(0, 2200).minus(end), at(0, 2200).plus(end)], :line)
   drawing = drawing_of([Part { ..part(line, side: line), kind: :line }])
   for turned in [90, 270, 450, 810] {
-    bent = ink(first_at(drawing, turned))
+    bent = ink_of(first_at(drawing, turned))
     expect ruler.stray(bent, [bent[0], bent[bent.size - 1]]) >= 10.0
   }
 }
@@ -148,7 +143,7 @@ test "no wobbling outline jumps at a key view, or where the turn joins up" {
       beside = posed(solids, angle.wrapped(key + step), true)
           .first_where(other => other.id == shape.id)
         else panic("a shape has gone")
-      expect ruler.gap(ink(shape), ink(beside)) <= 8.0
+      expect ruler.gap(ink_of(shape), ink_of(beside)) <= 8.0
     }
   }
 }

@@ -1,13 +1,13 @@
 import codec
 import json
 import sha256
-import test_tabs { css, open_tab, wait }
+import test_tabs { css, open_tab }
 import ../hands {
-  download_animation, download_drawing, open_file, path_of, reel_of, shape_in, start_with,
+  download_animation, download_drawing, open_file, part_count, path_of, reel_of, shape_in,
+  start_with,
 }
 import ../rules/drawing { Part, max_parts }
-import ../rules/fixtures { at, cornered, drawing_of, part }
-import ../rules/outline { max_points }
+import ../rules/fixtures { densest, drawing_of, early_bear, part }
 
 with test_tabs
 
@@ -23,27 +23,22 @@ test "a saved drawing opens in another browser just as it was" {
 
 test "the largest drawing opens, outlasts a reload, and is saved just as it was" {
   set_time_limit(300s)
-
-  // Every number has as many digits as it can.
-  densest = cornered(List.filled_by(max_points, i => at(-1000 - i % 2 * 40, 1000 + i * 2)))
-  widest = Part { ..part(densest, side: densest), name: "\u{1}".repeat(30) }
+  widest = Part { ..part(densest(), side: densest()), name: "\u{1}".repeat(30) }
   file = json.encode(drawing_of(List.filled(max_parts, widest)))
   tab = open_tab("/")
   open_file(tab, file)
   tab.reload()
-  expect tab.count(css(".part")) == max_parts
+  expect part_count(tab) == max_parts
   expect download_drawing(tab) == file
 }
 
-// This was saved when every outline had 64 points. The sums are of the paths that it had then.
-const early_bear: [u8] = embed "../golden/brown_bear.json"
-
+// The sums are of the paths that the page showed when it saved this file.
 test "an early file opens, and looks and rolls exactly as it did" {
   set_time_limit(120s)
   tab = open_tab("/")
   start_with(tab, "Panda")
   open_file(tab, early_bear)
-  expect tab.count(css(".part")) == 18
+  expect part_count(tab) == 18
   for (degrees, sum) in [
     (0, "3e4334e0b589468f2afb415772095951925ce4169391db6bcd0d9c4aeebb635c"),
     (90, "6103b3487c98ba7590387a02c0793d51408971e6734f7750fd67b81d392b0635"),
@@ -62,7 +57,7 @@ test "a file that isn't a drawing is refused, and the bear is kept" {
   tab = open_tab("/")
   open_file(tab, text)
   expect tab.is_visible("That file isn't a drawing that was saved from this page.")
-  expect tab.count(css(".part")) == 18
+  expect part_count(tab) == 18
 }
 
 test "the animation's frames have the outlines that the bed shows" {

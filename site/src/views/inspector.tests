@@ -1,22 +1,14 @@
-import test_tabs { BrowserTab, css, open_tab }
-import ../hands { front, kept, open_with, path_of, shape_in, stroke }
+import test_tabs { BrowserTab, css }
+import ../hands { bed_at, chosen_tool, front, kept, open_with, path_of, shape_in, stroke }
 import ../rules/fixtures { attached_bear, body_id, head_id, inner_ear_id }
 
 with test_tabs
 
 const choice = "Attached to"
 
-// The markup of the bear on the bed, at every eighth of a turn and at an odd angle.
+// The paths on the bed, at every eighth of a turn and at an odd angle.
 fn looks(tab: BrowserTab) -> List<Text> {
-  var found = List<Text>()
-  for degrees in [0, 20, 45, 90, 135, 180, 225, 270, 315] {
-    tab.type("Roll", "{degrees}")
-    for layer in 1..=tab.count(css(".bed .shape")) {
-      found.push(path_of(tab, css(".bed .shape:nth-child({layer}) .outline")))
-    }
-  }
-
-  found
+  [0, 20, 45, 90, 135, 180, 225, 270, 315].flat_map(degrees => bed_at(tab, degrees))
 }
 
 test "the head is offered only Nothing and Body, and attaching it changes nothing on the bed" {
@@ -52,7 +44,7 @@ test "a part is attached and detached by the arrow keys, or by typing a name" {
   tab.focus(choice)
   tab.press(each("down", "b"))
   expect kept(tab).parts[head_id].carrier() == body_id and tab.is_focused(choice)
-  expect tab.texts(css(".tools [aria-pressed=true]")) == ["Move"]
+  expect chosen_tool(tab) == "Move"
   tab.press("backspace")
   tab.press("up")
   expect kept(tab) == attached_bear()

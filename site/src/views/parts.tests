@@ -1,6 +1,6 @@
 import codec
 import test_tabs { css, open_tab }
-import ../hands { front, open_with, path_of, shape_in, side, stroke }
+import ../hands { front, open_with, part_count, path_of, shape_in, side, stroke }
 import ../rules/colours { Colour }
 import ../rules/fixtures { disc, drawing_of, part }
 import ../rules/tracing { Kind }
@@ -34,10 +34,10 @@ test "the mirror switch takes a twin away, and gives the same one back" {
 test "deleting a part deletes its twin, and nothing else" {
   set_time_limit(120s)
   tab = open_tab("/")
-  expect tab.count(css(".bed .shape")) == 25 and tab.count(css(".part")) == 18
+  expect tab.count(css(".bed .shape")) == 25 and part_count(tab) == 18
   tab.click("Select Arm")
   tab.click("Delete part")
-  expect tab.count(css(".bed .shape")) == 23 and tab.count(css(".part")) == 17
+  expect tab.count(css(".bed .shape")) == 23 and part_count(tab) == 17
   expect tab.count(css(".bed .shape[data-part='5']")) == 0
 }
 

@@ -1,6 +1,7 @@
 import test_tabs { BrowserTab, css, open_tab, wait }
 import ../hands {
-  begin_stroke, bounds_of, front, is_about, kept, open_with, path_of, shape_in, side, stroke,
+  begin_stroke, bounds_of, front, is_about, kept, messages, open_with, path_of, shape_in, side,
+  stroke,
 }
 import ../rules/drawing { Drawing, Part }
 import ../rules/fixtures { body_and_belly, drawing_of, oval, part }
@@ -196,9 +197,7 @@ fn ear(across: Int = 0, down: Int = 0) -> Drawing {
   ])
 }
 
-fn stop_notices(tab: BrowserTab) -> Int {
-  tab.count(css("[data-kind]"), showing: "side outline has reached the edge")
-}
+const side_stops = "The side outline has reached the edge of its sheet."
 
 test "an ear that's nudged to the top stops with its side, says so once, and comes back level" {
   set_time_limit(120s)
@@ -206,7 +205,7 @@ test "an ear that's nudged to the top stops with its side, says so once, and com
   tab.click("Select Part")
   for _ in 0..10 { tab.press_in(front, "shift+up") }
   expect kept(tab) == ear(down: -600)
-  expect stop_notices(tab) == 1
+  expect messages(tab) == [side_stops]
   for _ in 0..6 { tab.press("shift+down") }
   expect kept(tab) == ear()
 }
@@ -216,11 +215,11 @@ test "either ear is dragged up or down until its side stops it, and still goes s
   tab = open_with(ear())
   stroke(tab, front, [(700, 1200), (1000, 50)])
   expect kept(tab) == ear(across: 300, down: -600)
-  expect stop_notices(tab) == 1
+  expect messages(tab) == [side_stops]
   tab.click("Undo")
   stroke(tab, front, [(-700, 1200), (-700, 4350)])
   expect kept(tab) == ear(down: 2700)
-  expect stop_notices(tab) == 1
+  expect messages(tab) == [side_stops]
 }
 
 test "the pen is stopped by the side too, and the page says so before it lifts" {
@@ -230,9 +229,9 @@ test "the pen is stopped by the side too, and the page says so before it lifts" 
   for _ in 0..7 { tab.press("shift+left") }
   tab.press("enter")
   for _ in 0..16 { tab.press("shift+up") }
-  expect stop_notices(tab) == 0
+  expect messages(tab) == []
   for _ in 0..3 { tab.press("shift+up") }
-  expect stop_notices(tab) == 1
+  expect messages(tab) == [side_stops]
   tab.press("enter")
   expect kept(tab) == ear(down: -600)
 }
@@ -243,11 +242,11 @@ test "each stop has just one notice, however long after the last, and is no step
   tab.click("Select Part")
   for pause in [1s, 3s, 3s, 4s, 20s] {
     tab.press_in(front, "up")
-    expect stop_notices(tab) == 1
+    expect messages(tab) == [side_stops]
     wait(pause)
   }
 
-  expect stop_notices(tab) == 0 and tab.is_disabled("Undo")
+  expect messages(tab) == [] and tab.is_disabled("Undo")
 }
 
 test "the side isn't blamed for a stop on its own sheet, or one that the front would make anyway" {
@@ -258,7 +257,7 @@ test "the side isn't blamed for a stop on its own sheet, or one that the front w
   for sheet in [front, side, side, front] { tab.press_in(sheet, "shift+up") }
   tab.press_in(front, "right")
   expect kept(tab) == drawing_of([part(corner, side: oval(-200, 0, 200, 400))])
-  expect stop_notices(tab) == 0
+  expect messages(tab) == []
 }
 
 // The tail is longer than the head and the trunk, which together hide it from the front.
