@@ -1,5 +1,6 @@
 import test_tabs { BrowserTab, css, open_tab }
 import ./hands { holds, open_with, path_of, shape_in }
+import ./rules/brown
 import ./rules/fixtures { disc, drawing_of, part }
 
 with test_tabs
@@ -11,7 +12,7 @@ test "the turnaround shows what the bed does at each of its eight angles" {
     frame = ".turnaround li:nth-child({eighth + 1})"
     tab.type("Roll", "{eighth * 45}")
     expect tab.texts(css(frame)) == ["{eighth * 45}°"]
-    expect path_of(tab, shape_in(frame, 5)) == path_of(tab, shape_in(".bed", 5))
+    expect path_of(tab, shape_in(frame, brown.arm)) == path_of(tab, shape_in(".bed", brown.arm))
   }
 }
 

@@ -5,6 +5,7 @@ import ./hands {
   bounds_of, download_drawing, front, kept, messages, open_file, open_with, part_count, path_of,
   shape_in, side, start_with, stroke,
 }
+import ./rules/brown
 import ./rules/drawing { Drawing, Part }
 import ./rules/fixtures {
   at, attached_bear, bear_with_bow, body_id, bow_id, ear_id, early_bear, head_id, inner_ear_id,
@@ -107,8 +108,8 @@ test "attachments outlast a file and a reload, and a file with a loop or a missi
   tab.reload()
   add_bow(tab)
   expect_bow_to_follow_left_ear(tab)
-  before = kept(tab)
-  for carrier in [inner_ear_id, 17] {
+  (before, missing_id) = (kept(tab), 17)
+  for carrier in [inner_ear_id, missing_id] {
     wait(10s)
     open_file(tab, file.replace(`"Head",`, "\"Head\",\"attached_to\":\{\"part\":{carrier}},"))
     expect tab.is_visible("That file isn't a drawing that was saved from this page.")
@@ -272,7 +273,8 @@ test "each sample's body carries everything, its head takes its face along, and 
     ("Panda", samples.panda(), "Eye patch, Eye, Muzzle, Mouth, Nose"),
   )
 
-  (body, pad) = (1, 4)
+  // The panda has the same ids for these.
+  (body, pad) = (brown.body, brown.foot_pad)
   expect bear.parts.filter(part => not bear.carries(body, part.id)).map(part => part.name)
     == ["Body"]
   tab = open_with(attached_bear())
@@ -291,7 +293,7 @@ test "a brown bear from before attachments has none, and its head moves alone" {
   set_time_limit(120s)
   tab = open_tab("/")
   open_file(tab, early_bear)
-  expect part_count(tab) == 18 and tab.count(css(".carrier")) == 0
+  expect part_count(tab) == brown.part_count and tab.count(css(".carrier")) == 0
   tab.click("Select Head")
   tab.press_in(front, "shift+down")
   expect lowered_since(tab, json.decode<Drawing>(early_bear)) == "Head"

@@ -2,6 +2,7 @@ import test_tabs { css, open_tab, role, wait }
 import ./hands {
   begin_stroke, chosen_tool, front, kept, open_with, part_count, path_of, shape_in, stroke,
 }
+import ./rules/brown
 import ./rules/fixtures { body_and_belly }
 
 with test_tabs
@@ -21,9 +22,9 @@ test "the keys delete, undo, redo and poke" {
   set_time_limit(120s)
   tab = open_tab("/")
   tab.click("Select Brim")
-  for (key, parts) in [("delete", 17), ("ctrl+z", 18), ("ctrl+shift+z", 17)] {
+  for (key, deleted) in [("delete", 1), ("ctrl+z", 0), ("ctrl+shift+z", 1)] {
     tab.press(key)
-    expect part_count(tab) == parts
+    expect part_count(tab) == brown.part_count - deleted
   }
 
   tab.press("p")
@@ -36,19 +37,19 @@ test "Backspace in the name field doesn't delete the part" {
   tab = open_tab("/")
   tab.click("Select Brim")
   tab.press_in("Name", "backspace")
-  expect part_count(tab) == 18
+  expect part_count(tab) == brown.part_count
 }
 
 test "a key that interrupts a drag puts the part back, and letting go does nothing" {
   set_time_limit(120s)
   key = each("escape", "ctrl+z", "o")
   tab = open_tab("/")
-  before = path_of(tab, shape_in(".bed", 2))
+  before = path_of(tab, shape_in(".bed", brown.belly))
   begin_stroke(tab, front, [(0, 2800), (600, 2800)])
-  expect path_of(tab, shape_in(".bed", 2)) != before
+  expect path_of(tab, shape_in(".bed", brown.belly)) != before
   tab.press(key)
   tab.pointer_up()
-  expect path_of(tab, shape_in(".bed", 2)) == before and tab.is_disabled("Undo")
+  expect path_of(tab, shape_in(".bed", brown.belly)) == before and tab.is_disabled("Undo")
 }
 
 test "the help opens and closes" {

@@ -5,6 +5,7 @@ import test_tabs { BrowserTab, open_tab }
 import ./hands {
   bounds_of, download_animation, draw, front, ink_in, open_with, path_of, reel_of, shape_in, side,
 }
+import ./rules/brown
 import ./rules/drawing { Drawing, Part }
 import ./rules/fixtures { arc, at, drawing_of, part }
 import ./rules/geometry { Bounds }
@@ -55,7 +56,7 @@ test "both lenses of the brown bear's spectacles stay round, with their side gue
   set_time_limit(120s)
   tab = open_tab("/")
   draw(tab, "Line", front, arc(at(420, 1340), 260, 90, 360))
-  for bounds in bounds_all_round(tab, 18, [false, true]) {
+  for bounds in bounds_all_round(tab, brown.added, [false, true]) {
     expect 230 <= bounds.width() <= 550 and 470 <= bounds.height() <= 550
   }
 }

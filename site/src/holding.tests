@@ -1,6 +1,7 @@
 // A key that's held is one step to undo, as a drag is.
 import test_tabs { BrowserTab, open_tab }
 import ./hands { bounds_of, front, kept, open_with, shape_in, side, stroke }
+import ./rules/brown
 import ./rules/drawing { Drawing }
 import ./rules/fixtures {
   attached_bear, ball_and_dot, body_id, ear_id, head_id, inner_ear_id, nose_id,
@@ -15,7 +16,7 @@ fn repeat(tab: BrowserTab, key: Str, times: Int) {
 test "a held arrow key is one step to undo, and each fresh press is another" {
   set_time_limit(120s)
   tab = open_tab("/")
-  nose = shape_in(".front", 13)
+  nose = shape_in(".front", brown.nose)
   top = bounds_of(tab, nose).top
   tab.click("Select Nose")
   tab.focus(front)

@@ -4,15 +4,18 @@ import ./hands {
   begin_stroke, blank_sheets, bounds_of, front, open_file, open_with, part_count, path_of, shape_in,
   side, start_with, stroke,
 }
+import ./rules/brown
 import ./rules/drawing { Part }
 import ./rules/fixtures { disc, drawing_of, part }
 
 with test_tabs
 
+const panda_parts = 14
+
 test "a drag is one step to undo, and a click is none" {
   set_time_limit(120s)
   tab = open_tab("/")
-  belly = shape_in(".bed", 2)
+  belly = shape_in(".bed", brown.belly)
   before = path_of(tab, belly)
   stroke(tab, side, [(750, 2800)])
   expect tab.is_disabled("Undo")
@@ -64,7 +67,7 @@ test "starting over can be undone" {
   expect part_count(tab) == 0 and tab.is_disabled("Poke")
   expect tab.is_visible("The bed is empty. Draw a bear on the front sheet.")
   tab.click("Undo")
-  expect part_count(tab) == 18
+  expect part_count(tab) == brown.part_count
 }
 
 test "the drawing is still there after a reload" {
@@ -72,7 +75,7 @@ test "the drawing is still there after a reload" {
   tab = open_tab("/")
   start_with(tab, "Panda")
   tab.reload()
-  expect part_count(tab) == 14 and tab.is_visible("Select Eye patch")
+  expect part_count(tab) == panda_parts and tab.is_visible("Select Eye patch")
 }
 
 test "a damaged save gives the sample bear, and the page says why" {
@@ -82,7 +85,7 @@ test "a damaged save gives the sample bear, and the page says why" {
   expect not tab.is_visible(notice)
   tab.store(:local, "bear", `{"parts":[{"id":0}]}`)
   tab.reload()
-  expect part_count(tab) == 18 and tab.is_visible(notice)
+  expect part_count(tab) == brown.part_count and tab.is_visible(notice)
 }
 
 test "drawing goes on when the browser's storage is full" {
@@ -90,7 +93,7 @@ test "drawing goes on when the browser's storage is full" {
   tab = open_tab("/")
   tab.set_storage_full(true)
   start_with(tab, "Panda")
-  expect part_count(tab) == 14
+  expect part_count(tab) == panda_parts
 }
 
 test "another tab's change ends a drag here, and can't be erased by Undo" {
@@ -103,7 +106,9 @@ test "another tab's change ends a drag here, and can't be erased by Undo" {
   tab.store(:local, "bear", panda)
   wait(1s)
   tab.pointer_up()
-  expect part_count(tab) == 14 and tab.is_disabled("Undo") and tab.stored(:local, "bear") == panda
+  expect part_count(tab) == panda_parts
+    and tab.is_disabled("Undo")
+    and tab.stored(:local, "bear") == panda
 }
 
 test "two tabs take turns at one drawing" {
@@ -113,7 +118,7 @@ test "two tabs take turns at one drawing" {
   first.click("Delete part")
   second.click("Select Pompom")
   second.click("Delete part")
-  expect part_count(first) == 16 and part_count(second) == 16
+  expect part_count(first) == brown.part_count - 2 and part_count(second) == brown.part_count - 2
 }
 
 test "a full drawing says so, and takes no more parts" {
@@ -211,7 +216,7 @@ test "a tab that couldn't save keeps its own work, and doesn't erase what anothe
   tab.store(:local, "bear", theirs)
   tab.click("Select Nose")
   tab.click("Delete part")
-  expect part_count(tab) == 13 and tab.stored(:local, "bear") == theirs
+  expect part_count(tab) == panda_parts - 1 and tab.stored(:local, "bear") == theirs
 }
 
 test "if the browser's storage is wiped, the next change saves the whole drawing again" {
@@ -222,7 +227,7 @@ test "if the browser's storage is wiped, the next change saves the whole drawing
   tab.store(:local, "bear", none, is_heard: false)
   tab.click("Delete part")
   tab.reload()
-  expect part_count(tab) == 13
+  expect part_count(tab) == panda_parts - 1
 }
 
 test "the browser asks before the page is left, but only while the drawing isn't saved" {

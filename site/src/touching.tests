@@ -1,6 +1,7 @@
 // A finger that slips a little is still tapping.
 import test_tabs { BrowserTab, open_blank_tab }
 import ./hands { bounds_of, front, keep, kept, shape_in, side, stroke }
+import ./rules/brown
 import ./rules/fixtures { body_and_belly }
 import ./rules/gesture { Tool }
 
@@ -41,7 +42,7 @@ test "on a phone, a tap that slips 7 pixels selects the body, and doesn't redraw
 test "a finger's drag counts from where it began, and a mouse still drags by 3 pixels" {
   set_time_limit(120s)
   tab = touch_screen(390)
-  belly = shape_in(".front", 2)
+  belly = shape_in(".front", brown.belly)
   top = bounds_of(tab, belly).top
   touch(tab, front, 0.0, 3000.0, [(0.0, 20.0)])
   expect bounds_of(tab, belly).top == top + 258
@@ -75,7 +76,7 @@ test "with any tool on either sheet, a finger taps within 8 pixels, and drags on
 test "nothing moves under a finger until it's dragging, and then it follows the finger back" {
   set_time_limit(120s)
   tab = touch_screen(390)
-  (belly, scale) = (shape_in(".bed", 2), pixel(tab))
+  (belly, scale) = (shape_in(".bed", brown.belly), pixel(tab))
   top = bounds_of(tab, belly).top
   tab.finger_down(front, 0.0, 3000.0)
   for (pixels, moved) in [(8.0, 0), (9.0, 116), (2.0, 26)] {

@@ -6,6 +6,7 @@ import ./hands {
   bed_at, download_animation, download_drawing, holds, ink_in, open_with, path_of, paths_in,
   reel_of, shape_in, start_with,
 }
+import ./rules/brown
 import ./rules/drawing { Part, max_parts }
 import ./rules/fixtures { ball_and_dot, densest, drawing_of, oval, part }
 import ./rules/ruler { Spot }
@@ -130,7 +131,7 @@ test "the brown bear keeps its shapes, layers and colours, and its eyes are line
   tab = open_tab("/")
   start_with(tab, "Brown bear")
   tab.type("Roll", each("27", "135", "310"))
-  eyes = [false, true].map(is_twin => shape_in(".bed", 10, is_twin: is_twin))
+  eyes = [false, true].map(is_twin => shape_in(".bed", brown.eye, is_twin: is_twin))
   (steady, steady_eyes) = (layers(tab), eyes.map(eye => path_of(tab, eye)))
   tab.click("Wobble")
   expect layers(tab) == steady and steady.size == 25

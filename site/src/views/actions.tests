@@ -3,9 +3,10 @@ import json
 import sha256
 import test_tabs { css, open_tab }
 import ../hands {
-  download_animation, download_drawing, open_file, part_count, path_of, reel_of, shape_in,
+  download_animation, download_drawing, open_file, part_count, path_of, paths_in, reel_of, shape_in,
   start_with,
 }
+import ../rules/brown
 import ../rules/drawing { Part, max_parts }
 import ../rules/fixtures { densest, drawing_of, early_bear, part }
 
@@ -18,7 +19,7 @@ test "a saved drawing opens in another browser just as it was" {
   other = open_tab("/", browser: "friend")
   open_file(other, download_drawing(tab))
   expect other.texts(css(".part")) == tab.texts(css(".part"))
-  expect path_of(other, shape_in(".side", 9)) == path_of(tab, shape_in(".side", 9))
+  expect paths_in(other, ".side") == paths_in(tab, ".side")
 }
 
 test "the largest drawing opens, outlasts a reload, and is saved just as it was" {
@@ -38,7 +39,7 @@ test "an early file opens, and looks and rolls exactly as it did" {
   tab = open_tab("/")
   start_with(tab, "Panda")
   open_file(tab, early_bear)
-  expect part_count(tab) == 18
+  expect part_count(tab) == brown.part_count
   for (degrees, sum) in [
     (0, "3e4334e0b589468f2afb415772095951925ce4169391db6bcd0d9c4aeebb635c"),
     (90, "6103b3487c98ba7590387a02c0793d51408971e6734f7750fd67b81d392b0635"),
@@ -46,7 +47,7 @@ test "an early file opens, and looks and rolls exactly as it did" {
     (200, "6552755d7029e9cb82f8aea34bd0be458b144cd10812c2b706b5485a51fac4a1"),
   ] {
     tab.type("Roll", "{degrees}")
-    paths = List.filled_by(18, part => path_of(tab, shape_in(".bed", part)))
+    paths = List.filled_by(brown.part_count, part => path_of(tab, shape_in(".bed", part)))
     expect codec.hex(sha256.sha256(paths.join("\n"))) == sum
   }
 }
@@ -57,7 +58,7 @@ test "a file that isn't a drawing is refused, and the bear is kept" {
   tab = open_tab("/")
   open_file(tab, text)
   expect tab.is_visible("That file isn't a drawing that was saved from this page.")
-  expect part_count(tab) == 18
+  expect part_count(tab) == brown.part_count
 }
 
 test "the animation's frames have the outlines that the bed shows" {
@@ -67,6 +68,6 @@ test "the animation's frames have the outlines that the bed shows" {
   expect frames.size == 40
   for number in [0, 10, 13] {
     tab.type("Roll", "{number * 9}")
-    expect frames[number].contains(path_of(tab, shape_in(".bed", 5, is_twin: true)))
+    expect frames[number].contains(path_of(tab, shape_in(".bed", brown.arm, is_twin: true)))
   }
 }

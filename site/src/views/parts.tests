@@ -1,6 +1,7 @@
 import codec
 import test_tabs { css, open_tab }
 import ../hands { front, open_with, part_count, path_of, shape_in, side, stroke }
+import ../rules/brown
 import ../rules/colours { Colour }
 import ../rules/fixtures { disc, drawing_of, part }
 import ../rules/tracing { Kind }
@@ -22,11 +23,11 @@ test "a part is selected from the list, renamed and painted, with its twin" {
 test "the mirror switch takes a twin away, and gives the same one back" {
   set_time_limit(120s)
   tab = open_tab("/")
-  twin = shape_in(".bed", 5, is_twin: true)
+  twin = shape_in(".bed", brown.arm, is_twin: true)
   before = path_of(tab, twin)
   tab.click("Select Arm")
   tab.click("Mirrored")
-  expect tab.count(twin) == 0 and tab.count(shape_in(".bed", 5)) == 1
+  expect tab.count(twin) == 0 and tab.count(shape_in(".bed", brown.arm)) == 1
   tab.click("Mirrored")
   expect path_of(tab, twin) == before
 }
@@ -34,27 +35,28 @@ test "the mirror switch takes a twin away, and gives the same one back" {
 test "deleting a part deletes its twin, and nothing else" {
   set_time_limit(120s)
   tab = open_tab("/")
-  expect tab.count(css(".bed .shape")) == 25 and part_count(tab) == 18
+  expect tab.count(css(".bed .shape")) == 25 and part_count(tab) == brown.part_count
   tab.click("Select Arm")
   tab.click("Delete part")
-  expect tab.count(css(".bed .shape")) == 23 and part_count(tab) == 17
-  expect tab.count(css(".bed .shape[data-part='5']")) == 0
+  expect tab.count(css(".bed .shape")) == 23 and part_count(tab) == brown.part_count - 1
+  expect tab.count(css(".bed .shape[data-part='{brown.arm}']")) == 0
 }
 
 test "a side that's handed back to the page is marked as guessed" {
   set_time_limit(120s)
   tab = open_tab("/")
-  drawn = path_of(tab, shape_in(".side", 2))
+  drawn = path_of(tab, shape_in(".side", brown.belly))
   tab.click("Select Belly")
   tab.click("Guess the side")
   expect tab.has_text("Select Belly", "guessed") and tab.is_disabled("Side is guessed")
-  expect path_of(tab, shape_in(".side", 2)) != drawn
+  expect path_of(tab, shape_in(".side", brown.belly)) != drawn
 }
 
 test "moving the brim under the cap in the list puts it under the cap, since they tie in depth" {
   set_time_limit(120s)
   tab = open_tab("/")
-  brim_over_cap = css(".bed .shape[data-part='16'] ~ .shape[data-part='17']")
+  brim_over_cap =
+    css(".bed .shape[data-part='{brown.nightcap}'] ~ .shape[data-part='{brown.brim}']")
   expect tab.count(brim_over_cap) == 1
   tab.focus(css(".parts li:first-child button:not(.part)"))
   for key in ["space", "down", "space"] { tab.press(key) }
@@ -76,7 +78,7 @@ test "a Sky line's thumbnail is the same blue as the line on the bed" {
   tab.click("Line")
   stroke(tab, front, [(300, 1700), (900, 1600)])
   tab.click("Sky")
-  expect tab.attribute(shape_in(".bed", 18), "stroke") == "#74a5d6"
+  expect tab.attribute(shape_in(".bed", brown.added), "stroke") == "#74a5d6"
   expect tab.attribute(css("[aria-pressed=true] .thumbnail :last-child"), "stroke") == "#74a5d6"
 }
 

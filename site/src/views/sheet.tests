@@ -3,16 +3,11 @@ import ../hands {
   begin_stroke, bounds_of, front, is_about, kept, messages, open_with, path_of, shape_in, side,
   stroke,
 }
+import ../rules/brown
 import ../rules/drawing { Drawing, Part }
 import ../rules/fixtures { body_and_belly, drawing_of, oval, part }
 
 with test_tabs
-
-// These are the ids of the brown bear's parts, and of the first part that's added to it.
-const belly = 2
-const arm = 5
-const nose = 13
-const added = 18
 
 test "an oval that's drawn to one side shows with its twin, on the sheet and on the bed" {
   set_time_limit(120s)
@@ -20,9 +15,9 @@ test "an oval that's drawn to one side shows with its twin, on the sheet and on 
   tab.click("Oval")
   stroke(tab, front, [(1400, 3200), (1800, 3800)])
   for picture in [".front", ".bed"] {
-    expect is_about(bounds_of(tab, shape_in(picture, added)), 1400, 3200, 1800, 3800)
+    expect is_about(bounds_of(tab, shape_in(picture, brown.added)), 1400, 3200, 1800, 3800)
     expect is_about(
-      bounds_of(tab, shape_in(picture, added, is_twin: true)),
+      bounds_of(tab, shape_in(picture, brown.added, is_twin: true)),
       -1800,
       3200,
       -1400,
@@ -34,30 +29,30 @@ test "an oval that's drawn to one side shows with its twin, on the sheet and on 
 test "a part that's redrawn from the side looks just like that on the bed at 90°" {
   set_time_limit(120s)
   tab = open_tab("/")
-  before = path_of(tab, shape_in(".front", belly))
+  before = path_of(tab, shape_in(".front", brown.belly))
   stroke(tab, front, [(0, 2800)])
   tab.click("Redraw")
   stroke(tab, side, [(600, 2200), (1500, 2200), (1500, 3300), (600, 3300)])
-  expect is_about(bounds_of(tab, shape_in(".side", belly)), 600, 2200, 1500, 3300)
-  expect path_of(tab, shape_in(".bed", belly)) == before
+  expect is_about(bounds_of(tab, shape_in(".side", brown.belly)), 600, 2200, 1500, 3300)
+  expect path_of(tab, shape_in(".bed", brown.belly)) == before
   tab.type("Roll", "90")
-  expect path_of(tab, shape_in(".bed", belly)) == path_of(tab, shape_in(".side", belly))
+  expect path_of(tab, shape_in(".bed", brown.belly)) == path_of(tab, shape_in(".side", brown.belly))
 }
 
 test "dragging a twin moves both arms" {
   set_time_limit(120s)
   tab = open_tab("/")
-  was = bounds_of(tab, shape_in(".front", arm))
+  was = bounds_of(tab, shape_in(".front", brown.arm))
   stroke(tab, front, [(-1200, 2700), (-1500, 2500)])
-  now = bounds_of(tab, shape_in(".front", arm))
+  now = bounds_of(tab, shape_in(".front", brown.arm))
   expect is_about(now, was.left + 300, was.top - 200, was.right + 300, was.bottom - 200)
-  expect bounds_of(tab, shape_in(".front", arm, is_twin: true)).left == -now.right
+  expect bounds_of(tab, shape_in(".front", brown.arm, is_twin: true)).left == -now.right
 }
 
 test "dragging the belly to the back puts it behind the body" {
   set_time_limit(120s)
   tab = open_tab("/")
-  belly_over_body = css(".bed .shape[data-part='1'] ~ .shape[data-part='{belly}']")
+  belly_over_body = css(".bed .shape[data-part='{brown.body}'] ~ .shape[data-part='{brown.belly}']")
   expect tab.count(belly_over_body) == 1
   stroke(tab, side, [(750, 2800), (-750, 2800)])
   expect tab.count(belly_over_body) == 0
@@ -68,12 +63,12 @@ test "dragging the belly to the back puts it behind the body" {
 test "a drag shows on the bed as it goes, and a touch that's cancelled leaves no trace" {
   set_time_limit(120s)
   tab = open_tab("/")
-  before = path_of(tab, shape_in(".bed", belly))
+  before = path_of(tab, shape_in(".bed", brown.belly))
   tab.finger_down(front, 0.0, 2800.0)
   tab.finger_move(front, -1000.0, 2800.0)
-  expect path_of(tab, shape_in(".bed", belly)) != before
+  expect path_of(tab, shape_in(".bed", brown.belly)) != before
   tab.cancel_touch()
-  expect path_of(tab, shape_in(".bed", belly)) == before
+  expect path_of(tab, shape_in(".bed", brown.belly)) == before
 }
 
 test "a second finger doesn't disturb the first one's stroke" {
@@ -86,8 +81,8 @@ test "a second finger doesn't disturb the first one's stroke" {
   tab.finger_move(front, -1900.0, 1500.0, finger: 2)
   tab.finger_up(finger: 2)
   tab.finger_up()
-  expect is_about(bounds_of(tab, shape_in(".front", added)), -200, 200, 200, 600)
-  expect tab.count(shape_in(".front", added + 1)) == 0
+  expect is_about(bounds_of(tab, shape_in(".front", brown.added)), -200, 200, 200, 600)
+  expect tab.count(shape_in(".front", brown.added + 1)) == 0
 }
 
 test "a freehand stroke shows its mirror image while it's being drawn" {
@@ -97,23 +92,24 @@ test "a freehand stroke shows its mirror image while it's being drawn" {
   begin_stroke(tab, front, [(300, 1100), (500, 1050), (600, 1150)])
   expect tab.count(css(".pencil")) == 2
   tab.pointer_up()
-  expect tab.count(css(".pencil")) == 0 and tab.count(shape_in(".bed", added, is_twin: true)) == 1
+  expect tab.count(css(".pencil")) == 0
+    and tab.count(shape_in(".bed", brown.added, is_twin: true)) == 1
 }
 
 test "the arrow keys nudge the selected part" {
   set_time_limit(120s)
   tab = open_tab("/")
-  was = bounds_of(tab, shape_in(".side", belly))
+  was = bounds_of(tab, shape_in(".side", brown.belly))
   stroke(tab, front, [(0, 2800)])
   tab.press_in(side, "shift+right")
   tab.press_in(side, "left")
-  expect bounds_of(tab, shape_in(".side", belly)).left == was.left + 80
+  expect bounds_of(tab, shape_in(".side", brown.belly)).left == was.left + 80
 }
 
 test "the arrow keys move a selected twin the way that they point, and its part the other way" {
   set_time_limit(120s)
   tab = open_tab("/")
-  (part, twin) = (shape_in(".front", arm), shape_in(".front", arm, is_twin: true))
+  (part, twin) = (shape_in(".front", brown.arm), shape_in(".front", brown.arm, is_twin: true))
   (part_was, twin_was) = (bounds_of(tab, part), bounds_of(tab, twin))
   stroke(tab, front, [(-1200, 2700)])
   tab.press_in(front, "shift+left")
@@ -136,11 +132,11 @@ test "a click with any tool selects the part under it, and a click on bare paper
 test "the selected part can be bent from just outside its edge" {
   set_time_limit(120s)
   tab = open_tab("/")
-  was = bounds_of(tab, shape_in(".side", belly))
+  was = bounds_of(tab, shape_in(".side", brown.belly))
   tab.click("Select Belly")
   tab.click("Bend")
   stroke(tab, side, [(1020, 2900), (1420, 2900)])
-  now = bounds_of(tab, shape_in(".side", belly))
+  now = bounds_of(tab, shape_in(".side", brown.belly))
   expect (now.right - was.right - 400).abs() <= 15 and (now.left - was.left).abs() <= 15
 }
 
@@ -149,7 +145,7 @@ test "a mask that's drawn over the nose stays over it when it's nudged forward" 
   tab = open_tab("/")
   tab.click("Oval")
   stroke(tab, front, [(-1200, 300), (1200, 2200)])
-  mask_over_nose = css(".bed .shape[data-part='{nose}'] ~ .shape[data-part='{added}']")
+  mask_over_nose = css(".bed .shape[data-part='{brown.nose}'] ~ .shape[data-part='{brown.added}']")
   expect tab.count(mask_over_nose) == 1
   tab.press_in(side, "right")
   expect tab.count(mask_over_nose) == 1
@@ -172,10 +168,10 @@ test "a click on a part doesn't move it, on a tablet that's scrolled to the end 
   tab = open_tab("/")
   tab.resize(width, 740)
   tab.scroll_by(css("h1"), 0.0, scrolled)
-  before = path_of(tab, shape_in(".side", belly))
+  before = path_of(tab, shape_in(".side", brown.belly))
   shaky_click(tab, side, 750.0, 2800.0)
   expect tab.value("Name") == "Belly"
-  expect tab.is_disabled("Undo") and path_of(tab, shape_in(".side", belly)) == before
+  expect tab.is_disabled("Undo") and path_of(tab, shape_in(".side", brown.belly)) == before
 }
 
 test "a sheet shows one hint, which follows the selection" {
