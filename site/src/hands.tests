@@ -76,6 +76,12 @@ pub fn stroke(tab: BrowserTab, sheet: Str, path: [(Int, Int)]) {
   tab.pointer_up()
 }
 
+// Drags out one of a column of small ovals, to the right on the front sheet.
+pub fn draw_oval(tab: BrowserTab, number: Int) {
+  tab.click("Oval")
+  stroke(tab, front, [(1000, 200 + 600 * number), (1400, 600 + 600 * number)])
+}
+
 // Draws with a freehand tool, and returns the pencil line as it was just before the pen lifted.
 pub fn draw(tab: BrowserTab, tool: Str, sheet: Str, path: [Point]) -> ignorable List<Spot> {
   tab.click(tool)
@@ -86,6 +92,11 @@ pub fn draw(tab: BrowserTab, tool: Str, sheet: Str, path: [Point]) -> ignorable 
 }
 
 pub fn part_count(tab: BrowserTab) -> Int { tab.count(css(".part")) }
+
+// The names in the list, from the top down.
+pub fn part_names(tab: BrowserTab) -> List<Text> { tab.texts(css(".part .name")) }
+
+pub fn has_selection(tab: BrowserTab) -> Bool { not tab.is_visible("Paint for new shapes") }
 
 pub fn chosen_tool(tab: BrowserTab) -> Text {
   [label] = tab.texts(css(".tools [aria-pressed=true]")) else panic("not one tool")

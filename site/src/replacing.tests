@@ -1,9 +1,10 @@
 // New bear and Open ask before they replace unsaved work.
 import json
 import random
-import test_tabs { BrowserTab, css, open_tab }
+import test_tabs { BrowserTab, css, open_tab, wait }
 import ./hands {
-  chosen_tool, download_animation, download_drawing, keep, kept, open_file, open_with, start_with,
+  chosen_tool, download_animation, download_drawing, has_selection, keep, kept, messages, open_file,
+  open_with, start_with,
 }
 import ./rules/drawing { Drawing }
 import ./rules/fixtures { ball_and_dot, body_and_belly }
@@ -193,4 +194,37 @@ test "the message about Undo also goes when the tab finds that it has missed a c
   keep(tab, ball_and_dot(), is_heard: false)
   tab.click("Undo")
   expect kept(tab) == ball_and_dot() and not tab.is_visible(undo_message)
+}
+
+test "a new bear faces the front and has its tool, and Undo is mentioned only if a bear was lost" {
+  set_time_limit(120s)
+  tab = open_tab("/")
+  tab.type("Roll", "45")
+  tab.click("Bend")
+  start_with(tab, "Brown bear")
+  expect tab.value("Roll") == "0" and chosen_tool(tab) == "Move"
+  expect tab.is_disabled("Undo") and messages(tab) == []
+
+  start_with(tab, "Blank sheets")
+  expect chosen_tool(tab) == "Shape" and tab.is_disabled("Save") and messages(tab) == [undo_message]
+  tab.press("p")
+  wait(10s)
+  expect tab.value("Roll") == "0" and messages(tab) == []
+
+  start_with(tab, "Panda")
+  expect kept(tab) == samples.panda() and chosen_tool(tab) == "Move" and messages(tab) == []
+}
+
+test "Cancel keeps the angle, the tool and the selection, and Replace starts them afresh" {
+  set_time_limit(120s)
+  tab = open_tab("/")
+  paint_nose(tab, "Moss")
+  tab.click("Bend")
+  tab.type("Roll", "45")
+  start_with(tab, "Panda")
+  tab.click("Cancel")
+  expect tab.value("Roll") == "45" and chosen_tool(tab) == "Bend" and tab.value("Name") == "Nose"
+  start_with(tab, "Panda")
+  tab.click("Replace")
+  expect tab.value("Roll") == "0" and chosen_tool(tab) == "Move" and not has_selection(tab)
 }

@@ -1,8 +1,8 @@
 import json
 import test_tabs { BrowserTab, css, open_tab, wait }
 import ./hands {
-  begin_stroke, blank_sheets, bounds_of, front, open_file, open_with, part_count, path_of, shape_in,
-  side, start_with, stroke,
+  begin_stroke, blank_sheets, bounds_of, front, has_selection, open_file, open_with, part_count,
+  path_of, shape_in, side, start_with, stroke,
 }
 import ./rules/brown
 import ./rules/drawing { Part }
@@ -200,7 +200,7 @@ test "no change of any kind erases work that a tab hasn't heard of, and the tab 
     make(tab, change)
     expect tab.stored(:local, "bear") == theirs and part_count(tab) == 3
     expect tab.is_disabled("Undo") and tab.is_disabled("Redo")
-    expect tab.is_visible("Paint for new shapes")
+    expect not has_selection(tab)
     expect tab.is_visible(overtaken) and not tab.is_visible("Undo brings your last bear back.")
     wait(10s)
   }

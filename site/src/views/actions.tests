@@ -71,3 +71,11 @@ test "the animation's frames have the outlines that the bed shows" {
     expect frames[number].contains(path_of(tab, shape_in(".bed", brown.arm, is_twin: true)))
   }
 }
+
+test "the saved files are named bear.json and rolling-bear.svg" {
+  set_time_limit(120s)
+  tab = open_tab("/")
+  download_drawing(tab)
+  download_animation(tab)
+  expect tab.downloads().map(file => file.name) == ["bear.json", "rolling-bear.svg"]
+}

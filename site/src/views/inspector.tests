@@ -1,6 +1,10 @@
-import test_tabs { BrowserTab, css }
-import ../hands { bed_at, chosen_tool, front, kept, open_with, path_of, shape_in, stroke }
-import ../rules/fixtures { attached_bear, body_id, head_id, inner_ear_id }
+import test_tabs { BrowserTab, css, open_tab }
+import ../hands {
+  bed_at, chosen_tool, draw, draw_oval, front, kept, open_with, part_count, path_of, shape_in,
+  stroke,
+}
+import ../rules/brown
+import ../rules/fixtures { at, attached_bear, body_id, head_id, inner_ear_id }
 
 with test_tabs
 
@@ -69,4 +73,20 @@ test "the keys undo and redo an attachment while its choice still has the focus"
   expect kept(tab) == attached_bear() and tab.value(choice) == ""
   tab.press("ctrl+shift+z")
   expect tab.value(choice) == "{body_id}"
+}
+
+fn newest_colour(tab: BrowserTab) -> Colour? { kept(tab).parts.last()?.colour }
+
+test "a new shape has the paint that was last chosen, even for another part, but a line is Ink" {
+  set_time_limit(120s)
+  tab = open_tab("/")
+  tab.click("Moss")
+  expect tab.is_disabled("Undo")
+  draw_oval(tab, 0)
+  expect newest_colour(tab) == Colour.moss
+  draw(tab, "Line", front, [at(-500, 3000), at(500, 3000)])
+  expect newest_colour(tab) == Colour.ink
+  for button in ["Select Nose", "Berry"] { tab.click(button) }
+  draw_oval(tab, 5)
+  expect newest_colour(tab) == Colour.berry and part_count(tab) == brown.part_count + 3
 }

@@ -1,9 +1,12 @@
 import codec
 import test_tabs { css, open_tab }
-import ../hands { front, open_with, part_count, path_of, shape_in, side, stroke }
+import ../hands {
+  blank_sheets, draw, draw_oval, front, open_with, part_count, part_names, path_of, shape_in, side,
+  stroke,
+}
 import ../rules/brown
 import ../rules/colours { Colour }
-import ../rules/fixtures { disc, drawing_of, part }
+import ../rules/fixtures { at, disc, drawing_of, part }
 import ../rules/tracing { Kind }
 
 with test_tabs
@@ -60,7 +63,7 @@ test "moving the brim under the cap in the list puts it under the cap, since the
   expect tab.count(brim_over_cap) == 1
   tab.focus(css(".parts li:first-child button:not(.part)"))
   for key in ["space", "down", "space"] { tab.press(key) }
-  expect tab.texts(css(".part .name"))[..3] == ["Nightcap", "Brim", "Pompom"]
+  expect part_names(tab)[..3] == ["Nightcap", "Brim", "Pompom"]
   expect tab.count(brim_over_cap) == 0
 }
 
@@ -103,4 +106,15 @@ test "any thumbnail has the colour that the bed shows, and an edge that stands o
   // A line's paint mustn't cover its edge.
   widths = [bottom, top].filter_map(coat => tab.attribute(coat, "stroke-width")?.to_float())
   expect kind == :filled or widths[0] >= widths[1] + 1.0
+}
+
+test "a new part is named after its tool, with the lowest number that's free" {
+  set_time_limit(120s)
+  tab = blank_sheets()
+  for number in 0..2 { draw_oval(tab, number) }
+  expect part_names(tab) == ["Oval 2", "Oval 1"]
+  for button in ["Select Oval 1", "Delete part"] { tab.click(button) }
+  draw_oval(tab, 2)
+  draw(tab, "Line", front, [at(-500, 3000), at(500, 3000)])
+  expect part_names(tab) == ["Line 1", "Oval 1", "Oval 2"]
 }

@@ -1,7 +1,7 @@
 import test_tabs { BrowserTab, css, open_tab, wait }
 import ../hands {
-  begin_stroke, bounds_of, front, is_about, kept, messages, open_with, path_of, shape_in, side,
-  stroke,
+  begin_stroke, blank_sheets, bounds_of, draw_oval, front, has_selection, is_about, kept, messages,
+  open_with, path_of, shape_in, side, stroke,
 }
 import ../rules/brown
 import ../rules/drawing { Drawing, Part }
@@ -125,7 +125,7 @@ test "a click with any tool selects the part under it, and a click on bare paper
     stroke(tab, side, [(750, 2800)])
     expect tab.value("Name") == "Belly"
     stroke(tab, side, [(-1700, 2000)])
-    expect tab.is_visible("Paint for new shapes") and tab.is_disabled("Undo")
+    expect not has_selection(tab) and tab.is_disabled("Undo")
   }
 }
 
@@ -292,5 +292,35 @@ test "a click on bare paper lets the selected part go, even just beside its outl
   tab = open_with(body_and_belly())
   tab.click("Select Body")
   stroke(tab, front, [(1040, 2800)])
-  expect tab.is_visible("Paint for new shapes")
+  expect not has_selection(tab)
+}
+
+fn mannequins(tab: BrowserTab) -> List<Int> {
+  [".front", ".side"].map(sheet => tab.count(css("{sheet} .mannequin")))
+}
+
+test "both sheets show their construction lines for as long as there are fewer than five parts" {
+  set_time_limit(120s)
+  tab = blank_sheets()
+  for number in 0..4 { draw_oval(tab, number) }
+  expect mannequins(tab) == [1, 1]
+  draw_oval(tab, 4)
+  expect mannequins(tab) == [0, 0]
+  tab.click("Undo")
+  expect mannequins(tab) == [1, 1]
+}
+
+test "a click on a handle keeps the part selected, but only Move has handles" {
+  set_time_limit(120s)
+  tab = open_tab("/")
+  tab.click("Select Arm")
+  expect tab.count(css(".front .handle")) == 4
+  [x, y] = ["cx", "cy"].filter_map(name => tab.attribute(css(".front .top_right"), name)?.to_int())
+    else panic("the handle has no place")
+  stroke(tab, front, [(x, y)])
+  expect tab.value("Name") == "Arm" and tab.is_disabled("Undo")
+  tab.click("Bend")
+  expect tab.count(css(".handle")) == 0 and has_selection(tab)
+  stroke(tab, front, [(x, y)])
+  expect not has_selection(tab)
 }

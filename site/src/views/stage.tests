@@ -19,6 +19,21 @@ test "a poke rolls the bear over, and it grumbles until it has settled" {
   expect reading(tab) == "180° back" and not tab.is_visible("Hmph.")
 }
 
+test "the bear has six grumbles, and takes them in turn" {
+  set_time_limit(120s)
+  tab = open_tab("/")
+  tab.set_frame_rate(10)
+  for words in [
+    "Hmph.", "Five more minutes…", "Is it spring yet?", "Mmm… honey…", "Not the ribs!",
+    "Wake me in April.", "Hmph.",
+  ] {
+    tab.click("Poke")
+    wait(600ms)
+    expect tab.texts(css(".grumble")) == [words]
+    wait(3s)
+  }
+}
+
 test "a second poke in the middle of a roll is ignored" {
   set_time_limit(120s)
   tab = open_tab("/")
