@@ -1,6 +1,6 @@
 // A pointer for the keyboard. It makes the same gestures as a mouse, so every tool works with it.
 import ./rules/geometry { Point, sheet_height }
-import ./rules/gesture { Sheet }
+import ./rules/sheets { Sheet }
 import ./studio
 
 // No browser gives this id to a pointer.

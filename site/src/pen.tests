@@ -5,7 +5,7 @@ import ./rules/depth
 import ./rules/drawing { ShapeId }
 import ./rules/fixtures { at, disc, drawing_of, part }
 import ./rules/geometry { Bounds }
-import ./rules/gesture { Gesture, Sheet, Tool }
+import ./rules/gesture { Gesture, Tool }
 
 with test_tabs
 

@@ -8,10 +8,11 @@ import ./rules/colours { Colour }
 import ./rules/depth { Solid }
 import ./rules/drawing { Change, Drawing, Part, PartId, ShapeId, max_parts }
 import ./rules/geometry { Point }
-import ./rules/gesture { Gesture, Sheet, Tool }
+import ./rules/gesture { Gesture, Tool }
 import ./rules/picking
 import ./rules/pose
 import ./rules/samples
+import ./rules/sheets { Sheet }
 
 const sample = samples.brown_bear()
 const panda = samples.panda()

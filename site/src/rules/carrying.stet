@@ -3,10 +3,10 @@ import ./ancestry
 import ./depth { Solid }
 import ./drawing { Change, Drawing, Part, PartId, ShapeId }
 import ./geometry { Bounds, Point }
-import ./gesture { Sheet }
 import ./outline { Outline }
 import ./picking { Corner }
 import ./resizing { Handle, Stretch }
+import ./sheets { Sheet }
 
 // A hand that moves its shape alone carries nothing.
 pub data Hand { sheet: Sheet, solid: Solid, is_alone: Bool = false }

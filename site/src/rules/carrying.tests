@@ -2,6 +2,7 @@ import random
 import ./drawing { max_parts }
 import ./fixtures { at, densest, drawing_of, oval, part }
 import ./geometry { sheet_height, sheet_reach }
+import ./gesture
 import ./outline
 
 fn any_oval(edit rng: random.Rng) -> Outline {

@@ -1,34 +1,15 @@
 // What a press, a drag and a release on a sheet do to the drawing. A gesture only records the
 // pointer's path, so there's nothing to take back if it's interrupted.
-import ./angle { Angle }
 import ./carrying { Hand }
 import ./colours { Colour }
 import ./depth { Solid }
-import ./drawing { Change, Drawing, Part, ShapeId, max_parts }
+import ./drawing { Drawing, Part, ShapeId, max_parts }
 import ./geometry { Bounds, Point }
 import ./outline { Outline }
 import ./picking { Corner }
 import ./pose
+import ./sheets { Sheet }
 import ./tracing { Kind }
-
-pub table Sheet | label: Str | turned: Angle {
-  front         | "Front"    | angle.front
-  side          | "Side"     | angle.side
-}
-
-pub fn Sheet.outline(self, solid: Solid) -> Outline {
-  match self {
-    :front => solid.front
-    :side => solid.side
-  }
-}
-
-pub fn Sheet.draw(self, outline: Outline) -> Change {
-  match self {
-    :front => :draw_front(outline)
-    :side => :draw_side(outline)
-  }
-}
 
 pub table Tool | label: Str {
   move         | "Move"

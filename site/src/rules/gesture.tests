@@ -1,6 +1,7 @@
 import json
 import math { tau }
 import random
+import ./angle { Angle }
 import ./fixtures { any_outline, at, disc, drawing_of, ink_of, part, scribble, wander }
 import ./geometry { rounded_point }
 import ./inking

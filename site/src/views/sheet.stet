@@ -3,10 +3,11 @@ import ../commands
 import ../pen
 import ../rules/depth { Solid }
 import ../rules/geometry { Point, rounded_point, sheet_height, sheet_reach }
-import ../rules/gesture { Gesture, Sheet, Tool }
+import ../rules/gesture { Gesture, Tool }
 import ../rules/inking
 import ../rules/picking { Corner }
 import ../rules/pose
+import ../rules/sheets { Sheet }
 import ../studio
 import ./picture { Picture }
 
