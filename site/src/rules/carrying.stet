@@ -401,10 +401,7 @@ pub fn Hand.resize(self, edit drawing: Drawing, corner: Corner, step: Point) {
 // Only the outline on this sheet changes, and only for a part that's in hand or carried.
 spec fn Hand.has_stretched(self, drawing: Drawing, before: Part, after: Part) -> Bool {
   if not @takes(drawing, before) { return after == before }
-  match @sheet {
-    :front => after == Part { ..before, front: after.front }
-    :side => after.side is not none and after == Part { ..before, side: after.side }
-  }
+  @sheet.is_only_one_changed(before, after)
 }
 
 fn Piece.fits(self, stretch: Stretch) -> Bool { stretch.of(@bounds, @is_centred).is_on_sheet() }

@@ -114,7 +114,7 @@ pub fn Gesture.apply(self, edit drawing: Drawing) -> ShapeId? {
       and every i, before in old drawing.parts {
         if before.id == solid.id.part
             or (@aim is :move(_) | :resize(_, _) and @hand(solid).carries(old drawing, before.id)) {
-          @aim is :move(_) or @has_edited(before, drawing.parts[i])
+          @aim is :move(_) or @sheet.is_only_one_changed(before, drawing.parts[i])
         } else {
           drawing.parts[i] == before
         }
@@ -129,30 +129,12 @@ pub fn Gesture.apply(self, edit drawing: Drawing) -> ShapeId? {
     }
   }
 
-  // A part that carries nothing is stopped by its own outlines alone.
-  claim if not @is_click()
-      and @aim is :move(solid)
-      and every part in old drawing.parts { not @hand(solid).carries(old drawing, part.id) } {
-    every i, before in old drawing.parts {
-      before.id != solid.id.part or @has_edited(before, drawing.parts[i])
-    }
-  }
-
   if @is_click() { return none }
   step = @step()
   change = match @aim {
     :add(colour) => return ShapeId { part: try drawing.add(@new_part(colour, drawing)) }
     :move(solid) => {
-      gone = @hand(solid).move(edit drawing, step)
-      prove every i, before in old drawing.parts {
-        if before.id == solid.id.part
-            and (old drawing).parts.all(part => not @hand(solid).carries(old drawing, part.id)) {
-          @has_edited(before, drawing.parts[i])
-        }
-      } by {
-        carrying.goes_by_itself(@hand(solid), old drawing, drawing, step, gone, i)
-      }
-
+      @hand(solid).move(edit drawing, step)
       return solid.id
     }
     :resize(solid, corner) => {
@@ -166,18 +148,6 @@ pub fn Gesture.apply(self, edit drawing: Drawing) -> ShapeId? {
   target = try @target()
   drawing.change(target, change)
   target
-}
-
-// A drag on the front sheet moves both twins. Any other work there changes only the front outline,
-// and work on the side sheet only the side one.
-spec fn Gesture.has_edited(self, before: Part, after: Part) -> Bool {
-  step = @path[@path.size - 1].minus(@path[0])
-  match (@sheet, @aim) {
-    (:front, :move(solid)) => after.is_dragged(before, solid.id.is_twin, step)
-    (:front, _) => after == Part { ..before, front: after.front }
-    (:side, :move(solid)) => after == Part { ..before, side: solid.side.moved(step) }
-    (:side, _) => after.side is not none and after == Part { ..before, side: after.side }
-  }
 }
 
 pub fn Gesture.hand(self, solid: Solid) -> Hand {

@@ -1,7 +1,7 @@
 // The two sheets, and which of a shape's outlines each one shows and changes.
 import ./angle { Angle }
 import ./depth { Solid }
-import ./drawing { Change }
+import ./drawing { Change, Part }
 import ./outline { Outline }
 
 pub table Sheet | label: Str | turned: Angle {
@@ -20,5 +20,13 @@ pub fn Sheet.draw(self, outline: Outline) -> Change {
   match self {
     :front => :draw_front(outline)
     :side => :draw_side(outline)
+  }
+}
+
+// The part has an outline on this sheet, and nothing else about it has changed.
+pub spec fn Sheet.is_only_one_changed(self, before: Part, after: Part) -> Bool {
+  match self {
+    :front => after == Part { ..before, front: after.front }
+    :side => after.side is not none and after == Part { ..before, side: after.side }
   }
 }
