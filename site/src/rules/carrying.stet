@@ -1,7 +1,7 @@
 // Moves or resizes the shape in hand, along with all that its part carries.
 import ./ancestry
 import ./depth { Solid }
-import ./drawing { Change, Drawing, Part, PartId, ShapeId }
+import ./drawing { Drawing, Part, PartId, ShapeId }
 import ./geometry { Bounds, Point }
 import ./outline { Outline }
 import ./picking { Corner }
@@ -152,7 +152,7 @@ fn Hand.piece(self, part: Part, way: Way, guesses: [Solid]) -> Piece {
     }
   }
 
-  // A drawn side rises and falls with its front.
+  // A drawn side goes up and down too, so it has to stay on its own sheet.
   outline = part.front_outline(way.is_opposite)
   (front, side) = (outline.bounds(), (part.side else outline).bounds())
   Piece {
@@ -172,7 +172,7 @@ fn guess_for(part: Part, guesses: [Solid]) -> Outline {
   (guesses.first_where(solid => solid.id.part == part.id) else panic("every part is pinned")).side
 }
 
-// Returns as much of this step as all the pieces can take together.
+// Returns as much of this step as all the pieces can take together. Nothing else stops a move.
 fn room_for(pieces: [Piece?], step: Point) -> Point {
   proved require every item in pieces {
     if item is some(piece) { piece.extent.is_on_sheet() }
@@ -213,6 +213,11 @@ pub fn Hand.move(self, edit drawing: Drawing, step: Point) -> ignorable Point {
   claim @has_moved(old drawing, drawing, result)
   claim @goes_as_far_as_it_can(old drawing, step, result)
 
+  // However far a part is moved on the front sheet, its side stays just as high against its front.
+  claim if @sheet == :front {
+    every i, before in old drawing.parts { drawing.parts[i].side_drop() == before.side_drop() }
+  }
+
   pieces = @pieces(drawing)
   gone = room_for(pieces, step)
   proof has_no_more_room(self, drawing, pieces, step, gone)
@@ -226,12 +231,12 @@ pub fn Hand.move(self, edit drawing: Drawing, step: Point) -> ignorable Point {
     }
 
     piece = item else continue
-    change: Change = match @sheet {
-      :front => :move_front(gone)
-      :side => :draw_side(piece.outline.moved(gone))
-    }
+    drawing.change(piece.shape, @sheet.draw(piece.outline.moved(gone)))
 
-    drawing.change(piece.shape, change)
+    // A drawn side rises and falls with its front, or it would slide as the bear turns.
+    if @sheet == :front and drawing.parts[at].side is some(side) {
+      drawing.change(piece.shape, :draw_side(side.moved(Point { x: 0, y: gone.y })))
+    }
   }
 
   gone
@@ -299,7 +304,8 @@ pub proof fn goes_by_itself(
   }
 
   claim if hand.sheet == :side {
-    after.parts[i] == Part { ..before.parts[i], side: hand.solid.side.moved(step) }
+    after.parts[i]
+      == Part { ..before.parts[i], side: hand.solid.side.moved(hand.solid.side.room_for(step)) }
   }
 
   spec part = before.parts[i]
@@ -432,13 +438,18 @@ pub fn Hand.stops(self, drawing: Drawing, step: Point) -> List<Stop> {
   }
 
   part = drawing.parts[stopper]
-  if @sheet == :front and part.is_stopped_by_side(step) {
+  if (pieces[stopper] else never).is_stopped_by_side(step) {
     stops.push(:side_at_edge(part))
   } else if stopper != held and not stops.has(:at_edge(part)) {
     stops.push(:at_edge(part))
   }
 
   stops
+}
+
+// Whether the outline on this sheet could go farther up or down than the side that goes with it.
+fn Piece.is_stopped_by_side(self, step: Point) -> Bool {
+  @extent.room_for(step).y != @bounds.room_for(step).y
 }
 
 // A hand wanders a little to the side as it drags up or down, and more on a longer way.

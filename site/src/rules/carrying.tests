@@ -1,9 +1,32 @@
 import random
 import ./drawing { max_parts }
-import ./fixtures { at, densest, drawing_of, oval, part }
+import ./fixtures { at, densest, disc, drawing_of, ears, oval, part }
 import ./geometry { sheet_height, sheet_reach }
 import ./gesture
 import ./outline
+
+fn after_dragging_twin(step: Point) -> Part {
+  var drawing = ears()
+  Hand { sheet: :front, solid: depth.solids(drawing)[1] }.move(edit drawing, step)
+  drawing.parts[0]
+}
+
+test "dragging a twin outward and down takes both outward and down, on both sheets" {
+  ear = after_dragging_twin(at(-150, 40))
+  expect ear.front_outline(true).bounds().centre() == at(-750, 540)
+  expect ear.front_outline(false) == disc(750, 540, 200)
+  expect ear.side == disc(-100, 540, 100)
+}
+
+test "the side outline rises only as far as the front one could" {
+  expect after_dragging_twin(at(0, -900)).side == disc(-100, 200, 100)
+}
+
+test "an outline that's pushed off the sheet stops at the edge, whole" (sheet: Sheet) {
+  var drawing = drawing_of([part(disc(0, 1000, 300), side: disc(0, 1000, 300))])
+  Hand { sheet, solid: depth.solids(drawing)[0] }.move(edit drawing, at(9000, -9000))
+  expect shown(drawing, sheet, ShapeId { part: 0 }) == disc(1700, 300, 300)
+}
 
 fn any_oval(edit rng: random.Rng) -> Outline {
   (left, top) = (rng.below(3400) - 2000, rng.below(3800))
@@ -189,7 +212,7 @@ test "what a flat line carries keeps its size and its distance, and stops it at 
     == Bounds { left: 700, top: 1000, right: 700, bottom: 3000 }
   expect drawing.parts[1].front.bounds()
     == Bounds { left: 800, top: 1000, right: 1000, bottom: 1400 }
-  drawing.change(ShapeId { part: 1 }, :move_front(at(900, 0)))
+  Hand { sheet: :front, solid: depth.solids(drawing)[1] }.move(edit drawing, at(900, 0))
   Hand { sheet: :front, solid: depth.solids(drawing)[0] }.resize(
     edit drawing,
     :bottom_right,

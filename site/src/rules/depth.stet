@@ -54,7 +54,7 @@ pub spec fn middle(outline: Outline) -> Int { (outline.bounds().left + outline.b
 // A drag on the side sheet never sends a shape the other way in depth, and one that's straight up
 // or down leaves its depth alone.
 pub proof fn depth_follows_a_drag(before: Solid, after: Solid, step: Point) {
-  require after.side == before.side.moved(step)
+  require after.side == before.side.moved(before.side.room_for(step))
   claim if step.x >= 0 { after.anchor.z >= before.anchor.z }
   claim if step.x <= 0 { after.anchor.z <= before.anchor.z }
 }

@@ -243,7 +243,6 @@ pub type Change =
   | paint(Colour)
   | mirror(Bool)
   | draw_front(Outline)
-  | move_front(Point)
   | draw_side(Outline)
   | forget_side
 
@@ -294,11 +293,6 @@ pub fn Part.changed(self, is_twin: Bool, change: Change) -> Part {
       and result == Part { ..self, front: result.front }
   }
 
-  claim if change is :move_front(step) { result.is_dragged(self, is_twin, step) }
-
-  // However far a part is moved, its side stays just as high against its front.
-  claim if change is :move_front(_) { result.side_drop() == @side_drop() }
-
   // A name, a colour or a twin is all that these change.
   claim if change is :rename(name) { result == Part { ..self, name } }
   claim if change is :paint(colour) { result == Part { ..self, colour } }
@@ -322,7 +316,6 @@ pub fn Part.changed(self, is_twin: Bool, change: Change) -> Part {
       ..self,
       front: if is_twin { outline.mirrored() } else { outline },
     }
-    :move_front(step) => @moved(if is_twin { step.mirrored() } else { step })
     :draw_side(outline) => Part { ..self, side: outline }
     :forget_side => Part { ..self, side: none }
   }
@@ -349,26 +342,4 @@ pub spec fn Part.has_gone(self, before: Part, is_twin: Bool, across: Int, down: 
       none => @side is none
     }
     and self == Part { ..before, front: @front, side: @side }
-}
-
-// A part that's raised or lowered from the front takes its side outline along, so that it doesn't
-// slide up and down as the bear turns.
-fn Part.moved(self, step: Point) -> Part {
-  down = @room_down(step)
-  Part {
-    ..self,
-    front: @front.moved(Point { x: step.x, y: down }),
-    side: @side.map(side => side.moved(Point { x: 0, y: down })),
-  }
-}
-
-// How far down this step can take both outlines. It's negative for a step up.
-fn Part.room_down(self, step: Point) -> Int {
-  free = @front.room_for(step)
-  if @side is some(side) { side.room_for(free).y } else { free.y }
-}
-
-// Whether the front outline had room for more of this step than the side one lets it take.
-pub fn Part.is_stopped_by_side(self, step: Point) -> Bool {
-  @room_down(step) != @front.room_for(step).y
 }

@@ -1,29 +1,10 @@
 import json
 import ./fixtures {
-  at, attached_bear, bear_with_bow, body_id, bow_id, cornered, disc, drawing_of, ear_id, fur,
+  at, attached_bear, bear_with_bow, body_id, bow_id, cornered, disc, drawing_of, ear_id, ears, fur,
   head_id, inner_ear_id, nose_id, part,
 }
 
 const twin = ShapeId { part: 0, is_twin: true }
-
-fn ears() -> Drawing {
-  drawing_of([part(disc(600, 500, 200), side: disc(-100, 500, 100), is_mirrored: true)])
-}
-
-test "dragging a twin outward and down takes both outward and down, on both sheets" {
-  var drawing = ears()
-  drawing.change(twin, :move_front(at(-150, 40)))
-  ear = drawing.parts[0]
-  expect ear.front_outline(true).bounds().centre() == at(-750, 540)
-  expect ear.front_outline(false) == disc(750, 540, 200)
-  expect ear.side == disc(-100, 540, 100)
-}
-
-test "the side outline rises only as far as the front one could" {
-  var drawing = ears()
-  drawing.change(twin, :move_front(at(0, -900)))
-  expect drawing.parts[0].side == disc(-100, 200, 100)
-}
 
 test "only a mirrored part has a twin" {
   var drawing = ears()
@@ -106,7 +87,7 @@ test "a shape follows the nearer twin, or the one that was drawn in a tie" {
 test "which twin a shape follows is settled again only by either part's Mirrored switch" {
   var drawing = bear_with_bow()
   bow = ShapeId { part: bow_id }
-  drawing.change(bow, :move_front(at(1800, 0)))
+  drawing.change(bow, :draw_front(drawing.parts[bow_id].front.moved(at(1800, 0))))
   drawing.change(ShapeId { part: head_id }, :mirror(true))
   expect drawing.parts[bow_id].attached_to == left_ear
   drawing.change(bow, :mirror(true))

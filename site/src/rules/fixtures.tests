@@ -120,6 +120,10 @@ pub fn ink_at(drawn: Part, turned: Int, is_twin: Bool = false) -> List<Spot> {
 // The brown bear, in a file whose outlines have no marks and whose parts have no attachments.
 pub const early_bear: [u8] = embed "../golden/brown_bear.json"
 
+pub fn ears() -> Drawing {
+  drawing_of([part(disc(600, 500, 200), side: disc(-100, 500, 100), is_mirrored: true)])
+}
+
 pub fn body() -> Part { part(disc(0, 2800, 1000), side: disc(0, 2800, 1000)) }
 
 pub fn body_and_belly() -> Drawing {

@@ -87,10 +87,16 @@ pub fn Outline.mirrored(self) -> Outline {
   Outline { ..self, points: @points.map(point => point.mirrored()) }
 }
 
-// Returns as much of this step as the outline can take without leaving the sheet.
-pub fn Outline.room_for(self, step: Point) -> Point {
-  claim every point in @points { point.plus(result).is_on_sheet() }
-  claim if @points.all(point => point.plus(step).is_on_sheet()) { result == step }
+pub spec fn Outline.stays_on_sheet(self, step: Point) -> Bool {
+  every point in @points {
+    -sheet_reach <= point.x + step.x <= sheet_reach and 0 <= point.y + step.y <= sheet_height
+  }
+}
+
+// As much of this step as the outline can take without leaving the sheet.
+pub spec fn Outline.room_for(self, step: Point) -> Point {
+  claim @stays_on_sheet(result)
+  claim if @stays_on_sheet(step) { result == step }
   claim @follows(step, result)
 
   @bounds().room_for(step)
@@ -106,12 +112,12 @@ pub spec fn Outline.follows(self, step: Point, gone: Point) -> Bool {
       or (step.y < gone.y <= 0 and @points.any(point => point.y + gone.y == 0)))
 }
 
-// The outline stops at the edge of the sheet, and keeps its shape.
+// It's for the caller to shorten a step that would take the outline off the sheet.
 pub fn Outline.moved(self, step: Point) -> Outline {
-  claim result.is_shifted(self, @room_for(step).x, @room_for(step).y)
+  proved require @stays_on_sheet(step)
+  claim result.is_shifted(self, step.x, step.y)
 
-  allowed = @room_for(step)
-  Outline { ..self, points: @points.map(point => point.plus(allowed)) }
+  Outline { ..self, points: @points.map(point => point.plus(step)) }
 }
 
 // Stretches the outline to fill other bounds. A flat line stays flat, in the middle of them.

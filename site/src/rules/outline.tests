@@ -1,10 +1,6 @@
 import ./fixtures { at, cornered, disc, fur }
 import ./tracing
 
-test "an outline that's pushed off the sheet stops at the edge, whole" {
-  expect disc(0, 1000, 300).moved(at(9000, -9000)) == disc(1700, 300, 300)
-}
-
 test "stretching fills the new bounds" {
   to = Bounds { left: -100, top: 50, right: 900, bottom: 250 }
   expect disc(0, 1000, 300).stretched(to).bounds() == to
