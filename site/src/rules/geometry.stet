@@ -63,6 +63,15 @@ pub fn rounded_point(x: F64, y: F64) -> Point {
   Point { x: x.round().to_int_clamped(), y: y.round().to_int_clamped() }
 }
 
+// Where an offset into a length goes when that's stretched. A length of 0, such as a flat line's
+// width, has no proportions. It goes to the middle, and an offset keeps its distance from there.
+pub fn rescale(offset: Int, old_size: Int, new_size: Int) -> Int {
+  claim if new_size == old_size and 0 <= offset <= old_size { result == offset }
+  claim if offset == old_size and old_size > 0 { result == new_size }
+
+  if old_size == 0 { new_size / 2 + offset } else { offset * new_size / old_size }
+}
+
 pub data Bounds { left: Int, top: Int, right: Int, bottom: Int }
 
 pub fn Bounds.around(points: [Point]) -> Bounds {

@@ -1,6 +1,6 @@
 // An outline is one stroke, as it lies on a sheet.
 import json { Json }
-import ./geometry { Bounds, Point, sheet_height, sheet_reach }
+import ./geometry { Bounds, Point, rescale, sheet_height, sheet_reach }
 
 // This many of an outline's points are its marks, by which any two are lined up and blended. The
 // stretch from one mark to the next is a span.
@@ -141,13 +141,6 @@ pub fn Outline.stretched(self, to: Bounds) -> Outline {
   prove from.width() == 0 or points.any(point => point.x == to.left)
   prove from.width() == 0 or points.any(point => point.x == to.right)
   Outline.pressed_onto_sheet(points, marks: @marks)
-}
-
-fn rescale(offset: Int, old_size: Int, new_size: Int) -> Int {
-  claim if new_size == old_size and 0 <= offset <= old_size { result == offset }
-  claim if offset == old_size and old_size > 0 { result == new_size }
-
-  if old_size == 0 { new_size / 2 } else { offset * new_size / old_size }
 }
 
 // Pulls the stretch of the outline that's nearest to `grip`, as if it were soft wire.

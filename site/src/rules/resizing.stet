@@ -1,5 +1,5 @@
 // What dragging a handle does to a shape's bounds, and to the bounds of those that it carries.
-import ./geometry { Bounds, Point }
+import ./geometry { Bounds, Point, rescale }
 import ./picking { Corner }
 
 // The shape in hand can't be resized to less than this, so it can always be found again.
@@ -65,17 +65,12 @@ pub fn Stretch.of(self, bounds: Bounds, is_centred: Bool) -> Bounds {
 
 fn Stretch.across(self, x: Int, is_centred: Bool) -> Int {
   if not is_centred {
-    return @to.left + scaled(x - @from.left, @from.width(), @to.width())
+    return @to.left + rescale(x - @from.left, @from.width(), @to.width())
   }
 
-  if @from.width() == 0 { x } else { scaled(x, @from.width(), @to.width()) }
+  if @from.width() == 0 { x } else { rescale(x, @from.width(), @to.width()) }
 }
 
 fn Stretch.down(self, y: Int) -> Int {
-  @to.top + scaled(y - @from.top, @from.height(), @to.height())
-}
-
-// A flat line stays flat, in the middle of its new bounds, and the rest keeps its distance from it.
-fn scaled(offset: Int, old_size: Int, new_size: Int) -> Int {
-  if old_size == 0 { new_size / 2 + offset } else { offset * new_size / old_size }
+  @to.top + rescale(y - @from.top, @from.height(), @to.height())
 }
