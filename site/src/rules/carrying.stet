@@ -385,7 +385,7 @@ pub fn Hand.resize(self, edit drawing: Drawing, corner: Corner, step: Point) {
   handle = Handle {
     bounds: @sheet.outline(@solid).bounds(),
     corner,
-    grows_both_ways: @sheet == :front and @solid.anchor.x == 0,
+    grows_both_ways: @sheet == :front and @solid.pin.x == 0,
   }
 
   stretch = handle.pulled(step, tried => pieces.all(piece => piece?.fits(tried) != false))

@@ -7,7 +7,7 @@ import ./tracing { Kind }
 
 // Where a shape is pinned. x is to the right in the front view, and z is toward the viewer, which
 // is to the right in the side view.
-pub data Anchor { x: Offset, z: Offset }
+pub data Pin { x: Offset, z: Offset }
 
 pub type Offset = Int where -sheet_reach <= it <= sheet_reach
 
@@ -19,21 +19,21 @@ pub type Solid {
   pub readonly colour: Colour,
   pub readonly front: Outline,
   pub readonly side: Outline,
-  pub readonly anchor: Anchor,
+  pub readonly pin: Pin,
 }
   // Even a guessed side is where its pin says, since the first drag makes it a drawn one.
-  claim is_pin_for(@anchor.z, middle(@side))
+  claim is_pin_for(@pin.z, middle(@side))
 
-// A hand can't centre a head on a body exactly. So anchors are rounded, and parts that are nearly
+// A hand can't centre a head on a body exactly. So pins are rounded, and parts that are nearly
 // level tie, which leaves the drawing order to layer them. Outlines are never rounded.
-const anchor_step = 50
+const pin_step = 50
 const centre_line_pull = 100
 
 pub fn snapped(position: Int) -> Offset {
   claim if -sheet_reach <= position <= sheet_reach { is_pin_for(result, position) }
 
   if position.abs() <= centre_line_pull { return 0 }
-  rounded = min((position.abs() + anchor_step / 2) / anchor_step * anchor_step, sheet_reach)
+  rounded = min((position.abs() + pin_step / 2) / pin_step * pin_step, sheet_reach)
   if position < 0 { -rounded } else { rounded }
 }
 
@@ -55,8 +55,8 @@ pub spec fn middle(outline: Outline) -> Int { (outline.bounds().left + outline.b
 // or down leaves its depth alone.
 pub proof fn depth_follows_a_drag(before: Solid, after: Solid, step: Point) {
   require after.side == before.side.moved(before.side.room_for(step))
-  claim if step.x >= 0 { after.anchor.z >= before.anchor.z }
-  claim if step.x <= 0 { after.anchor.z <= before.anchor.z }
+  claim if step.x >= 0 { after.pin.z >= before.pin.z }
+  claim if step.x <= 0 { after.pin.z <= before.pin.z }
 }
 
 // Returns the drawing's shapes in drawing order, with each twin right after its part.
@@ -114,9 +114,9 @@ pub spec fn is_true_to(solid: Solid, part: Part) -> Bool {
   if solid.id.part == part.id {
     (solid.kind, solid.colour) == (part.kind, part.colour)
       and solid.front == if solid.id.is_twin { part.front.mirrored() } else { part.front }
-      and is_pin_for(solid.anchor.x, middle(solid.front))
+      and is_pin_for(solid.pin.x, middle(solid.front))
       and (part.side is none
-        or (part.side == solid.side and is_pin_for(solid.anchor.z, middle(solid.side))))
+        or (part.side == solid.side and is_pin_for(solid.pin.z, middle(solid.side))))
       and (part.side is not none or solid.side.is_level_with(part.front))
   } else {
     true
@@ -127,7 +127,7 @@ pub spec fn is_true_to(solid: Solid, part: Part) -> Bool {
 // even if that's only guessed.
 pub spec fn are_mirrored_if_twins(a: Solid, b: Solid) -> Bool {
   if a.id.part == b.id.part and a.id.is_twin != b.id.is_twin {
-    a.anchor.x == -b.anchor.x and a.anchor.z == b.anchor.z and a.side == b.side
+    a.pin.x == -b.pin.x and a.pin.z == b.pin.z and a.side == b.side
   } else {
     true
   }
@@ -145,7 +145,7 @@ pub spec fn follow_drawing_order(a: Solid, b: Solid, drawing: Drawing) -> Bool {
 // Until its side is drawn, a shape is at least as near as each earlier one that it overlaps.
 pub spec fn is_guessed_over(solid: Solid, under: Solid, part: Part) -> Bool {
   if solid.id.part == part.id and part.side is none and under.order < solid.order {
-    not solid.front.bounds().overlaps(under.front.bounds()) or solid.anchor.z >= under.anchor.z
+    not solid.front.bounds().overlaps(under.front.bounds()) or solid.pin.z >= under.pin.z
   } else {
     true
   }
@@ -157,7 +157,7 @@ fn Solid.twin(self) -> Solid {
     id: @id.other(),
     order: @order + 1,
     front: @front.mirrored(),
-    anchor: Anchor { x: -@anchor.x, z: @anchor.z },
+    pin: Pin { x: -@pin.x, z: @pin.z },
   }
 }
 
@@ -168,7 +168,7 @@ fn place(part: Part, earlier: [Solid]) -> Solid {
   // Until its side is drawn, a part is never hidden from the front by one that it was drawn over.
   claim if part.side is none {
     every under in earlier {
-      if is_drawn_over(part, under) { result.anchor.z >= under.anchor.z }
+      if is_drawn_over(part, under) { result.pin.z >= under.pin.z }
     }
   }
 
@@ -184,7 +184,7 @@ fn place(part: Part, earlier: [Solid]) -> Solid {
     colour: part.colour,
     front: part.front,
     side,
-    anchor: Anchor { x: snapped(part.front.bounds().centre().x), z },
+    pin: Pin { x: snapped(part.front.bounds().centre().x), z },
   }
 }
 
@@ -206,7 +206,7 @@ fn guess_side(part: Part, earlier: [Solid]) -> (Outline, Offset) {
   }
 
   for under in earlier {
-    if is_drawn_over(part, under) { z = max(z, under.anchor.z) }
+    if is_drawn_over(part, under) { z = max(z, under.pin.z) }
   }
 
   (side_at(part.front, z, reach), z)

@@ -31,7 +31,7 @@ test "in a whole turn, two parts swap twice or never" (first: (i8, i8), second: 
     bottom = now
   }
 
-  expect swaps == if solids[0].anchor == solids[1].anchor { 0 } else { 2 }
+  expect swaps == if solids[0].pin == solids[1].pin { 0 } else { 2 }
 }
 
 test "the back and the far side are the two drawings in a mirror, in the part's own colour" {

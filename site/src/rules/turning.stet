@@ -1,4 +1,4 @@
-// Turns one shape to any angle. Its anchor goes round the bear's spine, while its outline blends
+// Turns one shape to any angle. Its pin goes round the bear's spine, while its outline blends
 // from one key view to the next.
 import ./angle {
   Angle, Progress, cosine, cosine_of, half_turn, one, onward, quarter_turn, sine, sine_of, sweep,
@@ -19,21 +19,21 @@ fn key_outline(solid: Solid, quarter: Int) -> Outline {
   }
 }
 
-// Returns how far the anchor is to the right in a key view, and how near it is to the viewer.
+// Returns how far the pin is to the right in a key view, and how near it is to the viewer.
 fn key_position(solid: Solid, quarter: Int) -> (Int, Int) {
   match quarter % 4 {
-    0 => (solid.anchor.x, solid.anchor.z)
-    1 => (solid.anchor.z, -solid.anchor.x)
-    2 => (-solid.anchor.x, -solid.anchor.z)
-    else => (-solid.anchor.z, solid.anchor.x)
+    0 => (solid.pin.x, solid.pin.z)
+    1 => (solid.pin.z, -solid.pin.x)
+    2 => (-solid.pin.x, -solid.pin.z)
+    else => (-solid.pin.z, solid.pin.x)
   }
 }
 
-// A greater depth is nearer to the viewer. This isn't rounded, so equal anchors always tie.
+// A greater depth is nearer to the viewer. This isn't rounded, so equal pins always tie.
 pub fn depth_at(solid: Solid, turned: Angle) -> Int {
-  claim if turned == angle.front { result == solid.anchor.z * one }
-  claim if turned == angle.side { result == -solid.anchor.x * one }
-  claim result == solid.anchor.z * cosine_of(turned) - solid.anchor.x * sine_of(turned)
+  claim if turned == angle.front { result == solid.pin.z * one }
+  claim if turned == angle.side { result == -solid.pin.x * one }
+  claim result == solid.pin.z * cosine_of(turned) - solid.pin.x * sine_of(turned)
 
   depth_within(solid, turned / quarter_turn, turned % quarter_turn)
 }
@@ -79,10 +79,10 @@ fn share_at(progress: Progress) -> Int {
 fn blended(solid: Solid, quarter: Int, progress: Progress, pairs: [(Point, Point)]) -> List<Point> {
   // A quarter turn later, what's near has come round to the right.
   (across, near) = key_position(solid, quarter)
-  anchor_x = (across * cosine(progress) + near * sine(progress)) / one
+  pin_x = (across * cosine(progress) + near * sine(progress)) / one
   share = share_at(progress)
   pairs.map(((from, to)) => {
-    Point { x: anchor_x + mix(from.x - across, to.x - near, share), y: mix(from.y, to.y, share) }
+    Point { x: pin_x + mix(from.x - across, to.x - near, share), y: mix(from.y, to.y, share) }
   })
 }
 
@@ -123,11 +123,11 @@ pub proof fn layers_swap_at_most_once(a: Solid, b: Solid, start: Angle, middle: 
   require onward(start, middle) <= onward(start, end) < half_turn
   claim if covers(a, b, start) and covers(a, b, end) { covers(a, b, middle) }
 
-  spec (x, z) = (a.anchor.x - b.anchor.x, a.anchor.z - b.anchor.z)
+  spec (x, z) = (a.pin.x - b.pin.x, a.pin.z - b.pin.z)
   lead_is_kept(x, z, start, middle, end)
 }
 
-// How much nearer one shape is than another, given how their anchors differ.
+// How much nearer one shape is than another, given how their pins differ.
 spec fn lead(x: Int, z: Int, turned: Angle) -> Int { z * cosine_of(turned) - x * sine_of(turned) }
 
 // In less than half a turn, a lead that's there at both ends is there all along.
@@ -198,6 +198,6 @@ proof fn swaps_at_most_once_between(
 
 // Shapes that are pinned to the same place keep their drawing order through the whole turn.
 pub proof fn ties_follow_drawing_order(a: Solid, b: Solid, turned: Angle) {
-  require a.anchor == b.anchor
+  require a.pin == b.pin
   claim covers(a, b, turned) == (a.order > b.order)
 }

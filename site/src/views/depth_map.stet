@@ -10,7 +10,7 @@ const pin_reach = 1500.0
 fn scale_to_fit(solids: [Solid]) -> F64 {
   var farthest = pin_reach
   for solid in solids {
-    farthest = max(farthest, F64(solid.anchor.x).hypot(F64(solid.anchor.z)))
+    farthest = max(farthest, F64(solid.pin.x).hypot(F64(solid.pin.z)))
   }
 
   pin_reach / farthest
@@ -35,8 +35,8 @@ pub view DepthMap() {
           <circle
             class="pin"
             class.chosen={is_selected(solid.id)}
-            cx={solid.anchor.x}
-            cy={solid.anchor.z}
+            cx={solid.pin.x}
+            cy={solid.pin.z}
             r={if is_selected(solid.id) { 90 } else { 34 }}
           />
         }
@@ -54,8 +54,8 @@ fn is_selected(shape: ShapeId) -> Bool { studio.selection?.id.part == shape.part
 
 view Footprint(solid: Solid) {
   <ellipse
-    cx={solid.anchor.x}
-    cy={solid.anchor.z}
+    cx={solid.pin.x}
+    cy={solid.pin.z}
     rx={solid.front.bounds().width() / 2}
     ry={solid.side.bounds().width() / 2}
     fill={solid.colour.paint}
