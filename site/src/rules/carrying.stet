@@ -20,27 +20,30 @@ fn Hand.takes(self, drawing: Drawing, part: Part) -> Bool {
 }
 
 // How a part goes along with the shape in hand, on the front sheet.
-data Way {
+data Following {
   is_opposite: Bool,  // It follows that shape's twin, and so goes the other way across.
   is_centred: Bool,   // It's a mirrored part on a single one, or is carried by such a part.
 }
 
-fn Way.passed_on(self, carrier: Part, part: Part) -> Way {
-  Way {
+fn Following.passed_on(self, carrier: Part, part: Part) -> Following {
+  Following {
     is_opposite: @is_opposite != (part.attached_to?.is_twin == true),
     is_centred: @is_centred or (part.is_mirrored and not carrier.is_mirrored),
   }
 }
 
-fn way_of(drawing: Drawing, held: ShapeId, part: Part) -> Way {
+fn following_of(drawing: Drawing, held: ShapeId, part: Part) -> Following {
   proved require drawing.parts.has(part)
   proved require part.id == held.part or drawing.is_carried(part.id, held.part)
   claim result.is_opposite == is_opposite(drawing, held, part.id)
   claim result.is_centred == is_centred(drawing, held.part, part.id)
 
-  if part.id == held.part { return Way { is_opposite: held.is_twin, is_centred: false } }
+  if part.id == held.part {
+    return Following { is_opposite: held.is_twin, is_centred: false }
+  }
+
   carrier = drawing.part(part.carrier() else never) else never
-  way_of(drawing, held, carrier).passed_on(carrier, part)
+  following_of(drawing, held, carrier).passed_on(carrier, part)
 }
 
 // Whether the way up from this part to the shape in hand crosses to a twin an odd number of times.
@@ -93,7 +96,7 @@ fn Hand.pieces(self, drawing: Drawing) -> List<Piece?> {
 
     pieces.push(
       if @takes(drawing, part) {
-        @piece(part, way_of(drawing, @solid.id, part), guesses)
+        @piece(part, following_of(drawing, @solid.id, part), guesses)
       } else {
         none
       }
@@ -135,7 +138,7 @@ spec fn Hand.beside(self, drawing: Drawing, part: Part) -> Outline {
   if @sheet == :front and part.side is some(side) { side } else { @shown(drawing, part) }
 }
 
-fn Hand.piece(self, part: Part, way: Way, guesses: [Solid]) -> Piece {
+fn Hand.piece(self, part: Part, following: Following, guesses: [Solid]) -> Piece {
   if @sheet == :side {
     side = if part.id == @solid.id.part {
       @solid.side
@@ -153,10 +156,10 @@ fn Hand.piece(self, part: Part, way: Way, guesses: [Solid]) -> Piece {
   }
 
   // A drawn side goes up and down too, so it has to stay on its own sheet.
-  outline = part.front_outline(way.is_opposite)
+  outline = part.front_outline(following.is_opposite)
   (front, side) = (outline.bounds(), (part.side else outline).bounds())
   Piece {
-    shape: ShapeId { part: part.id, is_twin: way.is_opposite },
+    shape: ShapeId { part: part.id, is_twin: following.is_opposite },
     outline,
     bounds: front,
     extent: Bounds {
@@ -164,7 +167,7 @@ fn Hand.piece(self, part: Part, way: Way, guesses: [Solid]) -> Piece {
       top: min(front.top, side.top),
       bottom: max(front.bottom, side.bottom),
     },
-    is_centred: way.is_centred,
+    is_centred: following.is_centred,
   }
 }
 
@@ -173,17 +176,18 @@ fn guess_for(part: Part, guesses: [Solid]) -> Outline {
 }
 
 // Returns as much of this step as all the pieces can take together. Nothing else stops a move.
-fn room_for(pieces: [Piece?], step: Point) -> Point {
+fn shared_step(pieces: [Piece?], step: Point) -> Point {
   proved require every item in pieces {
     if item is some(piece) { piece.extent.is_on_sheet() }
   }
 
-  claim is_room_for(pieces, step, result)
+  claim is_shared_step(pieces, step, result)
 
   var gone = step
   for item in pieces {
     piece = item else continue
-    gone = piece.extent.room_for(if piece.is_centred { Point { x: 0, y: gone.y } } else { gone })
+    gone =
+      piece.extent.allowed_step(if piece.is_centred { Point { x: 0, y: gone.y } } else { gone })
   }
 
   gone
@@ -193,18 +197,18 @@ spec fn is_toward(step: Point, gone: Point) -> Bool {
   min(step.x, 0) <= gone.x <= max(step.x, 0) and min(step.y, 0) <= gone.y <= max(step.y, 0)
 }
 
-spec fn is_room_for(pieces: [Piece?], step: Point, gone: Point) -> Bool {
+spec fn is_shared_step(pieces: [Piece?], step: Point, gone: Point) -> Bool {
   is_toward(step, gone)
     and every item in pieces {
       if item is some(piece) {
-        piece.extent.room_for(gone) == gone and (gone.x == 0 or not piece.is_centred)
+        piece.extent.allowed_step(gone) == gone and (gone.x == 0 or not piece.is_centred)
       }
     }
     and (gone.x == step.x or any item in pieces {
-      item is some(piece) and (piece.is_centred or piece.extent.room_for(step).x == gone.x)
+      item is some(piece) and (piece.is_centred or piece.extent.allowed_step(step).x == gone.x)
     })
     and (gone.y == step.y or any item in pieces {
-      item is some(piece) and piece.extent.room_for(step).y == gone.y
+      item is some(piece) and piece.extent.allowed_step(step).y == gone.y
     })
 }
 
@@ -219,8 +223,8 @@ pub fn Hand.move(self, edit drawing: Drawing, step: Point) -> ignorable Point {
   }
 
   pieces = @pieces(drawing)
-  gone = room_for(pieces, step)
-  proof has_no_more_room(self, drawing, pieces, step, gone)
+  gone = shared_step(pieces, step)
+  proof can_go_no_farther(self, drawing, pieces, step, gone)
   for at, item in pieces {
     invariant drawing.parts.size == pieces.size and every i, before in old drawing.parts {
       if i < at {
@@ -265,24 +269,24 @@ pub spec fn Hand.goes_as_far_as_it_can(self, drawing: Drawing, step: Point, gone
   if not is_toward(step, gone) { return false }
   (gone.x == step.x or any part in drawing.parts {
     @takes(drawing, part)
-      and (@shown(drawing, part).room_for(step).x == gone.x
+      and (@shown(drawing, part).allowed_step(step).x == gone.x
         or (@sheet == :front and is_centred(drawing, @solid.id.part, part.id)))
   })
     and (gone.y == step.y or any part in drawing.parts {
       @takes(drawing, part)
-        and (@shown(drawing, part).room_for(step).y == gone.y
-          or @beside(drawing, part).room_for(step).y == gone.y)
+        and (@shown(drawing, part).allowed_step(step).y == gone.y
+          or @beside(drawing, part).allowed_step(step).y == gone.y)
     })
 }
 
-proof fn has_no_more_room(
+proof fn can_go_no_farther(
   hand: Hand,
   drawing: Drawing,
   pieces: [Piece?],
   step: Point,
   gone: Point,
 ) {
-  require pieces.size == drawing.parts.size, is_room_for(pieces, step, gone)
+  require pieces.size == drawing.parts.size, is_shared_step(pieces, step, gone)
   require every i, part in drawing.parts { hand.is_piece_for(pieces[i], drawing, part) }
   claim hand.goes_as_far_as_it_can(drawing, step, gone)
 }
@@ -305,7 +309,7 @@ pub proof fn goes_by_itself(
 
   claim if hand.sheet == :side {
     after.parts[i]
-      == Part { ..before.parts[i], side: hand.solid.side.moved(hand.solid.side.room_for(step)) }
+      == Part { ..before.parts[i], side: hand.solid.side.moved(hand.solid.side.allowed_step(step)) }
   }
 
   spec part = before.parts[i]
@@ -314,10 +318,10 @@ pub proof fn goes_by_itself(
     if hand.takes(before, other) { other == part }
   }
 
-  prove shown.room_for(gone) == gone
-  prove beside.room_for(gone).y == gone.y
-  prove gone.x == shown.room_for(step).x
-  prove gone.y == beside.room_for(shown.room_for(step)).y
+  prove shown.allowed_step(gone) == gone
+  prove beside.allowed_step(gone).y == gone.y
+  prove gone.x == shown.allowed_step(step).x
+  prove gone.y == beside.allowed_step(shown.allowed_step(step)).y
 }
 
 // On the front sheet, a carried shape goes exactly as far as the shape that it follows, twin or
@@ -419,22 +423,22 @@ pub fn Hand.stops(self, drawing: Drawing, step: Point) -> List<Stop> {
   pieces = @pieces(drawing)
   held = drawing.parts.find_where(part => part.id == @solid.id.part) else return []
   is_kept_to_line = pieces.any(piece => piece?.is_centred == true)
-  (gone, own) = (room_for(pieces, step), room_for(pieces[held..held + 1], step))
+  (gone, own) = (shared_step(pieces, step), shared_step(pieces[held..held + 1], step))
   var stops = List<Stop>()
   if is_kept_to_line and is_clearly_sideways(step) { stops.push(:kept_to_line) }
 
   // A carried part is blamed only if it stops the move sooner than the one in hand would.
-  rooms = pieces.map(piece => piece?.extent.room_for(step))
+  limits = pieces.map(piece => piece?.extent.allowed_step(step))
   if not is_kept_to_line
       and gone.x != own.x
-      and rooms.find_where(room => room?.x == gone.x) is some(i) {
+      and limits.find_where(limit => limit?.x == gone.x) is some(i) {
     stops.push(:at_edge(drawing.parts[i]))
   }
 
   stopper = if gone.y == own.y {
     held
   } else {
-    rooms.find_where(room => room?.y == gone.y) else never
+    limits.find_where(limit => limit?.y == gone.y) else never
   }
 
   part = drawing.parts[stopper]
@@ -449,7 +453,7 @@ pub fn Hand.stops(self, drawing: Drawing, step: Point) -> List<Stop> {
 
 // Whether the outline on this sheet could go farther up or down than the side that goes with it.
 fn Piece.is_stopped_by_side(self, step: Point) -> Bool {
-  @extent.room_for(step).y != @bounds.room_for(step).y
+  @extent.allowed_step(step).y != @bounds.allowed_step(step).y
 }
 
 // A hand wanders a little to the side as it drags up or down, and more on a longer way.

@@ -53,7 +53,7 @@ fn any_hand(edit rng: random.Rng, drawing: Drawing, sheet: Sheet) -> Hand {
   Hand { sheet, solid: solids[rng.below(solids.size)], is_alone: rng.below(8) == 0 }
 }
 
-// A slow model from the ticket's words, which works down from the hand, a shape at a time. A shape
+// A slow model of the rule in README.md. It works down from the hand, a shape at a time. A shape
 // has a sign of -1 if it follows the twin of the one in hand, and 0 if it keeps to the centre line.
 fn signs(drawing: Drawing, hand: Hand) -> Map<ShapeId, Int> {
   var found = Map<ShapeId, Int>()

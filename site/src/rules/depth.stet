@@ -54,7 +54,7 @@ pub spec fn middle(outline: Outline) -> Int { (outline.bounds().left + outline.b
 // A drag on the side sheet never sends a shape the other way in depth, and one that's straight up
 // or down leaves its depth alone.
 pub proof fn depth_follows_a_drag(before: Solid, after: Solid, step: Point) {
-  require after.side == before.side.moved(before.side.room_for(step))
+  require after.side == before.side.moved(before.side.allowed_step(step))
   claim if step.x >= 0 { after.pin.z >= before.pin.z }
   claim if step.x <= 0 { after.pin.z <= before.pin.z }
 }
@@ -197,7 +197,7 @@ fn is_drawn_over(part: Part, under: Solid) -> Bool {
 // other is taken to be as deep as it's wide.
 fn guess_side(part: Part, earlier: [Solid]) -> (Outline, Offset) {
   front = part.front.bounds()
-  host: read Solid? = earlier.last_where(solid => can_carry(solid, front))
+  host: read Solid? = earlier.last_where(solid => lies_on(front, solid))
   reach = if host is none { front.width() / 2 } else { front.width() / 4 }
   var z = if host is some(solid) {
     snapped(surface(solid, front.centre()) - reach * 3 / 4)
@@ -213,7 +213,7 @@ fn guess_side(part: Part, earlier: [Solid]) -> (Outline, Offset) {
 }
 
 // Makes a side outline out of a front one. It goes `reach` to each side of its pin, or less if the
-// sheet has no room for that.
+// sheet's edge is nearer.
 fn side_at(front: Outline, pin: Offset, reach: Size) -> Outline {
   proved require is_pin(pin)
   claim is_pin_for(pin, middle(result))
@@ -221,11 +221,12 @@ fn side_at(front: Outline, pin: Offset, reach: Size) -> Outline {
 
   // A middle that was exactly at the limit of the centre line's pull would be pinned to that line.
   centre = if pin.abs() == centre_line_pull { pin + pin.sign() } else { pin }
-  room = min(reach, sheet_reach - centre.abs())
-  front.stretched(Bounds { ..front.bounds(), left: centre - room, right: centre + room })
+  half = min(reach, sheet_reach - centre.abs())
+  front.stretched(Bounds { ..front.bounds(), left: centre - half, right: centre + half })
 }
 
-fn can_carry(solid: Solid, bounds: Bounds) -> Bool {
+// Whether the bounds have their middle on this solid, and it's a filled shape that's wider.
+fn lies_on(bounds: Bounds, solid: Solid) -> Bool {
   require bounds.is_on_sheet()
 
   host = solid.front.bounds()

@@ -327,8 +327,8 @@ pub spec fn Part.side_drop(self) -> Int? { (try @side).points[0].y - @front.poin
 // The twin in hand follows the step as far as the sheet allows, and the other goes just as far down
 // and just as far the other way. A side outline rises or falls with them, and may stop them sooner.
 pub spec fn Part.is_dragged(self, before: Part, is_twin: Bool, step: Point) -> Bool {
-  free = before.front_outline(is_twin).room_for(step)
-  down = if before.side is some(side) { side.room_for(free).y } else { free.y }
+  free = before.front_outline(is_twin).allowed_step(step)
+  down = if before.side is some(side) { side.allowed_step(free).y } else { free.y }
   @has_gone(before, is_twin, free.x, down)
 }
 

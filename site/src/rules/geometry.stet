@@ -97,7 +97,7 @@ pub fn Bounds.is_on_sheet(self) -> Bool {
 }
 
 // Returns as much of this step as the bounds can take without leaving the sheet.
-pub fn Bounds.room_for(self, step: Point) -> Point {
+pub fn Bounds.allowed_step(self, step: Point) -> Point {
   Point {
     x: step.x.clamp(-sheet_reach - @left, sheet_reach - @right),
     y: step.y.clamp(-@top, sheet_height - @bottom),

@@ -25,9 +25,9 @@ fn are_in_order(marks: [Size]) -> Bool {
 // An outline that lists its marks has straight edges, and any corners that it needs between them.
 // One that doesn't, such as an oval, is a smooth curve, and all its points are marks.
 pub data Outline is Json { points: List<Point>, marks: Marks? = none }
-  where has_room_for(marks, points.size) and points.all(point => point.is_on_sheet())
+  where is_valid_point_count(marks, points.size) and points.all(point => point.is_on_sheet())
 
-fn has_room_for(marks: Marks?, size: Int) -> Bool {
+fn is_valid_point_count(marks: Marks?, size: Int) -> Bool {
   match marks {
     some(places) => places[mark_count - 1] < size and mark_count <= size <= max_points
     none => size == mark_count
@@ -36,7 +36,7 @@ fn has_room_for(marks: Marks?, size: Int) -> Bool {
 
 // Points that are off the sheet are pressed against its edge.
 pub fn Outline.pressed_onto_sheet(points: [Point], marks: Marks? = none) -> Outline {
-  require has_room_for(marks, points.size)
+  require is_valid_point_count(marks, points.size)
   claim if points.all(point => point.is_on_sheet()) { result.points == points }
 
   Outline { points: points.map(point => point.nearest_on_sheet()), marks }
@@ -94,12 +94,12 @@ pub spec fn Outline.stays_on_sheet(self, step: Point) -> Bool {
 }
 
 // As much of this step as the outline can take without leaving the sheet.
-pub spec fn Outline.room_for(self, step: Point) -> Point {
+pub spec fn Outline.allowed_step(self, step: Point) -> Point {
   claim @stays_on_sheet(result)
   claim if @stays_on_sheet(step) { result == step }
   claim @follows(step, result)
 
-  @bounds().room_for(step)
+  @bounds().allowed_step(step)
 }
 
 // Each way, the outline goes as far as the step, or else toward it until it touches the edge.

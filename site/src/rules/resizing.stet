@@ -11,25 +11,25 @@ pub data Handle { bounds: Bounds, corner: Corner, grows_both_ways: Bool }
 // A shape's bounds, before and after it's resized.
 pub data Stretch { from: Bounds, to: Bounds }
 
-// Follows the step, except that growth stops, across or down, at the last stretch that has room.
-pub fn Handle.pulled(self, step: Point, has_room: fn(Stretch) -> Bool) -> Stretch {
+// Follows the step, except that growth stops, across or down, at the last stretch that fits.
+pub fn Handle.pulled(self, step: Point, fits: fn(Stretch) -> Bool) -> Stretch {
   spare_width = max(@bounds.width() - least_size, 0) / if @grows_both_ways { 2 } else { 1 }
   spare_height = max(@bounds.height() - least_size, 0)
   wider = max(if @corner.is_left { -step.x } else { step.x }, -spare_width)
   taller = max(if @corner.is_top { -step.y } else { step.y }, -spare_height)
   @grown(
-    most_of(wider, growth => has_room(@grown(growth, 0))),
-    most_of(taller, growth => has_room(@grown(0, growth))),
+    most_of(wider, growth => fits(@grown(growth, 0))),
+    most_of(taller, growth => fits(@grown(0, growth))),
   )
 }
 
-// There's always room to shrink, or to stay the same size.
-fn most_of(wanted: Int, has_room: fn(Int) -> Bool) -> Int {
-  if wanted <= 0 or has_room(wanted) { return wanted }
+// What shrinks or stays the same size always fits.
+fn most_of(wanted: Int, fits: fn(Int) -> Bool) -> Int {
+  if wanted <= 0 or fits(wanted) { return wanted }
   var enough = 0, too_much = wanted
   while too_much - enough > 1 {
     growth = enough + (too_much - enough) / 2
-    if has_room(growth) { enough = growth } else { too_much = growth }
+    if fits(growth) { enough = growth } else { too_much = growth }
   }
 
   enough

@@ -4,11 +4,11 @@ import ./pose { Shape }
 import ./tracing { Kind }
 
 // It's the same shape, and neither a point nor a handle of its curve has strayed too far.
-pub spec fn is_tracing_of(traced: Shape, steady: Shape) -> Bool {
-  (traced.id, traced.kind, traced.colour) == (steady.id, steady.kind, steady.colour)
-    and traced.is_smooth == steady.is_smooth
-    and traced.points.size == steady.points.size
-    and every i in 0..steady.points.size { is_near_at(traced.points, steady, i, allowance(steady)) }
+pub spec fn is_wobble_of(wobbly: Shape, steady: Shape) -> Bool {
+  (wobbly.id, wobbly.kind, wobbly.colour) == (steady.id, steady.kind, steady.colour)
+    and wobbly.is_smooth == steady.is_smooth
+    and wobbly.points.size == steady.points.size
+    and every i in 0..steady.points.size { is_near_at(wobbly.points, steady, i, allowance(steady)) }
 }
 
 // That's 40, or a tenth of the greater of the shape's width and its height if that's less.
@@ -55,8 +55,8 @@ spec fn point_at(points: [Point], i: Int, kind: Kind) -> Point {
 }
 
 // The ink keeps the limit all the way from one point to the next, and not just at the points.
-pub proof fn ink_keeps_its_limit(traced: Shape, steady: Shape, from: Size, to: Size, share: Share) {
-  require is_tracing_of(traced, steady), from < steady.points.size, to < steady.points.size
+pub proof fn ink_keeps_its_limit(wobbly: Shape, steady: Shape, from: Size, to: Size, share: Share) {
+  require is_wobble_of(wobbly, steady), from < steady.points.size, to < steady.points.size
 
   spec limit = allowance(steady)
   spec scale = if steady.is_smooth {
@@ -65,9 +65,9 @@ pub proof fn ink_keeps_its_limit(traced: Shape, steady: Shape, from: Size, to: S
     share.steps()
   }
 
-  claim are_near(ink_at(traced, from, to, share), ink_at(steady, from, to, share), limit * scale)
+  claim are_near(ink_at(wobbly, from, to, share), ink_at(steady, from, to, share), limit * scale)
 
-  spec (new, own) = (span(traced, from, to), span(steady, from, to))
+  spec (new, own) = (span(wobbly, from, to), span(steady, from, to))
   if steady.is_smooth {
     curves_stay_near(new, own, share, limit)
   } else {

@@ -5,7 +5,7 @@ import ./depth { Solid }
 import ./drawing { PartId }
 import ./geometry { Bounds, Point, rounded_point }
 import ./pose { Shape }
-import ./straying { are_near, handle_at, is_near_at, is_tracing_of, spot }
+import ./straying { are_near, handle_at, is_near_at, is_wobble_of, spot }
 import ./tracing { handle }
 
 // No outline strays farther than this, or than a tenth of its size.
@@ -21,14 +21,14 @@ const fade_span = 45
 pub fn posed(solids: [Solid], turned: Angle, is_wobbly: Bool) -> List<Shape> {
   spec steady = pose.pose(solids, turned)
   claim if not is_wobbly or turned == angle.front or turned == angle.side { result == steady }
-  claim result.size == steady.size and every i, shape in steady { is_tracing_of(result[i], shape) }
+  claim result.size == steady.size and every i, shape in steady { is_wobble_of(result[i], shape) }
 
   shapes = pose.pose(solids, turned)
   if is_wobbly { shapes.map(shape => wobbled(shape, turned)) } else { shapes }
 }
 
 fn wobbled(shape: Shape, turned: Angle) -> Shape {
-  claim is_tracing_of(result, shape)
+  claim is_wobble_of(result, shape)
   claim if turned == angle.front or turned == angle.side { result == shape }
 
   bounds = Bounds.around(shape.points)

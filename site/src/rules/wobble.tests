@@ -9,7 +9,7 @@ fn first_at(drawing: Drawing, turned: Int, is_wobbly: Bool = true) -> Shape {
   posed(depth.solids(drawing), angle.wrapped(turned), is_wobbly)[0]
 }
 
-// The ticket's limit for an outline, measured on its ink.
+// How far README.md says that an outline may stray, measured on its ink.
 fn allowed(line: [Spot]) -> F64 {
   var least = line[0], most = line[0]
   for spot in line {
