@@ -3,6 +3,7 @@
 import markup
 import ./angle { full_turn }
 import ./depth { Solid }
+import ./drawing { max_parts }
 import ./inking
 import ./pose { Shape }
 import ./wobble
@@ -54,6 +55,11 @@ fn frame(solids: [Solid], number: Int, is_wobbly: Bool) -> Html {
     """
 }
 
+// Ids are shared by the whole file, so each frame has its own range of them, one for each layer.
+const ids_per_frame = 1000
+
+expect ids_per_frame >= 2 * max_parts
+
 // This is the same ink and paint as in views/picture.stet, but each path is written only once.
 fn inked(shape: Shape, frame: Int, layer: Int) -> Html {
   path = inking.path(shape.points, shape.kind, shape.is_smooth)
@@ -64,7 +70,7 @@ fn inked(shape: Shape, frame: Int, layer: Int) -> Html {
       """
   }
 
-  id = frame * 1000 + layer
+  id = frame * ids_per_frame + layer
   shade = inking.shade_width(shape.points)
   swell = inking.swell(shade)
   """

@@ -102,21 +102,24 @@ fn runs_backward(from: [Point], to: [Point]) -> Bool {
   claim never panics
 
   is_opposite = is_clockwise(from) != is_clockwise(to)
-  (first, second) = (squared(from), squared(to))
+  (first, second) = (stretched_to_square(from), stretched_to_square(to))
 
-  // There's no doubt about outlines that enclose half of their bounds, and most do.
-  if doubled_area(first).abs() + doubled_area(second).abs() >= 2 * square_width * square_width {
-    return is_opposite
-  }
+  // There's no doubt about outlines that enclose half of their squares on average, and most do.
+  mean_area = (doubled_area(first).abs() + doubled_area(second).abs()) / 4
+  if mean_area >= square_width * square_width / 2 { return is_opposite }
 
   (forward, backward) = (misfit(first, second), misfit(first, second.reversed()))
-  if is_opposite { 2 * backward <= 3 * forward } else { 3 * backward < 2 * forward }
+  if is_opposite { not is_far_better(forward, backward) } else { is_far_better(backward, forward) }
 }
+
+// A fit is far better than another if its misfit is under two thirds of that one's. A closer call
+// is left to the winding, since a plain but lopsided shape may fit a little better inside out.
+fn is_far_better(own_misfit: Int, other_misfit: Int) -> Bool { 3 * own_misfit < 2 * other_misfit }
 
 const square_width = 1000
 
-// Stretches the marks to fill a square, so that a narrower view of a shape still fits it.
-fn squared(marks: [Point]) -> List<Point> {
+// Two views are compared at one size, so that a narrower view of a shape still fits it.
+fn stretched_to_square(marks: [Point]) -> List<Point> {
   proved require are_marks(marks)
   claim never panics
   claim are_marks(result)

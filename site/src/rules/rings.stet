@@ -27,27 +27,66 @@ pub fn matched(from: Outline, to: Outline, share: Int) -> List<(Point, Point)> {
   claim every (start, end) in result { start.is_near_sheet() and end.is_near_sheet() }
 
   (own, other) = (Loop(from), Loop(to))
-  partners = matching.matched_marks(own.marks(), other.marks(), :filled)
-  offset = partners[0] * mark_spacing
-  way = if partners[1] == (partners[0] + 1) % mark_count { 1 } else { -1 }
+  alignment = Alignment(own, other)
+  corners: List<Int> = own.corners() + other.corners().map(place => alignment.to_first(place))
+  inked_places(gap_at(own, other, alignment, share), corners)
+    .map(place => (own.at(place), other.at(alignment.to_second(place))))
+}
 
-  // Gaps that line up stay open. Otherwise the first has closed by halfway, and then the second
-  // opens, so the ink is never broken anywhere else.
-  (middle, half_gap) = if offset == 0 {
-    (0, (own.half_gap * (one - share) + other.half_gap * share) / one)
+// How two loops line up. The first one's place 0 is at `offset` on the second, and `direction` is
+// -1 if the second runs the other way round.
+type Alignment { offset: Place, direction: Int }
+  claim @direction == 1 or @direction == -1
+
+fn Alignment.new(first: Loop, second: Loop) -> Alignment {
+  claim never panics
+
+  partners = matching.matched_marks(first.marks(), second.marks(), :filled)
+  Alignment {
+    offset: partners[0] * mark_spacing,
+    direction: if partners[1] == (partners[0] + 1) % mark_count { 1 } else { -1 },
+  }
+}
+
+fn Alignment.to_first(self, place: Place) -> Int { @direction * (place - @offset) }
+
+fn Alignment.to_second(self, place: Int) -> Int { @offset + @direction * place }
+
+// The stretch of the first loop that has no ink.
+type Gap { middle: Int, half: Place }
+  claim -lap <= @middle <= lap
+
+// Gaps that line up stay open. Otherwise the first has closed by halfway, and then the second
+// opens, so the ink is never broken anywhere else.
+fn gap_at(first: Loop, second: Loop, alignment: Alignment, share: Int) -> Gap {
+  proved require 0 <= share <= one
+  claim never panics
+
+  if alignment.offset == 0 {
+    Gap { middle: 0, half: (first.half_gap * (one - share) + second.half_gap * share) / one }
   } else if 2 * share < one {
-    (0, own.half_gap * (one - 2 * share) / one)
+    Gap { middle: 0, half: first.half_gap * (one - 2 * share) / one }
   } else {
-    (-way * offset, other.half_gap * (2 * share - one) / one)
+    Gap { middle: alignment.to_first(0), half: second.half_gap * (2 * share - one) / one }
+  }
+}
+
+// The places that the ink goes through, in order from one side of the gap round to the other. Some
+// are evenly spaced, and the rest are the corners that aren't in the gap.
+fn inked_places(gap: Gap, corners: [Int]) -> List<Int> {
+  proved require every corner in corners { -lap <= corner <= lap }
+  claim never panics
+  claim result.size >= mark_count and every place in result { -3 * lap <= place <= 3 * lap }
+
+  (start, length) = (gap.middle + gap.half, lap - 2 * gap.half)
+  var places = List.filled_by(mark_count, i => start + length * i / (mark_count - 1))
+  for corner in corners {
+    onward = (corner - start).floor_mod(lap)
+    if onward < length { places.push(start + onward) }
   }
 
-  (start, length) = (middle + half_gap, lap - 2 * half_gap)
-  corners: List<Int> = own.corners() + other.corners().map(place => way * (place - offset))
-  var steps = List.filled_by(mark_count, i => length * i / (mark_count - 1))
-    + corners.map(place => (place - start).floor_mod(lap)).filter(step => step < length)
-  prove -lap <= length <= lap and every step in steps { -lap <= step <= lap }
-  steps.sort()
-  steps.map(step => (own.at(start + step), other.at(offset + way * (start + step))))
+  places.sort()
+  places
 }
 
 // Places on a loop are counted from the middle of its gap, finely enough to find any corner.

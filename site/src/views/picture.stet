@@ -1,12 +1,26 @@
 // Draws posed shapes in ink and paint. These views go inside an <svg>.
 import ../rules/inking
 import ../rules/pose { Shape }
+import ../rules/sheets { Sheet }
 
-// `number` keeps this picture's ids apart from those of the others on the page.
-pub view Picture(shapes: [Shape], number: Int) {
+// Where on the page a picture is.
+pub type Place = bed | sheet(Sheet) | turnaround(eighth: Int)
+
+// A shape's clip is found by its id, and ids are shared by the whole page. So each picture has a
+// number of its own to put in them. The turnaround's begin at 10 only to stay clear of the others.
+fn Place.number(self) -> Int {
+  match self {
+    :bed => 0
+    :sheet(:front) => 1
+    :sheet(:side) => 2
+    :turnaround(eighth) => 10 + eighth
+  }
+}
+
+pub view Picture(shapes: [Shape], place: Place) {
   <g class="picture" stroke-width={inking.edge_width}>
     for shape in shapes {
-      <InkedShape shape={shape} number={number}/>
+      <InkedShape shape={shape} number={place.number()}/>
     }
   </g>
 }

@@ -33,7 +33,7 @@ pub view Paper(sheet: Sheet) {
     >
       <line class="centre-line" y2={sheet_height}/>
       if studio.bear.parts.size < mannequin_parts { <Mannequin sheet={sheet}/> }
-      <Picture shapes={pose.pose(studio.previewed, sheet.turned)} number={1 + Int(sheet)}/>
+      <Picture shapes={pose.pose(studio.previewed, sheet.turned)} place={:sheet(sheet)}/>
       if studio.selection is some(solid) { <Selection sheet={sheet} solid={solid}/> }
       if studio.stroke is some(stroke) and stroke.sheet == sheet and stroke.is_freehand() {
         <PencilLine stroke={stroke}/>

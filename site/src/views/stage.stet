@@ -136,7 +136,7 @@ view Bear(solids: [Solid]) {
         style.width="{100.0 * (1.0 + sleeper.squash)}%"
         style.height="{100.0 * (1.0 - sleeper.squash)}%"
       >
-        <Picture shapes={@shapes} number={0}/>
+        <Picture shapes={@shapes} place={:bed}/>
       </svg>
     </button>
     <p class="grumble" role="status">{sleeper.grumble}</p>

@@ -23,7 +23,7 @@ pub view Turnaround(solids: [Solid], is_wobbly: Bool) {
         turned = angle_of(eighth)
         <li class.drawn={turned is angle.front | angle.side}>
           <svg viewBox={@view_box} aria-hidden="true">
-            <Picture shapes={shapes} number={10 + eighth}/>
+            <Picture shapes={shapes} place={:turnaround(eighth)}/>
           </svg>
           "{turned / 10}°"
         </li>
