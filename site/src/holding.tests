@@ -136,3 +136,15 @@ test "an arrow key that's held in Attached to is one step too, and any other cho
   expect undo_all(tab).map(drawing => drawing.parts[body_id].carrier())
     == [inner_ear_id, nose_id, head_id, ear_id, none]
 }
+
+test "a key that's still held from a sheet doesn't join two choices of Attached to" {
+  set_time_limit(120s)
+  tab = open_with(attached_bear())
+  tab.click("Select Body")
+  tab.focus(front)
+  tab.key_down("down")
+  repeat(tab, "down", 2)
+  for name in ["Head", "Nose"] { tab.type("Attached to", name) }
+  expect undo_all(tab).map(drawing => drawing.parts[body_id].carrier())
+    == [nose_id, head_id, none, none]
+}

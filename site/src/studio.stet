@@ -1,8 +1,8 @@
 // The drawing, and what the cartoonist is doing to it.
 import router
 import storage
-import extra/undo
 import widgets/toasts
+import ./history { Run }
 import ./rules/carrying { Hand, Stop }
 import ./rules/colours { Colour }
 import ./rules/depth { Solid }
@@ -36,16 +36,6 @@ task report_unreadable_work {
   )
 }
 
-var history = undo.History<Drawing>.new(max_steps: 200)
-pub live can_undo = @history.can_undo()
-pub live can_redo = @history.can_redo()
-
-// The letters of a name are one step to undo, and so are the repeats of a held key. Changes join
-// the last step for as long as they belong to the same run.
-type Run = rename(PartId) | nudge(ShapeId) | attach(PartId)
-
-var last_run: Run? = none
-
 pub var tool = Tool.move
 pub var colour = Colour.fur
 pub var moves_alone = false
@@ -72,14 +62,13 @@ fn preview(stroke: Gesture) -> List<Solid> {
   depth.solids(draft)
 }
 
-// Every change to the drawing comes through here. Returns false if it couldn't be made.
+// Makes a change that Undo can take back. Returns false if it couldn't be made.
 fn commit(take changed: Drawing, run: Run? = none) -> ignorable Bool {
   cancel()
   if changed == @bear { return true }
   before = copy @bear
   if not save(changed) { return false }
-  if run is none or run != @last_run { @history.record(before) }
-  @last_run = run
+  history.record(before, run)
   true
 }
 
@@ -108,24 +97,18 @@ pub fn report_overtaken() {
 // In the middle of a gesture, Undo takes back just that.
 pub fn undo_step() {
   if @stroke is not none { return cancel() }
-  var earlier = copy @bear
-  if @history.undo(edit earlier) { save(earlier) }
-  @last_run = none
+  if history.step_back(@bear) is some(earlier) { save(earlier) }
 }
 
 pub fn redo_step() {
   cancel()
-  var later = copy @bear
-  if @history.redo(edit later) { save(later) }
-  @last_run = none
+  if history.step_forward(@bear) is some(later) { save(later) }
 }
 
 // Another tab has changed the drawing, and Undo here mustn't erase its work.
 fn forget_history() {
   select(none)
-  @history.clear()
-  mention_undo.stop()
-  @last_run = none
+  history.forget()
 }
 
 // The drawing in the file that this tab last saved or opened.
@@ -143,15 +126,8 @@ pub fn start_over(take fresh: Drawing) -> Bool {
   if not commit(fresh) { return false }
   @selected = none
   @tool = if @bear.parts.is_empty() { :shape } else { :move }
-  if is_loss { mention_undo() }
+  if is_loss { history.mention_undo() }
   true
-}
-
-// Only a toast with a button can be taken away early, which is done by stopping its action.
-action mention_undo() {
-  restart if running
-
-  _ = await toasts.show_with_button("Undo brings your last bear back.", "OK", duration: 5s)
 }
 
 pub fn choose_tool(chosen: Tool) {
@@ -270,9 +246,6 @@ pub fn change_selected(change: Change) {
   if not @bear.has(shape) { @selected = shape.other() }
 }
 
-// The next change is a new step to undo.
-pub fn begin_step() { @last_run = none }
-
 pub fn nudge(sheet: Sheet, step: Point) {
   cancel()
   solid = @selection else return
@@ -289,9 +262,8 @@ pub fn paint(chosen: Colour) {
   change_selected(:paint(chosen))
 }
 
-pub fn attach_selected(carrier: PartId?, is_repeat: Bool) {
+pub fn attach_selected(carrier: PartId?) {
   shape = @selection?.id else return
-  if not is_repeat { begin_step() }
   var changed = @bear
   changed.attach(shape.part, carrier)
   commit(changed, run: :attach(shape.part))

@@ -4,6 +4,7 @@ import json
 import uploads { FileButton }
 import widgets/menus { Menu, MenuItem }
 import widgets/toasts
+import ../history
 import ../rules/drawing { Drawing, max_parts }
 import ../rules/flipbook
 import ../rules/outline { max_points }
@@ -19,7 +20,7 @@ pub view Actions() {
       class="ghost icon"
       aria-label="Undo"
       data-tip="Undo"
-      disabled={not studio.can_undo}
+      disabled={not history.can_undo}
       on.click={studio.undo_step()}
     >
       <Icon name={icons.undo_2}/>
@@ -28,7 +29,7 @@ pub view Actions() {
       class="ghost icon"
       aria-label="Redo"
       data-tip="Redo"
-      disabled={not studio.can_redo}
+      disabled={not history.can_redo}
       on.click={studio.redo_step()}
     >
       <Icon name={icons.redo_2}/>

@@ -1,5 +1,6 @@
 // The selected part's name, colour and twin, and what it's attached to.
 import icons { Icon }
+import ../history
 import ../rules/colours { Colour }
 import ../rules/drawing { Part }
 import ../studio
@@ -19,16 +20,13 @@ pub view Inspector() {
 }
 
 view Details(part: Part) {
-  // An arrow key that's held in a select makes a choice at each repeat.
-  var is_repeat = false
-
   <div class="heading">
     <input
       aria-label="Name"
       maxlength="30"
       value={part.name}
       on.input={studio.change_selected(:rename(value))}
-      on.focus={studio.begin_step()}
+      on.focus={history.end_run()}
     />
     <button
       class="ghost icon"
@@ -61,12 +59,13 @@ view Details(part: Part) {
   </div>
   <label class="options">
     "Attached to"
+    // An arrow key that's held in a select makes a choice at each repeat.
     <select
       value={part.carrier()}
-      on.change={studio.attach_selected(value, @is_repeat)}
-      on.keydown={@is_repeat = event.repeat}
-      on.keyup={@is_repeat = false}
-      on.blur={@is_repeat = false}
+      on.change={studio.attach_selected(value)}
+      on.keydown={history.press_key(event)}
+      on.keyup={history.release_key()}
+      on.focus={history.release_key()}
     >
       <option value="">"Nothing"</option>
       for other in studio.bear.parts.reversed() if studio.bear.can_attach(part.id, other.id) {

@@ -1,5 +1,6 @@
 // One of the two sheets of paper that the bear is drawn on.
 import ../commands
+import ../history
 import ../pen
 import ../rules/depth { Solid }
 import ../rules/geometry { Point, rounded_point, sheet_height, sheet_reach }
@@ -28,7 +29,8 @@ pub view Paper(sheet: Sheet) {
       on.pointerup={studio.release(event.id)}
       on.pointercancel={studio.lose_pointer(event.id)}
       on.keydown={hear(sheet, event)}
-      on.focus={studio.begin_step()}
+      on.keyup={history.release_key()}
+      on.focus={history.end_run()}
       on.blur={pen.put_away()}
     >
       <line class="centre-line" y2={sheet_height}/>
@@ -86,7 +88,7 @@ fn point_of(event: PointerEvent) -> Point {
 }
 
 fn hear(sheet: Sheet, event: KeyEvent) {
-  if arrow_step(event) is not none and not event.repeat { studio.begin_step() }
+  history.press_key(event)
   if event.alt or event.ctrl or event.meta or commands.is_menu_open() { return }
   has_pen = pen.sheet == sheet
   if event.key == "Enter" and not event.repeat { return pen.advance(sheet) }
