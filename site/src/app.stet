@@ -1,6 +1,7 @@
 import widgets/toasts
 import widgets/tooltips
 import ./commands
+import ./replacing
 import ./sleeper
 import ./studio
 import ./views/actions { Actions }
@@ -14,8 +15,8 @@ import ./views/toolbar { Toolbar }
 import ./views/turnaround { Turnaround }
 
 // New bear and Open never replace unsaved work without being told to.
-claim before studio.start_over(_) {
-  studio.has_unsaved_work returned false or question.may_replace returned true
+claim before replacing.start_over(_) {
+  replacing.has_unsaved_work returned false or question.may_replace returned true
 }
 
 view Page() {

@@ -3,19 +3,19 @@ import router
 import storage
 import widgets/toasts
 import ./history { Run }
-import ./rules/carrying { Hand, Stop }
+import ./rules/carrying { Hand }
 import ./rules/colours { Colour }
 import ./rules/depth { Solid }
-import ./rules/drawing { Change, Drawing, Part, PartId, ShapeId, max_parts }
+import ./rules/drawing { Change, Drawing, PartId, ShapeId, max_parts }
 import ./rules/geometry { Point }
 import ./rules/gesture { Gesture, Tool }
 import ./rules/picking
 import ./rules/pose
 import ./rules/samples
 import ./rules/sheets { Sheet }
+import ./stop_notice
 
 const sample = samples.brown_bear()
-const panda = samples.panda()
 
 live saved = storage.slot("bear", sample, on.outside_change: forget_history())
 pub live bear = @saved.value
@@ -63,7 +63,7 @@ fn preview(stroke: Gesture) -> List<Solid> {
 }
 
 // Makes a change that Undo can take back. Returns false if it couldn't be made.
-fn commit(take changed: Drawing, run: Run? = none) -> ignorable Bool {
+pub fn commit(take changed: Drawing, run: Run? = none) -> ignorable Bool {
   cancel()
   if changed == @bear { return true }
   before = copy @bear
@@ -111,25 +111,6 @@ fn forget_history() {
   history.forget()
 }
 
-// The drawing in the file that this tab last saved or opened.
-var filed: Drawing? = none
-
-pub fn mark_as_filed() { @filed = copy @bear }
-
-pub fn has_unsaved_work() -> Bool {
-  not (@bear.parts.is_empty() or @bear == sample or @bear == panda or @bear == @filed)
-}
-
-// Returns false if the drawing couldn't be replaced.
-pub fn start_over(take fresh: Drawing) -> Bool {
-  is_loss = fresh != @bear and not @bear.parts.is_empty()
-  if not commit(fresh) { return false }
-  @selected = none
-  @tool = if @bear.parts.is_empty() { :shape } else { :move }
-  if is_loss { history.mention_undo() }
-  true
-}
-
 pub fn choose_tool(chosen: Tool) {
   cancel()
   @tool = chosen
@@ -167,41 +148,11 @@ fn select_at(sheet: Sheet, point: Point) {
 }
 
 pub fn drag(sheet: Sheet, point: Point, pointer_id: Int) {
-  if edit @stroke is some(stroke) and pointer_id == @pointer and stroke.sheet == sheet {
-    stroke.path.push(point)
-    if stroke.aim is :move(solid) and not stroke.is_click() {
-      explain_any_stop(stroke.hand(solid), stroke.step())
-    }
+  if pointer_id != @pointer or @stroke?.sheet != sheet { return }
+  if edit @stroke is some(stroke) { stroke.path.push(point) }
+  if @stroke is some(stroke) and stroke.aim is :move(solid) and not stroke.is_click() {
+    stop_notice.show_any(@bear, stroke.hand(solid), stroke.step())
   }
-}
-
-// The reasons that the latest message gave for a move's falling short.
-var explained: List<Text> = []
-
-// The outline in hand doesn't show why it sticks when it's another one that has no more room.
-fn explain_any_stop(hand: Hand, step: Point) {
-  held = @bear.part(hand.solid.id.part) else return
-  reasons = hand.stops(@bear, step).map(stop => reason_for(stop, held))
-  if reasons.all(reason => explain.running and @explained.has(reason)) { return }
-  explain(reasons)
-}
-
-fn reason_for(stop: Stop, held: Part) -> Text {
-  match stop {
-    :kept_to_line => "{held.title()} only goes up or down, since it carries a mirrored part that can't follow it sideways."
-    :at_edge(part) => "{part.title()} has reached the edge of the sheet."
-    :side_at_edge(part) if part.id == held.id =>
-      "The side outline has reached the edge of its sheet."
-    :side_at_edge(part) => "{part.title()} has reached the edge of the side sheet."
-  }
-}
-
-// A toast with a button goes when its action is stopped, so there's never a second beside it.
-action explain(reasons: List<Text>) {
-  restart if running
-
-  @explained = reasons
-  _ = await toasts.show_with_button(reasons.join(" "), "OK")
 }
 
 pub fn release(pointer_id: Int) {
@@ -250,7 +201,7 @@ pub fn nudge(sheet: Sheet, step: Point) {
   cancel()
   solid = @selection else return
   hand = Hand { sheet, solid, is_alone: @moves_alone }
-  explain_any_stop(hand, step)
+  stop_notice.show_any(@bear, hand, step)
   var changed = @bear
   hand.move(edit changed, step)
   commit(changed, run: :nudge(solid.id))

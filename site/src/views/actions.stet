@@ -5,6 +5,7 @@ import uploads { FileButton }
 import widgets/menus { Menu, MenuItem }
 import widgets/toasts
 import ../history
+import ../replacing
 import ../rules/drawing { Drawing, max_parts }
 import ../rules/flipbook
 import ../rules/outline { max_points }
@@ -61,21 +62,21 @@ pub view Actions() {
 action replace_bear(fresh: Drawing, is_from_file: Bool = false) {
   queue if running
 
-  if studio.has_unsaved_work() {
+  if replacing.has_unsaved_work() {
     studio.cancel()
     asked_about = copy studio.bear
     if not await question.may_replace() { return }
     if studio.bear != asked_about { return studio.report_overtaken() }
   }
 
-  if not studio.start_over(fresh) { return }
-  if is_from_file { studio.mark_as_filed() }
+  if not replacing.start_over(fresh) { return }
+  if is_from_file { replacing.mark_as_filed() }
   sleeper.turn_to(0)
 }
 
 fn save_drawing() {
   download("bear.json", "application/json", json.encode(studio.bear))
-  studio.mark_as_filed()
+  replacing.mark_as_filed()
 }
 
 fn save_animation() {
