@@ -2,6 +2,8 @@
 import page
 import widgets/menus
 import widgets/shortcuts { Command, Keys }
+import ./choices
+import ./pointer
 import ./rules/gesture { Tool }
 import ./sleeper
 import ./studio
@@ -51,9 +53,9 @@ pub fn hear(key: KeyEvent) {
 fn run(action: Action) {
   match action {
     :poke => if not studio.solids.is_empty() { sleeper.poke(sleeper.way) }
-    :choose(tool) => studio.choose_tool(tool)
+    :choose(tool) => choices.choose_tool(tool)
     :delete => studio.delete_selected()
-    :deselect => if studio.stroke is none { studio.select(none) } else { studio.cancel() }
+    :deselect => if pointer.gesture is none { choices.select(none) } else { pointer.cancel() }
     :undo => studio.undo_step()
     :redo => studio.redo_step()
   }

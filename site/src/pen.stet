@@ -1,7 +1,8 @@
 // A pointer for the keyboard. It makes the same gestures as a mouse, so every tool works with it.
+import ./gesturing
+import ./pointer
 import ./rules/geometry { Point, sheet_height }
 import ./rules/sheets { Sheet }
-import ./studio
 
 // No browser gives this id to a pointer.
 const pointer_id = -2
@@ -14,21 +15,21 @@ pub var place = Point { x: 0, y: sheet_height / 2 }
 pub fn advance(focused: Sheet) {
   if @sheet != focused {
     @sheet = focused
-  } else if studio.stroke is none {
-    studio.press(focused, @place, pointer_id)
+  } else if pointer.gesture is none {
+    gesturing.press(focused, @place, pointer_id)
   } else {
-    studio.release(pointer_id)
+    gesturing.release(pointer_id)
   }
 }
 
 pub fn move(step: Point) {
   held_over = @sheet else return
   @place = @place.plus(step).nearest_on_sheet()
-  studio.drag(held_over, @place, pointer_id)
+  gesturing.drag(held_over, @place, pointer_id)
 }
 
 // A stroke that's under way is finished, and not lost.
 pub fn put_away() {
-  studio.release(pointer_id)
+  gesturing.release(pointer_id)
   @sheet = none
 }

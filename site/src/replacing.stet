@@ -1,4 +1,5 @@
 // Replacing the whole drawing, and whether that would lose work.
+import ./choices
 import ./history
 import ./rules/drawing { Drawing }
 import ./rules/samples
@@ -22,8 +23,8 @@ pub fn has_unsaved_work() -> Bool {
 pub fn start_over(take fresh: Drawing) -> Bool {
   is_loss = fresh != studio.bear and not studio.bear.parts.is_empty()
   if not studio.commit(fresh) { return false }
-  studio.select(none)
-  studio.choose_tool(if studio.bear.parts.is_empty() { :shape } else { :move })
+  choices.select(none)
+  choices.choose_tool(if studio.bear.parts.is_empty() { :shape } else { :move })
   if is_loss { history.mention_undo() }
   true
 }

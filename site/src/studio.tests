@@ -5,7 +5,7 @@ import ./hands {
   path_of, shape_in, side, start_with, stroke,
 }
 import ./rules/brown
-import ./rules/drawing { Part }
+import ./rules/drawing { Part, max_parts }
 import ./rules/fixtures { disc, drawing_of, part }
 
 with test_tabs

@@ -5,6 +5,7 @@ import uploads { FileButton }
 import widgets/menus { Menu, MenuItem }
 import widgets/toasts
 import ../history
+import ../pointer
 import ../replacing
 import ../rules/drawing { Drawing, max_parts }
 import ../rules/flipbook
@@ -63,7 +64,7 @@ action replace_bear(fresh: Drawing, is_from_file: Bool = false) {
   queue if running
 
   if replacing.has_unsaved_work() {
-    studio.cancel()
+    pointer.cancel()
     asked_about = copy studio.bear
     if not await question.may_replace() { return }
     if studio.bear != asked_about { return studio.report_overtaken() }

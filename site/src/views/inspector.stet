@@ -1,5 +1,6 @@
 // The selected part's name, colour and twin, and what it's attached to.
 import icons { Icon }
+import ../choices
 import ../history
 import ../rules/colours { Colour }
 import ../rules/drawing { Part }
@@ -12,7 +13,7 @@ pub view Inspector() {
       <Details key={part.id} part={part}/>
     } else {
       <h2>"Paint for new shapes"</h2>
-      <Swatches chosen={studio.colour}/>
+      <Swatches chosen={choices.colour}/>
       <p>"Select a part to recolour, rename, mirror or attach it."</p>
     }
     <DepthMap/>

@@ -1,6 +1,7 @@
 // The list of parts, to select from and to put in order.
 import page
 import extra/sortable { Sortable }
+import ../choices
 import ../rules/drawing { Part, PartId, ShapeId }
 import ../rules/inking
 import ../studio
@@ -55,7 +56,7 @@ view Row(part: Part) {
     class="plain part"
     aria-label="Select {part.title()}"
     aria-pressed={@is_selected}
-    on.click={studio.select(ShapeId { part: part.id })}
+    on.click={choices.select(ShapeId { part: part.id })}
   >
     <Thumbnail part={part}/>
     <span class="names">

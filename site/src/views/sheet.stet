@@ -1,7 +1,10 @@
 // One of the two sheets of paper that the bear is drawn on.
+import ../choices
 import ../commands
+import ../gesturing
 import ../history
 import ../pen
+import ../pointer
 import ../rules/depth { Solid }
 import ../rules/geometry { Point, rounded_point, sheet_height, sheet_reach }
 import ../rules/gesture { Gesture, Tool }
@@ -19,15 +22,15 @@ pub view Paper(sheet: Sheet) {
   <figure class="paper {sheet.name}">
     <h2>{sheet.label}</h2>
     <svg
-      class="tool-{studio.tool.name}"
+      class="tool-{choices.tool.name}"
       viewBox={inking.view_box}
       role="application"
       aria-label="{sheet.label} sheet"
       tabindex="0"
       on.pointerdown={press(sheet, event)}
-      on.pointermove={studio.drag(sheet, point_of(event), event.id)}
-      on.pointerup={studio.release(event.id)}
-      on.pointercancel={studio.lose_pointer(event.id)}
+      on.pointermove={gesturing.drag(sheet, point_of(event), event.id)}
+      on.pointerup={gesturing.release(event.id)}
+      on.pointercancel={pointer.lose(event.id)}
       on.keydown={hear(sheet, event)}
       on.keyup={history.release_key()}
       on.focus={history.end_run()}
@@ -37,17 +40,17 @@ pub view Paper(sheet: Sheet) {
       if studio.bear.parts.size < mannequin_parts { <Mannequin sheet={sheet}/> }
       <Picture shapes={pose.pose(studio.previewed, sheet.turned)} place={:sheet(sheet)}/>
       if studio.selection is some(solid) { <Selection sheet={sheet} solid={solid}/> }
-      if studio.stroke is some(stroke) and stroke.sheet == sheet and stroke.is_freehand() {
-        <PencilLine stroke={stroke}/>
+      if pointer.gesture is some(gesture) and gesture.sheet == sheet and gesture.is_freehand() {
+        <PencilLine stroke={gesture}/>
       }
       if pen.sheet == sheet { <Nib/> }
     </svg>
-    <p class="keys">{key_hint(pen.sheet == sheet, studio.stroke is not none)}</p>
+    <p class="keys">{key_hint(pen.sheet == sheet, pointer.gesture is not none)}</p>
     // Both hints take up room, since a sheet that moved under a press would turn it into a drag.
     <figcaption>
       for has_selection in [false, true] {
         <span class.idle={has_selection != (studio.selection is not none)}>
-          {hint(sheet, studio.tool, has_selection)}
+          {hint(sheet, choices.tool, has_selection)}
         </span>
       }
     </figcaption>
@@ -77,7 +80,7 @@ fn press(sheet: Sheet, event: PointerEvent) {
   if event.button != 0 { return }
   pen.put_away()
   reach = if event.touch { gesture.tap_reach(scale_of(event)) } else { gesture.click_reach }
-  studio.press(sheet, point_of(event), event.id, reach: reach)
+  gesturing.press(sheet, point_of(event), event.id, reach: reach)
 }
 
 fn scale_of(event: PointerEvent) -> F64 { F64(2 * sheet_reach) / max(event.width, 1.0) }
@@ -94,7 +97,7 @@ fn hear(sheet: Sheet, event: KeyEvent) {
   if event.key == "Enter" and not event.repeat { return pen.advance(sheet) }
 
   // In the middle of a stroke, Escape goes on to cancel that.
-  if event.key == "Escape" and has_pen and studio.stroke is none {
+  if event.key == "Escape" and has_pen and pointer.gesture is none {
     event.stop_propagation()
     return pen.put_away()
   }
@@ -102,7 +105,7 @@ fn hear(sheet: Sheet, event: KeyEvent) {
   step = arrow_step(event) else return
   if not has_pen and studio.selection is none { return }
   event.prevent_default()
-  if has_pen { pen.move(step) } else { studio.nudge(sheet, step) }
+  if has_pen { pen.move(step) } else { gesturing.nudge(sheet, step) }
 }
 
 fn arrow_step(event: KeyEvent) -> Point? {
@@ -143,7 +146,7 @@ view Selection(sheet: Sheet, solid: Solid) {
       class="level"
       d="M{-sheet_reach},{@opposite.top} H{sheet_reach} M{-sheet_reach},{@opposite.bottom} H{sheet_reach}"
     />
-    <g class="load" class.left-behind={studio.moves_alone}>
+    <g class="load" class.left-behind={choices.moves_alone}>
       for other in @carried {
         path = inking.outline_path(sheet.outline(other), other.kind)
         <path class="halo" d={path}/>
@@ -155,7 +158,7 @@ view Selection(sheet: Sheet, solid: Solid) {
     }
     <path class="halo" d={inking.outline_path(@outline, solid.kind)}/>
     <path class="chosen" d={inking.outline_path(@outline, solid.kind)}/>
-    if studio.tool == :move {
+    if choices.tool == :move {
       for corner in Corner.all {
         handle = picking.handle_at(@bounds, corner)
         <circle class="handle {corner.name}" cx={handle.x} cy={handle.y} r="48"/>

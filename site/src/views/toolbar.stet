@@ -1,8 +1,8 @@
 // The tools that work on the sheets.
 import icons { Icon }
+import ../choices
 import ../commands
 import ../rules/gesture { Tool }
-import ../studio
 
 pub view Toolbar() {
   <div class="tools" role="group" aria-label="Tools">
@@ -11,8 +11,8 @@ pub view Toolbar() {
         class="ghost"
         data-tip={tool.label}
         data-tip-keys={commands.key_for(tool).upper_ascii()}
-        aria-pressed={studio.tool == tool}
-        on.click={studio.choose_tool(tool)}
+        aria-pressed={choices.tool == tool}
+        on.click={choices.choose_tool(tool)}
       >
         match tool {
           :move => <Icon name={icons.mouse_pointer_2}/>
@@ -29,8 +29,8 @@ pub view Toolbar() {
       <input
         type="checkbox"
         role="switch"
-        checked={studio.moves_alone}
-        on.change={studio.set_moves_alone(checked)}
+        checked={choices.moves_alone}
+        on.change={choices.set_moves_alone(checked)}
       />
       "Move alone"
     </label>
