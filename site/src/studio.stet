@@ -1,7 +1,5 @@
-// The drawing, and what the cartoonist is doing to it.
-import router
-import storage
-import widgets/toasts
+// The drawing as the page shows it, and the ways to change it.
+import ./browser_copy
 import ./choices
 import ./history { Run }
 import ./pointer
@@ -9,29 +7,8 @@ import ./rules/colours { Colour }
 import ./rules/depth { Solid }
 import ./rules/drawing { Change, Drawing, PartId }
 import ./rules/gesture { Gesture }
-import ./rules/samples
 
-const sample = samples.brown_bear()
-
-live saved = storage.slot("bear", sample, on.outside_change: forget_history())
-pub live bear = @saved.value
-
-task guard_unsaved_work {
-  run while @saved.has_failed
-
-  await router.ask_before_leaving("Your drawing couldn't be kept in this browser. Leave anyway?")
-}
-
-task report_unreadable_work {
-  run while @saved.is_unreadable
-
-  toasts.show(
-    "The drawing that was kept in this browser couldn't be read, so this is the sample.",
-    kind: :error,
-    duration: 0s,
-  )
-}
-
+pub live bear = browser_copy.drawing()
 pub live solids = depth.solids(@bear)
 
 // The shapes as they would be if the gesture ended now.
@@ -54,48 +31,20 @@ pub fn commit(take changed: Drawing, run: Run? = none) -> ignorable Bool {
   pointer.cancel()
   if changed == @bear { return true }
   before = copy @bear
-  if not save(changed) { return false }
+  if not browser_copy.write(changed) { return false }
   history.record(before, run)
   true
-}
-
-// Returns false, and catches up, if another tab has saved work that this one hasn't heard of.
-fn save(take changed: Drawing) -> ignorable Bool {
-  shown = copy @bear
-  is_replaced = @saved.change(newest => {
-    // The sample stands in when nothing is saved, and is nobody's work.
-    may_replace = newest == shown or newest == sample
-    if may_replace { newest = copy changed }
-    may_replace
-  })
-
-  if not is_replaced {
-    forget_history()
-    report_overtaken()
-  }
-
-  is_replaced
-}
-
-pub fn report_overtaken() {
-  toasts.show("Another tab has changed the drawing, so that wasn't done.", kind: :warning)
 }
 
 // In the middle of a gesture, Undo takes back just that.
 pub fn undo_step() {
   if pointer.gesture is not none { return pointer.cancel() }
-  if history.step_back(@bear) is some(earlier) { save(earlier) }
+  if history.step_back(@bear) is some(earlier) { browser_copy.write(earlier) }
 }
 
 pub fn redo_step() {
   pointer.cancel()
-  if history.step_forward(@bear) is some(later) { save(later) }
-}
-
-// Another tab has changed the drawing, and Undo here mustn't erase its work.
-fn forget_history() {
-  choices.select(none)
-  history.forget()
+  if history.step_forward(@bear) is some(later) { browser_copy.write(later) }
 }
 
 pub fn change_selected(change: Change) {

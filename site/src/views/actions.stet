@@ -4,6 +4,7 @@ import json
 import uploads { FileButton }
 import widgets/menus { Menu, MenuItem }
 import widgets/toasts
+import ../browser_copy
 import ../history
 import ../pointer
 import ../replacing
@@ -67,7 +68,7 @@ action replace_bear(fresh: Drawing, is_from_file: Bool = false) {
     pointer.cancel()
     asked_about = copy studio.bear
     if not await question.may_replace() { return }
-    if studio.bear != asked_about { return studio.report_overtaken() }
+    if studio.bear != asked_about { return browser_copy.report_overtaken() }
   }
 
   if not replacing.start_over(fresh) { return }
