@@ -161,7 +161,7 @@ test "if the browser's storage is wiped, the next change saves the whole drawing
   expect part_count(tab) == panda_parts - 1
 }
 
-test "the browser asks before the page is left, but only while the drawing isn't saved" {
+test "the browser asks before the page is left, but only while it couldn't keep the drawing" {
   set_time_limit(120s)
   tab = open_tab("/")
   tab.set_storage_full(true)

@@ -80,7 +80,7 @@ fn half_circle() -> Drawing {
   drawing_of([Part { ..part(tracing.trace(arc(at(0, 2000), 500, 0, 180), :line)), kind: :line }])
 }
 
-// The sums are of the files that the page saved before it knew a ring from any other line.
+// The sums hold each file to the byte. A half circle is a line that isn't a ring.
 test "the animations of the sample bears and of a half circle are as they always were" {
   set_time_limit(120s)
   (drawing, sum) = each(

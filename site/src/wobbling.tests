@@ -89,7 +89,7 @@ test "a saved animation wobbles as the bed does, and is as it always was with th
     expect (steady.frames[number] == wobbling.frames[number]) == (number is 0 | 10)
   }
 
-  // This is the sum of the file that was saved before there was a switch.
+  // The sum holds the steady file to the byte.
   expect codec.hex(sha256.sha256(file))
     == "d24484cb2b9afef0aad6fa4917711fc435aad20a7d71e58ff9bd5fadca908c24"
 }

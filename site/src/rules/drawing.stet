@@ -321,6 +321,8 @@ pub fn Part.changed(self, is_twin: Bool, change: Change) -> Part {
   }
 }
 
+// The rest of this file says what a move does to one part, for the claims in carrying.stet.
+
 // How far below the start of the front outline the side one starts, if that has been drawn.
 pub spec fn Part.side_drop(self) -> Int? { (try @side).points[0].y - @front.points[0].y }
 
